@@ -1,0 +1,60 @@
+// A bird's rest hours, and whether a stretch of time stays clear of them.
+import json { Json }
+import time
+import zone { Zone }
+
+const micros_per_day = 86_400_000_000
+
+// A daily period on the lab's clocks. It includes `from` but not `until`, and runs past midnight
+// if `until` is the earlier one.
+pub data Rest is Json { from: time.TimeOfDay, until: time.TimeOfDay }
+
+// `clock` is what the lab's clocks show, in microseconds since any midnight.
+pub spec fn Rest.covers(self, clock: Int) -> Bool {
+  from = @from.ms_since_midnight() * 1000
+  until = @until.ms_since_midnight() * 1000
+  of_day = clock.floor_mod(micros_per_day)
+  if from < until { from <= of_day < until } else { from <= of_day or of_day < until }
+}
+
+pub spec fn Rest.covers_moment(self, lab_zone: Zone, moment: Moment) -> Bool {
+  @covers(moment.micros() + lab_zone.offset_at(moment).seconds * 1_000_000)
+}
+
+// Returns true if any moment from `start` to `end`, including both, is in this period.
+pub fn Rest.overlaps(self, lab_zone: Zone, start: Moment, end: Moment) -> Bool {
+  claim if not result {
+    every moment: Moment {
+      if start <= moment <= end { not @covers_moment(lab_zone, moment) }
+    }
+  }
+
+  // Each pass checks a stretch in which the clocks don't change, as they do for summer time.
+  var first = start
+  while first <= end {
+    invariant every moment: Moment {
+      if start <= moment < first and moment <= end { not @covers_moment(lab_zone, moment) }
+    }
+
+    offset = lab_zone.offset_at(first).seconds * 1_000_000
+    change = lab_zone.next_change(first)
+    last = if change is some(next) and next <= end { next.micros() - 1 } else { end.micros() }
+    if @overlaps_on_clock(first.micros() + offset, last + offset) { return true }
+    first = change else return false
+  }
+
+  false
+}
+
+fn Rest.overlaps_on_clock(self, first: Int, last: Int) -> Bool {
+  claim if not result {
+    every clock in first..=last { not @covers(clock) }
+  }
+
+  from = @from.ms_since_midnight() * 1000
+  until = @until.ms_since_midnight() * 1000
+  of_day = first.floor_mod(micros_per_day)
+  is_resting = if from < until { from <= of_day < until } else { from <= of_day or of_day < until }
+  time_until_rest = (from - of_day).floor_mod(micros_per_day)
+  is_resting or time_until_rest <= last - first
+}
