@@ -1,0 +1,33 @@
+import ./samples
+
+fn complaint(from: Str, to: Str) -> Text {
+  _ = parse(samples.config.replace(from, to)) catch e { return e.reason }
+  "accepted"
+}
+
+test "a config is read, with a default pause" {
+  pair = parse(samples.config).pairs[0]
+  expect pair.leader.name == "blue" and pair.partner.speaker == "box2"
+  expect pair.song_limit == 5s and pair.delay == 1m and pair.pause == 1s
+}
+
+test "birds can't share a name or a speaker" {
+  expect complaint("red", "blue") == "two birds are called blue"
+  expect complaint("box2", "box1") == "two birds have the speaker box1"
+}
+
+test "a leader's song has to be over by the time that the partner's is due" {
+  expect complaint(": 60", ": 5") == "accepted"
+  expect complaint(": 60", ": 4.9").contains("can't be less than song_limit_seconds")
+}
+
+test "a mistake is named, and never falls back to a default" {
+  expect complaint(`"rest"`, `"rests"`).contains("rests")
+  expect complaint(`"daily_allowance": 3,`, "").contains("daily_allowance")
+  expect complaint(": 3", ": -1").contains("daily_allowance")
+  expect complaint("20:00", "25:00").contains("from")
+  expect complaint(": 5", ": 0").contains("must be more than 0")
+  expect complaint(`"a.wav", "b.wav"`, "").contains("must have a song")
+  expect complaint("a.wav", "-a.wav").contains("begin with -")
+  expect complaint("blue", "blue 1").contains("must be letters")
+}
