@@ -1,4 +1,6 @@
-// A small lab for the other tests.
+// A small lab and its events, for the other tests.
+import time
+import ./events { Ending, Event, Offer, Outcome, Trial }
 
 // Blue leads and red follows, a minute later. Both rest from 20:00 to 07:00.
 pub const config = `
@@ -20,3 +22,28 @@ pub const config = `
     }]
   }
   `
+
+pub fn moment(text: Str) -> Moment { time.parse(text) else panic("that's a time") }
+
+pub fn noon() -> Moment { moment("2027-03-01T12:00:00Z") }
+
+pub fn earned(number: Int, at: Moment) -> Event {
+  :earned(Trial {
+    number,
+    pair: "one",
+    leader: "blue",
+    partner: "red",
+    song: "a.wav",
+    delay: 1m,
+    at,
+    day: time.date(at),
+  })
+}
+
+pub fn offered(trial: Int, due: Moment, at: Moment) -> Event {
+  :offered(Offer { trial, due, at, day: time.date(at) })
+}
+
+pub fn ended(bird: Str, outcome: Outcome, began: Moment) -> Event {
+  :ended(Ending { bird, outcome, began, length: if outcome is :not_started { 0s } else { 2s } })
+}

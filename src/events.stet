@@ -1,0 +1,51 @@
+// What the daemon records. Its state and its reports are both worked out from these events.
+import json { Json }
+import time
+
+pub type Event =
+  | earned(Trial)    // A peck earned a song, and the leader's player is about to start.
+  | offered(Offer)   // The partner's player is about to start.
+  | ended(Ending)    // A player has ended, or didn't start after all.
+  | missed(Miss)     // The partner will never get a song that it was owed.
+
+pub Event is Json { tag = :member("event"); is_saved = true }
+
+// One song that a leader earned. It holds what the config said at the time, so that a later edit
+// can't change what the partner is owed.
+pub data Trial {
+  number: Int,
+  pair: Text,
+  leader: Text,
+  partner: Text,
+  song: Text,
+  delay: time.Seconds,
+  at: Moment,
+  day: time.Date,
+}
+
+pub data Offer { trial: Int, due: Moment, at: Moment, day: time.Date }
+pub data Ending { bird: Text, outcome: Outcome, began: Moment, length: time.Seconds }
+pub data Miss { trial: Int, reason: Reason }
+
+pub type Outcome =
+  | played       // The player exited with 0 in time.
+  | failed       // It exited with another code, or a signal from elsewhere ended it.
+  | timed_out    // It was killed at the song limit.
+  | interrupted  // The daemon stopped it, or itself ended first.
+  | not_started  // It never ran, so the bird certainly heard nothing.
+
+// Why a bird gets no song.
+pub type Reason =
+  // For either bird:
+  | resting
+  | allowance_used
+  | busy
+  // For a peck:
+  | unknown_bird
+  | not_a_leader
+  | too_soon
+  // For a partner:
+  | late
+  | daemon_down
+  | reconfigured
+  | clock_changed

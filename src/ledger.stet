@@ -1,0 +1,118 @@
+// What each bird has heard and is owed. Events are the only way to change it, so replaying the
+// journal after a restart gives the same ledger as before.
+import time
+import ./events { Ending, Event, Offer, Trial }
+
+pub type Role = leader | partner
+
+// A song whose player may be running. `day` is the one whose allowance it has used.
+pub data Playback { trial: Trial, role: Role, at: Moment, day: time.Date }
+
+// A song that played for the leader, and that the partner hasn't yet been offered or missed.
+pub data Debt { trial: Trial, due: Moment }
+
+pub type Ledger {
+  pub readonly trials: Int = 0,
+  pub readonly playing: Map<Text, Playback> = Map(),   // by bird
+  pub readonly owed: Map<Int, Debt> = Map(),           // by trial
+  pub readonly last_ended: Map<Text, Moment> = Map(),  // by bird
+  counts: Map<(Text, time.Date), Int> = Map(),
+}
+
+// An event that can't follow the ones before it.
+pub data Impossible {}
+
+pub fn Ledger.new() -> Ledger { Ledger {} }
+
+// Returns how many songs the bird may have heard that day, in whole or in part.
+pub fn Ledger.heard(self, bird: Text, day: time.Date) -> Int { @counts.get((bird, day)) else 0 }
+
+pub fn Ledger.apply(edit self, event: Event) {
+  claim if fails { identical(self, old self) }
+
+  // Every start uses allowance, and only a player that never ran gives it back.
+  claim if succeeds {
+    every bird: Text, day: time.Date {
+      @heard(bird, day) == (old self).heard(bird, day) + (old self).charge(event, bird, day)
+    }
+  }
+
+  // A partner comes to be owed a song only when it has played to its end for the leader.
+  claim every number, debt in @owed {
+    (old @owed).get(number) == debt or (old self).creates_debt(event, debt)
+  }
+
+  // And then it always is, until it's offered or recorded as missed.
+  claim if succeeds {
+    every debt: Debt {
+      if (old self).creates_debt(event, debt) { @owed.get(debt.trial.number) == debt }
+    }
+  }
+
+  claim if succeeds {
+    every number, _ in old @owed { @owed.has(number) != settles(event, number) }
+  }
+
+  match event {
+    :earned(trial) => @earn(trial)
+    :offered(offer) => @offer(offer)
+    :ended(ending) => @end(ending)
+    :missed(miss) => _ = @owed.swap_remove(miss.trial) else fail Impossible {}
+  }
+}
+
+spec fn Ledger.charge(self, event: Event, bird: Text, day: time.Date) -> Int {
+  match event {
+    :earned(trial) if trial.leader == bird and trial.day == day => 1
+    :offered(offer)
+      if offer.day == day and @owed.get(offer.trial) is some(debt) and debt.trial.partner == bird =>
+        1
+    :ended(ending)
+      if ending.bird == bird
+        and ending.outcome is :not_started
+        and @playing.get(bird) is some(playback)
+        and playback.day == day => -1
+    else => 0
+  }
+}
+
+spec fn Ledger.creates_debt(self, event: Event, debt: Debt) -> Bool {
+  event is :ended(ending)
+    and ending.outcome is :played
+    and @playing.get(ending.bird) is some(playback)
+    and playback.role is :leader
+    and debt.trial == playback.trial
+    and debt.due == ending.began + playback.trial.delay
+}
+
+spec fn settles(event: Event, number: Int) -> Bool {
+  (event is :offered(offer) and offer.trial == number)
+    or (event is :missed(miss) and miss.trial == number)
+}
+
+fn Ledger.earn(edit self, trial: Trial) {
+  if trial.number != @trials + 1 { fail Impossible {} }
+  @begin(trial.leader, Playback { trial, role: :leader, at: trial.at, day: trial.day })
+  @trials = trial.number
+}
+
+fn Ledger.offer(edit self, offer: Offer) {
+  trial = (@owed.get(offer.trial) else fail Impossible {}).trial
+  @begin(trial.partner, Playback { trial, role: :partner, at: offer.at, day: offer.day })
+  @owed.swap_remove(offer.trial)
+}
+
+fn Ledger.begin(edit self, bird: Text, playback: Playback) {
+  if @playing.has(bird) { fail Impossible {} }
+  @counts[(bird, playback.day)] = @heard(bird, playback.day) + 1
+  @playing[bird] = playback
+}
+
+fn Ledger.end(edit self, ending: Ending) {
+  Playback { trial, role, day, .. } = @playing.swap_remove(ending.bird) else fail Impossible {}
+  @last_ended[ending.bird] = ending.began + ending.length
+  if ending.outcome is :not_started { @counts[(ending.bird, day)] = @heard(ending.bird, day) - 1 }
+  if ending.outcome is :played and role is :leader {
+    @owed[trial.number] = Debt { trial, due: ending.began + trial.delay }
+  }
+}

@@ -1,0 +1,37 @@
+import ./events { Miss, Outcome }
+import ./samples { earned, ended, noon, offered }
+
+fn after(history: [Event]) -> Ledger {
+  var ledger = Ledger.new()
+  for event in history { ledger.apply(event) }
+  ledger
+}
+
+test "only a song that played is owed, and only one that never started is free" {
+  outcome = each(Outcome.all)
+  ledger = after([earned(1, noon()), ended("blue", outcome, noon() + 20ms)])
+  expect ledger.owed.get(1)?.due == if outcome is :played { noon() + 1m + 20ms } else { none }
+  expect ledger.heard("blue", time.date(noon())) == if outcome is :not_started { 0 } else { 1 }
+}
+
+test "a song is offered once, however the partner's player ends" {
+  due = noon() + 1m
+  var ledger = after([earned(1, noon()), ended("blue", :played, noon()), offered(1, due, due)])
+  expect ledger.heard("red", time.date(due)) == 1
+  ledger.apply(ended("red", each(Outcome.all), due))
+  expect ledger.owed.is_empty()
+  expect ledger.apply(offered(1, due, due)) fails Impossible {}
+}
+
+test "a missed song can't be offered later" {
+  miss: Event = :missed(Miss { trial: 1, reason: :late })
+  var ledger = after([earned(1, noon()), ended("blue", :played, noon()), miss])
+  expect ledger.apply(offered(1, noon() + 1m, noon() + 2m)) fails Impossible {}
+}
+
+test "events out of order are refused" {
+  expect after([earned(2, noon())]) fails Impossible {}
+  expect after([earned(1, noon()), earned(2, noon())]) fails Impossible {}
+  expect after([ended("blue", :played, noon())]) fails Impossible {}
+  expect after([earned(1, noon()), offered(1, noon(), noon())]) fails Impossible {}
+}
