@@ -3,12 +3,15 @@ import json { Json }
 import time
 
 pub type Event =
-  | earned(Trial)    // A peck earned a song, and the leader's player is about to start.
-  | offered(Offer)   // The partner's player is about to start.
-  | ended(Ending)    // A player has ended, or didn't start after all.
-  | missed(Miss)     // The partner will never get a song that it was owed.
+  | earned(Trial)   // A peck earned a song, and the leader's player is about to start.
+  | offered(Offer)  // The partner's player is about to start.
+  | ended(Ending)   // A player has ended, or didn't start after all.
+  | missed(Miss)    // The partner will never get a song that it was owed.
 
-pub Event is Json { tag = :member("event"); is_saved = true }
+pub Event is Json {
+  tag = :member("event")
+  is_saved = true
+}
 
 // One song that a leader earned. It holds what the config said at the time, so that a later edit
 // can't change what the partner is owed.

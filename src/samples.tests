@@ -1,6 +1,9 @@
 // A small lab and its events, for the other tests.
 import time
+import zone { Zone }
 import ./events { Ending, Event, Offer, Outcome, Trial }
+import ./lab { Bird, Lab, Pair }
+import ./rest { Rest }
 
 // Blue leads and red follows, a minute later. Both rest from 20:00 to 07:00.
 pub const config = `
@@ -47,3 +50,19 @@ pub fn offered(trial: Int, due: Moment, at: Moment) -> Event {
 pub fn ended(bird: Str, outcome: Outcome, began: Moment) -> Event {
   :ended(Ending { bird, outcome, began, length: if outcome is :not_started { 0s } else { 2s } })
 }
+
+// The pair that `config` describes.
+pub fn pair() -> Pair {
+  night = Rest { from: time.time_of_day(noon() + 8h), until: time.time_of_day(noon() - 5h) }
+
+  Pair {
+    name: "one",
+    leader: Bird { name: "blue", speaker: "box1", daily_allowance: 3, rest: [night] },
+    partner: Bird { name: "red", speaker: "box2", daily_allowance: 3, rest: [night] },
+    songs: ["a.wav", "b.wav"],
+    song_limit: 5s,
+    delay: 1m,
+  }
+}
+
+pub fn lab_with(only: Pair) -> Lab { Lab { time_zone: Zone.new_utc(), pairs: [only] } }
