@@ -1,9 +1,9 @@
 // Decides which songs play. It uses no ports: the caller passes in the time, saves the events, and
 // only then starts a player for each Permit.
-import ./events { Ending, Event, Reason, Trial }
+import ./events { Ending, Event, Miss, Offer, Reason, Trial }
 import ./lab { Lab, Pair }
-import ./ledger { Ledger }
-import ./permits { Permit, Request }
+import ./ledger { Debt, Ledger }
+import ./permits { Permit, Request, max_lateness }
 
 pub type Scheduler { pub readonly lab: Lab, pub readonly ledger: Ledger, unsaved: List<Event> = [] }
 
@@ -59,5 +59,111 @@ fn Scheduler.pair_led_by(self, bird: Str) -> Pair {
   fail Reason.unknown_bird
 }
 
+// Settles the songs that have come due. Returns those to play, and records the rest as missed.
+pub fn Scheduler.serve_partners(edit self, now: Moment) -> List<Permit> {
+  var to_play = List<Permit>()
+  for debt in @debts_due(now) {
+    permit = @offer(debt.trial.number, now) catch reason {
+      // The partner's last song may end in time for this one.
+      if reason is not :busy or is_overdue(debt, now) { @miss(debt, reason) }
+      continue
+    }
+
+    to_play.push(permit)
+  }
+
+  to_play
+}
+
+// Returns the next moment after `now` at which a song is due.
+pub fn Scheduler.next_due(self, now: Moment) -> Moment? {
+  @ledger.owed.filter_map((_, debt) => if debt.due > now { debt.due } else { none }).min()
+}
+
+fn Scheduler.debts_due(self, now: Moment) -> List<Debt> {
+  due = @ledger.owed.filter_map((_, debt) => if debt.due <= now { debt } else { none })
+  due.sorted_by(debt => (debt.due, debt.trial.number))
+}
+
+fn Scheduler.offer(edit self, number: Int, now: Moment) -> Permit {
+  require @ledger.owed.get(number) is some(debt) and debt.due <= now
+
+  claim if fails { identical(self, old self) }
+
+  // The partner gets the song that it's owed, on time, and is then no longer owed it.
+  claim if succeeds {
+    (old @ledger.owed).get(number) is some(debt)
+      and result.bird.name == debt.trial.partner
+      and result.song == debt.trial.song
+      and debt.due <= result.issued <= result.start_by
+      and result.start_by == debt.due + 1s
+      and not @ledger.owed.has(number)
+  }
+
+  // A backlog is never played: no later song of this partner's is due yet.
+  claim if succeeds {
+    every _, other in old @ledger.owed {
+      if other.trial.partner == result.bird.name and other.due <= now {
+        other.due <= (old @ledger.owed)[number].due
+      }
+    }
+  }
+
+  // The song is counted, and the count is within the partner's own allowance.
+  claim if succeeds {
+    name = result.bird.name
+    @ledger.heard(name, result.day) == (old @ledger).heard(name, result.day) + 1
+      and @ledger.heard(name, result.day) <= result.bird.daily_allowance
+      and any pair in @lab.pairs { pair.partner == result.bird }
+  }
+
+  debt = @ledger.owed[number]
+  Debt { trial, due } = debt
+  if @ledger.playing.has(trial.partner) { fail Reason.busy }
+  if is_overdue(debt, now) or @is_overtaken(debt, now) { fail Reason.late }
+  pair = @lab.pairs.first_where(
+    each => each.name == trial.pair and each.partner.name == trial.partner
+  ) else fail Reason.reconfigured
+  request = Request {
+    bird: pair.partner,
+    song: trial.song,
+    song_limit: pair.song_limit,
+    wanted_at: due,
+  }
+
+  permit = permits.issue(@lab, @ledger, request, now)
+  @record(:offered(Offer { trial: number, due, at: now, day: permit.day }))
+  permit
+}
+
+// Songs can be less than `max_lateness` apart, so being on time isn't enough to rule out a burst.
+fn Scheduler.is_overtaken(self, debt: Debt, now: Moment) -> Bool {
+  @ledger.owed.any(
+    (_, other) => other.trial.partner == debt.trial.partner and debt.due < other.due <= now
+  )
+}
+
+fn Scheduler.miss(edit self, debt: Debt, reason: Reason) {
+  @record(:missed(Miss { trial: debt.trial.number, reason }))
+}
+
 // Call this once for each Permit, even if its player was never started.
 pub fn Scheduler.finish(edit self, ending: Ending) { @record(:ended(ending)) }
+
+pub fn is_overdue(debt: Debt, now: Moment) -> Bool { now > debt.due + max_lateness }
+
+// Closes the books on the last run. Its players died with it, and nobody knows how far they got.
+pub fn Scheduler.recover(edit self, now: Moment) {
+  for bird, playback in copy @ledger.playing {
+    @finish(Ending { bird, outcome: :interrupted, began: playback.at, length: 0s })
+  }
+
+  for debt in @ledger.owed.values() {
+    if is_overdue(debt, now) {
+      @miss(debt, :daemon_down)
+    } else if now < debt.due - debt.trial.delay {
+      // By this clock, the leader hasn't heard the song yet.
+      @miss(debt, :clock_changed)
+    }
+  }
+}

@@ -76,3 +76,90 @@ test "a permit is only good for a second, and on its own day" {
   midnight = noon() + 12h
   expect not scheduler.peck("blue", midnight - 1ms).allows_start(scheduler.lab, midnight)
 }
+
+// Returns the songs that start for the partner at this moment.
+fn Scheduler.follow(edit self, at: Moment) -> List<Text> {
+  @serve_partners(at).map(permit => permit.song)
+}
+
+fn Scheduler.end_partner(edit self, began: Moment) {
+  @finish(Ending { bird: "red", outcome: :played, began, length: 2s })
+}
+
+fn Scheduler.misses(edit self) -> List<Reason> {
+  @take_events().filter_map(event => if event is :missed(miss) { miss.reason } else { none })
+}
+
+test "the partner gets the same songs with the same spacing" {
+  var scheduler = fresh()
+  for later in [0s, 17s] { _ = scheduler.lead(noon() + later) }
+  expect scheduler.next_due(noon() + 20s) == noon() + 60s
+  expect scheduler.follow(noon() + 60s - 1us).is_empty()
+  expect scheduler.follow(noon() + 60s) == ["a.wav"]
+  scheduler.end_partner(noon() + 60s)
+  expect scheduler.next_due(noon() + 62s) == noon() + 77s
+  expect scheduler.follow(noon() + 78s) == ["b.wav"]
+  expect scheduler.misses().is_empty() and scheduler.next_due(noon() + 78s) is none
+}
+
+test "a song that's over a second late is missed, and the next keeps its own time" {
+  var scheduler = fresh()
+  for later in [0s, 17s] { _ = scheduler.lead(noon() + later) }
+  expect scheduler.follow(noon() + 61s + 1us).is_empty() and scheduler.misses() == [:late]
+  expect scheduler.follow(noon() + 77s) == ["b.wav"]
+}
+
+test "of several short songs that are all due, only the last is played" {
+  var scheduler = fresh(Pair { ..samples.pair(), pause: 0s })
+  for later in [0ms, 200ms, 400ms] { _ = scheduler.lead(noon() + later, length: 100ms) }
+  expect scheduler.follow(noon() + 60.5s) == ["a.wav"] and scheduler.misses() == [:late, :late]
+}
+
+test "a song waits for the partner's last one, but only for a second" {
+  var scheduler = fresh()
+  for later in [0s, 3s, 6s] { _ = scheduler.lead(noon() + later) }
+  expect scheduler.follow(noon() + 60s) == ["a.wav"] and scheduler.follow(noon() + 63s).is_empty()
+  scheduler.end_partner(noon() + 61s)
+  expect scheduler.follow(noon() + 63.5s) == ["b.wav"]
+  expect scheduler.follow(noon() + 67.1s).is_empty() and scheduler.misses() == [:busy]
+}
+
+test "the partner's own allowance and rest hours come before what it's owed" {
+  var pair = samples.pair()
+  pair.partner.daily_allowance = 0
+  var scheduler = fresh(pair)
+  _ = scheduler.lead(noon())
+  expect scheduler.follow(noon() + 1m).is_empty() and scheduler.misses() == [:allowance_used]
+
+  scheduler = fresh()
+  dusk = noon() + 8h
+  _ = scheduler.lead(dusk - 30s)
+  expect scheduler.follow(dusk + 30s).is_empty() and scheduler.misses() == [:resting]
+  expect scheduler.follow(dusk + 11h).is_empty()
+}
+
+test "a new partner doesn't inherit the old one's songs" {
+  var before = fresh()
+  _ = before.lead(noon())
+  var pair = samples.pair()
+  pair.partner.name = "green"
+  var scheduler = Scheduler.new(lab_with(pair), before.ledger)
+  expect scheduler.follow(noon() + 1m).is_empty() and scheduler.misses() == [:reconfigured]
+}
+
+test "a restart keeps the songs that are still to come, and drops the rest" {
+  var scheduler = fresh()
+  for later in [0s, 30s] { _ = scheduler.lead(noon() + later) }
+  _ = scheduler.peck("blue", noon() + 40s)
+  scheduler.recover(noon() + 70s)
+  expect scheduler.misses() == [:daemon_down] and scheduler.ledger.playing.is_empty()
+  expect scheduler.follow(noon() + 90s) == ["b.wav"] and scheduler.ledger.owed.is_empty()
+  expect scheduler.lead(noon() + 2m) fails :allowance_used
+}
+
+test "a restart drops a song that's dated in the future" {
+  var scheduler = fresh()
+  _ = scheduler.lead(noon() + 24h * 3650)
+  scheduler.recover(noon())
+  expect scheduler.misses() == [:clock_changed]
+}
