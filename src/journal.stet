@@ -1,0 +1,77 @@
+// The file of everything that has happened. Each line is one batch of events: a CRC-32 in hex, a
+// space, and the JSON list that it covers. A batch is synced before the next is written, so a crash
+// can damage only the last line, and no song was started on the strength of that one.
+import crc
+import io
+import json
+import streams
+import system
+import ./events { Event }
+import ./ledger { Impossible }
+
+pub unique type Journal { file: io.Appender }
+
+pub data Damaged { line: Int }
+
+pub Damaged is Shown {
+  fn text(self) -> LogLine {
+    "line {@line} of the journal is damaged, or is from a newer version"
+  }
+}
+
+// Passes each saved event to `replay`, and returns the journal ready for more. It stays locked
+// until it's dropped, so this fails with `busy` if another daemon is using the folder.
+pub fn open(folder: Path, replay: fn(Event) fails Impossible) -> Journal {
+  io.make_folders(folder)
+  var file = io.open_appender("{folder}/journal", wait: 0s)
+  end = read_batches(file.file, replay)
+  if end < file.size {
+    Log.line("dropping an unfinished line of {file.size - end} bytes from the end of the journal")
+    file.cut_to(end)
+  }
+
+  // The last run may have been killed between a write and its sync.
+  file.sync()
+  Journal { file }
+}
+
+// Passes each saved event to `handle`. It takes no lock, so it works beside a running daemon.
+pub fn read(folder: Path, handle: fn(Event) fails Impossible) {
+  _ = read_batches(io.open("{folder}/journal"), handle)
+}
+
+// Saves all of the events or none. They survive a power cut once this has returned.
+pub fn Journal.append(edit self, batch: [Event]) {
+  claim if succeeds and not batch.is_empty() { io.Appender.sync returned _ }
+  claim before io.Appender.sync(_) { io.Appender.add returned _ }
+
+  if batch.is_empty() { return }
+  text = json.encode(copy batch)
+  @file.add("{checksum(text)} {text}\n")
+  @file.sync()
+}
+
+fn checksum(text: [u8]) -> Text { Int(crc.crc32(0, text)).hex(8) }
+
+// Returns where the last whole batch ends.
+fn read_batches(file: io.File, handle: fn(Event) fails Impossible) -> Size {
+  var lines = streams.LineReader.new(system.no_limit), end: Size = 0
+  while file.next_line(edit lines) {
+    damaged = Damaged { line: lines.number }
+
+    // A reader may have caught up with a write that's in progress.
+    if not lines.line_with_ending().ends_with("\n") { break }
+    if lines.line().cut(' ') is (sum, some(text)) and sum == checksum(text).bytes {
+      batch = json.decode_saved<List<Event>>(text) catch _ { fail damaged }
+      for event in batch {
+        handle(event) catch Impossible(_) { fail damaged }
+      }
+
+      end = lines.at
+    } else if file.next_line(edit lines) {
+      fail damaged
+    }
+  }
+
+  end
+}

@@ -1,0 +1,64 @@
+import system { Disks, FakeDisk, FakeLog }
+import ./ledger { Ledger }
+import ./samples { earned, ended, noon }
+
+with Fs, Disk, Disks, FileInfo, FileControl = FakeDisk.new(), Log = FakeLog.new()
+
+fn history() -> List<Event> {
+  [earned(1, noon()), ended("blue", :played, noon()), earned(2, noon() + 1m)]
+}
+
+// Opens the journal and appends a batch, as a run of the daemon does.
+fn append(batch: [Event]) {
+  var ledger = Ledger.new()
+  var journal = open("state", event => ledger.apply(event))
+  journal.append(batch)
+}
+
+fn saved() -> List<Event> {
+  var found = List<Event>()
+  read("state", event => found.push(event))
+  found
+}
+
+test "events outlast a power cut" (lost: u8) {
+  append(history()[..1])
+  append(history()[1..])
+  Disk.restart(Int(lost))
+  expect saved() == history()
+}
+
+test "a batch that was cut anywhere is dropped whole, and the next run carries on" {
+  append(history()[..1])
+  whole = Fs.files["state/journal"].size
+  append(history()[1..])
+  size = Fs.files["state/journal"].size
+  cut = each(whole..size)
+  Fs.files["state/journal"].truncate(cut)
+  expect saved() == history()[..1]
+  append(history()[1..])
+  expect saved() == history()
+}
+
+test "damage before the last line is refused, and the file is left alone" {
+  append(history()[..1])
+  append(history()[1..])
+  edited = Fs.files["state/journal"].replace("blue", "grey")
+  Fs.files["state/journal"] = edited
+  expect append([]) fails Damaged { line: 1 }
+  expect Fs.files["state/journal"] == edited
+}
+
+test "a whole line is never dropped, even if it makes no sense" {
+  text = each(`[{"event":"sang"}]`, json.encode(history()[1..]))
+  append([])
+  Fs.files["state/journal"] = copy "{checksum(text)} {text}\n".bytes
+  expect append([]) fails Damaged { line: 1 }
+}
+
+test "only one daemon can have the journal, but it can be read meanwhile" {
+  var journal = open("state", _ => {})
+  journal.append(history())
+  expect append([]) fails io.Error { reason: :busy, .. }
+  expect saved() == history()
+}
