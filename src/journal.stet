@@ -11,6 +11,7 @@ import ./ledger { Impossible }
 
 pub unique type Journal { file: io.Appender }
 
+pub data InUse {}
 pub data Damaged { line: Int }
 
 pub Damaged is Shown {
@@ -20,10 +21,13 @@ pub Damaged is Shown {
 }
 
 // Passes each saved event to `replay`, and returns the journal ready for more. It stays locked
-// until it's dropped, so this fails with `busy` if another daemon is using the folder.
+// until it's dropped, so this fails with InUse if another daemon is using the folder.
 pub fn open(folder: Path, replay: fn(Event) fails Impossible) -> Journal {
   io.make_folders(folder)
-  var file = io.open_appender("{folder}/journal", wait: 0s)
+  var file = io.open_appender("{folder}/journal", wait: 0s) catch io.Error { reason: :busy, .. } {
+    fail InUse {}
+  }
+
   end = read_batches(file.file, replay)
   if end < file.size {
     Log.line("dropping an unfinished line of {file.size - end} bytes from the end of the journal")

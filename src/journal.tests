@@ -59,6 +59,6 @@ test "a whole line is never dropped, even if it makes no sense" {
 test "only one daemon can have the journal, but it can be read meanwhile" {
   var journal = open("state", _ => {})
   journal.append(history())
-  expect append([]) fails io.Error { reason: :busy, .. }
+  expect append([]) fails InUse {}
   expect saved() == history()
 }

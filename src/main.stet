@@ -2,21 +2,64 @@
 import cli
 import io
 import system
-import ./lab
+import ./daemon
+import ./journal
+import ./key_socket
+import ./lab { Name }
 
 // Plays tutor songs when a bird pecks a key, and the same songs later to its partner.
 type Subcommand =
+  | run(Run)      // run the daemon until it's signaled
+  | peck(Peck)    // send the daemon a key press, and print its reply
   | check(Check)  // check a config file
+
+data Run {
+  config: cli.File,     // the pairs, and each bird's limits
+  state: cli.File,      // where to keep the journal
+  socket: cli.File,     // where to listen for key presses
+  player: cli.Setting,  // is run as PROGRAM SPEAKER SONG
+}
+
+data Peck {
+  bird: Name,        // the bird that pecked
+  socket: cli.File,  // where the daemon listens
+}
 
 data Check {
   config: cli.File,  // the pairs, and each bird's limits
 }
 
 Subcommand is cli.Cli
+
+Run is cli.Cli {
+  config as "--config FILE"
+  state as "--state FOLDER"
+  socket as "--socket PATH"
+  player as "--player PROGRAM"
+}
+
+Peck is cli.Cli { bird as "BIRD", socket as "--socket PATH" }
 Check is cli.Cli { config as "--config FILE" }
 
 fn complain(exit_code: u8, message: Str) -> u8 {
   io.report(exit_code, "playbacks: {system.unquoted_line(message)}")
+}
+
+fn run_daemon(options: Run) -> u8 {
+  Run { config, state, socket, player } = options
+  loaded = lab.load(config.path()) catch e { return complain(2, "{config.text()}: {e.reason}") }
+  daemon.run(loaded, state.path(), socket.path(), player.setting()) catch e {
+    if e is journal.InUse(_) { return complain(1, "another daemon is using {state.text()}") }
+    return complain(1, "{e}")
+  }
+
+  0
+}
+
+fn send_peck(options: Peck) -> u8 {
+  reply = key_socket.peck(options.socket.path(), options.bird) catch e { return complain(1, "{e}") }
+  Console.print(reply else return complain(1, "the daemon hung up without a reply"))
+  0
 }
 
 fn check_config(options: Check) -> u8 {
@@ -31,6 +74,8 @@ fn check_config(options: Check) -> u8 {
 fn main() -> u8 {
   subcommand = cli.read<Subcommand>("playbacks") catch e { return cli.report(e) }
   match subcommand {
+    :run(options) => run_daemon(options)
+    :peck(options) => send_peck(options)
     :check(options) => check_config(options)
   }
 }

@@ -1,13 +1,33 @@
 // These tests run the real main on a simulated machine, whose clock starts on 2027-03-01 just after
 // 09:00 UTC.
-import server/scenarios { CommandResult, run_command, write_file }
+import exec { Script }
+import server/scenarios {
+  CommandResult, HostProcess, becomes_true, run_command, start_command, wait, write_file,
+}
+import sim
+import tasks
 import ./samples
 
 with scenarios
 
+const run_daemon_command = "run --config lab.json --state state --socket keys.sock --player play"
+
+// Each song takes two seconds.
 fn with_lab(scene: fn()) {
+  Exec.register("play", Script { steps: [:sleep(2s)] })
   scenarios.run(main, autostart: false, files: [("lab.json", samples.config)], scene)
 }
+
+fn start_daemon() -> HostProcess {
+  process = start_command(run_daemon_command)
+  expect becomes_true(5s, () => process.stderr().contains("listening"))
+  process
+}
+
+fn peck(bird: Str = "blue") -> Text { run_command("peck --socket keys.sock {bird}").stdout.trim() }
+
+// Returns each player that was started, as in "box1 a.wav".
+fn played() -> List<Text> { Exec.calls.map(words => words[1..].join(" ")) }
 
 test "check accepts a good config, and says what's wrong with a bad one" {
   with_lab(() => {
@@ -21,5 +41,55 @@ test "check accepts a good config, and says what's wrong with a bad one" {
 
     expect run_command("check --config other.json")
       == CommandResult { exit_code: 2, stderr: "playbacks: other.json: no such file or folder\n" }
+  })
+}
+
+test "a peck earns a song, and the partner gets it a minute later" {
+  with_lab(() => {
+    _ = start_daemon()
+    expect peck() == "earned" and peck() == "refused busy"
+    expect peck("red") == "refused not_a_leader" and peck("green") == "refused unknown_bird"
+    wait(10s)
+    expect peck() == "earned"
+    wait(49s)
+    expect played() == ["box1 a.wav", "box1 b.wav"]
+    wait(2s)
+    expect played()[2..] == ["box2 a.wav"]
+    wait(8s)
+    expect played().size == 3
+    wait(2s)
+    expect played()[3..] == ["box2 b.wav"]
+  })
+}
+
+test "of pecks that arrive together, one earns a song" {
+  with_lab(() => {
+    _ = start_daemon()
+    sim.set_max_delay(20ms)  // With longer pauses, the pecks wouldn't be during one song.
+    replies = simulate(only: [], () => tasks.map_index(3, _ => peck()))
+    expect played().size == 1
+    expect replies.sorted() == ["earned", "refused busy", "refused busy"]
+  })
+}
+
+test "a second daemon is refused, and the first carries on" {
+  with_lab(() => {
+    _ = start_daemon()
+    expect run_command(run_daemon_command)
+      == CommandResult { exit_code: 1, stderr: "playbacks: another daemon is using state\n" }
+    expect peck() == "earned"
+  })
+}
+
+test "SIGTERM stops the song, which the partner then isn't owed" {
+  with_lab(() => {
+    process = start_daemon()
+    expect peck() == "earned"
+    process.signal(:term)
+    expect process.wait_for_exit(500ms) == 0
+    expect run_command("peck --socket keys.sock blue").exit_code == 1
+    _ = start_daemon()
+    wait(2m)
+    expect played() == ["box1 a.wav"]
   })
 }

@@ -67,3 +67,8 @@ pub fn issue(lab: Lab, ledger: Ledger, request: Request, now: Moment) -> Permit 
 pub fn Permit.allows_start(self, lab: Lab, now: Moment) -> Bool {
   @issued <= now <= @start_by and lab.day(now) == @day
 }
+
+// Once this is false, the player has to be killed.
+pub fn Permit.allows_playing(self, now: Moment) -> Bool {
+  @issued <= now <= @silent_by - time_to_silence
+}

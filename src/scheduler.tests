@@ -1,4 +1,3 @@
-import time
 import tzdata
 import ./events { Outcome }
 import ./samples { lab_with, moment, noon }

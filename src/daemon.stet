@@ -1,0 +1,90 @@
+// The event loop. Each round decides what to do, saves that, and only then starts any players.
+import sockets
+import system
+import tasks
+import ./clocks
+import ./journal { Journal }
+import ./key_socket { KeySocket }
+import ./lab { Lab }
+import ./ledger { Ledger }
+import ./players { Players }
+import ./scheduler { Scheduler }
+
+// A sleep doesn't notice that the machine was suspended, so none is longer than this.
+const max_sleep = 1s
+
+unique type Daemon { scheduler: Scheduler, journal: Journal, keys: KeySocket, players: Players }
+
+// Runs until it's told to stop. If the journal can't be written it fails, which kills the players,
+// since a song that isn't counted could take a bird past its allowance.
+pub fn run(take lab: Lab, state: Path, socket: Path, program: Setting) {
+  var ledger = Ledger.new()
+  saved = journal.open(state, event => ledger.apply(event))
+  var daemon = Daemon {
+    scheduler: Scheduler.new(lab, ledger),
+    journal: saved,
+    keys: key_socket.listen(socket),
+    players: Players.new(),
+  }
+
+  sockets.receive_signals([:term, :int, :hup], signals => {
+    daemon.scheduler.recover(Clock.now())
+    Log.line("listening for pecks")
+    loop {
+      now = daemon.catch_up()
+      daemon.play_round(program, now)
+      if daemon.wait(signals, now) is :stop { break }
+    }
+
+    daemon.players.stop_all()
+    _ = daemon.catch_up()
+    daemon.save()
+  })
+}
+
+fn Daemon.play_round(edit self, program: Setting, now: Moment) {
+  var to_play = @scheduler.serve_partners(now)
+  for peck in @keys.take_pecks() {
+    permit = @scheduler.peck(peck.bird, now) catch reason {
+      @keys.reply(peck, "refused {reason.name}")
+      continue
+    }
+
+    to_play.push(permit)
+    @keys.reply(peck, "earned")  // Nothing is sent until the next wait, which is after the save.
+  }
+
+  @save()
+  for permit in take to_play { @players.start(program, @scheduler.lab, permit) }
+}
+
+// Tells the scheduler what has happened since the last round, and returns the time.
+fn Daemon.catch_up(edit self) -> Moment {
+  now = clocks.read()
+  for ending in @players.take_endings(now) { @scheduler.finish(ending) }
+  now.wall
+}
+
+fn Daemon.save(edit self) {
+  batch = @scheduler.take_events()
+  if batch.is_empty() { return }
+  edit saved = @journal
+  @players.watch_during(() => saved.append(batch))
+}
+
+type Next = carry_on | stop
+
+// Waits for a peck, a player's end, a signal or the next song that's due. That includes one that
+// came due while the last round was being saved.
+fn Daemon.wait(edit self, signals: sockets.SignalQueue, last_round: Moment) -> Next {
+  due = @scheduler.next_due(last_round)
+  patience = if due is some(moment) { min(moment - Clock.now(), max_sleep) } else { max_sleep }
+  edit keys = @keys
+  (_, signal) = tasks.cancel_when_with(
+    edit @players,
+    () => tasks.race(() => keys.wait(), () => signals.next(wait: max(patience, 0s))),
+    (edit players) => players.watch_for_ending(),
+  )
+
+  if signal is none { :carry_on } else { :stop }
+}

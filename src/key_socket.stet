@@ -1,0 +1,82 @@
+// The Unix socket that key presses arrive on. A client sends a bird's name on a line for each
+// peck, and gets a line back for each. It may stay connected, and it needn't read the replies.
+import conns { Conns }
+import net
+import streams { LineReader }
+import tasks
+
+const max_line_bytes = 4096
+
+const limits = conns.Limits {
+  max_unsent_bytes: 1 << 20,
+  max_connections: 512,
+  idle_timeout: forever,
+  write_timeout: forever,
+}
+
+pub unique type KeySocket {
+  listener: net.Conn,
+  clients: Conns<Int>,
+  lines: Map<Int, LineReader> = Map(),
+  accepted: Int = 0,
+  done_sending: List<Int> = [],  // These are closed once their last pecks have been answered.
+}
+
+pub data Peck { client: Int, bird: Text }
+
+pub fn listen(path: Path) -> KeySocket {
+  KeySocket { listener: net.listen_at(path), clients: Conns<Int>.new(limits) }
+}
+
+// Sends the replies, and waits until something arrives or the task is canceled.
+pub fn KeySocket.wait(edit self) {
+  for client in replace(edit @done_sending, []) { @clients.close(client) }
+  @clients.wait_and_accept([@listener.id()])
+}
+
+// A line that's never finished isn't a peck, since it may be the start of another bird's name.
+pub fn KeySocket.take_pecks(edit self) -> List<Peck> {
+  var pecks = List<Peck>()
+  while @clients.next() is some(event) {
+    match take event {
+      :accepted(connection, _) => {
+        @accepted += 1
+        _ = @clients.add(@accepted, connection)
+      }
+      :data(client, bytes) => pecks.append(@pecks_in(client, bytes))
+      :read_closed(client) => @done_sending.push(client)
+      :closed(client, _) => _ = @lines.swap_remove(client)
+      :writable(_) => {}
+    }
+  }
+
+  pecks
+}
+
+fn KeySocket.pecks_in(edit self, client: Int, take bytes: List<u8>) -> List<Peck> {
+  var pecks = List<Peck>()
+  edit lines = @lines.get_or_insert_by(client, () => LineReader.new(max_line_bytes))
+  loop {
+    has_line = lines.next_from_buffer(edit bytes, false) catch _ {
+      pecks.push(Peck { client, bird: "" })  // An overlong line is answered as naming no bird.
+      continue
+    }
+
+    if not has_line { return pecks }
+    pecks.push(Peck { client, bird: lines.line().utf8_lossy() })
+  }
+}
+
+// The reply is dropped if the client has gone, or has let too many pile up.
+pub fn KeySocket.reply(edit self, peck: Peck, answer: Str) {
+  _ = @clients.send(peck.client, "{answer}\n")
+}
+
+// Sends one peck as a key would, and returns the reply.
+pub fn peck(path: Path, bird: Str) -> Text? {
+  connection = net.connect_at(path)
+  connection.add("{bird}\n")
+  var lines = LineReader.new(max_line_bytes)
+  has_reply = tasks.limit_waits(10s, () => connection.next_line(edit lines))
+  if has_reply { lines.line().utf8_lossy() } else { none }
+}

@@ -1,0 +1,111 @@
+// The player processes: at most one for each bird, each with a time limit.
+import children { Children }
+import exec { any_argument }
+import system
+import tasks
+import ./clocks { Reading }
+import ./events { Ending, Outcome }
+import ./lab { Lab }
+import ./permits { Permit }
+
+// Timeouts don't notice that the clock was set or the machine slept, so running players are also
+// compared with their permits this often.
+const check_interval = 100ms
+
+pub type Players {
+  processes: Children<Text>,
+  running: Map<Text, Running> = Map(),  // by bird
+  finished: List<Finished> = [],
+}
+
+// `started` is an uptime, so that setting the clock can't change a song's length.
+type Running { permit: Permit, started: Duration }
+type Finished { bird: Text, outcome: Outcome, started: Duration, length: Duration }
+
+pub fn Players.new() -> Players { Players { processes: Children<Text>.new(0) } }
+
+// Runs `PROGRAM SPEAKER SONG`, unless the permit has run out. Either way, an Ending follows.
+pub fn Players.start(edit self, program: Setting, lab: Lab, take permit: Permit) {
+  claim before exec.start(_, _) { last Permit.allows_start returned true }
+
+  bird = copy permit.bird.name
+  now = clocks.read()
+  if not permit.allows_start(lab, now.wall) {
+    Log.line("no song for {bird}: its time passed while it was being saved")
+    @finished.push(Finished { bird, outcome: :not_started, started: now.uptime, length: 0s })
+    return
+  }
+
+  // In a tree, whatever the player starts is killed with it, even if the daemon is killed first.
+  options = exec.Start { error: :inherit, group: :tree(0s) }
+  command: Command = "{program} {any_argument(permit.bird.speaker)} {any_argument(permit.song)}"
+  started = exec.start(command, options)
+  time_left = permit.song_limit - (clocks.read().uptime - now.uptime)
+  if not @processes.add(bird, started, time_left) { panic("a busy bird gets no permit") }
+  @running[bird] = Running { permit, started: now.uptime }
+}
+
+// Returns the players that have ended since the last call, dated by the clock as it is `now`.
+pub fn Players.take_endings(edit self, now: Reading) -> List<Ending> {
+  replace(edit @finished, []).map(each => Ending {
+    bird: each.bird,
+    outcome: each.outcome,
+    began: now.wall - (now.uptime - each.started),
+    length: each.length,
+  })
+}
+
+// Enforces the time limits until there's an ending to take, or the task is canceled.
+pub fn Players.watch_for_ending(edit self) {
+  while @finished.is_empty() and not tasks.is_canceled() { @watch_briefly() }
+}
+
+// Enforces the time limits while `work` waits, as it may for a slow disk.
+pub fn Players.watch_during<E>(edit self, work: fn() fails E) {
+  tasks.cancel_when_with(edit self, work, (edit players) => {
+    while not tasks.is_canceled() { players.watch_briefly() }
+  })
+}
+
+// Kills the players and waits until they're gone. Their endings can then be taken.
+pub fn Players.stop_all(edit self) {
+  for bird, _ in @running { @processes.stop(bird) }
+  while not @running.is_empty() { @watch_briefly() }
+}
+
+fn Players.watch_briefly(edit self) {
+  patience = if @running.is_empty() { forever } else { check_interval }
+  tasks.limit_waits(patience, () => @processes.wait())
+  now = clocks.read()
+  while @processes.next() is some(event) {
+    :exited(bird, result) = event else continue
+    started = (@running.swap_remove(bird) else panic("every process is in `running`")).started
+    outcome = outcome_of(bird, result)
+    length = if outcome is :not_started { 0s } else { now.uptime - started }
+    @finished.push(Finished { bird, outcome, started, length })
+  }
+
+  for bird, running in @running {
+    if not running.permit.allows_playing(now.wall) { @processes.stop(bird) }
+  }
+}
+
+// Also logs why, unless the song played.
+fn outcome_of(bird: Str, result: exec.RunResult) -> Outcome {
+  (outcome, problem): (Outcome, LogLine) = match result.status {
+    :exited(0) if result.complete => return :played
+    :exited(0) => (:failed, "left a process behind, which was killed")
+    :exited(code) => (:failed, "exited with {code}")
+    :killed(signal) => (:failed, "was killed by signal {signal}")
+    :needs_terminal | :too_large => (:failed, "was stopped for how it used its streams")
+    :timed_out => (:timed_out, "reached the song limit")
+    :canceled => (:interrupted, "was stopped")
+    :not_runnable => (:not_started, "isn't a program")
+    // After these, the player may have run for a moment.
+    :failed(cause) if cause is :busy | :canceled | :other => (:failed, "failed to start: {cause}")
+    :failed(cause) => (:not_started, "didn't start: {cause}")
+  }
+
+  Log.line("the player for {bird} {problem}")
+  outcome
+}

@@ -1,0 +1,77 @@
+import exec { FakeExec, FakeStreams, Script, Scripts }
+import net
+import sim
+import system { FakeLog }
+import unix { FakeProcess, Process }
+import ./ledger { Ledger }
+import ./permits { Request }
+import ./samples
+
+with Exec, Scripts = FakeExec.new(),
+  Net = FakeStreams.new(),
+  Log = FakeLog.new(),
+  Process = FakeProcess.new()
+
+const time_to_die = 1ms  // This is how long a fake process takes to end once it's killed.
+
+// Starts a song with a limit of 5 seconds, this long after its permit was issued.
+fn started(script: Script, after: Duration = 0s) -> Players {
+  sim.set_max_delay(0ms)  // The tests expect exact lengths.
+  Exec.register("play", script)
+  var pair = samples.pair()
+  pair.leader.rest = []
+  lab = samples.lab_with(pair)
+  request = Request {
+    bird: pair.leader,
+    song: "a song.wav",
+    song_limit: 5s,
+    wanted_at: Clock.now(),
+  }
+
+  permit = permits.issue(lab, Ledger.new(), request, Clock.now())
+  _ = tasks.sleep(after)
+  var players = Players.new()
+  players.start("play", lab, permit)
+  players
+}
+
+fn Players.ending(edit self) -> (Outcome, Duration) {
+  @watch_for_ending()
+  [ending] = @take_endings(clocks.read()) else panic("there's one player")
+  (ending.outcome, ending.length)
+}
+
+fn ending_of(script: Script) -> (Outcome, Duration) {
+  var players = started(script)
+  players.ending()
+}
+
+test "a player gets the speaker and the song, and is timed" {
+  expect ending_of(Script { steps: [:sleep(2s)] }) == (:played, 2s)
+  expect Exec.calls == [["play", "box1", "a song.wav"]]
+}
+
+test "a player that fails, hangs or can't be run hasn't played" {
+  expect ending_of(Script { code: 1, steps: [:sleep(1s)] }) == (:failed, 1s)
+  expect ending_of(Script { steps: [:sleep(1h)], ignores_signals: true })
+    == (:timed_out, 5s + time_to_die)
+  expect ending_of(Script { runnable: false }) == (:not_started, 0s)
+}
+
+test "a permit that has run out starts nothing" {
+  var players = started(Script {}, after: 1001ms)
+  expect players.ending() == (:not_started, 0s) and Exec.calls.is_empty()
+}
+
+test "the limit is enforced while other work waits" {
+  var players = started(Script { steps: [:sleep(1h)] })
+  players.watch_during(() => _ = tasks.sleep(1m))
+  expect players.ending() == (:timed_out, 5s + time_to_die)
+}
+
+test "a player that's stopped is interrupted" {
+  var players = started(Script { steps: [:sleep(2s)], ignores_signals: true })
+  _ = tasks.sleep(1s)
+  players.stop_all()
+  expect players.ending() == (:interrupted, 1s)
+}
