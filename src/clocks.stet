@@ -14,4 +14,11 @@ pub fn read() -> Reading {
   }
 }
 
+// Returns how far the wall clock was set between the two readings, if it was. Small steps can't be
+// told from the error in a reading.
+pub fn Reading.step_since(self, earlier: Reading) -> Duration? {
+  step = (@wall - earlier.wall) - (@uptime - earlier.uptime)
+  if step.abs() >= 50ms { step } else { none }
+}
+
 fn uptime() -> Duration { Process.read_clock(:since_boot) / 1000 * 1us }

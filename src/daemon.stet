@@ -2,7 +2,8 @@
 import sockets
 import system
 import tasks
-import ./clocks
+import ./clocks { Reading }
+import ./events { ClockStep }
 import ./journal { Journal }
 import ./key_socket { KeySocket }
 import ./lab { Lab }
@@ -13,7 +14,13 @@ import ./scheduler { Scheduler }
 // A sleep doesn't notice that the machine was suspended, so none is longer than this.
 const max_sleep = 1s
 
-unique type Daemon { scheduler: Scheduler, journal: Journal, keys: KeySocket, players: Players }
+unique type Daemon {
+  scheduler: Scheduler,
+  journal: Journal,
+  keys: KeySocket,
+  players: Players,
+  last_reading: Reading,
+}
 
 // Runs until it's told to stop. If the journal can't be written it fails, which kills the players,
 // since a song that isn't counted could take a bird past its allowance.
@@ -25,10 +32,11 @@ pub fn run(take lab: Lab, state: Path, socket: Path, program: Setting) {
     journal: saved,
     keys: key_socket.listen(socket),
     players: Players.new(),
+    last_reading: clocks.read(),
   }
 
   sockets.receive_signals([:term, :int, :hup], signals => {
-    daemon.scheduler.recover(Clock.now())
+    daemon.scheduler.recover(daemon.last_reading.wall)
     Log.line("listening for pecks")
     loop {
       now = daemon.catch_up()
@@ -61,6 +69,12 @@ fn Daemon.play_round(edit self, program: Setting, now: Moment) {
 // Tells the scheduler what has happened since the last round, and returns the time.
 fn Daemon.catch_up(edit self) -> Moment {
   now = clocks.read()
+  if now.step_since(@last_reading) is some(by) {
+    Log.line("the clock was set by {by}")
+    @scheduler.follow_clock(ClockStep { by, to: now.wall })
+  }
+
+  @last_reading = now
   for ending in @players.take_endings(now) { @scheduler.finish(ending) }
   now.wall
 }

@@ -3,10 +3,11 @@ import json { Json }
 import time
 
 pub type Event =
-  | earned(Trial)   // A peck earned a song, and the leader's player is about to start.
-  | offered(Offer)  // The partner's player is about to start.
-  | ended(Ending)   // A player has ended, or didn't start after all.
-  | missed(Miss)    // The partner will never get a song that it was owed.
+  | earned(Trial)         // A peck earned a song, and the leader's player is about to start.
+  | offered(Offer)        // The partner's player is about to start.
+  | ended(Ending)         // A player has ended, or didn't start after all.
+  | missed(Miss)          // The partner will never get a song that it was owed.
+  | clock_set(ClockStep)  // The wall clock jumped, so the times of owed songs move with it.
 
 pub Event is Json {
   tag = :member("event")
@@ -29,6 +30,7 @@ pub data Trial {
 pub data Offer { trial: Int, due: Moment, at: Moment, day: time.Date }
 pub data Ending { bird: Text, outcome: Outcome, began: Moment, length: time.Seconds }
 pub data Miss { trial: Int, reason: Reason }
+pub data ClockStep { by: time.Seconds, to: Moment }
 
 pub type Outcome =
   | played       // The player exited with 0 in time.

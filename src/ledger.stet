@@ -39,7 +39,10 @@ pub fn Ledger.apply(edit self, event: Event) {
 
   // A partner comes to be owed a song only when it has played to its end for the leader.
   claim every number, debt in @owed {
-    (old @owed).get(number) == debt or (old self).creates_debt(event, debt)
+    (old self).creates_debt(event, debt)
+      or ((old @owed).get(number) is some(was)
+        and debt.trial == was.trial
+        and debt.due == if event is :clock_set(step) { was.due + step.by } else { was.due })
   }
 
   // And then it always is, until it's offered or recorded as missed.
@@ -58,6 +61,7 @@ pub fn Ledger.apply(edit self, event: Event) {
     :offered(offer) => @offer(offer)
     :ended(ending) => @end(ending)
     :missed(miss) => _ = @owed.swap_remove(miss.trial) else fail Impossible {}
+    :clock_set(step) => @shift(step.by)
   }
 }
 
@@ -115,4 +119,9 @@ fn Ledger.end(edit self, ending: Ending) {
   if ending.outcome is :played and role is :leader {
     @owed[trial.number] = Debt { trial, due: ending.began + trial.delay }
   }
+}
+
+fn Ledger.shift(edit self, by: Duration) {
+  for _, edit debt in @owed { debt.due += by }
+  for _, edit ended in @last_ended { ended += by }
 }

@@ -2,7 +2,8 @@
 // 09:00 UTC.
 import exec { Script }
 import server/scenarios {
-  CommandResult, HostProcess, becomes_true, run_command, start_command, wait, write_file,
+  CommandResult, HostProcess, becomes_true, move_clock, run_command, start_command, wait,
+  write_file,
 }
 import sim
 import tasks
@@ -91,5 +92,30 @@ test "SIGTERM stops the song, which the partner then isn't owed" {
     _ = start_daemon()
     wait(2m)
     expect played() == ["box1 a.wav"]
+  })
+}
+
+test "setting the clock doesn't change the partner's delay" {
+  with_lab(() => {
+    _ = start_daemon()
+    expect peck() == "earned"
+    wait(10s)
+    move_clock(each(-1h, -5s, 30s, 1h))
+    wait(49s)
+    expect played().size == 1
+    wait(2s)
+    expect played() == ["box1 a.wav", "box2 a.wav"]
+  })
+}
+
+test "a song stops when the clock jumps into the rest hours" {
+  with_lab(() => {
+    process = start_daemon()
+    expect peck() == "earned"
+    move_clock(each(-3h, 12h))
+    wait(200ms)
+    expect process.stderr().contains("the player for blue was stopped")
+    wait(1s)
+    expect peck() == "refused resting"
   })
 }

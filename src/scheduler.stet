@@ -1,13 +1,20 @@
 // Decides which songs play. It uses no ports: the caller passes in the time, saves the events, and
 // only then starts a player for each Permit.
-import ./events { Ending, Event, Miss, Offer, Reason, Trial }
+import ./events { ClockStep, Ending, Event, Miss, Offer, Reason, Trial }
 import ./lab { Lab, Pair }
 import ./ledger { Debt, Ledger }
 import ./permits { Permit, Request, max_lateness }
 
-pub type Scheduler { pub readonly lab: Lab, pub readonly ledger: Ledger, unsaved: List<Event> = [] }
+pub type Scheduler {
+  pub readonly lab: Lab,
+  pub readonly ledger: Ledger,
+  earlier_trials: Int,  // how many were earned before this run
+  unsaved: List<Event> = [],
+}
 
-pub fn Scheduler.new(take lab: Lab, take ledger: Ledger) -> Scheduler { Scheduler { lab, ledger } }
+pub fn Scheduler.new(take lab: Lab, take ledger: Ledger) -> Scheduler {
+  Scheduler { lab, earlier_trials: ledger.trials, ledger }
+}
 
 // Returns the events since the last call.
 pub fn Scheduler.take_events(edit self) -> List<Event> { replace(edit @unsaved, []) }
@@ -166,4 +173,15 @@ pub fn Scheduler.recover(edit self, now: Moment) {
       @miss(debt, :clock_changed)
     }
   }
+}
+
+// Keeps each owed song at its true delay when the wall clock jumps.
+pub fn Scheduler.follow_clock(edit self, step: ClockStep) {
+  // An earlier run may have had the clock from before the jump or the one from after it, as when a
+  // machine boots with the wrong time. So nobody knows when its songs are really due.
+  for debt in @ledger.owed.values() {
+    if debt.trial.number <= @earlier_trials { @miss(debt, :clock_changed) }
+  }
+
+  @record(:clock_set(step))
 }

@@ -162,3 +162,13 @@ test "a restart drops a song that's dated in the future" {
   scheduler.recover(noon())
   expect scheduler.misses() == [:clock_changed]
 }
+
+test "when the clock jumps, this run's songs move with it, and an earlier run's are dropped" {
+  var before = fresh()
+  _ = before.lead(noon())
+  var scheduler = Scheduler.new(before.lab, before.ledger)
+  _ = scheduler.lead(noon() + 10s)
+  scheduler.follow_clock(ClockStep { by: 1h, to: noon() + 1h + 20s })
+  expect scheduler.misses() == [:clock_changed]
+  expect scheduler.follow(noon() + 1h + 70s) == ["b.wav"]
+}
