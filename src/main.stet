@@ -3,15 +3,18 @@ import cli
 import io
 import system
 import ./daemon
+import ./history { History }
 import ./journal
 import ./key_socket
 import ./lab { Name }
+import ./report
 
 // Plays tutor songs when a bird pecks a key, and the same songs later to its partner.
 type Subcommand =
-  | run(Run)      // run the daemon until it's signaled
-  | peck(Peck)    // send the daemon a key press, and print its reply
-  | check(Check)  // check a config file
+  | run(Run)        // run the daemon until it's signaled
+  | peck(Peck)      // send the daemon a key press, and print its reply
+  | report(Report)  // say how closely each pair's listening matched
+  | check(Check)    // check a config file
 
 data Run {
   config: cli.File,     // the pairs, and each bird's limits
@@ -23,6 +26,10 @@ data Run {
 data Peck {
   bird: Name,        // the bird that pecked
   socket: cli.File,  // where the daemon listens
+}
+
+data Report {
+  state: cli.File,  // where the daemon keeps its journal
 }
 
 data Check {
@@ -39,6 +46,7 @@ Run is cli.Cli {
 }
 
 Peck is cli.Cli { bird as "BIRD", socket as "--socket PATH" }
+Report is cli.Cli { state as "--state FOLDER" }
 Check is cli.Cli { config as "--config FILE" }
 
 fn complain(exit_code: u8, message: Str) -> u8 {
@@ -62,6 +70,18 @@ fn send_peck(options: Peck) -> u8 {
   0
 }
 
+fn print_report(options: Report) -> u8 {
+  // The time comes first, so that a song which is played during a long read isn't called overdue.
+  now = Clock.now()
+  var history = History.new()
+  journal.read(options.state.path(), event => history.add(event)) catch e {
+    return complain(1, "{e}")
+  }
+
+  io.write_stdout(report.summary(history, now)) catch e { return complain(1, "{e}") }
+  0
+}
+
 fn check_config(options: Check) -> u8 {
   loaded = lab.load(options.config.path()) catch e {
     return complain(2, "{options.config.text()}: {e.reason}")
@@ -76,6 +96,7 @@ fn main() -> u8 {
   match subcommand {
     :run(options) => run_daemon(options)
     :peck(options) => send_peck(options)
+    :report(options) => print_report(options)
     :check(options) => check_config(options)
   }
 }

@@ -119,3 +119,31 @@ test "a song stops when the clock jumps into the rest hours" {
     expect peck() == "refused resting"
   })
 }
+
+// Returns the report's last row from `played` to `match`, and then its causes of mismatches.
+fn totals() -> Text {
+  output = run_command("report --state state").stdout
+  (_, some(rest)) = output.cut_text("\ntotal") else return output
+  lines = rest.lines()
+  ([lines[0].words().list()[..6].join(" ")] + lines[1..].map(line => "{line}")).join("; ")
+}
+
+test "the report follows a running daemon, and shows which player failed" {
+  with_lab(() => {
+    expect run_command("report --state state").exit_code == 1
+    Exec.register("play", Script { code: 1 }, ["box1", "b.wav"])
+    _ = start_daemon()
+    for _ in 0..3 {
+      expect peck() == "earned"
+      wait(10s)
+    }
+
+    expect totals() == "2 1 0 0 2 -"
+    wait(40s)
+    expect totals() == "2 1 1 0 1 100%"
+    Exec.register("play", Script { steps: [:sleep(1h)] }, ["box2"])
+    wait(1m)
+    expect totals() == "2 1 1 1 0 50%; missed: 1 player_timed_out"
+    expect played() == ["box1 a.wav", "box1 b.wav", "box1 a.wav", "box2 a.wav", "box2 a.wav"]
+  })
+}

@@ -1,0 +1,100 @@
+// How closely each pair's listening matched.
+import time
+import unicode
+import ./events { Ending }
+import ./history { History, Result, Song }
+
+// The totals for one pair, over a day or the whole experiment.
+type Tally {
+  matched: Int = 0,
+  pending: Int = 0,
+  mismatches: Map<Text, Int> = Map(),  // by cause
+  cut_short: Int = 0,                  // songs that the leader may have heard part of
+  leader_time: Duration = 0s,
+  partner_time: Duration = 0s,
+  worst_lateness: Duration? = none,
+  worst_spacing: Duration? = none,
+  last_lag: Duration? = none,  // how long after the leader's the last matched song began
+}
+
+type PairTallies { days: Map<time.Date, Tally> = Map(), total: Tally = Tally {} }
+
+fn Tally.add(edit self, song: Song, result: Result) {
+  match result {
+    :matched => @matched += 1
+    :mismatch(cause) => @mismatches.increment(cause)
+    :pending => @pending += 1
+    :not_owed => if song.leader?.outcome is some(:failed | :timed_out | :interrupted) {
+      @cut_short += 1
+    }
+  }
+
+  @leader_time += time_played(song.leader)
+  @partner_time += time_played(song.partner)
+  lateness = song.lateness() else return
+  @worst_lateness = max(lateness, @worst_lateness else lateness)
+
+  // The gaps between two songs differ for the two birds by as much as the songs' lags do.
+  lag = song.trial.delay + lateness
+  if @last_lag is some(last) {
+    @worst_spacing = max((lag - last).abs(), @worst_spacing else 0s)
+  }
+
+  @last_lag = lag
+}
+
+fn time_played(ending: Ending?) -> Duration {
+  if ending is some(ended) and ended.outcome is :played { ended.length } else { 0s }
+}
+
+const headings: List<Text> = [
+  "day", "played", "cut_short", "matched", "missed", "pending", "match", "leader_s", "partner_s",
+  "late_ms", "spacing_ms",
+]
+
+fn Tally.row(self, label: Text) -> List<Text> {
+  missed = @mismatches.values().sum()
+  settled = @matched + missed
+  [
+    label,
+    "{settled + @pending}",
+    "{@cut_short}",
+    "{@matched}",
+    "{missed}",
+    "{@pending}",
+    if settled == 0 { "-" } else { "{@matched * 100 / settled}%" },  // Only a full match is 100%.
+    @leader_time.float_seconds().to_fixed(1),
+    @partner_time.float_seconds().to_fixed(1),
+    milliseconds(@worst_lateness),
+    milliseconds(@worst_spacing),
+  ]
+}
+
+fn milliseconds(length: Duration?) -> Text {
+  if length is some(known) { "{known.ms()}" } else { "-" }
+}
+
+// Returns a table for each pair. A song is listed under the day on which its leader earned it.
+pub fn summary(history: History, now: Moment) -> Text {
+  var pairs = Map<Text, PairTallies>()
+  for song in history.songs {
+    trial = song.trial
+    result = history.result(song, now)
+    title = "{trial.pair}: {trial.leader} leads, {trial.partner} follows"
+    edit pair = pairs.get_or_insert(title, PairTallies {})
+    pair.days.get_or_insert(trial.day, Tally {}).add(song, result)
+    pair.total.add(song, result)
+  }
+
+  if pairs.is_empty() { return "No songs have been earned.\n" }
+  pairs.keys().sorted().map(title => "{title}\n{pairs[title].text()}").join("\n")
+}
+
+fn PairTallies.text(self) -> Text {
+  days = @days.keys().sorted().map(day => @days[day].row("{day}"))
+  alignments = headings.map(heading => if heading == "day" { unicode.Align.left } else { :right })
+  var text = unicode.format_table([headings] + days + [@total.row("total")], alignments)
+  causes = @total.mismatches.map((cause, count) => "{count} {cause}")
+  if not causes.is_empty() { text.add("missed: {causes.join(", ")}\n") }
+  text
+}

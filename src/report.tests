@@ -1,0 +1,60 @@
+import ./events { ClockStep, Event, Miss }
+import ./samples { earned, ended, noon, offered }
+
+fn history_of(all: [Event]) -> History {
+  var history = History.new()
+  for event in all { history.add(event) }
+  history
+}
+
+fn led(number: Int, at: Moment) -> List<Event> { [earned(number, at), ended("blue", :played, at)] }
+
+fn followed(
+  number: Int,
+  led_at: Moment,
+  late: Duration,
+  outcome: events.Outcome = :played,
+) -> List<Event> {
+  due = led_at + 1m
+  led(number, led_at) + [offered(number, due, due), ended("red", outcome, due + late)]
+}
+
+// Two days, with a song of each kind. The last two are still owed.
+fn two_days() -> History {
+  tomorrow = noon() + 24h
+  history_of(
+    followed(1, noon(), 30ms)
+      + followed(2, noon() + 2m, 10ms)
+      + led(3, noon() + 4m)
+      + [Event.missed(Miss { trial: 3, reason: :resting })]
+      + followed(4, tomorrow, 500ms, :failed)
+      + [earned(5, tomorrow + 2m), ended("blue", :timed_out, tomorrow + 2m)]
+      + [earned(6, tomorrow + 3m), ended("blue", :not_started, tomorrow + 3m)]
+      + led(7, tomorrow + 4m)
+      + led(8, tomorrow + 5m)
+  )
+}
+
+test "the summary accounts for every song" {
+  expect summary(two_days(), noon() + 24h + 5m + 30s) == """
+    one: blue leads, red follows
+    day         played  cut_short  matched  missed  pending  match  leader_s  partner_s  late_ms  spacing_ms
+    2027-03-01       3          0        2       1        0    66%       6.0        4.0       30          20
+    2027-03-02       3          1        0       2        1     0%       6.0        0.0        -           -
+    total            6          1        2       3        1    40%      12.0        4.0       30          20
+    missed: 1 resting, 1 player_failed, 1 overdue
+
+    """
+}
+
+test "a clock that's set during the partner's song doesn't make it late" {
+  due = noon() + 1m
+  step: Event = :clock_set(ClockStep { by: 2s, to: due + 3s })
+  history =
+    history_of(led(1, noon()) + [offered(1, due, due), step, ended("red", :played, due + 2s + 5ms)])
+  expect history.songs[0].lateness() == 5ms
+}
+
+test "an empty journal has a report too" {
+  expect summary(History.new(), noon()) == "No songs have been earned.\n"
+}
