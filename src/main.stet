@@ -30,6 +30,7 @@ data Peck {
 
 data Report {
   state: cli.File,  // where the daemon keeps its journal
+  csv: Bool,        // list every song as CSV, in place of the totals
 }
 
 data Check {
@@ -78,7 +79,8 @@ fn print_report(options: Report) -> u8 {
     return complain(1, "{e}")
   }
 
-  io.write_stdout(report.summary(history, now)) catch e { return complain(1, "{e}") }
+  text = if options.csv { report.songs_csv(history, now) } else { report.summary(history, now) }
+  io.write_stdout(text) catch e { return complain(1, "{e}") }
   0
 }
 

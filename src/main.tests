@@ -145,5 +145,6 @@ test "the report follows a running daemon, and shows which player failed" {
     wait(1m)
     expect totals() == "2 1 1 1 0 50%; missed: 1 player_timed_out"
     expect played() == ["box1 a.wav", "box1 b.wav", "box1 a.wav", "box2 a.wav", "box2 a.wav"]
+    expect run_command("report --state state --csv").stdout.lines().size == 4
   })
 }

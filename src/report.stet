@@ -1,4 +1,5 @@
 // How closely each pair's listening matched.
+import csv
 import time
 import unicode
 import ./events { Ending }
@@ -98,3 +99,42 @@ fn PairTallies.text(self) -> Text {
   if not causes.is_empty() { text.add("missed: {causes.join(", ")}\n") }
   text
 }
+
+const csv_headings: List<Text> = [
+  "trial", "pair", "day", "song", "result", "cause",
+  "leader", "leader_outcome", "leader_began", "leader_s",
+  "partner", "partner_outcome", "partner_began", "partner_s", "late_s",
+]
+
+// Returns a row for each song that was earned.
+pub fn songs_csv(history: History, now: Moment) -> Text {
+  var writer = csv.Writer.for_programs(',', :lf)
+  writer.write_row(csv_headings)
+  for song in history.songs {
+    trial = song.trial
+    var cells: List<Text> = ["{trial.number}", trial.pair, "{trial.day}", trial.song]
+    cells += result_cells(history.result(song, now))
+    cells += bird_cells(trial.leader, song.leader)
+    cells += bird_cells(trial.partner, song.partner)
+    cells.push(if song.lateness() is some(late) { seconds_cell(late) } else { "" })
+    writer.write_row(cells)
+  }
+
+  writer.take_text()
+}
+
+fn result_cells(result: Result) -> List<Text> {
+  match result {
+    :matched => ["matched", ""]
+    :mismatch(cause) => ["missed", cause]
+    :pending => ["pending", ""]
+    :not_owed => ["not_owed", ""]
+  }
+}
+
+fn bird_cells(bird: Text, ending: Ending?) -> List<Text> {
+  ended = ending else return [bird, "", "", ""]
+  [bird, ended.outcome.name, time.format_ms(ended.began), seconds_cell(ended.length)]
+}
+
+fn seconds_cell(length: Duration) -> Text { length.float_seconds().to_fixed(3) }

@@ -58,3 +58,20 @@ test "a clock that's set during the partner's song doesn't make it late" {
 test "an empty journal has a report too" {
   expect summary(History.new(), noon()) == "No songs have been earned.\n"
 }
+
+test "the CSV has a row for every song" {
+  rows = songs_csv(two_days(), noon() + 24h + 5m + 30s).lines().map(line => "{line}")
+  expect rows.size == 9
+  expect rows[0]
+    == "trial,pair,day,song,result,cause,leader,leader_outcome,leader_began,leader_s,"
+      + "partner,partner_outcome,partner_began,partner_s,late_s"
+  expect rows[1]
+    == "1,one,2027-03-01,a.wav,matched,,blue,played,2027-03-01T12:00:00.000Z,2.000,"
+      + "red,played,2027-03-01T12:01:00.030Z,2.000,0.030"
+  expect rows[3]
+    == "3,one,2027-03-01,a.wav,missed,resting,blue,played,2027-03-01T12:04:00.000Z,2.000,red,,,,"
+  expect rows[5]
+    == "5,one,2027-03-02,a.wav,not_owed,,blue,timed_out,2027-03-02T12:02:00.000Z,2.000,red,,,,"
+  expect rows[8]
+    == "8,one,2027-03-02,a.wav,pending,,blue,played,2027-03-02T12:05:00.000Z,2.000,red,,,,"
+}
