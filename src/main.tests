@@ -2,8 +2,8 @@
 // 09:00 UTC.
 import exec { Script }
 import server/scenarios {
-  CommandResult, HostProcess, becomes_true, move_clock, run_command, start_command, wait,
-  write_file,
+  CommandResult, HostProcess, becomes_true, kill, power_loss, set_disk_fault, move_clock,
+  run_command, start_command, wait, write_file,
 }
 import sim
 import tasks
@@ -146,5 +146,105 @@ test "the report follows a running daemon, and shows which player failed" {
     expect totals() == "2 1 1 1 0 50%; missed: 1 player_timed_out"
     expect played() == ["box1 a.wav", "box1 b.wav", "box1 a.wav", "box2 a.wav", "box2 a.wav"]
     expect run_command("report --state state --csv").stdout.lines().size == 4
+  })
+}
+
+test "after a crash, the songs that were due meanwhile are missed, and the next is on time" {
+  with_lab(() => {
+    _ = start_daemon()
+    for _ in 0..3 {
+      expect peck() == "earned"
+      wait(10s)
+    }
+
+    if each(true, false) { kill() } else { power_loss() }
+    wait(45s)
+    expect totals() == "3 0 0 2 1 0%; missed: 2 overdue"
+    _ = start_daemon()
+    expect peck() == "refused allowance_used"
+    wait(4s)
+    expect played().size == 3
+    wait(2s)
+    expect played()[3..] == ["box2 a.wav"]
+    wait(1m)
+    expect totals() == "3 0 1 2 0 33%; missed: 2 daemon_down"
+  })
+}
+
+test "a partner's song that a crash cut short isn't played again" {
+  with_lab(() => {
+    _ = start_daemon()
+    expect peck() == "earned"
+    wait(60.2s)
+    power_loss()
+    _ = start_daemon()
+    wait(10s)
+    expect played() == ["box1 a.wav", "box2 a.wav"]
+    expect totals() == "1 0 0 1 0 0%; missed: 1 player_interrupted"
+  })
+}
+
+test "no song plays if it can't be counted" {
+  with_lab(() => {
+    process = start_daemon()
+    set_disk_fault(each(scenarios.DiskFault.full, :error))
+    expect peck() == ""
+    expect process.wait_for_exit(1s) == 1 and played().is_empty()
+    set_disk_fault(:ok)
+    _ = start_daemon()
+    expect peck() == "earned"
+  })
+}
+
+test "a slow disk can't push a song into the rest hours" {
+  with_lab(() => {
+    move_clock(samples.moment("2027-03-01T19:59:50Z") - Moment.from_ms(scenarios.checkpoint().at))
+    _ = start_daemon()
+    set_disk_fault(:slow(9s))
+    expect peck() == "earned"
+    wait(1m)
+    expect played().is_empty() and totals() == "0 0 0 0 0 -"
+  })
+}
+
+test "a player that's missing uses no allowance" {
+  with_lab(() => {
+    Exec.scripts.clear()
+    Exec.only_scripts = true
+    process = start_daemon()
+    for _ in 0..5 {
+      expect peck() == "earned"
+      wait(2s)
+    }
+
+    expect process.stderr().contains("the player for blue didn't start")
+    expect totals() == "0 0 0 0 0 -"
+  })
+}
+
+test "whatever fails, no allowance is exceeded, and every song that's owed is accounted for" {
+  with_lab(() => {
+    write_file("lab.json", samples.config.replace(": 60", ": 6"))
+    var process = start_daemon()
+    simulate(() => {
+      _ = peck()
+      wait(9s)
+    })
+
+    if process.exit_code() is not none { process = start_daemon() }
+    for _ in 0..5 {
+      _ = peck()
+      wait(4s)
+    }
+
+    wait(10s)
+    power_loss()
+    rows = run_command("report --state state --csv").stdout.lines()[1..].map(line => "{line}")
+    to_leader = played().count(song => song.starts_with("box1"))
+    to_partner = played().count(song => song.starts_with("box2"))
+    expect 2 <= to_leader <= 3
+    expect to_partner <= rows.count(row => row.contains("blue,played"))
+    expect 2 <= rows.count(row => row.contains(",matched,")) <= to_partner
+    expect not rows.any(row => row.contains("pending") or row.contains("overdue"))
   })
 }
