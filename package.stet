@@ -7,3 +7,4 @@ limits src/main.stet
   may listen on $--socket
   may connect to $--socket
   may run $--player *
+  only src/players may use programs

@@ -51,6 +51,8 @@ pub fn run(take lab: Lab, state: Path, socket: Path, program: Setting) {
 }
 
 fn Daemon.play_round(edit self, program: Setting, now: Moment) {
+  claim before Players.start(_, _, _, _) { Daemon.save returned _ }
+
   var to_play = @scheduler.serve_partners(now)
   for peck in @keys.take_pecks() {
     permit = @scheduler.peck(peck.bird, now) catch reason {
@@ -80,6 +82,8 @@ fn Daemon.catch_up(edit self) -> Moment {
 }
 
 fn Daemon.save(edit self) {
+  claim if succeeds and not (old @scheduler.unsaved).is_empty() { Journal.append returned _ }
+
   batch = @scheduler.take_events()
   if batch.is_empty() { return }
   edit saved = @journal

@@ -9,7 +9,7 @@ pub type Scheduler {
   pub readonly lab: Lab,
   pub readonly ledger: Ledger,
   earlier_trials: Int,  // how many were earned before this run
-  unsaved: List<Event> = [],
+  pub readonly unsaved: List<Event> = [],
 }
 
 pub fn Scheduler.new(take lab: Lab, take ledger: Ledger) -> Scheduler {
