@@ -1,0 +1,190 @@
+#!/usr/bin/env python3
+"""Runs the built program, $PROGRAM, with real sockets, processes and signals."""
+import csv
+import json
+import os
+import signal
+import socket
+import subprocess
+import time
+import unittest
+
+PROGRAM = os.environ["PROGRAM"]
+
+# Each song's name says how its player behaves. `sleep` stands for the program that makes the sound.
+PLAYER = """#!/bin/sh
+echo "$1 $2 $(date +%s.%N)" >> heard
+case $2 in
+  broken) echo "no such device" >&2; exit 1 ;;
+  stuck) trap '' TERM; setsid sleep 60 & echo $! > sound.pid; wait ;;
+  background) sleep 60 & echo $! > sound.pid ;;
+  *) sleep 0.2 ;;
+esac
+"""
+
+
+def wait_until(condition):
+    deadline = time.monotonic() + 20
+    while not condition():
+        assert time.monotonic() < deadline, "gave up waiting"
+        time.sleep(0.02)
+
+
+def lines_of(path):
+    if not os.path.exists(path):
+        return []
+    with open(path) as file:
+        return file.read().splitlines()
+
+
+def is_sound_playing():
+    try:
+        return lines_of(f"/proc/{lines_of('sound.pid')[0]}/stat")[0].split()[2] != "Z"
+    except (IndexError, OSError):
+        return False
+
+
+class DaemonTest(unittest.TestCase):
+    def setUp(self):
+        self.addCleanup(os.chdir, os.getcwd())
+        os.mkdir(self.id())
+        os.chdir(self.id())
+        with open("play", "w") as file:
+            file.write(PLAYER)
+        os.chmod("play", 0o755)
+
+    def configure(self, songs, limit=2, delay=2, allowance=10, rest=()):
+        limits = {"daily_allowance": allowance, "rest": rest}
+        pair = {
+            "name": "one", "songs": songs,
+            "song_limit_seconds": limit, "pause_seconds": 0, "delay_seconds": delay,
+            "leader": {"name": "blue", "speaker": "blue-box", **limits},
+            "partner": {"name": "red", "speaker": "red-box", **limits},
+        }
+
+        # It's about noon in this zone, so the day can't end during a test.
+        time_zone = f"Etc/GMT{time.gmtime().tm_hour - 12:+d}"
+        with open("lab.json", "w") as file:
+            json.dump({"time_zone": time_zone, "pairs": [pair]}, file)
+
+    def start(self):
+        options = "--config lab.json --state state --socket keys.sock --player ./play"
+        with open("log", "w") as log:
+            daemon = subprocess.Popen([PROGRAM, "run", *options.split()], stderr=log)
+        self.addCleanup(daemon.wait)
+        self.addCleanup(daemon.kill)
+        wait_until(lambda: "listening for pecks" in lines_of("log"))
+        return daemon
+
+    def connect(self):
+        key = socket.socket(socket.AF_UNIX)
+        self.addCleanup(key.close)
+        key.settimeout(20)
+        key.connect("keys.sock")
+        return key
+
+    def output(self, arguments):
+        return subprocess.check_output([PROGRAM, *arguments.split()], text=True)
+
+    def peck(self):
+        return self.output("peck --socket keys.sock blue").strip()
+
+    def column(self, name):
+        rows = csv.DictReader(self.output("report --state state --csv").splitlines())
+        return [row[name] for row in rows]
+
+    def earn_song(self):
+        """Pecks, and returns how the leader's player ended."""
+        self.assertEqual(self.peck(), "earned")
+        wait_until(lambda: self.column("leader_outcome")[-1] != "")
+        return self.column("leader_outcome")[-1]
+
+    def test_partner_hears_what_played_with_the_same_spacing(self):
+        self.configure(["a", "broken", "b"], allowance=3)
+        self.start()
+        self.assertEqual([self.earn_song(), self.earn_song()], ["played", "failed"])
+        time.sleep(1.2)
+        self.assertEqual(self.earn_song(), "played")
+        self.assertEqual(self.peck(), "refused allowance_used")
+        wait_until(lambda: self.column("result") == ["matched", "not_owed", "matched"])
+
+        heard = [line.split() for line in lines_of("heard")]
+        began = {(speaker, song): float(at) for speaker, song, at in heard}
+        self.assertEqual([song for speaker, song, _ in heard if speaker == "red-box"], ["a", "b"])
+        for song in "ab":
+            self.assertAlmostEqual(began["red-box", song] - began["blue-box", song], 2, delta=1)
+        self.assertIn("no such device", lines_of("log"))
+
+    def test_sound_never_outlasts_its_player(self):
+        self.configure(["stuck", "background"], limit=1)
+        self.start()
+        for outcome in ["timed_out", "failed"]:
+            self.assertEqual(self.earn_song(), outcome)
+            self.assertFalse(is_sound_playing())
+        self.assertLess(float(self.column("leader_s")[0]), 2)
+
+    def test_sound_never_outlasts_the_daemon(self):
+        self.configure(["stuck"], limit=60, delay=60, allowance=2)
+        for sent, exit_code in [(signal.SIGTERM, 0), (signal.SIGKILL, -signal.SIGKILL)]:
+            daemon = self.start()
+            self.assertEqual(self.peck(), "earned")
+            wait_until(is_sound_playing)
+            daemon.send_signal(sent)
+            self.assertEqual(daemon.wait(5), exit_code)
+            wait_until(lambda: not is_sound_playing())
+
+        self.start()
+        self.assertEqual(self.peck(), "refused allowance_used")
+        self.assertEqual(self.column("leader_outcome"), ["interrupted", "interrupted"])
+
+    def test_frozen_daemon_does_not_catch_up(self):
+        self.configure(["a"], delay=4)
+        daemon = self.start()
+        self.assertEqual([self.earn_song(), self.earn_song()], ["played", "played"])
+        daemon.send_signal(signal.SIGSTOP)
+        time.sleep(5.5)
+        daemon.send_signal(signal.SIGCONT)
+        wait_until(lambda: self.column("cause") == ["late", "late"])
+        self.assertEqual(len(lines_of("heard")), 2)
+
+    def test_rest_hours_are_local(self):
+        self.configure(["a"], rest=[{"from": "11:00", "until": "14:00"}])
+        self.start()
+        self.assertEqual(self.peck(), "refused resting")
+
+    def test_each_whole_line_gets_a_reply(self):
+        self.configure(["a"])
+        self.start()
+        key = self.connect()
+        key.sendall(b"red\r\n\xff\n" + b"x" * 200_000 + b"\nbl")
+        time.sleep(0.1)
+        key.sendall(b"ue\nblue\nblue")
+        key.shutdown(socket.SHUT_WR)
+        with key.makefile() as replies:
+            self.assertEqual(replies.read().splitlines(), [
+                "refused not_a_leader", "refused unknown_bird", "refused unknown_bird", "earned",
+                "refused busy",
+            ])
+
+    def test_client_that_hangs_up_at_once_is_heard(self):
+        self.configure(["a"])
+        daemon = self.start()
+        daemon.send_signal(signal.SIGSTOP)
+        key = self.connect()
+        key.sendall(b"blue\n")
+        key.close()
+        daemon.send_signal(signal.SIGCONT)
+        wait_until(lambda: self.column("leader_outcome") == ["played"])
+
+    def test_stuck_key_that_reads_no_replies_holds_nobody_up(self):
+        self.configure(["a"], allowance=1)
+        self.start()
+        self.assertEqual(self.earn_song(), "played")
+        key = self.connect()
+        flood_until = time.monotonic() + 3
+        while time.monotonic() < flood_until:
+            key.sendall(b"blue\n" * 1000)
+        wait_until(lambda: self.column("result") == ["matched"])
+
+
+unittest.main()
