@@ -66,7 +66,10 @@ fn run_daemon(options: Run) -> u8 {
 }
 
 fn send_peck(options: Peck) -> u8 {
-  reply = key_socket.peck(options.socket.path(), options.bird) catch e { return complain(1, "{e}") }
+  reply = key_socket.peck(options.socket.path(), options.bird) catch e {
+    return complain(1, "no reply from a daemon at {options.socket.text()}: {e}")
+  }
+
   Console.print(reply else return complain(1, "the daemon hung up without a reply"))
   0
 }

@@ -88,7 +88,8 @@ test "SIGTERM stops the song, which the partner then isn't owed" {
     expect peck() == "earned"
     process.signal(:term)
     expect process.wait_for_exit(500ms) == 0
-    expect run_command("peck --socket keys.sock blue").exit_code == 1
+    unanswered = run_command("peck --socket keys.sock blue")
+    expect unanswered.exit_code == 1 and unanswered.stderr.contains("a daemon at keys.sock")
     _ = start_daemon()
     wait(2m)
     expect played() == ["box1 a.wav"]
