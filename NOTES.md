@@ -8,7 +8,7 @@ The *leader* is the bird that pecks, and its *partner* is the one that gets the 
   lab whose birds are awake across midnight may want the day to begin at lights-on instead.
 - **Does a song that failed use up allowance?** Here it does, unless its player never started,
   since the bird may have heard most of it. So a broken player can spend a bird's whole day.
-- **When has a song "actually played"?** Here, when its player exits with 0 within the time limit.
+- **When has a song "actually played"?** Here, when its player exits with 0 before it's killed.
   The partner isn't owed a song that was cut short, though the leader may have heard some of it.
 - **How late may a partner's song be?** Here, one second. After that it's missed for good.
 - **Should a leader be refused a song that its partner won't be able to hear?** Here it isn't,
@@ -23,3 +23,28 @@ The *leader* is the bird that pecks, and its *partner* is the one that gets the 
 4. A partner's song starts on time or not at all. There's never a catch-up burst.
 5. A partner's own pecks change nothing.
 6. Every song that a partner is owed ends up in the report, as matched or as a mismatch.
+
+## Other rules
+
+- A song is saved in the journal before its player starts. If it can't be, the daemon kills its
+  players and exits. If saving takes over a second, the song isn't started, though its peck is still
+  answered with `earned`.
+- No song is granted in the last `song_limit_seconds` plus two seconds before a rest period.
+- A rest period includes its `from` and not its `until`. If the two are equal, it lasts all day.
+- A song uses the allowance of the day on which it starts. Counts go by the bird's name and the date
+  that was recorded, so they follow a bird to another pair, and start again if it's renamed.
+- No two birds may have the same name or speaker. A name is letters, digits, `.`, `-` and `_`.
+- A song is known by the text in `songs`. The daemon never opens it, so it won't notice a changed file.
+- A peck counts from when the daemon reads it. Pecks that earn nothing aren't recorded.
+- A partner's song is never tried twice, even if its player didn't start.
+- Songs that are owed keep their song and delay if the config changes, and obey the new limits.
+- The daemon trusts the system's clock for the date and the rest hours. If the clock is set while it
+  runs, owed songs keep their true delay, apart from those of an earlier run, which are missed. A
+  song that's playing is killed within a tenth of a second if the clock leaves its granted time.
+- The daemon times and kills the players itself. While it's frozen, as by SIGSTOP or a log that
+  nobody reads, a hung player runs on, and a song's length is measured to when the daemon resumes.
+- A song that was playing at a crash is recorded as interrupted, with a length of 0.
+- A damaged last line of the journal is dropped, and that's logged. Damage anywhere else stops the
+  daemon and the report, and the file is left as it is.
+- The socket takes 512 clients at once, and lines of up to 4,096 bytes. A client that lets a megabyte
+  of replies pile up loses the later ones.
