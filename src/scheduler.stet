@@ -24,6 +24,19 @@ fn Scheduler.record(edit self, event: Event) {
   @unsaved.push(event)
 }
 
+// The permit is for now and today, and its bird isn't resting before its player would be killed.
+spec fn Scheduler.is_clear_of_rest(self, permit: Permit, now: Moment) -> Bool {
+  permit.issued == now
+    and permit.day == @lab.time_zone.to_local(now).date
+    and every rest in permit.bird.rest {
+      every moment: Moment {
+        if now <= moment <= permit.start_by + permit.song_limit {
+          not rest.covers_moment(@lab.time_zone, moment)
+        }
+      }
+    }
+}
+
 // Returns the song that the peck has earned, or fails with the reason why it has earned none.
 pub fn Scheduler.peck(edit self, bird: Text, now: Moment) -> Permit {
   // Only a leader's peck changes anything.
@@ -31,6 +44,8 @@ pub fn Scheduler.peck(edit self, bird: Text, now: Moment) -> Permit {
   claim if succeeds {
     result.bird.name == bird and any pair in @lab.pairs { pair.leader == result.bird }
   }
+
+  claim if succeeds { @is_clear_of_rest(result, now) }
 
   // The song is counted, and the count is within the allowance.
   claim if succeeds {
@@ -106,6 +121,8 @@ fn Scheduler.offer(edit self, number: Int, now: Moment) -> Permit {
       and result.start_by == debt.due + 1s
       and not @ledger.owed.has(number)
   }
+
+  claim if succeeds { @is_clear_of_rest(result, now) }
 
   // A backlog is never played: no later song of this partner's is due yet.
   claim if succeeds {
