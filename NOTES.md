@@ -44,7 +44,8 @@ The *leader* is the bird that pecks, and its *partner* is the one that gets the 
 - The daemon times and kills the players itself. While it's frozen, as by SIGSTOP or a log that
   nobody reads, a hung player runs on, and a song's length is measured to when the daemon resumes.
 - A song that was playing at a crash is recorded as interrupted, with a length of 0.
-- A damaged last line of the journal is dropped, and that's logged. Damage anywhere else stops the
-  daemon and the report, and the file is left as it is.
+- The journal's last line is dropped only if a crash could have torn it: its events are cut short, or
+  it has zeros for a lost sector. That's logged. A line that lacks only its newline is kept. Any other
+  damage stops the daemon and the report, and the file is left as it is.
 - The socket takes 512 clients at once, and lines of up to 4,096 bytes. A client that lets a megabyte
   of replies pile up loses the later ones.

@@ -1,6 +1,7 @@
 // The file of everything that has happened. Each line is one batch of events: a CRC-32 in hex, a
 // space, and the JSON list that it covers. A batch is synced before the next is written, so a crash
-// can damage only the last line, and no song was started on the strength of that one.
+// can tear only the last line, and no song was started on the strength of that one. A line that's
+// damaged in any other way may have counted a song that was heard, so it's never dropped.
 import crc
 import io
 import json
@@ -8,6 +9,9 @@ import streams
 import system
 import ./events { Event }
 import ./ledger { Impossible }
+
+// A disk writes in pieces of this size, or a multiple of it.
+const sector_bytes = 512
 
 pub unique type Journal { file: io.Appender }
 
@@ -33,6 +37,8 @@ pub fn open(folder: Path, replay: fn(Event) fails Impossible) -> Journal {
     Log.line("dropping an unfinished line of {file.size - end} bytes from the end of the journal")
     file.cut_to(end)
   }
+
+  if end > 0 and file.file.read_exact(end - 1, 1) is not some(['\n']) { file.add("\n") }
 
   // The last run may have been killed between a write and its sync.
   file.sync()
@@ -63,8 +69,8 @@ fn read_batches(file: io.File, handle: fn(Event) fails Impossible) -> Size {
   while file.next_line(edit lines) {
     damaged = Damaged { line: lines.number }
 
-    // A reader may have caught up with a write that's in progress.
-    if not lines.line_with_ending().ends_with("\n") { break }
+    // A reader may have caught up with a write that's in progress, so it mustn't read on.
+    is_last = not lines.line_with_ending().ends_with("\n")
     if lines.line().cut(' ') is (sum, some(text)) and sum == checksum(text).bytes {
       batch = json.decode_saved<List<Event>>(text) catch _ { fail damaged }
       for event in batch {
@@ -72,10 +78,33 @@ fn read_batches(file: io.File, handle: fn(Event) fails Impossible) -> Size {
       }
 
       end = lines.at
-    } else if file.next_line(edit lines) {
+    } else if not is_torn(lines.line_with_ending(), end) {
+      fail damaged
+    } else if not is_last and file.next_line(edit lines) {
       fail damaged
     }
+
+    if is_last { break }
   }
 
   end
+}
+
+// Returns true if a crash during its write could have left this line, which begins at `start` in
+// the file. A kill can cut a line short, and a power cut can also leave zeros in some sectors.
+fn is_torn(line: [u8], start: Size) -> Bool {
+  claim if line.ends_with("\n") and not line.has(0) { not result }
+
+  for at, byte in line {
+    if byte == 0 and (at + 1 == line.size or (start + at + 1) % sector_bytes == 0) { return true }
+  }
+
+  not line.ends_with("\n") and not has_whole_list(line)
+}
+
+fn has_whole_list(line: [u8]) -> Bool {
+  (_, some(text)) = line.cut(' ') else return false
+  last = text.find_last(']') else return false
+  _ = json.parse(text[..last + 1]) catch _ { return false }
+  true
 }

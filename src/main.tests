@@ -2,7 +2,7 @@
 // 09:00 UTC.
 import exec { Script }
 import server/scenarios {
-  CommandResult, HostProcess, becomes_true, kill, power_loss, set_disk_fault, move_clock,
+  CommandResult, HostProcess, becomes_true, kill, power_loss, read_file, set_disk_fault, move_clock,
   run_command, start_command, wait, write_file,
 }
 import sim
@@ -182,6 +182,26 @@ test "a partner's song that a crash cut short isn't played again" {
     wait(10s)
     expect played() == ["box1 a.wav", "box2 a.wav"]
     expect totals() == "1 0 0 1 0 0%; missed: 1 player_interrupted"
+  })
+}
+
+test "editing the journal's last line doesn't earn a bird another song" {
+  with_lab(() => {
+    write_file("lab.json", samples.config.replace(": 3", ": 1"))
+    _ = start_daemon()
+    expect peck() == "earned"
+    kill()
+    saved = read_file("state/journal") else panic("the song was saved")
+    write_file("state/journal", saved.replace("blue", "grey"))
+    refused = start_command(run_daemon_command)
+    expect refused.wait_for_exit(1s) == 1
+    expect refused.stderr()
+      == "playbacks: line 1 of the journal is damaged, or is from a newer version\n"
+
+    write_file("state/journal", each(saved[..], saved.trim_end()))
+    _ = start_daemon()
+    wait(5s)
+    expect peck() == "refused allowance_used" and played() == ["box1 a.wav"]
   })
 }
 
