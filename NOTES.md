@@ -43,7 +43,9 @@ The *leader* is the bird that pecks, and its *partner* is the one that gets the 
   song that's playing is killed within a tenth of a second if the clock leaves its granted time.
 - The daemon times and kills the players itself. While it's frozen, as by SIGSTOP or a log that
   nobody reads, a hung player runs on, and a song's length is measured to when the daemon resumes.
-- A song that was playing at a crash is recorded as interrupted, with a length of 0.
+- A song that was playing at a crash is recorded as interrupted, with a length of 0. Until a restart
+  records that, the report calls a partner's song `overdue` from its song limit plus two seconds after
+  it was due. If an older version saved it with no limit, the pair's delay stands in for that.
 - The journal's last line is dropped only if a crash could have torn it: its events are cut short, or
   it has zeros for a lost sector. That's logged. A line that lacks only its newline is kept. Any other
   damage stops the daemon and the report, and the file is left as it is.

@@ -64,7 +64,8 @@ It works whether or not the daemon is running. With `--csv` it lists every song 
 |-|-|
 | `resting`, `allowance_used` | The partner's own limits forbade it |
 | `busy`, `late` | The partner's last song was still playing, or the daemon was held up |
-| `daemon_down`, `overdue` | The daemon wasn't running. It's `overdue` until a daemon has recorded that |
+| `daemon_down` | The daemon wasn't running when the song was due |
+| `overdue` | The song should have begun or ended by now, and no daemon has recorded that it did. The next one to run gives the real cause |
 | `player_failed`, `player_timed_out`, `player_interrupted`, `player_not_started` | The partner's player didn't finish |
 | `reconfigured` | The config no longer has that partner in that pair |
 | `clock_changed` | After a restart, the clock couldn't be trusted to say when the song was due |

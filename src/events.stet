@@ -27,7 +27,14 @@ pub data Trial {
   day: time.Date,
 }
 
-pub data Offer { trial: Int, due: Moment, at: Moment, day: time.Date }
+pub data Offer {
+  trial: Int,
+  due: Moment,
+  at: Moment,
+  day: time.Date,
+  song_limit: time.Seconds? = none,  // The first version didn't record this.
+}
+
 pub data Ending { bird: Text, outcome: Outcome, began: Moment, length: time.Seconds }
 pub data Miss { trial: Int, reason: Reason }
 pub data ClockStep { by: time.Seconds, to: Moment }

@@ -1,6 +1,7 @@
 // What came of each song, for both birds, as the journal tells it.
 import ./events { Ending, Event, Outcome, Reason, Trial }
 import ./ledger { Ledger }
+import ./permits { max_lateness, time_to_silence }
 import ./scheduler
 
 pub type History { ledger: Ledger, pub readonly songs: List<Song> = [] }  // in order of trial
@@ -9,7 +10,8 @@ pub data Song {
   trial: Trial,
   leader: Ending? = none,
   partner: Ending? = none,
-  due: Moment? = none,  // set once the partner has been offered the song
+  due: Moment? = none,        // set once the partner has been offered the song
+  song_limit: Duration = 0s,  // the partner's, which is set with `due`
   missed: Reason? = none,
 }
 
@@ -28,7 +30,11 @@ pub fn History.add(edit self, event: Event) {
   @ledger.apply(event)
   match event {
     :earned(trial) => @songs.push(Song { trial })
-    :offered(offer) => @songs[offer.trial - 1].due = offer.due
+    :offered(offer) => {
+      edit song = @songs[offer.trial - 1]
+      song.due = offer.due
+      song.song_limit = offer.song_limit else song.trial.delay  // No config has a longer limit.
+    }
     :missed(miss) => @songs[miss.trial - 1].missed = miss.reason
     :ended(ending) => {
       playback = ended else panic("the ledger refuses an ending with no playback")
@@ -44,7 +50,22 @@ pub fn History.add(edit self, event: Event) {
 
 pub fn History.result(self, song: Song, now: Moment) -> Result {
   claim (result is :not_owed) == (song.leader?.outcome != Outcome.played)
-  claim if result is :matched { song.partner?.outcome == Outcome.played }
+  claim (result is :matched)
+    == (song.leader?.outcome == Outcome.played
+      and song.partner?.outcome == Outcome.played
+      and song.missed is none)
+
+  // A song is pending only while its fate isn't recorded, and it could still start or be playing.
+  // So every other song that was owed and isn't matched is a mismatch.
+  claim (result is :pending)
+    == (song.leader?.outcome == Outcome.played
+      and song.missed is none
+      and song.partner is none
+      and if song.due is some(due) {
+        now <= due + 1s + song.song_limit + 1s
+      } else {
+        @ledger.owed.get(song.trial.number) is some(debt) and now <= debt.due + 1s
+      })
 
   if song.leader?.outcome != Outcome.played { return :not_owed }
   if song.missed is some(reason) { return :mismatch(reason.name) }
@@ -56,12 +77,16 @@ pub fn History.result(self, song: Song, now: Moment) -> Result {
     }
   }
 
-  // No daemon has recorded this yet, but it's too late for one to play the song.
-  if @ledger.owed.get(song.trial.number) is some(debt) and scheduler.is_overdue(debt, now) {
-    return :mismatch("overdue")
+  if @may_still_hear(song, now) { :pending } else { :mismatch("overdue") }
+}
+
+// Once this is false, a daemon that was running would have recorded what became of the song.
+fn History.may_still_hear(self, song: Song, now: Moment) -> Bool {
+  if song.due is some(due) {
+    return now <= due + max_lateness + song.song_limit + time_to_silence
   }
 
-  :pending
+  @ledger.owed.get(song.trial.number) is some(debt) and not scheduler.is_overdue(debt, now)
 }
 
 // Returns how long after it was due the partner's player began, if the song played.

@@ -185,6 +185,18 @@ test "a partner's song that a crash cut short isn't played again" {
   })
 }
 
+test "a partner's song that a crash cut short is a mismatch, even with no restart" {
+  with_lab(() => {
+    _ = start_daemon()
+    expect peck() == "earned"
+    wait(60.5s)
+    kill()
+    expect played().size == 2 and totals() == "1 0 0 0 1 -"
+    wait(7s)
+    expect totals() == "1 0 0 1 0 0%; missed: 1 overdue"
+  })
+}
+
 test "editing the journal's last line doesn't earn a bird another song" {
   with_lab(() => {
     write_file("lab.json", samples.config.replace(": 3", ": 1"))

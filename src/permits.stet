@@ -9,7 +9,7 @@ import ./ledger { Ledger }
 pub const max_lateness = 1s
 
 // How long a player may take to fall silent, once it has run out of time.
-const time_to_silence = 1s
+pub const time_to_silence = 1s
 
 // Leave to play one song to one bird. The bird isn't resting from `issued` to `silent_by`.
 pub unique type Permit {

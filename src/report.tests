@@ -1,4 +1,4 @@
-import ./events { ClockStep, Event, Miss }
+import ./events { ClockStep, Event, Miss, Offer }
 import ./samples { earned, ended, noon, offered }
 
 fn history_of(all: [Event]) -> History {
@@ -53,6 +53,20 @@ test "a clock that's set during the partner's song doesn't make it late" {
   history =
     history_of(led(1, noon()) + [offered(1, due, due), step, ended("red", :played, due + 2s + 5ms)])
   expect history.songs[0].lateness() == 5ms
+}
+
+test "a partner's song whose end was never recorded is pending only until its limit has passed" {
+  due = noon() + 1m
+  (song_limit, last): (Duration?, Moment) = if each(true, false) {
+    (5s, due + 7s)
+  } else {
+    (none, due + 62s)
+  }
+
+  offer = Offer { trial: 1, due, at: due, day: time.date(due), song_limit }
+  history = history_of(led(1, noon()) + [Event.offered(offer)])
+  expect history.result(history.songs[0], last) == :pending
+  expect history.result(history.songs[0], last + 1us) == :mismatch("overdue")
 }
 
 test "an empty journal has a report too" {

@@ -156,7 +156,14 @@ fn Scheduler.offer(edit self, number: Int, now: Moment) -> Permit {
   }
 
   permit = permits.issue(@lab, @ledger, request, now)
-  @record(:offered(Offer { trial: number, due, at: now, day: permit.day }))
+  @record(:offered(Offer {
+    trial: number,
+    due,
+    at: now,
+    day: permit.day,
+    song_limit: pair.song_limit,
+  }))
+
   permit
 }
 
