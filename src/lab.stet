@@ -77,3 +77,12 @@ fn check_distinct(what: Str, values: [Text]) {
 
 // Returns the date on the lab's calendar, which is the day whose allowance a song uses.
 pub fn Lab.day(self, moment: Moment) -> time.Date { @time_zone.to_local(moment).date }
+
+// The bird isn't resting at any moment from `start` to `end`, including both.
+pub spec fn Bird.is_awake(self, lab_zone: Zone, start: Moment, end: Moment) -> Bool {
+  every rest in @rest {
+    every moment: Moment {
+      if start <= moment <= end { not rest.covers_moment(lab_zone, moment) }
+    }
+  }
+}

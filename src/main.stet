@@ -1,5 +1,6 @@
 // The command line.
 import cli
+import exec
 import io
 import system
 import ./daemon
@@ -7,7 +8,12 @@ import ./history { History }
 import ./journal
 import ./key_socket
 import ./lab { Name }
+import ./permits { Permit }
+import ./players { Players }
 import ./report
+
+// Nothing runs without a Permit.
+claim before exec.start(_, _) inside Players.start { last Permit.allows_start returned true }
 
 // Plays tutor songs when a bird pecks a key, and the same songs later to its partner.
 type Subcommand =

@@ -1,6 +1,7 @@
 // The limits that protect a bird. A player can't be started without a Permit, and `issue` is the
 // only way to get one.
 import time
+import zone { Zone }
 import ./events { Reason }
 import ./lab { Bird, Lab }
 import ./ledger { Ledger }
@@ -11,7 +12,7 @@ pub const max_lateness = 1s
 // How long a player may take to fall silent, once it has run out of time.
 pub const time_to_silence = 1s
 
-// Leave to play one song to one bird. The bird isn't resting from `issued` to `silent_by`.
+// Leave to play one song to one bird.
 pub unique type Permit {
   pub readonly bird: Bird,
   pub readonly song: Text,
@@ -20,7 +21,10 @@ pub unique type Permit {
   pub readonly issued: Moment,
   pub readonly start_by: Moment,
   pub readonly silent_by: Moment,
+  pub readonly time_zone: ProofOnly<Zone>,
 }
+  claim @bird.is_awake(@time_zone, @issued, @silent_by)
+  claim @silent_by == @start_by + @song_limit + 1s
 
 pub data Request { bird: Bird, song: Text, song_limit: Duration, wanted_at: Moment }
 
@@ -30,6 +34,7 @@ pub fn issue(lab: Lab, ledger: Ledger, request: Request, now: Moment) -> Permit 
       and result.song == request.song
       and result.song_limit == request.song_limit
       and result.issued == now
+      and identical(result.time_zone, lab.time_zone)
       and result.start_by == request.wanted_at + 1s
       and result.silent_by == result.start_by + request.song_limit + 1s
   }
@@ -42,11 +47,18 @@ pub fn issue(lab: Lab, ledger: Ledger, request: Request, now: Moment) -> Permit 
   }
 
   // The bird isn't resting at any moment when the song could be heard.
-  claim if succeeds {
-    every rest in request.bird.rest {
-      every moment: Moment {
-        if now <= moment <= result.silent_by { not rest.covers_moment(lab.time_zone, moment) }
-      }
+  spec is_awake =
+    request.bird.is_awake(lab.time_zone, now, request.wanted_at + 1s + request.song_limit + 1s)
+  claim if succeeds { is_awake }
+
+  // A song is only refused for a reason that's true.
+  claim if fails reason {
+    match reason {
+      :busy => ledger.playing.has(request.bird.name)
+      :resting => not is_awake
+      :allowance_used => ledger.heard(request.bird.name, lab.time_zone.to_local(now).date)
+        >= request.bird.daily_allowance
+      else => false
     }
   }
 
@@ -60,15 +72,38 @@ pub fn issue(lab: Lab, ledger: Ledger, request: Request, now: Moment) -> Permit 
   }
 
   if ledger.heard(bird.name, day) >= bird.daily_allowance { fail Reason.allowance_used }
-  Permit { bird, song, song_limit, day, issued: now, start_by, silent_by }
+  Permit {
+    bird,
+    song,
+    song_limit,
+    day,
+    issued: now,
+    start_by,
+    silent_by,
+    time_zone: proof_only(lab.time_zone),
+  }
 }
 
 // A song is saved in the journal before it starts, and a slow disk can make that take any time.
 pub fn Permit.allows_start(self, lab: Lab, now: Moment) -> Bool {
+  // It starts on time, and on the day whose allowance it used.
+  claim result == (@issued <= now <= @start_by and lab.time_zone.to_local(now).date == @day)
+
+  // It can run to its limit, and take a second to fall silent, before the bird rests.
+  claim if result { @bird.is_awake(@time_zone, now, now + @song_limit + 1s) }
+
   @issued <= now <= @start_by and lab.day(now) == @day
 }
 
 // Once this is false, the player has to be killed.
 pub fn Permit.allows_playing(self, now: Moment) -> Bool {
-  @issued <= now <= @silent_by - time_to_silence
+  // A player that's left to run has a second to fall silent before the bird rests.
+  claim if result { @bird.is_awake(@time_zone, now, now + 1s) }
+
+  // One that started on time is left until its limit.
+  claim every began: Moment {
+    if @issued <= began <= @start_by and began <= now <= began + @song_limit { result }
+  }
+
+  @issued <= now <= @start_by + @song_limit
 }

@@ -26,7 +26,12 @@ pub fn Players.new() -> Players { Players { processes: Children<Text>.new(0) } }
 
 // Runs `PROGRAM SPEAKER SONG`, unless the permit has run out. Either way, an Ending follows.
 pub fn Players.start(edit self, program: Setting, lab: Lab, take permit: Permit) {
-  claim before exec.start(_, _) { last Permit.allows_start returned true }
+  // This permit allows it, at the time that was last read.
+  claim before exec.start(_, _) {
+    last clocks.read returned reading and permit.allows_start(lab, reading.wall)
+  }
+
+  claim exec.start.calls.size <= 1
 
   bird = copy permit.bird.name
   now = clocks.read()
@@ -74,6 +79,11 @@ pub fn Players.stop_all(edit self) {
 }
 
 fn Players.watch_briefly(edit self) {
+  // Each player that's still running is within its permit, or has been told to stop.
+  claim last clocks.read returned reading and every bird, running in @running {
+    running.permit.allows_playing(reading.wall) or Children<Text>.stop(key: bird) called
+  }
+
   patience = if @running.is_empty() { forever } else { check_interval }
   tasks.limit_waits(patience, () => @processes.wait())
   now = clocks.read()

@@ -29,6 +29,10 @@ pub fn Rest.overlaps(self, lab_zone: Zone, start: Moment, end: Moment) -> Bool {
     }
   }
 
+  claim if result {
+    any moment: Moment { start <= moment <= end and @covers_moment(lab_zone, moment) }
+  }
+
   // Each pass checks a stretch in which the clocks don't change, as they do for summer time.
   var first = start
   while first <= end {
@@ -39,17 +43,37 @@ pub fn Rest.overlaps(self, lab_zone: Zone, start: Moment, end: Moment) -> Bool {
     offset = lab_zone.offset_at(first).seconds * 1_000_000
     change = lab_zone.next_change(first)
     last = if change is some(next) and next <= end { next.micros() - 1 } else { end.micros() }
-    if @overlaps_on_clock(first.micros() + offset, last + offset) { return true }
+    if @overlaps_on_clock(first.micros() + offset, last + offset) {
+      spec resting_at = first + @micros_until(first.micros() + offset) * 1us
+      prove first <= resting_at and resting_at.micros() <= last
+      prove lab_zone.offset_at(resting_at) == lab_zone.offset_at(first)
+      prove @covers_moment(lab_zone, resting_at)
+      return true
+    }
+
     first = change else return false
   }
 
   false
 }
 
+// How long after `clock` the bird is first at rest.
+spec fn Rest.micros_until(self, clock: Int) -> Int {
+  claim 0 <= result < micros_per_day and @covers(clock + result)
+
+  if @covers(clock) {
+    0
+  } else {
+    (@from.ms_since_midnight() * 1000 - clock).floor_mod(micros_per_day)
+  }
+}
+
 fn Rest.overlaps_on_clock(self, first: Int, last: Int) -> Bool {
   claim if not result {
     every clock in first..=last { not @covers(clock) }
   }
+
+  claim if result and first <= last { first + @micros_until(first) <= last }
 
   from = @from.ms_since_midnight() * 1000
   until = @until.ms_since_midnight() * 1000
