@@ -1,8 +1,8 @@
 // Decides which songs play. It uses no ports: the caller passes in the time, saves the events, and
 // only then starts a player for each Permit.
 import ./events { ClockStep, Ending, Event, Miss, Offer, Reason, Trial }
-import ./lab { Lab, Pair }
-import ./ledger { Debt, Ledger }
+import ./lab { Bird, Lab, Pair }
+import ./ledger { Debt, Ledger, Playback }
 import ./permits { Permit, Request, max_lateness }
 
 pub type Scheduler {
@@ -24,28 +24,62 @@ fn Scheduler.record(edit self, event: Event) {
   @unsaved.push(event)
 }
 
-// The permit is for now and today, and its bird isn't resting before its player would be killed.
-spec fn Scheduler.is_clear_of_rest(self, permit: Permit, now: Moment) -> Bool {
+// The permit is for now and today, by the lab's clocks. Its type says that its bird isn't resting.
+spec fn is_current(lab: Lab, permit: Permit, now: Moment) -> Bool {
   permit.issued == now
-    and permit.day == @lab.time_zone.to_local(now).date
-    and every rest in permit.bird.rest {
-      every moment: Moment {
-        if now <= moment <= permit.start_by + permit.song_limit {
-          not rest.covers_moment(@lab.time_zone, moment)
-        }
-      }
-    }
+    and permit.day == lab.time_zone.to_local(now).date
+    and identical(permit.time_zone, lab.time_zone)
+}
+
+// The bird's own limits leave room for a song now, which is wanted at `wanted_at`.
+spec fn Scheduler.has_room(
+  self,
+  bird: Bird,
+  song_limit: Duration,
+  wanted_at: Moment,
+  now: Moment,
+) -> Bool {
+  not @ledger.playing.has(bird.name)
+    and @ledger.heard(bird.name, @lab.time_zone.to_local(now).date) < bird.daily_allowance
+    and bird.is_awake(@lab.time_zone, now, wanted_at + 1s + song_limit + 1s)
+}
+
+spec fn Scheduler.is_pausing(self, pair: Pair, now: Moment) -> Bool {
+  @ledger.last_ended.get(pair.leader.name) is some(ended) and ended <= now < ended + pair.pause
 }
 
 // Returns the song that the peck has earned, or fails with the reason why it has earned none.
 pub fn Scheduler.peck(edit self, bird: Text, now: Moment) -> Permit {
   // Only a leader's peck changes anything.
   claim if fails { identical(self, old self) }
+
+  // The trial has the song that was granted, and the partner and delay of the leader's own pair.
   claim if succeeds {
-    result.bird.name == bird and any pair in @lab.pairs { pair.leader == result.bird }
+    @ledger.playing.get(bird) is some(Playback { trial, role: :leader, .. })
+      and @unsaved == old @unsaved + [Event.earned(trial)]
+      and result.bird.name == bird
+      and trial.leader == bird
+      and trial.song == result.song
+      and result.start_by == now + 1s
+      and any pair in @lab.pairs {
+        pair.leader == result.bird
+          and pair.songs.has(result.song)
+          and pair.song_limit == result.song_limit
+          and pair.name == trial.pair
+          and pair.partner.name == trial.partner
+          and pair.delay == trial.delay
+      }
   }
 
-  claim if succeeds { @is_clear_of_rest(result, now) }
+  // A leader is only refused for its own limits, or during the pause after its last song.
+  claim if fails and any pair in @lab.pairs { pair.leader.name == bird } {
+    any pair in @lab.pairs {
+      pair.leader.name == bird
+        and (@is_pausing(pair, now) or not @has_room(pair.leader, pair.song_limit, now, now))
+    }
+  }
+
+  claim if succeeds { is_current(@lab, result, now) }
 
   // The song is counted, and the count is within the allowance.
   claim if succeeds {
@@ -122,7 +156,7 @@ fn Scheduler.offer(edit self, number: Int, now: Moment) -> Permit {
       and not @ledger.owed.has(number)
   }
 
-  claim if succeeds { @is_clear_of_rest(result, now) }
+  claim if succeeds { is_current(@lab, result, now) }
 
   // A backlog is never played: no later song of this partner's is due yet.
   claim if succeeds {
