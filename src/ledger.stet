@@ -18,6 +18,20 @@ pub type Ledger {
   pub readonly last_ended: Map<Text, Moment> = Map(),  // by bird
   counts: Map<(Text, time.Date), Int> = Map(),
 }
+  claim @trials >= 0
+  claim every number, debt in @owed { debt.trial.number == number and 1 <= number <= @trials }
+  // A trial is in one place at a time: playing to one of its birds, owed, or finished with.
+  claim every bird, playback in @playing {
+    1 <= playback.trial.number <= @trials
+      and not @owed.has(playback.trial.number)
+      and bird
+        == if playback.role is :leader { playback.trial.leader } else { playback.trial.partner }
+  }
+  claim every bird, playback in @playing {
+    every other_bird, other in @playing {
+      bird == other_bird or playback.trial.number != other.trial.number
+    }
+  }
 
 // An event that can't follow the ones before it.
 pub data Impossible {}
@@ -56,6 +70,11 @@ pub fn Ledger.apply(edit self, event: Event) {
     every number, _ in old @owed { @owed.has(number) != settles(event, number) }
   }
 
+  // After that it's never owed again, so the partner gets it at most once.
+  claim every number: Int {
+    if (old self).is_closed(number) or (succeeds and settles(event, number)) { @is_closed(number) }
+  }
+
   match event {
     :earned(trial) => @earn(trial)
     :offered(offer) => @offer(offer)
@@ -89,25 +108,36 @@ spec fn Ledger.creates_debt(self, event: Event, debt: Debt) -> Bool {
     and debt.due == ending.began + playback.trial.delay
 }
 
-spec fn settles(event: Event, number: Int) -> Bool {
+// The trial has been earned, and is neither playing to its leader nor owed to its partner.
+spec fn Ledger.is_closed(self, number: Int) -> Bool {
+  number <= @trials and not @owed.has(number) and every _, playback in @playing {
+    playback.role is :partner or playback.trial.number != number
+  }
+}
+
+pub spec fn settles(event: Event, number: Int) -> Bool {
   (event is :offered(offer) and offer.trial == number)
     or (event is :missed(miss) and miss.trial == number)
 }
 
 fn Ledger.earn(edit self, trial: Trial) {
-  if trial.number != @trials + 1 { fail Impossible {} }
-  @begin(trial.leader, Playback { trial, role: :leader, at: trial.at, day: trial.day })
+  if trial.number != @trials + 1 or @playing.has(trial.leader) { fail Impossible {} }
   @trials = trial.number
+  @begin(Playback { trial, role: :leader, at: trial.at, day: trial.day })
 }
 
 fn Ledger.offer(edit self, offer: Offer) {
   trial = (@owed.get(offer.trial) else fail Impossible {}).trial
-  @begin(trial.partner, Playback { trial, role: :partner, at: offer.at, day: offer.day })
+  if @playing.has(trial.partner) { fail Impossible {} }
   @owed.swap_remove(offer.trial)
+  @begin(Playback { trial, role: :partner, at: offer.at, day: offer.day })
 }
 
-fn Ledger.begin(edit self, bird: Text, playback: Playback) {
-  if @playing.has(bird) { fail Impossible {} }
+fn Ledger.begin(edit self, playback: Playback) {
+  proved require 1 <= playback.trial.number <= @trials and not @owed.has(playback.trial.number)
+  proved require every _, other in @playing { other.trial.number != playback.trial.number }
+
+  bird = if playback.role is :leader { playback.trial.leader } else { playback.trial.partner }
   @counts[(bird, playback.day)] = @heard(bird, playback.day) + 1
   @playing[bird] = playback
 }

@@ -34,4 +34,5 @@ test "events out of order are refused" {
   expect after([earned(1, noon()), earned(2, noon())]) fails Impossible {}
   expect after([ended("blue", :played, noon())]) fails Impossible {}
   expect after([earned(1, noon()), offered(1, noon(), noon())]) fails Impossible {}
+  expect after([earned(1, noon()), :missed(Miss { trial: 1, reason: :late })]) fails Impossible {}
 }
