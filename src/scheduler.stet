@@ -1,5 +1,6 @@
 // Decides which songs play. It uses no ports: the caller passes in the time, saves the events, and
 // only then starts a player for each Permit.
+import time
 import ./events { ClockStep, Ending, Event, Miss, Offer, Reason, Trial }
 import ./lab { Bird, Lab, Pair }
 import ./ledger { Debt, Ledger, Playback }
@@ -11,6 +12,8 @@ pub type Scheduler {
   earlier_trials: Int,  // how many were earned before this run
   pub readonly unsaved: List<Event> = [],
 }
+  claim every method { identical(@lab, old @lab) }
+  claim every method except [take_events] { (old @unsaved).is_prefix_of(@unsaved) }
 
 pub fn Scheduler.new(take lab: Lab, take ledger: Ledger) -> Scheduler {
   Scheduler { lab, earlier_trials: ledger.trials, ledger }
@@ -79,12 +82,8 @@ pub fn Scheduler.peck(edit self, bird: Text, now: Moment) -> Permit {
     }
   }
 
-  claim if succeeds { is_current(@lab, result, now) }
-
-  // The song is counted, and the count is within the allowance.
   claim if succeeds {
-    @ledger.heard(bird, result.day) == (old @ledger).heard(bird, result.day) + 1
-      and @ledger.heard(bird, result.day) <= result.bird.daily_allowance
+    is_current(@lab, result, now) and @has_counted(old @ledger, result)
   }
 
   pair = @pair_led_by(bird)
@@ -115,10 +114,151 @@ fn Scheduler.pair_led_by(self, bird: Str) -> Pair {
   fail Reason.unknown_bird
 }
 
+// The permit is for the song that's owed and the bird that it's owed to, and is on time.
+spec fn repays(lab: Lab, permit: Permit, debt: Debt, now: Moment) -> Bool {
+  permit.bird.name == debt.trial.partner
+    and permit.song == debt.trial.song
+    and debt.due <= now <= permit.start_by
+    and permit.start_by == debt.due + 1s
+    and is_current(lab, permit, now)
+    and any pair in lab.pairs {
+      pair.name == debt.trial.pair
+        and pair.partner == permit.bird
+        and pair.song_limit == permit.song_limit
+    }
+}
+
+// No later song of this partner's is due yet.
+spec fn Scheduler.is_latest(self, debt: Debt, now: Moment) -> Bool {
+  every _, other in @ledger.owed {
+    if other.trial.partner == debt.trial.partner and other.due <= now { other.due <= debt.due }
+  }
+}
+
+// It's the song's time, its pair is still in the config, and the partner's limits leave room.
+spec fn Scheduler.is_playable(self, debt: Debt, now: Moment) -> Bool {
+  debt.due <= now <= debt.due + 1s
+    and @is_latest(debt, now)
+    and (any pair in @lab.pairs {
+      pair.name == debt.trial.pair and pair.partner.name == debt.trial.partner
+    })
+    and every pair in @lab.pairs {
+      if pair.partner.name == debt.trial.partner {
+        @has_room(pair.partner, pair.song_limit, debt.due, now)
+      }
+    }
+}
+
+// A changed delay can make two of a partner's songs due at the same moment. Only one can start.
+spec fn Scheduler.is_tied(self, debt: Debt) -> Bool {
+  any number, other in @ledger.owed {
+    number != debt.trial.number
+      and other.trial.partner == debt.trial.partner
+      and other.due == debt.due
+  }
+}
+
+spec fn Scheduler.has_missed(self, number: Int) -> Bool {
+  not @ledger.owed.has(number)
+    and any event in @unsaved { event is :missed(miss) and miss.trial == number }
+}
+
+spec fn Scheduler.has_granted(self, debt: Debt, granted: [Permit], now: Moment) -> Bool {
+  @ledger.playing.get(debt.trial.partner) is some(playback)
+    and playback.trial.number == debt.trial.number
+    and any permit in granted { repays(@lab, permit, debt, now) }
+}
+
+// The song has been counted since `before`, and the count is within the bird's allowance.
+spec fn Scheduler.has_counted(self, before: Ledger, permit: Permit) -> Bool {
+  heard = @ledger.heard(permit.bird.name, permit.day)
+  heard == before.heard(permit.bird.name, permit.day) + 1 and heard <= permit.bird.daily_allowance
+}
+
+// Nothing has started or ended for this bird since `before`.
+spec fn Scheduler.is_untouched(self, before: Ledger, bird: Text) -> Bool {
+  @ledger.playing.get(bird) == before.playing.get(bird)
+    and every day: time.Date { @ledger.heard(bird, day) == before.heard(bird, day) }
+}
+
+// Since `before`, this song has stopped being owed, and no other has changed.
+spec fn Scheduler.has_settled_only(self, before: Ledger, number: Int) -> Bool {
+  not @ledger.owed.has(number) and every other: Int {
+    other == number or @ledger.owed.get(other) == before.owed.get(other)
+  }
+}
+
 // Settles the songs that have come due. Returns those to play, and records the rest as missed.
 pub fn Scheduler.serve_partners(edit self, now: Moment) -> List<Permit> {
+  // Each song was owed, is on time, isn't part of a backlog, and is within its bird's allowance.
+  claim every permit in result {
+    @has_counted(old @ledger, permit)
+      and @ledger.playing.get(permit.bird.name) is some(playback)
+      and (old @ledger.owed).get(playback.trial.number) is some(debt)
+      and repays(@lab, permit, debt, now)
+      and (old self).is_latest(debt, now)
+  }
+
+  // No bird gets two at once.
+  claim every j in 0..result.size {
+    every i in 0..j { result[i].bird.name != result[j].bird.name }
+  }
+
+  // A song that's due and allowed is granted.
+  claim every _, debt in old @ledger.owed {
+    if (old self).is_playable(debt, now) and not (old self).is_tied(debt) {
+      @has_granted(debt, result, now)
+    }
+  }
+
+  // An overdue song is recorded as missed, and one that isn't due is left alone. In between, a
+  // song only stays owed while its partner is hearing another.
+  claim every number, debt in old @ledger.owed {
+    if now < debt.due { @ledger.owed.get(number) == debt } else { @has_served(debt, result, now) }
+  }
+
+  spec before = self
   var to_play = List<Permit>()
-  for debt in @debts_due(now) {
+  debts = @debts_due(now)
+  for at, debt in debts {
+    invariant identical(@lab, before.lab)
+    invariant every number, each in @ledger.owed { before.ledger.owed.get(number) == each }
+    invariant every number, each in before.ledger.owed {
+      if now < each.due { @ledger.owed.get(number) == each }
+    }
+
+    invariant every i in at..debts.size { @ledger.owed.get(debts[i].trial.number) == debts[i] }
+    invariant every i in 0..at { @has_served(debts[i], to_play, now) }
+    invariant every number, each in before.ledger.owed {
+      @ledger.owed.has(number) or (at > 0 and each.due <= debts[at - 1].due)
+    }
+
+    invariant every bird: Text {
+      @ledger.playing.has(bird) or @is_untouched(before.ledger, bird)
+    }
+
+    invariant every permit in to_play {
+      @has_counted(before.ledger, permit)
+        and @ledger.playing.get(permit.bird.name) is some(playback)
+        and before.ledger.owed.get(playback.trial.number) is some(each)
+        and repays(@lab, permit, each, now)
+        and before.is_latest(each, now)
+    }
+
+    invariant every j in 0..to_play.size {
+      every i in 0..j { to_play[i].bird.name != to_play[j].bird.name }
+    }
+
+    invariant every i, each in debts {
+      if before.is_playable(each, now) and not before.is_tied(each) {
+        if i < at {
+          @has_granted(each, to_play, now)
+        } else {
+          not @ledger.playing.has(each.trial.partner)
+        }
+      }
+    }
+
     permit = @offer(debt.trial.number, now) catch reason {
       // The partner's last song may end in time for this one.
       if reason is not :busy or is_overdue(debt, now) { @miss(debt, reason) }
@@ -131,13 +271,42 @@ pub fn Scheduler.serve_partners(edit self, now: Moment) -> List<Permit> {
   to_play
 }
 
+spec fn Scheduler.has_served(self, debt: Debt, granted: [Permit], now: Moment) -> Bool {
+  is_waiting =
+    @ledger.owed.get(debt.trial.number) == debt and @ledger.playing.has(debt.trial.partner)
+  @has_missed(debt.trial.number)
+    or (now <= debt.due + 1s and (is_waiting or @has_granted(debt, granted, now)))
+}
+
 // Returns the next moment after `now` at which a song is due.
 pub fn Scheduler.next_due(self, now: Moment) -> Moment? {
+  claim every _, debt in @ledger.owed {
+    if now < debt.due { result is some(next) and now < next <= debt.due }
+  }
+
   @ledger.owed.filter_map((_, debt) => if debt.due > now { debt.due } else { none }).min()
 }
 
 fn Scheduler.debts_due(self, now: Moment) -> List<Debt> {
+  claim every debt in result {
+    debt.due <= now and @ledger.owed.get(debt.trial.number) == debt
+  }
+
+  claim every _, debt in @ledger.owed {
+    if debt.due <= now { result.has(debt) }
+  }
+
+  claim every j in 0..result.size {
+    every i in 0..j {
+      result[i].due <= result[j].due and result[i].trial.number != result[j].trial.number
+    }
+  }
+
   due = @ledger.owed.filter_map((_, debt) => if debt.due <= now { debt } else { none })
+  prove every j in 0..due.size {
+    every i in 0..j { due[i].trial.number != due[j].trial.number }
+  }
+
   due.sorted_by(debt => (debt.due, debt.trial.number))
 }
 
@@ -146,33 +315,23 @@ fn Scheduler.offer(edit self, number: Int, now: Moment) -> Permit {
 
   claim if fails { identical(self, old self) }
 
-  // The partner gets the song that it's owed, on time, and is then no longer owed it.
+  claim if fails :busy { @ledger.playing.has(@ledger.owed[number].trial.partner) }
+  claim if (old self).is_playable((old @ledger.owed)[number], now) { succeeds }
+
+  // The partner gets the song that it's owed, on time, and never out of a backlog.
   claim if succeeds {
     (old @ledger.owed).get(number) is some(debt)
-      and result.bird.name == debt.trial.partner
-      and result.song == debt.trial.song
-      and debt.due <= result.issued <= result.start_by
-      and result.start_by == debt.due + 1s
-      and not @ledger.owed.has(number)
+      and repays(@lab, result, debt, now)
+      and (old self).is_latest(debt, now)
   }
 
-  claim if succeeds { is_current(@lab, result, now) }
-
-  // A backlog is never played: no later song of this partner's is due yet.
+  // It's counted, and is then no longer owed.
   claim if succeeds {
-    every _, other in old @ledger.owed {
-      if other.trial.partner == result.bird.name and other.due <= now {
-        other.due <= (old @ledger.owed)[number].due
-      }
-    }
-  }
-
-  // The song is counted, and the count is within the partner's own allowance.
-  claim if succeeds {
-    name = result.bird.name
-    @ledger.heard(name, result.day) == (old @ledger).heard(name, result.day) + 1
-      and @ledger.heard(name, result.day) <= result.bird.daily_allowance
-      and any pair in @lab.pairs { pair.partner == result.bird }
+    @has_counted(old @ledger, result)
+      and @has_settled_only(old @ledger, number)
+      and @ledger.playing.get(result.bird.name)?.trial.number == number
+      and every bird: Text { bird == result.bird.name or @is_untouched(old @ledger, bird) }
+      and not (old @ledger.playing).has(result.bird.name)
   }
 
   debt = @ledger.owed[number]
@@ -209,6 +368,9 @@ fn Scheduler.is_overtaken(self, debt: Debt, now: Moment) -> Bool {
 }
 
 fn Scheduler.miss(edit self, debt: Debt, reason: Reason) {
+  claim @has_missed(debt.trial.number) and @has_settled_only(old @ledger, debt.trial.number)
+  claim every bird: Text { @is_untouched(old @ledger, bird) }
+
   @record(:missed(Miss { trial: debt.trial.number, reason }))
 }
 
