@@ -375,17 +375,55 @@ fn Scheduler.miss(edit self, debt: Debt, reason: Reason) {
 }
 
 // Call this once for each Permit, even if its player was never started.
-pub fn Scheduler.finish(edit self, ending: Ending) { @record(:ended(ending)) }
+pub fn Scheduler.finish(edit self, ending: Ending) {
+  claim @unsaved == old @unsaved + [Event.ended(ending)]
+
+  @record(:ended(ending))
+}
 
 pub fn is_overdue(debt: Debt, now: Moment) -> Bool { now > debt.due + max_lateness }
 
+// No bird's count has changed since `before`.
+spec fn Scheduler.has_same_counts(self, before: Ledger) -> Bool {
+  every bird: Text, day: time.Date { @ledger.heard(bird, day) == before.heard(bird, day) }
+}
+
 // Closes the books on the last run. Its players died with it, and nobody knows how far they got.
 pub fn Scheduler.recover(edit self, now: Moment) {
-  for bird, playback in copy @ledger.playing {
+  // The songs that were playing are over. They still count, and no partner comes to be owed them.
+  claim every bird: Text { not @ledger.playing.has(bird) }
+  claim @has_same_counts(old @ledger)
+  claim every number, _ in @ledger.owed { (old @ledger.owed).has(number) }
+
+  // An owed song keeps its time, or is recorded as missed if that has passed or makes no sense.
+  claim every number, debt in old @ledger.owed {
+    if debt.due - debt.trial.delay <= now <= debt.due + 1s {
+      @ledger.owed.get(number) == debt
+    } else {
+      @has_missed(number)
+    }
+  }
+
+  playing = @ledger.playing
+  for bird, playback in playing {
+    invariant @has_same_counts(old @ledger) and identical(@ledger.owed, old @ledger.owed)
+    invariant every other, _ in @ledger.playing { _rest.has(other) }
+
     @finish(Ending { bird, outcome: :interrupted, began: playback.at, length: 0s })
   }
 
-  for debt in @ledger.owed.values() {
+  owed = @ledger.owed
+  for _, debt in owed {
+    invariant @has_same_counts(old @ledger) and every bird: Text { not @ledger.playing.has(bird) }
+    invariant every number, _ in @ledger.owed { (old @ledger.owed).has(number) }
+    invariant every number, each in old @ledger.owed {
+      if _rest.has(number) or each.due - each.trial.delay <= now <= each.due + 1s {
+        @ledger.owed.get(number) == each
+      } else {
+        @has_missed(number)
+      }
+    }
+
     if is_overdue(debt, now) {
       @miss(debt, :daemon_down)
     } else if now < debt.due - debt.trial.delay {
@@ -397,9 +435,30 @@ pub fn Scheduler.recover(edit self, now: Moment) {
 
 // Keeps each owed song at its true delay when the wall clock jumps.
 pub fn Scheduler.follow_clock(edit self, step: ClockStep) {
+  claim every bird: Text { @is_untouched(old @ledger, bird) }
+  claim every number, _ in @ledger.owed { (old @ledger.owed).has(number) }
+  claim every number, debt in old @ledger.owed {
+    if number > @earlier_trials {
+      @ledger.owed.get(number) == Debt { ..debt, due: debt.due + step.by }
+    } else {
+      @has_missed(number)
+    }
+  }
+
   // An earlier run may have had the clock from before the jump or the one from after it, as when a
   // machine boots with the wrong time. So nobody knows when its songs are really due.
-  for debt in @ledger.owed.values() {
+  owed = @ledger.owed
+  for _, debt in owed {
+    invariant every bird: Text { @is_untouched(old @ledger, bird) }
+    invariant every number, _ in @ledger.owed { (old @ledger.owed).has(number) }
+    invariant every number, each in old @ledger.owed {
+      if _rest.has(number) or number > @earlier_trials {
+        @ledger.owed.get(number) == each
+      } else {
+        @has_missed(number)
+      }
+    }
+
     if debt.trial.number <= @earlier_trials { @miss(debt, :clock_changed) }
   }
 
