@@ -8,6 +8,7 @@ import ./journal { Journal }
 import ./key_socket { KeySocket }
 import ./lab { Lab }
 import ./ledger { Ledger }
+import ./permits { Permit }
 import ./players { Players }
 import ./scheduler { Scheduler }
 
@@ -25,6 +26,11 @@ unique type Daemon {
 // Runs until it's told to stop. If the journal can't be written it fails, which kills the players,
 // since a song that isn't counted could take a bird past its allowance.
 pub fn run(take lab: Lab, state: Path, socket: Path, program: Setting) {
+  // Events are only taken to be saved, and no player starts once any have been lost.
+  claim never uses Scheduler.take_events except [Daemon.save]
+  claim never uses Players.start except [Daemon.start_player]
+  claim before Players.start(_, _, _, _) { Daemon.save never failed }
+
   var ledger = Ledger.new()
   saved = journal.open(state, event => ledger.apply(event))
   var daemon = Daemon {
@@ -52,6 +58,7 @@ pub fn run(take lab: Lab, state: Path, socket: Path, program: Setting) {
 
 fn Daemon.play_round(edit self, program: Setting, now: Moment) {
   claim before Players.start(_, _, _, _) { Daemon.save returned _ }
+  claim if succeeds { @scheduler.unsaved.is_empty() }
 
   var to_play = @scheduler.serve_partners(now)
   for peck in @keys.take_pecks() {
@@ -65,7 +72,13 @@ fn Daemon.play_round(edit self, program: Setting, now: Moment) {
   }
 
   @save()
-  for permit in take to_play { @players.start(program, @scheduler.lab, permit) }
+  for permit in take to_play { @start_player(program, permit) }
+}
+
+fn Daemon.start_player(edit self, program: Setting, take permit: Permit) {
+  proved require @scheduler.unsaved.is_empty()
+
+  @players.start(program, @scheduler.lab, permit)
 }
 
 // Tells the scheduler what has happened since the last round, and returns the time.
@@ -83,6 +96,7 @@ fn Daemon.catch_up(edit self) -> Moment {
 
 fn Daemon.save(edit self) {
   claim if succeeds and not (old @scheduler.unsaved).is_empty() { Journal.append returned _ }
+  claim before Journal.append(_, batch) { batch == old @scheduler.unsaved }
 
   batch = @scheduler.take_events()
   if batch.is_empty() { return }

@@ -54,6 +54,7 @@ pub fn read(folder: Path, handle: fn(Event) fails Impossible) {
 pub fn Journal.append(edit self, batch: [Event]) {
   claim if succeeds and not batch.is_empty() { io.Appender.sync returned _ }
   claim before io.Appender.sync(_) { io.Appender.add returned _ }
+  claim if succeeds and not batch.is_empty() { @file.synced_size == @file.size }
 
   if batch.is_empty() { return }
   text = json.encode(copy batch)

@@ -84,6 +84,21 @@ pub fn Ledger.apply(edit self, event: Event) {
   }
 }
 
+// The ledger that a restart would reach from this one by applying these events, if they all fit.
+pub spec fn Ledger.replayed(self, batch: [Event]) -> Ledger? {
+  opaque
+
+  last = batch.last() else return self
+  (try @replayed(batch[..batch.size - 1])).applied(last)
+}
+
+// A claim can't call `apply`, which edits, so `replayed` goes through this.
+fn Ledger.applied(self, event: Event) -> Ledger? {
+  var next = copy self
+  next.apply(event) catch _ { return none }
+  next
+}
+
 spec fn Ledger.charge(self, event: Event, bird: Text, day: time.Date) -> Int {
   match event {
     :earned(trial) if trial.leader == bird and trial.day == day => 1

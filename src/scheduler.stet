@@ -11,16 +11,32 @@ pub type Scheduler {
   pub readonly ledger: Ledger,
   earlier_trials: Int,  // how many were earned before this run
   pub readonly unsaved: List<Event> = [],
+  pub readonly handed_over: ProofOnly<Ledger>,  // the ledger when events were last taken
 }
-  claim every method { identical(@lab, old @lab) }
-  claim every method except [take_events] { (old @unsaved).is_prefix_of(@unsaved) }
+  // Every change to the ledger is waiting to be saved, or has been handed over.
+  claim @handed_over.replayed(@unsaved) is some(replayed) and identical(replayed, @ledger)
+  claim every method except [take_events] {
+    (old @unsaved).is_prefix_of(@unsaved) and identical(@handed_over, old @handed_over)
+  }
+  claim every method {
+    identical(@lab, old @lab) and @earlier_trials == old @earlier_trials
+  }
 
 pub fn Scheduler.new(take lab: Lab, take ledger: Ledger) -> Scheduler {
-  Scheduler { lab, earlier_trials: ledger.trials, ledger }
+  claim identical(result.handed_over, old ledger) and result.unsaved.is_empty()
+  claim result.earlier_trials == (old ledger).trials
+
+  Scheduler { lab, earlier_trials: ledger.trials, handed_over: proof_only(ledger), ledger }
 }
 
 // Returns the events since the last call.
-pub fn Scheduler.take_events(edit self) -> List<Event> { replace(edit @unsaved, []) }
+pub fn Scheduler.take_events(edit self) -> List<Event> {
+  claim (old @handed_over).replayed(result) is some(replayed) and identical(replayed, @ledger)
+  claim identical(@ledger, old @ledger) and @unsaved.is_empty()
+
+  @handed_over = proof_only(@ledger)
+  replace(edit @unsaved, [])
+}
 
 fn Scheduler.record(edit self, event: Event) {
   @ledger.apply(event) catch _ { panic("the scheduler only makes events that fit its ledger") }
@@ -109,6 +125,8 @@ pub fn Scheduler.peck(edit self, bird: Text, now: Moment) -> Permit {
 }
 
 fn Scheduler.pair_led_by(self, bird: Str) -> Pair {
+  claim if succeeds { @lab.pairs.has(result) and result.leader.name == bird }
+
   if @lab.pairs.first_where(pair => pair.leader.name == bird) is some(pair) { return pair }
   if @lab.pairs.any(pair => pair.partner.name == bird) { fail Reason.not_a_leader }
   fail Reason.unknown_bird
