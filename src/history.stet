@@ -4,7 +4,29 @@ import ./ledger { Ledger }
 import ./permits { max_lateness, time_to_silence }
 import ./scheduler
 
-pub type History { ledger: Ledger, pub readonly songs: List<Song> = [] }  // in order of trial
+pub type History { ledger: Ledger, pub readonly songs: List<Song> = [] }
+  // Every trial is listed once, in order, and each of its endings is the right bird's.
+  claim @songs.size == @ledger.trials
+  claim every at, song in @songs {
+    song.trial.number == at + 1
+      and (song.leader is none or song.leader?.bird == song.trial.leader)
+      and (song.partner is none or song.partner?.bird == song.trial.partner)
+  }
+  // The list agrees with the ledger about what's owed, and what's playing.
+  claim every at, song in @songs {
+    is_owed = song.leader?.outcome == Outcome.played and song.due is none and song.missed is none
+    @ledger.owed.get(at + 1)?.trial == if is_owed { song.trial } else { none }
+  }
+  claim every _, playback in @ledger.playing {
+    @songs.get(playback.trial.number - 1) is some(song)
+      and song.trial == playback.trial
+      and song.missed is none
+      and if playback.role is :leader {
+        song.leader is none and song.due is none
+      } else {
+        song.due is not none
+      }
+  }
 
 pub data Song {
   trial: Trial,
@@ -24,6 +46,26 @@ pub type Result =
 pub fn History.new() -> History { History { ledger: Ledger.new() } }
 
 pub fn History.add(edit self, event: Event) {
+  // A song's endings only come from the journal, and from the player that was playing that song.
+  claim every at, was in old @songs {
+    @songs.get(at) is some(song)
+      and if succeeds
+          and event is :ended(ending)
+          and (old @ledger.playing).get(ending.bird) is some(playback)
+          and playback.trial.number == at + 1 {
+            song
+              == if playback.role is :leader {
+                Song { ..was, leader: ending }
+              } else {
+                Song { ..was, partner: ending }
+              }
+          } else {
+            song.leader == was.leader and song.partner == was.partner
+          }
+  }
+
+  claim if succeeds and event is :earned(trial) { @songs.last() == Song { trial } }
+
   ended = if event is :ended(ending) { copy @ledger.playing.get(ending.bird) } else { none }
 
   // This refuses any event that names a trial which doesn't exist.
