@@ -11,6 +11,9 @@ The *leader* is the bird that pecks, and its *partner* is the one that gets the 
 - **When has a song "actually played"?** Here, when its player exits with 0 before it's killed.
   The partner isn't owed a song that was cut short, though the leader may have heard some of it.
 - **How late may a partner's song be?** Here, one second. After that it's missed for good.
+- **Is it a burst if a late song is followed closely by one that's on time?** Here it isn't. Both are
+  played and count as matched, though the gap may be up to a second shorter than the leader's. A least
+  gap would have to turn one of them into a mismatch.
 - **Should a leader be refused a song that its partner won't be able to hear?** Here it isn't,
   because that would take away its choice. The song becomes a mismatch.
 

@@ -70,6 +70,21 @@ It works whether or not the daemon is running. With `--csv` it lists every song 
 | `reconfigured` | The config no longer has that partner in that pair |
 | `clock_changed` | After a restart, the clock couldn't be trusted to say when the song was due |
 
+## How far the rule against bursts reaches
+
+A partner's song starts within a second after it's due, or never. It never starts while another is
+playing to that bird, and if several have come due, only the last is granted.
+
+There's no least gap between two songs. A song that's late doesn't delay the next, so the gap between
+them can be up to a second shorter than the leader's, and both still count as `matched`. Say that the
+leader's songs began 1.10 s apart, and a restart makes the partner's first 0.85 s late. The partner's
+then begin 0.25 s apart, if the first is over by then. Only `late_ms` and `spacing_ms` show it, as 850.
+To be sure of a gap, set `pause_seconds` to a second more than you need between two songs' starts.
+
+A restart can move songs further than that in two ways, which the daemon doesn't prevent. If
+`delay_seconds` has changed, the songs that are still owed keep the old delay, so they can fall among
+the new ones. And if the clock was set while no daemon was running, they're timed by the new clock.
+
 ## What's proved
 
 - A song is granted only if the bird's count for that day is below its own allowance. Each grant

@@ -47,6 +47,14 @@ test "the summary accounts for every song" {
     """
 }
 
+test "the worst spacing is shown, whether a gap grew or shrank, and whatever follows it" {
+  (first, second) = each((0ms, 850ms), (850ms, 0ms))
+  history = history_of(
+    followed(1, noon(), first) + followed(2, noon() + 2m, second) + followed(3, noon() + 4m, second)
+  )
+  expect summary(history, noon() + 1h).words().list().last_items(2) == ["850", "850"]
+}
+
 test "a clock that's set during the partner's song doesn't make it late" {
   due = noon() + 1m
   step: Event = :clock_set(ClockStep { by: 2s, to: due + 3s })

@@ -296,6 +296,25 @@ spec fn Scheduler.has_served(self, debt: Debt, granted: [Permit], now: Moment) -
     or (now <= debt.due + 1s and (is_waiting or @has_granted(debt, granted, now)))
 }
 
+// This is how far the rule against bursts reaches. Either of two songs may start up to a second
+// late, so the gap between them may be up to a second shorter or longer than it was meant to be.
+pub proof fn keeps_spacing(
+  lab: Lab,
+  first: Permit,
+  first_debt: Debt,
+  second: Permit,
+  second_debt: Debt,
+) {
+  require repays(lab, first, first_debt, first.issued),
+    repays(lab, second, second_debt, second.issued)
+
+  claim every first_start: Moment, second_start: Moment {
+    if first.allows_start(lab, first_start) and second.allows_start(lab, second_start) {
+      -1s <= (second_start - first_start) - (second_debt.due - first_debt.due) <= 1s
+    }
+  }
+}
+
 // Returns the next moment after `now` at which a song is due.
 pub fn Scheduler.next_due(self, now: Moment) -> Moment? {
   claim every _, debt in @ledger.owed {

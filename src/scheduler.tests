@@ -1,5 +1,7 @@
 import tzdata
 import ./events { Outcome }
+import ./history { History }
+import ./report
 import ./samples { lab_with, moment, noon }
 
 fn fresh(pair: Pair = samples.pair()) -> Scheduler { Scheduler.new(lab_with(pair), Ledger.new()) }
@@ -154,6 +156,21 @@ test "a restart keeps the songs that are still to come, and drops the rest" {
   expect scheduler.misses() == [:daemon_down] and scheduler.ledger.playing.is_empty()
   expect scheduler.follow(noon() + 90s) == ["b.wav"] and scheduler.ledger.owed.is_empty()
   expect scheduler.lead(noon() + 2m) fails :allowance_used
+}
+
+test "a restart can bring two songs closer together, and the report says by how much" {
+  var scheduler = fresh()
+  for later in [0s, 1.1s] { _ = scheduler.lead(noon() + later, length: 100ms) }
+  scheduler.recover(noon() + 60.85s)
+  for began in [noon() + 60.85s, noon() + 61.1s] {
+    expect scheduler.follow(began).size == 1
+    scheduler.finish(Ending { bird: "red", outcome: :played, began, length: 100ms })
+  }
+
+  var history = History.new()
+  for event in scheduler.take_events() { history.add(event) }
+  summary = report.summary(history, noon() + 2m)
+  expect summary.lines()[3].words().list().join(" ") == "total 2 0 2 0 0 100% 0.2 0.2 850 850"
 }
 
 test "a restart drops a song that's dated in the future" {
