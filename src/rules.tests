@@ -1,11 +1,14 @@
 // Drives the scheduler through generated days, and judges what the birds heard by the rules in
 // NOTES.md. The judging uses only what a listener beside the speakers would know.
+import random
 import time
-import ./events { Ending, Event, Outcome }
+import zone { Zone }
+import ./events { ClockStep, Ending, Event, Outcome }
 import ./history { History }
-import ./lab { Pair }
+import ./lab { Bird, Lab, Name, Pair }
 import ./ledger { Ledger }
 import ./permits { Permit }
+import ./rest { Rest }
 import ./samples
 import ./scheduler { Scheduler }
 
@@ -16,121 +19,294 @@ table Gap | length: Duration {
   night   | 11h
 }
 
+type Ring = blue | red | green | gold
+
+// How the config differs from the usual one, in which red follows blue and gold follows green.
+type Config =
+  | usual
+  | lower_allowances
+  | shorter_delay
+  | earlier_dusk
+  | partners_swapped
+  | roles_swapped
+  | one_pair
+
 type Step =
-  | leader_pecks
-  | partner_pecks
-  | leader_ends(Outcome)
-  | partner_ends(Outcome)
-  | whole_song  // a peck and a song that plays, which other steps would seldom add up to
+  | pecks(Ring)
+  | ends(Ring, Outcome)
+  | whole_songs  // pecks and songs that play, which other steps would seldom add up to
   | stall(Gap)
   | run_for(Gap)
-  | crash(Gap)
+  | set_clock(Gap, is_back: Bool)
+  | crash(Gap, is_back: Bool)  // It comes back with the clock this much later, or earlier.
+  | reconfigure(Config)
 
-type Sound { bird: Text, song: Text, began: Moment, outcome: Outcome? = none }
+fn new_bird(name: Name, daily_allowance: Size, dusk: Int) -> Bird {
+  midnight = samples.noon() - 12h
+  night = Rest {
+    from: time.time_of_day(midnight + dusk * 1h),
+    until: time.time_of_day(midnight + 7h),
+  }
 
-type Room { scheduler: Scheduler, now: Moment, journal: List<Event> = [], sounds: List<Sound> = [] }
+  Bird { name, speaker: "{name}-box", daily_allowance, rest: [night] }
+}
 
-fn Room.hear(edit self, permit: Permit) {
-  @sounds.push(Sound { bird: permit.bird.name, song: permit.song, began: @now })
+fn Config.lab(self) -> Lab {
+  var one = Pair {
+    ..samples.pair(),
+    leader: new_bird("blue", 5, 20),
+    song_limit: 1s,
+    pause: 0s,
+    delay: 3s,
+  }
+
+  var two = Pair {
+    ..one,
+    name: "two",
+    leader: new_bird("green", 20, 21),
+    partner: new_bird("gold", 20, 20),
+    songs: ["c.wav", "d.wav", "e.wav"],
+    delay: 2s,
+  }
+
+  match self {
+    :usual => {}
+    :lower_allowances => (one.leader.daily_allowance, two.partner.daily_allowance) = (2, 1)
+    :shorter_delay => one.delay = 1s
+    :earlier_dusk => one.partner = new_bird("red", 3, 18)
+    :partners_swapped => swap(edit one.partner, edit two.partner)
+    :roles_swapped => swap(edit one.leader, edit one.partner)
+    :one_pair => return samples.lab_with(one)
+  }
+
+  Lab { time_zone: Zone.new_utc(), pairs: [one, two] }
+}
+
+// `began` and `due` move with the clock when it's set, so the time since or until them stays true.
+type Sound {
+  bird: Text,
+  pair: Pair,
+  song: Text,
+  began: Moment,
+  day: time.Date,
+  outcome: Outcome? = none,
+}
+
+type Owed {
+  pair: Text,
+  partner: Text,
+  song: Text,
+  delay: Duration,
+  due: Moment,
+  is_from_this_run: Bool = true,
+}
+
+type Room {
+  scheduler: Scheduler,
+  now: Moment,
+  journal: List<Event> = [],
+  sounds: List<Sound> = [],
+  owed: List<Owed> = [],
+}
+
+fn Room.is_busy(self, bird: Text) -> Bool {
+  @sounds.any(sound => sound.bird == bird and sound.outcome is none)
+}
+
+// Returns true if the bird's limits allow a song that's wanted then. It could last three seconds.
+fn Room.has_room(self, bird: Bird, wanted_at: Moment) -> Bool {
+  heard = @sounds.count(
+    sound => sound.bird == bird.name
+      and sound.day == time.date(@now)
+      and sound.outcome != Outcome.not_started
+  )
+  is_awake = [@now, wanted_at + 3s].all(
+    moment => 7 <= time.time_of_day(moment).hour < bird.rest[0].from.hour
+  )
+  is_awake and heard < bird.daily_allowance and not @is_busy(bird.name)
+}
+
+fn Room.hear(edit self, pair: Pair, permit: Permit) {
+  @sounds.push(Sound {
+    bird: permit.bird.name,
+    pair,
+    song: permit.song,
+    began: @now,
+    day: time.date(@now),
+  })
 }
 
 fn Room.peck(edit self, bird: Text) {
-  permit = @scheduler.peck(bird, @now) catch _ { return }
-  expect bird == "blue"
-  @hear(permit)
+  deserving = copy @scheduler.lab.pairs.first_where(
+    pair => pair.leader.name == bird and @has_room(pair.leader, @now)
+  )
+  permit = @scheduler.peck(bird, @now) catch _ {
+    expect deserving is none
+    return
+  }
+
+  pair = deserving else panic("the peck shouldn't have earned a song")
+  expect permit.bird == pair.leader and pair.songs.any(song => song == permit.song)
+  @hear(pair, permit)
 }
 
 fn Room.end(edit self, bird: Text, outcome: Outcome) {
   edit sound = @sounds.first_where(each => each.bird == bird and each.outcome is none) else return
   sound.outcome = outcome
-  @scheduler.finish(Ending { bird, outcome, began: sound.began, length: @now - sound.began })
+  Sound { pair, song, began, .. } = sound
+  @scheduler.finish(Ending { bird, outcome, began, length: @now - began })
+  if outcome is :played and bird == pair.leader.name {
+    @owed.push(Owed {
+      pair: pair.name,
+      partner: pair.partner.name,
+      song,
+      delay: pair.delay,
+      due: began + pair.delay,
+    })
+  }
+}
+
+// Returns the song that has to start now for this pair's partner, which is the last to come due.
+fn Room.song_for(self, pair: Pair) -> Owed? {
+  due = @owed.filter(each => each.partner == pair.partner.name and each.due <= @now)
+  last = try due.max_by(each => each.due)
+  is_on_time = @now <= last.due + 1s
+  if is_on_time and last.pair == pair.name and @has_room(pair.partner, last.due) {
+    last
+  } else {
+    none
+  }
 }
 
 fn Room.serve(edit self) {
   // As in the daemon, no player outlives the song limit, and no two rounds are at the same instant.
   @now += 1us
-  for sound in copy @sounds {
-    if sound.outcome is none and @now > sound.began + 1s { @end(sound.bird, :timed_out) }
+  for sound in @sounds.filter(each => each.outcome is none and @now > each.began + 1s) {
+    @end(sound.bird, :timed_out)
   }
 
-  for permit in @scheduler.serve_partners(@now) { @hear(permit) }
+  granted = @scheduler.serve_partners(@now)
+  expected = @scheduler.lab.pairs.filter_map(pair => (copy pair, try @song_for(pair)))
+  expect granted.size == expected.size
+
+  // A song only waits for the one that's playing, and only for a second.
+  @owed =
+    @owed.filter(each => @now < each.due or (@is_busy(each.partner) and @now <= each.due + 1s))
+  for (pair, owed) in expected {
+    permit =
+      granted.first_where(each => each.bird == pair.partner) else panic("a song was withheld")
+    expect permit.song == owed.song
+    @hear(pair, permit)
+  }
+
   @journal += @scheduler.take_events()
 }
 
-fn Room.restart(edit self) {
+fn Room.run_until(edit self, until: Moment) {
+  loop {
+    next = @scheduler.next_due(@now)
+    expect next == @owed.map(each => each.due).filter(due => due > @now).min()
+    if next is not some(due) or due > until { break }
+    @now = due
+    for pair in copy @scheduler.lab.pairs { @end(pair.partner.name, :played) }
+    @serve()
+  }
+
+  @now = until
+}
+
+fn Room.set_clock(edit self, by: Duration) {
+  @now += by
+  for edit sound in @sounds { sound.began += by }
+  @owed.retain(each => each.is_from_this_run)
+  for edit each in @owed { each.due += by }
+  @scheduler.follow_clock(ClockStep { by, to: @now })
+}
+
+fn Room.restart(edit self, lab: Lab) {
   for edit sound in @sounds { sound.outcome = sound.outcome else :interrupted }
+  @owed.retain(each => each.due - each.delay <= @now)
+  for edit each in @owed { each.is_from_this_run = false }
+
   var ledger = Ledger.new()
   for event in @journal { ledger.apply(event) }
-  @scheduler = Scheduler.new(@scheduler.lab, ledger)
+  @scheduler = Scheduler.new(lab, ledger)
   @scheduler.recover(@now)
 }
 
 fn Room.take_step(edit self, step: Step) {
   match step {
-    :leader_pecks => @peck("blue")
-    :partner_pecks => @peck("red")
-    :leader_ends(outcome) => @end("blue", outcome)
-    :partner_ends(outcome) => @end("red", outcome)
-    :whole_song => {
-      @peck("blue")
+    :pecks(ring) => @peck(ring.name)
+    :ends(ring, outcome) => @end(ring.name, outcome)
+    :whole_songs => {
+      for ring in Ring.all { @peck(ring.name) }
       @now += 200ms
-      @end("blue", :played)
+      for pair in copy @scheduler.lab.pairs { @end(pair.leader.name, :played) }
     }
     :stall(gap) => @now += gap.length
-    :run_for(gap) => {
-      until = @now + gap.length
-      while @scheduler.next_due(@now) is some(due) and due <= until {
-        @now = due
-        @end("red", :played)
-        @serve()
-      }
-
-      @now = until
+    :run_for(gap) => @run_until(@now + gap.length)
+    :set_clock(gap, is_back) => @set_clock(if is_back { -gap.length } else { gap.length })
+    :crash(gap, is_back) => {
+      @now += if is_back { -gap.length } else { gap.length }
+      @restart(@scheduler.lab)
     }
-    :crash(gap) => {
-      @now += gap.length
-      @restart()
-    }
+    :reconfigure(config) => @restart(config.lab())
   }
 
   @serve()
 }
 
-test "whatever happens, the birds hear only what the rules allow" (steps: List<Step>) {
-  var pair = Pair { ..samples.pair(), song_limit: 1s, pause: 0s, delay: 3s }
-  pair.leader.daily_allowance = 5
+// Once nothing is left to play, every song that was owed is matched or a mismatch.
+fn Room.check_report(self) {
+  var history = History.new()
+  for event in @journal { history.add(event) }
+  for ring in Ring.all {
+    played = @sounds.filter(
+      sound => sound.pair.partner.name == ring.name and sound.outcome == Outcome.played
+    )
+    matched = played.count(sound => sound.bird == ring.name)
+    owed = played.size - matched
+    results = history.songs
+      .filter(song => song.trial.partner == ring.name)
+      .map(song => history.result(song, @now))
+    expect results.count(result => result is :matched) == matched
+    expect results.count(result => result is :mismatch(_)) == owed - matched
+    expect not results.has(:mismatch("overdue"))
+  }
+}
+
+fn live_through(config: Config, steps: [Step]) {
   var room = Room {
-    scheduler: Scheduler.new(samples.lab_with(pair), Ledger.new()),
+    scheduler: Scheduler.new(config.lab(), Ledger.new()),
     now: samples.moment(each("2027-03-01T07:00:00Z", "2027-03-01T19:59:52Z")),
   }
 
-  for step in steps + [:crash(:night)] { room.take_step(step) }
+  for step in steps { room.take_step(step) }
+  room.take_step(:crash(:night, false))
+  room.check_report()
+}
 
-  audible = room.sounds.filter(sound => sound.outcome != Outcome.not_started)
-  for sound in audible {
-    that_day = audible.count(
-      other => other.bird == sound.bird and time.date(other.began) == time.date(sound.began)
-    )
-    expect that_day <= if sound.bird == "blue" { 5 } else { 3 }
-    expect time.time_of_day(sound.began).hour >= 7 and time.time_of_day(sound.began + 1s).hour < 20
+test "whatever happens, the birds hear all that the rules allow, and no more" (steps: List<Step>) {
+  live_through(each(Config.usual, :one_pair), steps)
+}
+
+// Generated lists are short, and so full of upsets that few songs would live to be due.
+fn likely_step(edit rng: random.Rng) -> Step {
+  ring = Ring.all[rng.below(Ring.all.size)]
+  gap = if rng.below(15) == 0 { Gap.night } else { [Gap.moment, :song, :delay][rng.below(3)] }
+  match rng.below(20) {
+    0..=5 => :whole_songs
+    6..=10 => :run_for(gap)
+    11..=12 => :stall(gap)
+    13..=14 => :pecks(ring)
+    15..=16 => :ends(ring, Outcome.all[rng.below(Outcome.all.size)])
+    17 => :set_clock(gap, rng.below(2) == 0)
+    18 => :crash(gap, rng.below(4) == 0)
+    else => :reconfigure(Config.all[rng.below(Config.all.size)])
   }
+}
 
-  // Each of the partner's songs is the one that its leader last heard in full, a delay before. So
-  // none is played out of a backlog, and no two are copies of the same one.
-  owed = room.sounds.filter(sound => sound.bird == "blue" and sound.outcome == Outcome.played)
-  copies = room.sounds.filter(sound => sound.bird == "red")
-  var copied = Set<Int>()
-  for sound in copies {
-    index = owed.find_last_where(original => original.began + 3s <= sound.began)
-      else panic("the partner heard a song that its leader didn't")
-    expect owed[index].song == sound.song and sound.began <= owed[index].began + 4s
-    expect copied.add(index)
-  }
-
-  var history = History.new()
-  for event in room.journal { history.add(event) }
-  results = history.songs.map(song => history.result(song, room.now))
-  matched = copies.count(sound => sound.outcome == Outcome.played)
-  expect results.count(result => result is :matched) == matched
-  expect results.count(result => result is :mismatch(_)) == owed.size - matched
+test "the same holds through long days with a few upsets" (seed: u32) {
+  var rng = random.new(seed)
+  live_through(:usual, List.filled_by(100, _ => likely_step(edit rng)))
 }

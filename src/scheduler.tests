@@ -148,6 +148,16 @@ test "a new partner doesn't inherit the old one's songs" {
   expect scheduler.follow(noon() + 1m).is_empty() and scheduler.misses() == [:reconfigured]
 }
 
+test "of two songs that a changed delay makes due together, the second waits for the first" {
+  var before = fresh()
+  _ = before.lead(noon())
+  var scheduler = Scheduler.new(lab_with(Pair { ..samples.pair(), delay: 50s }), before.ledger)
+  _ = scheduler.lead(noon() + 10s)
+  expect scheduler.follow(noon() + 1m) == ["a.wav"] and scheduler.misses().is_empty()
+  scheduler.end_partner(noon() + 1m)
+  expect scheduler.follow(noon() + 62s).is_empty() and scheduler.misses() == [:late]
+}
+
 test "a restart keeps the songs that are still to come, and drops the rest" {
   var scheduler = fresh()
   for later in [0s, 30s] { _ = scheduler.lead(noon() + later) }
