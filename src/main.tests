@@ -7,9 +7,10 @@ import server/scenarios {
 }
 import sim
 import tasks
+import unix { Process }
 import ./samples
 
-with scenarios
+with scenarios, Process = SleepyMachine {}
 
 const run_daemon_command = "run --config lab.json --state state --socket keys.sock --player play"
 
@@ -147,6 +148,54 @@ test "the report follows a running daemon, and shows which player failed" {
     expect totals() == "2 1 1 1 0 50%; missed: 1 player_timed_out"
     expect played() == ["box1 a.wav", "box1 b.wav", "box1 a.wav", "box2 a.wav", "box2 a.wav"]
     expect run_command("report --state state --csv").stdout.lines().size == 4
+  })
+}
+
+shared type SleepyMachine { time_asleep: Duration = 0s }
+
+SleepyMachine is Process {
+  forward pid, is_alive, host_name, program_name, program_path, user, group, identity, groups
+  forward resource_limit, resource_usage, priority, system, uname, cpu_count, cpus
+
+  fn read_clock(self, which: unix.SystemClock) -> Int {
+    Process.read_clock(which) + if which is :since_boot { @time_asleep.micros() * 1000 } else { 0 }
+  }
+}
+
+// The date and the time since boot move on together, while no timer runs.
+fn suspend(length: Duration) {
+  Process.time_asleep += length
+  move_clock(length)
+}
+
+test "after a suspend, the songs that were due meanwhile are missed, and the next is on time" {
+  with_lab(() => {
+    process = start_daemon()
+    for _ in 0..3 {
+      expect peck() == "earned"
+      wait(10s)
+    }
+
+    suspend(45s)
+    wait(4s)
+    expect played().size == 3
+    wait(2s)
+    expect played()[3..] == ["box2 a.wav"]
+    wait(1m)
+    expect totals() == "3 0 1 2 0 33%; missed: 2 late"
+    expect not process.stderr().contains("the clock was set")
+  })
+}
+
+test "a song stops when the machine resumes in the rest hours, and isn't owed" {
+  with_lab(() => {
+    process = start_daemon()
+    expect peck() == "earned"
+    suspend(12h)
+    wait(110ms)
+    expect process.stderr() == "listening for pecks\nthe player for blue was stopped\n"
+    wait(1s)
+    expect peck() == "refused resting" and totals() == "0 1 0 0 0 -"
   })
 }
 
