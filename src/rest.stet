@@ -36,6 +36,7 @@ pub fn Rest.overlaps(self, lab_zone: Zone, start: Moment, end: Moment) -> Bool {
   // Each pass checks a stretch in which the clocks don't change, as they do for summer time.
   var first = start
   while first <= end {
+    // The stretches before `first` are clear of this period.
     invariant every moment: Moment {
       if start <= moment < first and moment <= end { not @covers_moment(lab_zone, moment) }
     }
