@@ -65,6 +65,11 @@ pub fn History.add(edit self, event: Event) {
   }
 
   claim if succeeds and event is :earned(trial) { @songs.last() == Song { trial } }
+  claim if succeeds and event is :offered(offer) {
+    @songs.get(offer.trial - 1) is some(song)
+      and song.due == offer.due
+      and song.song_limit == (offer.song_limit else song.trial.delay)
+  }
 
   ended = if event is :ended(ending) { copy @ledger.playing.get(ending.bird) } else { none }
 

@@ -74,6 +74,21 @@ test "of pecks that arrive together, one earns a song" {
   })
 }
 
+test "a peck and a partner's song that fall in the same round both play" {
+  with_lab(() => {
+    process = start_daemon()
+    expect peck() == "earned"
+    wait(59.5s)
+    process.signal(:stop)
+    _ = start_command("peck --socket keys.sock blue")
+    wait(800ms)
+    expect played().size == 1
+    process.signal(:cont)
+    wait(100ms)
+    expect played() == ["box1 a.wav", "box2 a.wav", "box1 b.wav"]
+  })
+}
+
 test "a second daemon is refused, and the first carries on" {
   with_lab(() => {
     _ = start_daemon()

@@ -69,6 +69,14 @@ test "the limit is enforced while other work waits" {
   expect players.ending() == (:timed_out, 5s + time_to_die)
 }
 
+test "an ending that's collected late still says when the song began" {
+  began = Clock.now()
+  var players = started(Script { steps: [:sleep(2s)] })
+  players.watch_during(() => _ = tasks.sleep(1m))
+  expect players.take_endings(clocks.read())
+    == [Ending { bird: "blue", outcome: :played, began, length: 2s }]
+}
+
 test "a player that's stopped is interrupted" {
   var players = started(Script { steps: [:sleep(2s)], ignores_signals: true })
   _ = tasks.sleep(1s)

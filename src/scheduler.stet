@@ -362,6 +362,14 @@ fn Scheduler.offer(edit self, number: Int, now: Moment) -> Permit {
       and (old self).is_latest(debt, now)
   }
 
+  // The report is told when it was due, and how long it may take.
+  claim if succeeds {
+    @unsaved.last() is some(:offered(offer))
+      and offer.trial == number
+      and offer.due == (old @ledger.owed)[number].due
+      and offer.song_limit == result.song_limit
+  }
+
   // It's counted, and is then no longer owed.
   claim if succeeds {
     @has_counted(old @ledger, result)
