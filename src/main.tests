@@ -1,9 +1,10 @@
 // These tests run the real main on a simulated machine, whose clock starts on 2027-03-01 just after
 // 09:00 UTC.
 import exec { Script }
+import net
 import server/scenarios {
-  CommandResult, HostProcess, becomes_true, kill, power_loss, read_file, set_disk_fault, move_clock,
-  run_command, start_command, wait, write_file,
+  CommandResult, HostProcess, becomes_true, kill, main_host, power_loss, read_file, set_disk_fault,
+  move_clock, run_command, start_command, wait, write_file,
 }
 import sim
 import tasks
@@ -78,14 +79,20 @@ test "a peck and a partner's song that fall in the same round both play" {
   with_lab(() => {
     process = start_daemon()
     expect peck() == "earned"
-    wait(59.5s)
-    process.signal(:stop)
-    _ = start_command("peck --socket keys.sock blue")
-    wait(800ms)
-    expect played().size == 1
-    process.signal(:cont)
-    wait(100ms)
+    main_host().run_function(() => {
+      key = net.connect_at("keys.sock")  // A new connection's peck would be a round later.
+      wait(59.5s)
+      process.signal(:stop)
+      key.add("blue\n")
+      wait(800ms)
+      expect played().size == 1
+      process.signal(:cont)
+      wait(100ms)
+    })
+
     expect played() == ["box1 a.wav", "box2 a.wav", "box1 b.wav"]
+    saved = read_file("state/journal") else panic("the songs were saved")
+    expect saved.lines().any(line => line.contains("offered") and line.contains("earned"))
   })
 }
 
