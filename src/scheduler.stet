@@ -6,6 +6,8 @@ import ./lab { Bird, Lab, Pair }
 import ./ledger { Debt, Ledger, Playback }
 import ./permits { Permit, Request, max_lateness }
 
+part scheduler_terms
+
 pub type Scheduler {
   pub readonly lab: Lab,
   pub readonly ledger: Ledger,
@@ -41,30 +43,6 @@ pub fn Scheduler.take_events(edit self) -> List<Event> {
 fn Scheduler.record(edit self, event: Event) {
   @ledger.apply(event) catch _ { panic("the scheduler only makes events that fit its ledger") }
   @unsaved.push(event)
-}
-
-// The permit is for now and today, by the lab's clocks. Its type says that its bird isn't resting.
-spec fn is_current(lab: Lab, permit: Permit, now: Moment) -> Bool {
-  permit.issued == now
-    and permit.day == lab.time_zone.to_local(now).date
-    and identical(permit.time_zone, lab.time_zone)
-}
-
-// The bird's own limits leave room for a song now, which is wanted at `wanted_at`.
-spec fn Scheduler.has_room(
-  self,
-  bird: Bird,
-  song_limit: Duration,
-  wanted_at: Moment,
-  now: Moment,
-) -> Bool {
-  not @ledger.playing.has(bird.name)
-    and @ledger.heard(bird.name, @lab.time_zone.to_local(now).date) < bird.daily_allowance
-    and bird.is_awake(@lab.time_zone, now, wanted_at + 1s + song_limit + 1s)
-}
-
-spec fn Scheduler.is_pausing(self, pair: Pair, now: Moment) -> Bool {
-  @ledger.last_ended.get(pair.leader.name) is some(ended) and ended <= now < ended + pair.pause
 }
 
 // Returns the song that the peck has earned, or fails with the reason why it has earned none.
@@ -130,80 +108,6 @@ fn Scheduler.pair_led_by(self, bird: Str) -> Pair {
   if @lab.pairs.first_where(pair => pair.leader.name == bird) is some(pair) { return pair }
   if @lab.pairs.any(pair => pair.partner.name == bird) { fail Reason.not_a_leader }
   fail Reason.unknown_bird
-}
-
-// The permit is for the song that's owed and the bird that it's owed to, and is on time.
-spec fn repays(lab: Lab, permit: Permit, debt: Debt, now: Moment) -> Bool {
-  permit.bird.name == debt.trial.partner
-    and permit.song == debt.trial.song
-    and debt.due <= now <= permit.start_by
-    and permit.start_by == debt.due + 1s
-    and is_current(lab, permit, now)
-    and any pair in lab.pairs {
-      pair.name == debt.trial.pair
-        and pair.partner == permit.bird
-        and pair.song_limit == permit.song_limit
-    }
-}
-
-// No later song of this partner's is due yet.
-spec fn Scheduler.is_latest(self, debt: Debt, now: Moment) -> Bool {
-  every _, other in @ledger.owed {
-    if other.trial.partner == debt.trial.partner and other.due <= now { other.due <= debt.due }
-  }
-}
-
-// It's the song's time, its pair is still in the config, and the partner's limits leave room.
-spec fn Scheduler.is_playable(self, debt: Debt, now: Moment) -> Bool {
-  debt.due <= now <= debt.due + 1s
-    and @is_latest(debt, now)
-    and (any pair in @lab.pairs {
-      pair.name == debt.trial.pair and pair.partner.name == debt.trial.partner
-    })
-    and every pair in @lab.pairs {
-      if pair.partner.name == debt.trial.partner {
-        @has_room(pair.partner, pair.song_limit, debt.due, now)
-      }
-    }
-}
-
-// A changed delay can make two of a partner's songs due at the same moment. Only one can start.
-spec fn Scheduler.is_tied(self, debt: Debt) -> Bool {
-  any number, other in @ledger.owed {
-    number != debt.trial.number
-      and other.trial.partner == debt.trial.partner
-      and other.due == debt.due
-  }
-}
-
-spec fn Scheduler.has_missed(self, number: Int) -> Bool {
-  not @ledger.owed.has(number)
-    and any event in @unsaved { event is :missed(miss) and miss.trial == number }
-}
-
-spec fn Scheduler.has_granted(self, debt: Debt, granted: [Permit], now: Moment) -> Bool {
-  @ledger.playing.get(debt.trial.partner) is some(playback)
-    and playback.trial.number == debt.trial.number
-    and any permit in granted { repays(@lab, permit, debt, now) }
-}
-
-// The song has been counted since `before`, and the count is within the bird's allowance.
-spec fn Scheduler.has_counted(self, before: Ledger, permit: Permit) -> Bool {
-  heard = @ledger.heard(permit.bird.name, permit.day)
-  heard == before.heard(permit.bird.name, permit.day) + 1 and heard <= permit.bird.daily_allowance
-}
-
-// Nothing has started or ended for this bird since `before`.
-spec fn Scheduler.is_untouched(self, before: Ledger, bird: Text) -> Bool {
-  @ledger.playing.get(bird) == before.playing.get(bird)
-    and every day: time.Date { @ledger.heard(bird, day) == before.heard(bird, day) }
-}
-
-// Since `before`, this song has stopped being owed, and no other has changed.
-spec fn Scheduler.has_settled_only(self, before: Ledger, number: Int) -> Bool {
-  not @ledger.owed.has(number) and every other: Int {
-    other == number or @ledger.owed.get(other) == before.owed.get(other)
-  }
 }
 
 // Settles the songs that have come due. Returns those to play, and records the rest as missed.
@@ -287,13 +191,6 @@ pub fn Scheduler.serve_partners(edit self, now: Moment) -> List<Permit> {
   }
 
   to_play
-}
-
-spec fn Scheduler.has_served(self, debt: Debt, granted: [Permit], now: Moment) -> Bool {
-  is_waiting =
-    @ledger.owed.get(debt.trial.number) == debt and @ledger.playing.has(debt.trial.partner)
-  @has_missed(debt.trial.number)
-    or (now <= debt.due + 1s and (is_waiting or @has_granted(debt, granted, now)))
 }
 
 // This is how far the rule against bursts reaches. Either of two songs may start up to a second
@@ -427,11 +324,6 @@ pub fn Scheduler.finish(edit self, ending: Ending) {
 }
 
 pub fn is_overdue(debt: Debt, now: Moment) -> Bool { now > debt.due + max_lateness }
-
-// No bird's count has changed since `before`.
-spec fn Scheduler.has_same_counts(self, before: Ledger) -> Bool {
-  every bird: Text, day: time.Date { @ledger.heard(bird, day) == before.heard(bird, day) }
-}
 
 // Closes the books on the last run. Its players died with it, and nobody knows how far they got.
 pub fn Scheduler.recover(edit self, now: Moment) {
