@@ -46,6 +46,7 @@ The *leader* is the bird that pecks, and its *partner* is the one that gets the 
   song that's playing is killed within a tenth of a second if the clock leaves its granted time.
 - The daemon times and kills the players itself. While it's frozen, as by SIGSTOP or a log that
   nobody reads, a hung player runs on, and a song's length is measured to when the daemon resumes.
+  Hundreds of clients that flood the socket at once can hold it up like that for about a second.
 - A song that was playing at a crash is recorded as interrupted, with a length of 0. Until a restart
   records that, the report calls a partner's song `overdue` from its song limit plus two seconds after
   it was due. If an older version saved it with no limit, the pair's delay stands in for that.

@@ -85,25 +85,81 @@ A restart can move songs further than that in two ways, which the daemon doesn't
 `delay_seconds` has changed, the songs that are still owed keep the old delay, so they can fall among
 the new ones. And if the clock was set while no daemon was running, they're timed by the new clock.
 
+## If the journal is damaged
+
+A last line that a crash tore is dropped, since no song was started for it. Any other damage stops
+the daemon and the report, which name the line, because it may count a song that a bird heard. Undo
+the edit, or restore the file. If you have to give up lines, don't run the daemon again that day. It
+can't tell a journal whose end was removed, or zeroed by the disk, from one that ended in a crash.
+
 ## What's proved
 
+The proofs are about the times that the daemon read and the endings that it recorded. To *grant* a
+song is to count it and allow one player for it.
+
+**Allowances**
 - A song is granted only if the bird's count for that day is below its own allowance. Each grant
   adds one to the count, and only a player that's recorded as never started takes one off.
+- Replaying the events that are handed to the journal gives exactly the daemon's counts and owed
+  songs. No player starts while one is waiting to be saved, or after a save has failed.
+- Tidying up after a crash, and following a clock that's set, change no count.
+
+Writing those events to the file and reading them back is only tested.
+
+**Rest hours**
 - A song is granted only if the bird isn't resting at any moment that the song could take, even
   across a change to or from summer time.
-- A peck that isn't a leader's changes nothing.
-- A partner comes to be owed a song exactly when it's recorded as played for the leader. It stays
-  owed until it's granted or recorded as missed.
-- A partner is granted only a song that it's owed, within a second after it's due, and never when a
-  later song that it's owed is due too. It's then no longer owed that song.
-- The report calls a song matched only if both birds' players are recorded as having played it.
+- A player starts only if, by the clock as it was read just before, it's still the day of the grant,
+  and the bird won't rest for the song limit and a second more.
+- Each time that the daemon looks at its players, it tells any to stop whose bird is resting, or
+  will be within a second.
+
+That it looks every tenth of a second, and that the player then dies, is only tested. A song can
+be heard for that long after the clock jumps or the machine resumes, and for longer if the daemon is
+frozen (see NOTES.md).
+
+**What's owed**
+- A peck that isn't a leader's changes nothing. A leader is refused only if it's hearing a song, is
+  in the pause after one, is too near its rest or has used its allowance.
+- What's recorded for a peck is the song that the leader was granted, with its own pair's partner
+  and delay.
+- A partner comes to be owed that song exactly when it's recorded as played for the leader. It's due
+  that delay after it began, and stays owed until it's granted or recorded as missed. It's never owed
+  again.
+- At a restart, an owed song keeps its time, unless that has passed or is more than its delay away.
+  When the daemon sees the clock set, this run's songs move with it. The rest are recorded as missed.
+
+**A partner's songs**
+- A partner is granted only a song that it's owed, within a second after it's due, one at a time,
+  and never when a later song that it's owed is due too. Its player has to start in that second too,
+  so the gap between two starts is within a second of the gap between their due times.
+- If a round of the daemon's falls in that second, the song is granted, so long as its pair is still
+  in the config, the partner is free, its limits allow it, and no other song of its has come due
+  since, or at the same moment.
+- Each round records every song that's over a second late as missed.
+
+That the daemon wakes for that round, and runs the player with the right speaker and song, is only
+tested.
+
+**The report**
+- Every song that was earned has one result. It's matched only if both birds' players are recorded
+  as having played that song.
+- An owed song is pending only until a second after it's due, or if it was granted, for the song
+  limit and a second more. Every other owed song that isn't matched is a mismatch.
+
+Adding up the results and printing them is only tested.
 
 ## What's checked as it runs, or only tested
 
-Just before each player starts, the daemon checks that the song's time hasn't passed. It checks each
-line of the journal against its checksum and the lines before it.
+The daemon checks each line of the journal against its checksum and the lines before it, and that no
+two birds in the config share a name or a speaker. It isn't proved never to crash: if one of its own
+events doesn't fit its records, it panics, which kills its players. So the proofs assume that
+applying an event returns, which `stet prove` lists as `Ledger.applied`.
 
-The rest is only tested: that songs do play when they're allowed, that counts and owed songs survive
-kills and power cuts, starting and killing players, following a clock that's set, the socket, and
-the report's totals. The tests in src/ use a simulated machine, and those in test/ use real
+These are also only tested: surviving kills and power cuts, telling a torn line from a damaged one,
+judging how a player ended and when it began, noticing a clock that's set or a suspend, which cause a
+mismatch is given, and the socket. src/rules.tests compares generated days with a plain model of the
+rules, with two pairs, crashes, clock changes and new configs.
+
+The tests in src/ use a simulated machine, and only they try a suspend. Those in test/ use real
 processes and signals. None uses a sound card: the daemon knows only what the player tells it.
