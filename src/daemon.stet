@@ -31,6 +31,9 @@ pub fn run(take lab: Lab, state: Path, socket: Path, program: Setting) {
   claim never uses Players.start except [Daemon.start_player]
   claim before Players.start(_, _, _, _) { Daemon.save never failed }
 
+  // The last run's books are closed first.
+  claim before Daemon.play_round(_, _, _) { Scheduler.recover called }
+
   var ledger = Ledger.new()
   saved = journal.open(state, event => ledger.apply(event))
   var daemon = Daemon {
@@ -59,6 +62,7 @@ pub fn run(take lab: Lab, state: Path, socket: Path, program: Setting) {
 fn Daemon.play_round(edit self, program: Setting, now: Moment) {
   claim before Players.start(_, _, _, _) { Daemon.save returned _ }
   claim if succeeds { @scheduler.unsaved.is_empty() }
+  claim if succeeds { Scheduler.serve_partners(now: now) called }
 
   var to_play = @scheduler.serve_partners(now)
   for peck in @keys.take_pecks() {
