@@ -53,5 +53,7 @@ The *leader* is the bird that pecks, and its *partner* is the one that gets the 
 - The journal's last line is dropped only if a crash could have torn it: its events are cut short, or
   it has zeros for a lost sector. That's logged. A line that lacks only its newline is kept. Any other
   damage stops the daemon and the report, and the file is left as it is.
+- After any end but an orderly stop, the next start replaces the journal with a fresh copy, in case a
+  sync had failed. So it needs that much free space. The file `in-use` beside the journal tells it to.
 - The socket takes 512 clients at once, and lines of up to 4,096 bytes. A client that lets a megabyte
   of replies pile up loses the later ones.

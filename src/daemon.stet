@@ -56,12 +56,13 @@ pub fn run(take lab: Lab, state: Path, socket: Path, program: Setting) {
     daemon.players.stop_all()
     _ = daemon.catch_up()
     daemon.save()
+    daemon.journal.mark_closed()
   })
 }
 
 fn Daemon.play_round(edit self, program: Setting, now: Moment) {
   claim before Players.start(_, _, _, _) { Daemon.save returned _ }
-  claim if succeeds { @scheduler.unsaved.is_empty() }
+  claim if succeeds { @scheduler.unsaved.is_empty() and Daemon.save never failed }
   claim if succeeds { Scheduler.serve_partners(now: now) called }
 
   var to_play = @scheduler.serve_partners(now)

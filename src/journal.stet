@@ -13,7 +13,8 @@ import ./ledger { Impossible }
 // A disk writes in pieces of this size, or a multiple of it.
 const sector_bytes = 512
 
-pub unique type Journal { file: io.Appender }
+// The file `in_use` exists from when the journal is opened until it's closed in good order.
+pub unique type Journal { file: io.Appender, in_use: Path }
 
 pub data InUse {}
 pub data Damaged { line: Int }
@@ -28,11 +29,19 @@ pub Damaged is Shown {
 // until it's dropped, so this fails with InUse if another daemon is using the folder.
 pub fn open(folder: Path, replay: fn(Event) fails Impossible) -> Journal {
   io.make_folders(folder)
-  var file = io.open_appender("{folder}/journal", wait: 0s) catch io.Error { reason: :busy, .. } {
-    fail InUse {}
+  path: Path = "{folder}/journal"
+  in_use: Path = "{folder}/in-use"
+  var file = lock(path)
+  if io.exists(in_use) {
+    // The last run may have ended at a failed sync. Those bytes still read back, but a power cut
+    // would lose them along with the lines that we add next. Only a fresh copy is safe from that.
+    io.save_with(path, add => file.file.read_with(chunk => add(chunk)))
+    file = lock(path)
+    io.remove(in_use)  // A damaged journal needn't be copied at every attempt to start.
   }
 
   end = read_batches(file.file, replay)
+  io.save(in_use, "")
   if end < file.size {
     Log.line("dropping an unfinished line of {file.size - end} bytes from the end of the journal")
     file.cut_to(end)
@@ -42,8 +51,15 @@ pub fn open(folder: Path, replay: fn(Event) fails Impossible) -> Journal {
 
   // The last run may have been killed between a write and its sync.
   file.sync()
-  Journal { file }
+  Journal { file, in_use }
 }
+
+fn lock(path: Path) -> io.Appender {
+  io.open_appender(path, wait: 0s) catch io.Error { reason: :busy, .. } { fail InUse {} }
+}
+
+// Spares the next run from copying the journal. Call it only if every append has succeeded.
+pub fn Journal.mark_closed(self) { io.remove(@in_use) }
 
 // Passes each saved event to `handle`. It takes no lock, so it works beside a running daemon.
 pub fn read(folder: Path, handle: fn(Event) fails Impossible) {

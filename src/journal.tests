@@ -109,6 +109,7 @@ test "a whole line is never dropped, even if it makes no sense" {
 }
 
 test "only one daemon can have the journal, but it can be read meanwhile" {
+  if each(false, true) { append([]) }  // After a run that isn't closed, the file is replaced.
   var journal = open("state", _ => {})
   journal.append(history())
   expect append([]) fails InUse {}

@@ -110,7 +110,7 @@ test "SIGTERM stops the song, which the partner then isn't owed" {
     process = start_daemon()
     expect peck() == "earned"
     process.signal(:term)
-    expect process.wait_for_exit(500ms) == 0
+    expect process.wait_for_exit(500ms) == 0 and read_file("state/in-use") is none
     unanswered = run_command("peck --socket keys.sock blue")
     expect unanswered.exit_code == 1 and unanswered.stderr.contains("a daemon at keys.sock")
     _ = start_daemon()
@@ -326,15 +326,11 @@ test "a player that's missing uses no allowance" {
   })
 }
 
-test "whatever fails, no allowance is exceeded, and every song that's owed is accounted for" {
+fn check_recovery(with_faults: fn()) {
   with_lab(() => {
     write_file("lab.json", samples.config.replace(": 60", ": 6"))
     var process = start_daemon()
-    simulate(() => {
-      _ = peck()
-      wait(9s)
-    })
-
+    with_faults()
     if process.exit_code() is not none { process = start_daemon() }
     for _ in 0..5 {
       _ = peck()
@@ -351,4 +347,22 @@ test "whatever fails, no allowance is exceeded, and every song that's owed is ac
     expect 2 <= rows.count(row => row.contains(",matched,")) <= to_partner
     expect not rows.any(row => row.contains("pending") or row.contains("overdue"))
   })
+}
+
+fn peck_and_wait() {
+  _ = peck()
+  wait(9s)
+}
+
+test "whatever fails, no allowance is exceeded, and every song that's owed is accounted for" {
+  check_recovery(() => simulate(() => peck_and_wait()))
+}
+
+test "a failed sync that couldn't be undone doesn't lose the next run's songs" {
+  check_recovery(
+    () => simulate(
+      replay: "error(Disk.sync_yielding, 1, failed(other)), error(Disk.size, 1, failed(other)), late_power_loss(after_failed_sync, 1)",
+      () => peck_and_wait(),
+    )
+  )
 }
