@@ -3,6 +3,7 @@ import net
 import sim
 import system { FakeLog }
 import unix { FakeProcess, Process }
+import ./lab { Name }
 import ./ledger { Ledger }
 import ./permits { Request }
 import ./samples
@@ -15,10 +16,9 @@ with Exec, Scripts = FakeExec.new(),
 const time_to_die = 1ms  // This is how long a fake process takes to end once it's killed.
 
 // Starts a song with a limit of 5 seconds, this long after its permit was issued.
-fn started(script: Script, after: Duration = 0s) -> Players {
-  sim.set_max_delay(0ms)  // The tests expect exact lengths.
-  Exec.register("play", script)
+fn Players.start_song(edit self, bird: Name, after: Duration = 0s) {
   var pair = samples.pair()
+  pair.leader.name = bird
   pair.leader.rest = []
   lab = samples.lab_with(pair)
   request = Request {
@@ -30,8 +30,14 @@ fn started(script: Script, after: Duration = 0s) -> Players {
 
   permit = permits.issue(lab, Ledger.new(), request, Clock.now())
   _ = tasks.sleep(after)
+  @start("play", lab, permit)
+}
+
+fn started(script: Script, after: Duration = 0s) -> Players {
+  sim.set_max_delay(0ms)  // The tests expect exact lengths.
+  Exec.register("play", script)
   var players = Players.new()
-  players.start("play", lab, permit)
+  players.start_song("blue", after)
   players
 }
 
@@ -67,6 +73,25 @@ test "the limit is enforced while other work waits" {
   var players = started(Script { steps: [:sleep(1h)] })
   players.watch_during(() => _ = tasks.sleep(1m))
   expect players.ending() == (:timed_out, 5s + time_to_die)
+}
+
+test "the limit is enforced while another bird's player is slow to start" {
+  var players = started(Script { steps: [:sleep(1h)] })
+  _ = tasks.sleep(4.5s)
+  simulate(replay: "slow(Exec.spawn, 1, 900ms)", () => players.start_song("green"))
+  expect players.ending() == (:timed_out, 5s + time_to_die)
+}
+
+test "a slow start delays the song's date, and one that outlasts its permit is stopped" {
+  var players = started(Script { steps: [:sleep(1s)] })
+  _ = players.ending()
+  (wait, outcome) = each((50ms, Outcome.played), (150ms, Outcome.interrupted))
+  began = Clock.now() + wait + 900ms
+  simulate(replay: "slow(Exec.spawn, 1, 900ms)", () => players.start_song("blue", after: wait))
+  players.watch_for_ending()
+  [ending] = players.take_endings(clocks.read()) else panic("there's one player")
+  expect ending.outcome == outcome
+  expect ending.began == began
 }
 
 test "an ending that's collected late still says when the song began" {
