@@ -61,6 +61,7 @@ pub fn run(take lab: Lab, state: Path, socket: Path, program: Setting) {
 }
 
 fn Daemon.play_round(edit self, program: Setting, now: Moment) {
+  claim never uses files except [Journal.append, Players.start]
   claim before Players.start(_, _, _, _) { Daemon.save returned _ }
   claim if succeeds { @scheduler.unsaved.is_empty() and Daemon.save never failed }
   claim if succeeds { Scheduler.serve_partners(now: now) called }

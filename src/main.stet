@@ -5,7 +5,7 @@ import io
 import system
 import ./daemon
 import ./history { History }
-import ./journal
+import ./journal { Journal }
 import ./key_socket
 import ./lab { Name }
 import ./permits { Permit }
@@ -14,6 +14,10 @@ import ./report
 
 // Nothing runs without a Permit.
 claim before exec.start(_, _) inside Players.start { last Permit.allows_start returned true }
+
+// The disk can take any time over a start or a save, so the players are watched meanwhile.
+claim before exec.start(_, _) inside Players.watch_during { true }
+claim before Journal.append(_, _) inside Players.watch_during { true }
 
 // Plays tutor songs when a bird pecks a key, and the same songs later to its partner.
 type Subcommand =

@@ -33,6 +33,12 @@ pub fn Players.start(edit self, program: Setting, lab: Lab, take permit: Permit)
 
   claim exec.start.calls.size <= 1
 
+  // A player that began too late has been told to stop.
+  claim exec.start never called
+    or (last clocks.read returned reading
+      and (reading.wall <= (old permit).start_by
+        or Children<Text>.stop(key: (old permit).bird.name) called))
+
   bird = copy permit.bird.name
   now = clocks.read()
   if not permit.allows_start(lab, now.wall) {
