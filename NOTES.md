@@ -32,6 +32,9 @@ The *leader* is the bird that pecks, and its *partner* is the one that gets the 
 - A song is saved in the journal before its player starts. If it can't be, the daemon kills its
   players and exits. If saving takes over a second, the song isn't started, though its peck is still
   answered with `earned`.
+- A song begins when the system has loaded its player. If that ends over a second after the song was
+  wanted, the player is killed at once, and the song is interrupted and uses allowance. Pecks wait
+  while a player loads.
 - No song is granted in the last `song_limit_seconds` plus two seconds before a rest period.
 - A rest period includes its `from` and not its `until`. If the two are equal, it lasts all day.
 - A song uses the allowance of the day on which it starts. Counts go by the bird's name and the date

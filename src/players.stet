@@ -26,33 +26,55 @@ pub fn Players.new() -> Players { Players { processes: Children<Text>.new(0) } }
 
 // Runs `PROGRAM SPEAKER SONG`, unless the permit has run out. Either way, an Ending follows.
 pub fn Players.start(edit self, program: Setting, lab: Lab, take permit: Permit) {
+  claim exec.start.calls.size <= 1
+
+  // The player is started and then watched under this same permit.
+  claim before launch(_, _, used) { identical(used, old permit) }
+  claim before Players.track(_, kept, _) { identical(kept, old permit) }
+  claim exec.start never called or Players.track called
+
+  match take @watch_during(() => launch(program, lab, permit)) {
+    some(started) => @track(permit, started)
+    none => {
+      bird = permit.bird.name
+      Log.line("no song for {bird}: its time passed while it was being saved")
+      started = clocks.read().uptime
+      @finished.push(Finished { bird, outcome: :not_started, started, length: 0s })
+    }
+  }
+}
+
+// This waits for as long as the disk takes to load the program. It has no deadline, because giving
+// up on a start that's stuck holds up the whole process for seconds.
+fn launch(program: Setting, lab: Lab, permit: Permit) -> exec.StartResult? {
   // This permit allows it, at the time that was last read.
   claim before exec.start(_, _) {
     last clocks.read returned reading and permit.allows_start(lab, reading.wall)
   }
 
-  claim exec.start.calls.size <= 1
+  claim exec.start.calls.size <= if result is none { 0 } else { 1 }
 
-  // A player that began too late has been told to stop.
-  claim exec.start never called
-    or (last clocks.read returned reading
-      and (reading.wall <= (old permit).start_by
-        or Children<Text>.stop(key: (old permit).bird.name) called))
-
-  bird = copy permit.bird.name
-  now = clocks.read()
-  if not permit.allows_start(lab, now.wall) {
-    Log.line("no song for {bird}: its time passed while it was being saved")
-    @finished.push(Finished { bird, outcome: :not_started, started: now.uptime, length: 0s })
-    return
-  }
+  if not permit.allows_start(lab, clocks.read().wall) { return none }
 
   // In a tree, whatever the player starts is killed with it, even if the daemon is killed first.
   options = exec.Start { error: :inherit, group: :tree(0s) }
   command: Command = "{program} {any_argument(permit.bird.speaker)} {any_argument(permit.song)}"
-  started = exec.start(command, options)
-  time_left = permit.song_limit - (clocks.read().uptime - now.uptime)
-  if not @processes.add(bird, started, time_left) { panic("a busy bird gets no permit") }
+  exec.start(command, options)
+}
+
+fn Players.track(edit self, take permit: Permit, take started: exec.StartResult) {
+  claim @running.get((old permit).bird.name) is some(running)
+    and identical(running.permit, old permit)
+
+  // A player that began too late has been told to stop.
+  claim last clocks.read returned reading
+    and (reading.wall <= (old permit).start_by
+      or Children<Text>.stop(key: (old permit).bird.name) called)
+
+  bird = copy permit.bird.name
+  now = clocks.read()
+  if not @processes.add(bird, started, permit.song_limit) { panic("a busy bird gets no permit") }
+  if now.wall > permit.start_by { @processes.stop(bird) }
   @running[bird] = Running { permit, started: now.uptime }
 }
 
@@ -72,7 +94,7 @@ pub fn Players.watch_for_ending(edit self) {
 }
 
 // Enforces the time limits while `work` waits, as it may for a slow disk.
-pub fn Players.watch_during<E>(edit self, work: fn() fails E) {
+pub fn Players.watch_during<R: Any, E>(edit self, work: fn() -> R fails E) -> R {
   tasks.cancel_when_with(edit self, work, (edit players) => {
     while not tasks.is_canceled() { players.watch_briefly() }
   })
