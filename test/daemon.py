@@ -17,6 +17,8 @@ echo "$1 $2 $(date +%s.%N)" >> heard
 case $2 in
   broken) echo "no such device" >&2; exit 1 ;;
   stuck) trap '' TERM; setsid sleep 60 & echo $! > sound.pid; wait ;;
+  noisy) head -c 2000000 /dev/zero >&2 ;;
+  routed) [ "$PULSE_SERVER" = lab-server ] ;;
   background) sleep 60 & echo $! > sound.pid ;;
   *) sleep 0.2 ;;
 esac
@@ -67,12 +69,15 @@ class DaemonTest(unittest.TestCase):
         with open("lab.json", "w") as file:
             json.dump({"time_zone": time_zone, "pairs": [pair]}, file)
 
-    def start(self):
+    def spawn(self, **settings):
         options = "--config lab.json --state state --socket keys.sock --player ./play"
-        with open("log", "w") as log:
-            daemon = subprocess.Popen([PROGRAM, "run", *options.split()], stderr=log)
-        self.addCleanup(daemon.wait)
+        daemon = self.enterContext(subprocess.Popen([PROGRAM, "run", *options.split()], **settings))
         self.addCleanup(daemon.kill)
+        return daemon
+
+    def start(self, **settings):
+        with open("log", "w") as log:
+            daemon = self.spawn(stderr=log, **settings)
         wait_until(lambda: "listening for pecks" in lines_of("log"))
         return daemon
 
@@ -136,6 +141,20 @@ class DaemonTest(unittest.TestCase):
         self.start()
         self.assertEqual(self.peck(), "refused allowance_used")
         self.assertEqual(self.column("leader_outcome"), ["interrupted", "interrupted"])
+
+    def test_log_that_nobody_reads_lets_no_player_run_on(self):
+        self.configure(["noisy", "stuck"], limit=1)
+        daemon = self.spawn(stderr=subprocess.PIPE)
+        self.assertEqual(daemon.stderr.readline(), b"listening for pecks\n")
+        self.assertEqual([self.earn_song(), self.earn_song()], ["timed_out", "timed_out"])
+        self.assertFalse(is_sound_playing())
+        daemon.terminate()
+        self.assertEqual(daemon.wait(10), 0)
+
+    def test_player_gets_the_operators_variables(self):
+        self.configure(["routed"])
+        self.start(env={**os.environ, "PULSE_SERVER": "lab-server"})
+        self.assertEqual(self.earn_song(), "played")
 
     def test_frozen_daemon_does_not_catch_up(self):
         self.configure(["a"], delay=4)
