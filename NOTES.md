@@ -47,9 +47,11 @@ The *leader* is the bird that pecks, and its *partner* is the one that gets the 
 - The daemon trusts the system's clock for the date and the rest hours. If the clock is set while it
   runs, owed songs keep their true delay, apart from those of an earlier run, which are missed. A
   song that's playing is killed within a tenth of a second if the clock leaves its granted time.
-- The daemon times and kills the players itself. While it's frozen, as by SIGSTOP or a log that
-  nobody reads, a hung player runs on, and a song's length is measured to when the daemon resumes.
+- The daemon times and kills the players itself. While it's frozen, as by SIGSTOP, a hung player runs
+  on, and a song's length is measured to when the daemon resumes.
   Hundreds of clients that flood the socket at once can hold it up like that for about a second.
+- If nobody reads the log, its lines are dropped. A player that writes to it is held up, and so is
+  the daemon's exit, once its players are dead.
 - A song that was playing at a crash is recorded as interrupted, with a length of 0. Until a restart
   records that, the report calls a partner's song `overdue` from its song limit plus two seconds after
   it was due. If an older version saved it with no limit, the pair's delay stands in for that.
