@@ -156,6 +156,15 @@ class DaemonTest(unittest.TestCase):
         self.start(env={**os.environ, "PULSE_SERVER": "lab-server"})
         self.assertEqual(self.earn_song(), "played")
 
+    def test_ctrl_z_lets_no_player_run_on(self):
+        self.configure(["stuck"], limit=1)
+        daemon = self.start(process_group=0)  # This is how a shell starts a job.
+        self.assertEqual(self.peck(), "earned")
+        os.killpg(daemon.pid, signal.SIGTSTP)
+        wait_until(lambda: self.column("leader_outcome") == ["timed_out"])
+        self.assertFalse(is_sound_playing())
+        self.assertEqual(self.peck(), "earned")
+
     def test_frozen_daemon_does_not_catch_up(self):
         self.configure(["a"], delay=4)
         daemon = self.start()
