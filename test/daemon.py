@@ -24,6 +24,9 @@ case $2 in
 esac
 """
 
+# These are the standard signals that Stet lets a program catch.
+CATCHABLE_SIGNALS = "TERM INT QUIT HUP USR1 USR2 WINCH CHLD CONT TSTP XCPU ALRM IO PROF VTALRM PWR"
+
 
 def wait_until(condition):
     deadline = time.monotonic() + 20
@@ -164,6 +167,20 @@ class DaemonTest(unittest.TestCase):
         wait_until(lambda: self.column("leader_outcome") == ["timed_out"])
         self.assertFalse(is_sound_playing())
         self.assertEqual(self.peck(), "earned")
+
+    def test_no_signal_that_can_be_caught_lets_a_player_run_on(self):
+        self.configure(["stuck"], limit=1, delay=60, allowance=100)
+        for name in CATCHABLE_SIGNALS.split():
+            with self.subTest(name):
+                daemon = self.start(process_group=0)
+                try:
+                    self.assertEqual(self.peck(), "earned")
+                    wait_until(is_sound_playing)
+                    os.killpg(daemon.pid, signal.Signals[f"SIG{name}"])
+                    wait_until(lambda: not is_sound_playing())
+                finally:
+                    daemon.kill()
+                    daemon.wait()
 
     def test_frozen_daemon_does_not_catch_up(self):
         self.configure(["a"], delay=4)
