@@ -17,9 +17,10 @@ Then, in another terminal:
     tmp/playbacks report --state data --csv
 
 To try it with no speakers, pass `--player true`. The daemon stays in the foreground, logs to
-standard error, and exits with 0 at SIGTERM, SIGINT or SIGHUP. It exits with 2 for a bad option or
-config, and with 1 if it can't use its journal or socket. Run it under a service manager that
-restarts it, and that starts it after the clock has been set. Restart it to change the config.
+standard error, ignores Ctrl-Z, and once it's listening, exits with 0 at SIGTERM, SIGINT or SIGHUP.
+It exits with 2 for a bad option or config, and with 1 if it can't use its journal or socket. Run it
+under a service manager that restarts it, and that starts it after the clock has been set. Restart
+it to change the config.
 
 **The config** is JSON, as in [example/lab.json](example/lab.json). It has the lab's `time_zone`,
 and these for each of its `pairs`:

@@ -48,7 +48,7 @@ pub fn run(take lab: Lab, state: Path, socket: Path, program: Setting) {
     last_reading: clocks.read(),
   }
 
-  sockets.receive_signals([:term, :int, :hup], signals => {
+  sockets.receive_signals([:term, :int, :hup, :tstp], signals => {
     daemon.scheduler.recover(daemon.last_reading.wall)
     Log.line("listening for pecks")
     loop {
@@ -128,5 +128,9 @@ fn Daemon.wait(edit self, signals: sockets.SignalQueue, last_round: Moment) -> N
     (edit players) => players.watch_for_ending(),
   )
 
-  if signal is none { :carry_on } else { :stop }
+  if signal is some(:tstp) {
+    Log.line("ignoring Ctrl-Z, which would leave the players unwatched")
+  }
+
+  if signal is none | some(:tstp) { :carry_on } else { :stop }
 }
