@@ -69,6 +69,7 @@ fn Daemon.play_round(edit self, program: Setting, now: Moment) {
   claim before Players.start(_, _, _, _) { Daemon.save returned _ }
   claim if succeeds { @scheduler.unsaved.is_empty() and Daemon.save never failed }
   claim if succeeds { Scheduler.serve_partners(now: now) called }
+  claim KeySocket.take_pecks.calls.size <= 1
 
   var to_play = @scheduler.serve_partners(now)
   for peck in @keys.take_pecks() {

@@ -36,6 +36,9 @@ pub fn KeySocket.wait(edit self) {
 
 // A line that's never finished isn't a peck, since it may be the start of another bird's name.
 pub fn KeySocket.take_pecks(edit self) -> List<Peck> {
+  // Nobody watches the players or serves a partner during a round, so no flood may stretch one.
+  claim result.size <= 1000
+
   var pecks = List<Peck>()
   while @clients.next() is some(event) {
     match take event {

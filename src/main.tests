@@ -7,6 +7,7 @@ import server/scenarios {
   move_clock, run_command, start_command, wait, write_file,
 }
 import sim
+import streams { LineReader }
 import tasks
 import unix { Process }
 import ./samples
@@ -94,6 +95,30 @@ test "a peck and a partner's song that fall in the same round both play" {
     saved = read_file("state/journal") else panic("the songs were saved")
     expect saved.lines().any(line => line.contains("offered") and line.contains("earned"))
   })
+}
+
+test "every line of a long burst is answered at once, in order and to its own key" {
+  with_lab(() => {
+    _ = start_daemon()
+    size = each(999, 1000, 1001, 2500)
+    main_host().run_function(() => tasks.limit_waits(500ms, () => {
+      keys = [net.connect_at("keys.sock"), net.connect_at("keys.sock")]
+      keys[0].add("red\n".repeat(size - 1) + "green\n")
+      keys[1].add("green\n".repeat(size - 1) + "blue\n")
+      expect replies(keys[0], size)
+        == "refused not_a_leader\n".repeat(size - 1) + "refused unknown_bird\n"
+      expect replies(keys[1], size) == "refused unknown_bird\n".repeat(size - 1) + "earned\n"
+    }))
+  })
+}
+
+fn replies(key: net.Conn, count: Int) -> Text {
+  var lines = LineReader.new(100), text = ""
+  while lines.number < count and key.next_line(edit lines) {
+    text.add(lines.line_with_ending().utf8_lossy())
+  }
+
+  text
 }
 
 test "a second daemon is refused, and the first carries on" {
