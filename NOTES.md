@@ -49,7 +49,6 @@ The *leader* is the bird that pecks, and its *partner* is the one that gets the 
   song that's playing is killed within a tenth of a second if the clock leaves its granted time.
 - The daemon times and kills the players itself. While it's frozen, as by SIGSTOP, a hung player runs
   on, and a song's length is measured to when the daemon resumes.
-  Hundreds of clients that flood the socket at once can hold it up like that for about a second.
 - If nobody reads the log, its lines are dropped. A player that writes to it is held up, and so is
   the daemon's exit, once its players are dead.
 - A song that was playing at a crash is recorded as interrupted, with a length of 0. Until a restart
@@ -61,4 +60,5 @@ The *leader* is the bird that pecks, and its *partner* is the one that gets the 
 - After any end but an orderly stop, the next start replaces the journal with a fresh copy, in case a
   sync had failed. So it needs that much free space. The file `in-use` beside the journal tells it to.
 - The socket takes 512 clients at once, and lines of up to 4,096 bytes. A client that lets a megabyte
-  of replies pile up loses the later ones.
+  of replies pile up loses the later ones. Pecks are taken in turn, so if hundreds of clients flood
+  the socket, another's peck can wait for seconds. Players and partners' songs don't wait.

@@ -6,6 +6,7 @@ import streams { LineReader }
 import tasks
 
 const max_line_bytes = 4096
+const max_pecks_per_round = 1000
 
 const limits = conns.Limits {
   max_unsent_bytes: 1 << 20,
@@ -18,9 +19,12 @@ pub unique type KeySocket {
   listener: net.Conn,
   clients: Conns<Int>,
   lines: Map<Int, LineReader> = Map(),
+  unread: Chunk? = none,  // the latest bytes to arrive, until all their pecks have been taken
   accepted: Int = 0,
   done_sending: List<Int> = [],  // These are closed once their last pecks have been answered.
 }
+
+type Chunk { client: Int, bytes: List<u8> }
 
 pub data Peck { client: Int, bird: Text }
 
@@ -28,46 +32,50 @@ pub fn listen(path: Path) -> KeySocket {
   KeySocket { listener: net.listen_at(path), clients: Conns<Int>.new(limits) }
 }
 
-// Sends the replies, and waits until something arrives or the task is canceled.
+// Sends the replies and waits for more to arrive, unless there are still pecks to take.
 pub fn KeySocket.wait(edit self) {
+  if @unread is not none { return }
   for client in replace(edit @done_sending, []) { @clients.close(client) }
   @clients.wait_and_accept([@listener.id()])
 }
 
-// A line that's never finished isn't a peck, since it may be the start of another bird's name.
+// Returns the oldest pecks, and leaves any others for the next round.
 pub fn KeySocket.take_pecks(edit self) -> List<Peck> {
   // Nobody watches the players or serves a partner during a round, so no flood may stretch one.
   claim result.size <= 1000
 
   var pecks = List<Peck>()
-  while @clients.next() is some(event) {
-    match take event {
+  while pecks.size < max_pecks_per_round and @next_peck() is some(peck) { pecks.push(peck) }
+  pecks
+}
+
+fn KeySocket.next_peck(edit self) -> Peck? {
+  loop {
+    if @next_unread_peck() is some(peck) { return peck }
+    @unread = none
+    match take try @clients.next() {
       :accepted(connection, _) => {
         @accepted += 1
         _ = @clients.add(@accepted, connection)
       }
-      :data(client, bytes) => pecks.append(@pecks_in(client, bytes))
+      :data(client, bytes) => @unread = Chunk { client, bytes }
       :read_closed(client) => @done_sending.push(client)
       :closed(client, _) => _ = @lines.swap_remove(client)
       :writable(_) => {}
     }
   }
-
-  pecks
 }
 
-fn KeySocket.pecks_in(edit self, client: Int, take bytes: List<u8>) -> List<Peck> {
-  var pecks = List<Peck>()
+// A line that's never finished isn't a peck, since it may be the start of another bird's name.
+fn KeySocket.next_unread_peck(edit self) -> Peck? {
+  edit chunk = @unread else return none
+  client = chunk.client
   edit lines = @lines.get_or_insert_by(client, () => LineReader.new(max_line_bytes))
-  loop {
-    has_line = lines.next_from_buffer(edit bytes, false) catch _ {
-      pecks.push(Peck { client, bird: "" })  // An overlong line is answered as naming no bird.
-      continue
-    }
-
-    if not has_line { return pecks }
-    pecks.push(Peck { client, bird: lines.line().utf8_lossy() })
+  has_line = lines.next_from_buffer(edit chunk.bytes, false) catch _ {
+    return Peck { client, bird: "" }  // An overlong line is answered as naming no bird.
   }
+
+  if has_line { Peck { client, bird: lines.line().utf8_lossy() } } else { none }
 }
 
 // The reply is dropped if the client has gone, or has let too many pile up.
