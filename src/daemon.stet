@@ -32,6 +32,9 @@ pub fn run(take lab: Lab, state: Path, socket: Path, program: Setting) {
   claim never uses Players.start except [Daemon.start_player]
   claim before Players.start(_, _, _, _) { Daemon.save never failed }
 
+  // Every Permit comes from a method that's proved to count its song.
+  claim never uses permits.issue except [Scheduler.peck, Scheduler.serve_partners]
+
   // The last run's books are closed first.
   claim before Daemon.play_round(_, _, _) { Scheduler.recover called }
 

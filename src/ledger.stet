@@ -75,6 +75,13 @@ pub fn Ledger.apply(edit self, event: Event) {
     if (old self).is_closed(number) or (succeeds and settles(event, number)) { @is_closed(number) }
   }
 
+  // A leader's pause is counted from the end of its own last song.
+  claim if succeeds {
+    every bird: Text {
+      @last_ended.get(bird) == (old self).last_ending_after(event, bird)
+    }
+  }
+
   match event {
     :earned(trial) => @earn(trial)
     :offered(offer) => @offer(offer)
@@ -121,6 +128,14 @@ spec fn Ledger.creates_debt(self, event: Event, debt: Debt) -> Bool {
     and playback.role is :leader
     and debt.trial == playback.trial
     and debt.due == ending.began + playback.trial.delay
+}
+
+spec fn Ledger.last_ending_after(self, event: Event, bird: Text) -> Moment? {
+  match event {
+    :ended(ending) if ending.bird == bird => ending.began + ending.length
+    :clock_set(step) => (try @last_ended.get(bird)) + step.by
+    else => @last_ended.get(bird)
+  }
 }
 
 // The trial has been earned, and is neither playing to its leader nor owed to its partner.
