@@ -16,6 +16,18 @@ The *leader* is the bird that pecks, and its *partner* is the one that gets the 
   gap would have to turn one of them into a mismatch.
 - **Should a leader be refused a song that its partner won't be able to hear?** Here it isn't,
   because that would take away its choice. The song becomes a mismatch.
+- **May a shorter delay change the order of a partner's songs?** Here it may. After the restart, new
+  songs can overtake those still owed, and all count as matched. Only `spacing_ms` shows it. The
+  overtaken songs could be mismatches instead.
+- **Should owed songs survive a clock that's set while no daemon runs?** Here they're timed by the new
+  clock, so one can play early or late, and the report calls it on time. To tell, the journal would
+  need each song's time since boot, and a reboot would have to cancel what's owed.
+- **Should a journal that has lost its end stop the daemon?** Here it doesn't, so the songs that were
+  lost can be earned again that day. To tell, its length would have to be synced somewhere else too.
+- **Must rest hours hold while the daemon is frozen?** Here a hung player then runs on. Only a second
+  process could stop it, such as `timeout` in the player's script.
+- **Should the summary show a leader's songs that never started?** Here only the log and the CSV do.
+  With a missing player, pecks are answered with `earned` and the summary is all zeros.
 
 ## Rules that must always hold
 
@@ -53,12 +65,16 @@ The *leader* is the bird that pecks, and its *partner* is the one that gets the 
   the daemon's exit, once its players are dead.
 - A song that was playing at a crash is recorded as interrupted, with a length of 0. Until a restart
   records that, the report calls a partner's song `overdue` from its song limit plus two seconds after
-  it was due. If an older version saved it with no limit, the pair's delay stands in for that.
+  it was due. If an older version saved it with no limit, the pair's delay stands in for that. A
+  leader's song isn't in `cut_short` until that restart.
 - The journal's last line is dropped only if a crash could have torn it: its events are cut short, or
   it has zeros for a lost sector. That's logged. A line that lacks only its newline is kept. Any other
   damage stops the daemon and the report, and the file is left as it is.
 - After any end but an orderly stop, the next start replaces the journal with a fresh copy, in case a
   sync had failed. So it needs that much free space. The file `in-use` beside the journal tells it to.
+- If the journal is removed while the daemon runs, or is touched before the run's first save, the
+  daemon exits at its next save.
+- The player can't be in the state folder. It's never started if it is.
 - The socket takes 512 clients at once, and lines of up to 4,096 bytes. A client that lets a megabyte
   of replies pile up loses the later ones. Pecks are taken in turn, so if hundreds of clients flood
   the socket, another's peck can wait for seconds. Players and partners' songs don't wait.

@@ -100,7 +100,8 @@ song is to count it and allow one player for it.
 
 **Allowances**
 - A song is granted only if the bird's count for that day is below its own allowance. Each grant
-  adds one to the count, and only a player that's recorded as never started takes one off.
+  adds one to the count, and only a player that's recorded as never started takes one off. No player
+  starts without a grant.
 - Replaying the events that are handed to the journal gives exactly the daemon's counts and owed
   songs. No player starts while one is waiting to be saved, or after a save has failed.
 - Tidying up after a crash, and following a clock that's set, change no count.
@@ -115,9 +116,9 @@ Writing those events to the file and reading them back is only tested.
 - Each time that the daemon looks at its players, it tells any to stop whose bird is resting, or
   will be within a second.
 
-That it looks every tenth of a second, and that the player then dies, is only tested. A song can
-be heard for that long after the clock jumps or the machine resumes, and for longer if the daemon is
-frozen (see NOTES.md).
+That it looks every tenth of a second, even with a slow disk, a log that nobody reads or a flood of
+pecks, is only tested, and so is that the player then dies. A song can be heard for that long after
+the clock jumps or the machine resumes, and for longer if the daemon is frozen (see NOTES.md).
 
 **What's owed**
 - A peck that isn't a leader's changes nothing. A leader is refused only if it's hearing a song, is
@@ -133,7 +134,8 @@ frozen (see NOTES.md).
 **A partner's songs**
 - A partner is granted only a song that it's owed, within a second after it's due, one at a time,
   and never when a later song that it's owed is due too. Its player has to start in that second too,
-  so the gap between two starts is within a second of the gap between their due times.
+  and is told to stop if it took longer to load. So the gap between two songs that are left to play
+  is within a second of the gap between their due times.
 - If a round of the daemon's falls in that second, the song is granted, so long as its pair is still
   in the config, the partner is free, its limits allow it, and no other song of its has come due
   since, or at the same moment.
@@ -157,10 +159,11 @@ two birds in the config share a name or a speaker. It isn't proved never to cras
 events doesn't fit its records, it panics, which kills its players. So the proofs assume that
 applying an event returns, which `stet prove` lists as `Ledger.applied`.
 
-These are also only tested: surviving kills and power cuts, telling a torn line from a damaged one,
-judging how a player ended and when it began, noticing a clock that's set or a suspend, which cause a
-mismatch is given, and the socket. src/rules.tests compares generated days with a plain model of the
-rules, with two pairs, crashes, clock changes and new configs.
+These are also only tested: reading the config, surviving kills and power cuts, telling a torn line
+from a damaged one, judging how a player ended and when it began, noticing a clock that's set or a
+suspend, which cause a mismatch is given, and the socket, apart from a proof that a round takes at
+most 1,000 pecks. src/rules.tests compares generated days with a plain model of the rules, with two
+pairs, crashes, clock changes and new configs.
 
 The tests in src/ use a simulated machine, and only they try a suspend. Those in test/ use real
 processes and signals. None uses a sound card: the daemon knows only what the player tells it.
