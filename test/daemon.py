@@ -72,8 +72,8 @@ class DaemonTest(unittest.TestCase):
         with open("lab.json", "w") as file:
             json.dump({"time_zone": time_zone, "pairs": [pair]}, file)
 
-    def spawn(self, **settings):
-        options = "--config lab.json --state state --socket keys.sock --player ./play"
+    def spawn(self, player="./play", **settings):
+        options = f"--config lab.json --state state --socket keys.sock --player {player}"
         daemon = self.enterContext(subprocess.Popen([PROGRAM, "run", *options.split()], **settings))
         self.addCleanup(daemon.kill)
         return daemon
@@ -157,6 +157,12 @@ class DaemonTest(unittest.TestCase):
     def test_player_gets_the_operators_variables(self):
         self.configure(["routed"])
         self.start(env={**os.environ, "PULSE_SERVER": "lab-server"})
+        self.assertEqual(self.earn_song(), "played")
+
+    def test_player_is_found_in_a_folder_that_the_lab_shares(self):
+        self.configure(["a"])
+        os.chmod(".", 0o777)
+        self.start(player="play", env={**os.environ, "PATH": f"{os.getcwd()}:{os.environ['PATH']}"})
         self.assertEqual(self.earn_song(), "played")
 
     def test_ctrl_z_lets_no_player_run_on(self):
