@@ -1,5 +1,4 @@
 // The event loop. Each round decides what to do, saves that, and only then starts any players.
-import serving
 import sockets
 import system
 import tasks
@@ -40,9 +39,6 @@ pub fn run(take lab: Lab, state: Path, socket: Path, program: Setting) {
 
   var ledger = Ledger.new()
   saved = journal.open(state, event => ledger.apply(event))
-
-  // From here on, a log that nobody reads loses lines. A wait for it would leave players unwatched.
-  _serving = serving.begin()
   var daemon = Daemon {
     scheduler: Scheduler.new(lab, ledger),
     journal: saved,

@@ -2,7 +2,9 @@
 import cli
 import exec
 import io
+import serving
 import system
+import tasks
 import ./daemon
 import ./history { History }
 import ./journal { Journal }
@@ -67,12 +69,24 @@ fn complain(exit_code: u8, message: Str) -> u8 {
 fn run_daemon(options: Run) -> u8 {
   Run { config, state, socket, player } = options
   loaded = lab.load(config.path()) catch e { return complain(2, "{config.text()}: {e.reason}") }
-  daemon.run(loaded, state.path(), socket.path(), player.setting()) catch e {
+  folder = state.path()
+  keys = socket.path()
+  program = player.setting()
+  without_waiting_for_log(() => daemon.run(loaded, folder, keys, program)) catch e {
     if e is journal.InUse(_) { return complain(1, "another daemon is using {state.text()}") }
     return complain(1, "{e}")
   }
 
   0
+}
+
+// Drops the lines that nobody reads, since a wait for the log would leave the players unwatched.
+fn without_waiting_for_log<E>(work: fn() fails E) {
+  // In `work`'s own task, this would also restrict the players' variables, rights and PATH.
+  tasks.cancel_when(work, () => {
+    _serving = serving.begin()
+    _ = tasks.sleep(forever)
+  })
 }
 
 fn send_peck(options: Peck) -> u8 {

@@ -56,15 +56,8 @@ fn launch(program: Setting, lab: Lab, permit: Permit) -> exec.StartResult? {
 
   if not permit.allows_start(lab, clocks.read().wall) { return none }
 
-  options = exec.Start {
-    error: :inherit,
-    // In a tree, whatever the player starts is killed with it, even if the daemon is killed first.
-    group: :tree(0s),
-    // A server's child would lack the variables and rights that it has in the operator's shell.
-    overrides: exec.any_environment(),
-    privileges: exec.any_privileges(),
-  }
-
+  // In a tree, whatever the player starts is killed with it, even if the daemon is killed first.
+  options = exec.Start { error: :inherit, group: :tree(0s) }
   command: Command = "{program} {any_argument(permit.bird.speaker)} {any_argument(permit.song)}"
   exec.start(command, options)
 }
