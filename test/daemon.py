@@ -3,6 +3,7 @@
 import csv
 import json
 import os
+import pathlib
 import signal
 import socket
 import subprocess
@@ -42,6 +43,10 @@ def lines_of(path):
         return file.read().splitlines()
 
 
+def files_below(folder):
+    return {path: path.lstat().st_mtime_ns for path in pathlib.Path(folder).rglob("*")}
+
+
 def is_sound_playing():
     try:
         return lines_of(f"/proc/{lines_of('sound.pid')[0]}/stat")[0].split()[2] != "Z"
@@ -72,8 +77,8 @@ class DaemonTest(unittest.TestCase):
         with open("lab.json", "w") as file:
             json.dump({"time_zone": time_zone, "pairs": [pair]}, file)
 
-    def spawn(self, player="./play", **settings):
-        options = f"--config lab.json --state state --socket keys.sock --player {player}"
+    def spawn(self, player="./play", state="state", **settings):
+        options = f"--config lab.json --state {state} --socket keys.sock --player {player}"
         daemon = self.enterContext(subprocess.Popen([PROGRAM, "run", *options.split()], **settings))
         self.addCleanup(daemon.kill)
         return daemon
@@ -83,6 +88,17 @@ class DaemonTest(unittest.TestCase):
             daemon = self.spawn(stderr=log, **settings)
         wait_until(lambda: "listening for pecks" in lines_of("log"))
         return daemon
+
+    def refusal(self, **settings):
+        """Returns what the daemon says as it refuses to run, having made no file or socket."""
+        before = files_below(".")
+        daemon = self.spawn(stderr=subprocess.PIPE, text=True, **settings)
+        line = daemon.stderr.readline()
+        if line == "listening for pecks\n":
+            daemon.terminate()
+        self.assertEqual((daemon.wait(20), daemon.stderr.read()), (2, ""), line)
+        self.assertEqual(files_below("."), before)
+        return line
 
     def connect(self):
         key = socket.socket(socket.AF_UNIX)
@@ -164,6 +180,39 @@ class DaemonTest(unittest.TestCase):
         os.chmod(".", 0o777)
         self.start(player="play", env={**os.environ, "PATH": f"{os.getcwd()}:{os.environ['PATH']}"})
         self.assertEqual(self.earn_song(), "played")
+
+    def test_player_that_cannot_be_run_is_refused(self):
+        self.configure(["a"])
+        os.chmod("play", 0o644)
+        os.mkdir("folder")
+        for player, problem in [
+            ("./paly", "can't be found"),
+            ("paly", "can't be found"),
+            ("./play", "isn't an executable file"),
+            ("./folder", "isn't an executable file"),
+        ]:
+            with self.subTest(player):
+                self.assertEqual(
+                    self.refusal(player=player), f"playbacks: the player {player} {problem}\n"
+                )
+
+    def test_player_inside_the_state_folder_is_refused(self):
+        self.configure(["a"])
+        self.assertEqual(
+            self.refusal(state="."), "playbacks: the player ./play is inside the state folder\n"
+        )
+
+    def test_player_is_not_run_until_a_peck(self):
+        self.configure(["a"])
+        self.start()
+        time.sleep(0.3)
+        self.assertEqual(lines_of("heard"), [])
+        self.assertEqual(self.earn_song(), "played")
+
+    def test_bare_name_is_not_taken_for_a_file_in_the_state_folder(self):
+        self.configure(["a"])
+        self.start(player="true", state=".")
+        self.assertEqual(self.peck(), "earned")
 
     def test_ctrl_z_lets_no_player_run_on(self):
         self.configure(["stuck"], limit=1)
