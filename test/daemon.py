@@ -4,6 +4,7 @@ import csv
 import json
 import os
 import pathlib
+import shutil
 import signal
 import socket
 import subprocess
@@ -123,6 +124,16 @@ class DaemonTest(unittest.TestCase):
         wait_until(lambda: self.column("leader_outcome")[-1] != "")
         return self.column("leader_outcome")[-1]
 
+    def check_player(self, player, problem, env):
+        if problem:
+            line = self.refusal(player=player, env=env)
+            self.assertEqual(line, f"playbacks: the player {player} {problem}\n")
+        else:
+            daemon = self.start(player=player, env=env)
+            self.assertEqual(self.earn_song(), "played")
+            daemon.terminate()
+            daemon.wait()
+
     def test_partner_hears_what_played_with_the_same_spacing(self):
         self.configure(["a", "broken", "b"], allowance=3)
         self.start()
@@ -201,6 +212,38 @@ class DaemonTest(unittest.TestCase):
         self.assertEqual(
             self.refusal(state="."), "playbacks: the player ./play is inside the state folder\n"
         )
+
+    def test_however_the_player_is_named_it_plays_or_is_refused(self):
+        self.configure(["a"], allowance=100)
+        kinds = {
+            "script": (lambda path: shutil.copy("play", path), None),
+            "link": (lambda path: os.symlink(os.path.abspath("play"), path), None),
+            "missing": (lambda path: None, "can't be found"),
+            "dangling": (lambda path: os.symlink("nowhere", path), "can't be found"),
+            "plain": (lambda path: shutil.copyfile("play", path), "isn't an executable file"),
+            "folder": (os.mkdir, "isn't an executable file"),
+            "pipe": (lambda path: os.mkfifo(path, 0o755), "isn't an executable file"),
+        }
+
+        for folder in ["state", "state/tools", "state-tools"]:
+            os.mkdir(folder)
+            os.symlink(folder, "shortcut")
+            env = {**os.environ, "PATH": f"{os.path.abspath(folder)}:{os.environ['PATH']}"}
+            for kind, (make, problem) in kinds.items():
+                name = f"{kind}-player"
+                path = f"{folder}/{name}"
+                make(path)
+                if folder != "state-tools" and not problem:
+                    problem = "is inside the state folder"
+                for player in [path, os.path.abspath(path), f"shortcut/{name}", name]:
+                    with self.subTest(folder=folder, player=player):
+                        self.check_player(player, problem, env)
+            os.remove("shortcut")
+
+        os.symlink("state/script-player", "alias")
+        os.symlink("../state-tools", "state/elsewhere")
+        for player in ["./alias", "state/elsewhere/script-player"]:
+            self.check_player(player, "is inside the state folder", os.environ)
 
     def test_player_is_not_run_until_a_peck(self):
         self.configure(["a"])
