@@ -74,7 +74,9 @@ The *leader* is the bird that pecks, and its *partner* is the one that gets the 
   sync had failed. So it needs that much free space. The file `in-use` beside the journal tells it to.
 - If the journal is removed while the daemon runs, or is touched before the run's first save, the
   daemon exits at its next save.
-- The player can't be in the state folder. It's never started if it is.
+- A player counts as inside the state folder if a link leads there, or if its path passes through it.
+- A player counts as executable by its permissions. A script with a bad `#!` line, or none, is
+  accepted, and then never starts.
 - The socket takes 512 clients at once, and lines of up to 4,096 bytes. A client that lets a megabyte
   of replies pile up loses the later ones. Pecks are taken in turn, so if hundreds of clients flood
   the socket, another's peck can wait for seconds. Players and partners' songs don't wait.

@@ -18,9 +18,9 @@ Then, in another terminal:
 
 To try it with no speakers, pass `--player true`. The daemon stays in the foreground, logs to
 standard error, ignores Ctrl-Z, and once it's listening, exits with 0 at SIGTERM, SIGINT or SIGHUP.
-It exits with 2 for a bad option or config, and with 1 if it can't use its journal or socket. Run it
-under a service manager that restarts it, and that starts it after the clock has been set. Restart
-it to change the config.
+It exits with 2 for a bad option, config or player, and with 1 if it can't use its journal or socket.
+Run it under a service manager that restarts it, and that starts it after the clock has been set.
+Restart it to change the config.
 
 **The config** is JSON, as in [example/lab.json](example/lab.json). It has the lab's `time_zone`,
 and these for each of its `pairs`:
@@ -37,6 +37,8 @@ and these for each of its `pairs`:
 **The player** is any program, which is run as `PROGRAM SPEAKER SONG`. It has to keep running until
 the song is over, and exit with 0 only if it played all of it. Whatever it starts is killed with it,
 so have it make the sound itself, and not queue the song with a server that would play on.
+`run` refuses a player that can't be found, isn't an executable file, or is inside the state folder,
+before it listens or touches the journal. It never runs the player to find out.
 
 **A key** connects to the socket, and sends its bird's name and a newline for each peck. It may stay
 connected, and needn't read the replies. Each is `earned`, or `refused` and one of `resting`,

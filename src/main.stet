@@ -17,6 +17,9 @@ import ./report
 // Nothing runs without a Permit.
 claim before exec.start(_, _) inside Players.start { last Permit.allows_start returned true }
 
+// Nothing listens or opens the journal until the player has been checked.
+claim before daemon.run(_, folder, _, program) { players.check(program, folder) returned _ }
+
 // The disk can take any time over a start or a save, so the players are watched meanwhile.
 claim before exec.start(_, _) inside Players.watch_during { true }
 claim before Journal.append(_, _) inside Players.watch_during { true }
@@ -72,6 +75,10 @@ fn run_daemon(options: Run) -> u8 {
   folder = state.path()
   keys = socket.path()
   program = player.setting()
+  players.check(program, folder) catch e {
+    return complain(2, "the player {player.text()} {e.problem}")
+  }
+
   without_waiting_for_log(() => daemon.run(loaded, folder, keys, program)) catch e {
     if e is journal.InUse(_) { return complain(1, "another daemon is using {state.text()}") }
     return complain(1, "{e}")

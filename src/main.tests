@@ -28,6 +28,11 @@ fn start_daemon() -> HostProcess {
   process
 }
 
+fn remove_player() {
+  Exec.scripts.clear()
+  Exec.only_scripts = true
+}
+
 fn peck(bird: Str = "blue") -> Text { run_command("peck --socket keys.sock {bird}").stdout.trim() }
 
 // Returns each player that was started, as in "box1 a.wav".
@@ -336,11 +341,10 @@ test "a slow disk can't push a song into the rest hours" {
   })
 }
 
-test "a player that's missing uses no allowance" {
+test "a player that goes missing uses no allowance" {
   with_lab(() => {
-    Exec.scripts.clear()
-    Exec.only_scripts = true
     process = start_daemon()
+    remove_player()
     for _ in 0..5 {
       expect peck() == "earned"
       wait(2s)

@@ -1,6 +1,7 @@
 // The player processes: at most one for each bird, each with a time limit.
 import children { Children }
 import exec { any_argument }
+import io
 import system
 import tasks
 import ./clocks { Reading }
@@ -21,6 +22,36 @@ pub type Players {
 // `started` is an uptime, so that setting the clock can't change a song's length.
 type Running { permit: Permit, started: Duration }
 type Finished { bird: Text, outcome: Outcome, started: Duration, length: Duration }
+
+// Why a program can't be the player, in words that follow its name.
+pub data Unusable { problem: Text }
+
+// Looks at the program without running it, since a bird may be resting.
+pub fn check(program: Setting, state: Path) {
+  claim never uses programs except [exec.check_exists]
+
+  // This comes first, or `check_exists` would refuse it too, and log a second line.
+  if exec.which(program) is some(file) and leads_into(file, state) {
+    fail Unusable { problem: "is inside the state folder" }
+  }
+
+  exec.check_exists("{program}") catch cause {
+    fail Unusable {
+      problem: match cause {
+        :missing | :not_folder => "can't be found"
+        :denied => "isn't an executable file"
+        else => "can't be run: {cause}"
+      },
+    }
+  }
+}
+
+// A path counts even if a link then takes it out of the folder again.
+fn leads_into(path: Path, folder: Path) -> Bool {
+  // What can't be examined is left for `check_exists` to judge, or the journal if it's the folder.
+  is_inside = io.is_within(path, folder) catch _ { false }
+  is_inside or (path.parent() is some(above) and leads_into(above, folder))
+}
 
 pub fn Players.new() -> Players { Players { processes: Children<Text>.new(0) } }
 
