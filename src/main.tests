@@ -355,6 +355,51 @@ test "a player that goes missing uses no allowance" {
   })
 }
 
+// Songs take 0.2 s and have a limit of 1 s, there's no pause, and the partner's allowance is large.
+fn write_quick_config(delay: Int = 2, allowance: Int = 100, partner_rest: Str = "") {
+  write_file(
+    "lab.json",
+    """
+      \{"time_zone": "UTC", "pairs": [\{
+        "name": "one", "songs": ["a", "b"],
+        "song_limit_seconds": 1, "pause_seconds": 0, "delay_seconds": {delay},
+        "leader": \{"name": "blue", "speaker": "box1", "daily_allowance": {allowance}, "rest": []},
+        "partner":
+          \{"name": "red", "speaker": "box2", "daily_allowance": 100, "rest": [{partner_rest}]}
+      }]}
+      """,
+  )
+}
+
+fn install_player(length: Duration = 200ms) {
+  Exec.register("play", Script { steps: [:sleep(length)] })
+}
+
+// Returns the cells of the summary's last row that have these headings.
+fn totals_under(names: Str) -> Text {
+  summary = run_command("report --state state").stdout
+  names.words().list().flat_map(name => samples.totals_under(summary, name)).join(" ")
+}
+
+test "songs whose player never started are in the summary, and are a second apart" {
+  with_lab(() => {
+    write_quick_config(allowance: 1)
+    _ = start_daemon()
+    remove_player()
+    expect peck() == "earned"
+    wait(500ms)
+    expect peck() == "refused too_soon"
+    wait(1s)
+    expect peck() == "earned"
+    wait(500ms)
+    install_player()
+    wait(1s)
+    expect peck() == "earned" and played().last() == "box1 a"
+    wait(3s)
+    expect totals_under("played cut_short not_started matched match") == "1 0 2 1 100%"
+  })
+}
+
 fn check_recovery(with_faults: fn()) {
   with_lab(() => {
     write_file("lab.json", samples.config.replace(": 60", ": 6"))
