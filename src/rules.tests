@@ -8,6 +8,7 @@ import ./history { History }
 import ./lab { Bird, Lab, Name, Pair }
 import ./ledger { Ledger }
 import ./permits { Permit }
+import ./report
 import ./rest { Rest }
 import ./samples
 import ./scheduler { Scheduler }
@@ -90,6 +91,7 @@ type Sound {
   began: Moment,
   day: time.Date,
   outcome: Outcome? = none,
+  length: Duration = 0s,
 }
 
 type Owed {
@@ -136,9 +138,15 @@ fn Room.hear(edit self, pair: Pair, permit: Permit) {
   })
 }
 
+// No config here has a pause, but a song that's free has one, or pecks could earn without end.
+fn Room.is_pausing(self, bird: Text) -> Bool {
+  last = @sounds.last_where(sound => sound.bird == bird) else return false
+  last.outcome == Outcome.not_started and 0s <= @now - (last.began + last.length) < 1s
+}
+
 fn Room.peck(edit self, bird: Text) {
   deserving = copy @scheduler.lab.pairs.first_where(
-    pair => pair.leader.name == bird and @has_room(pair.leader, @now)
+    pair => pair.leader.name == bird and @has_room(pair.leader, @now) and not @is_pausing(bird)
   )
   permit = @scheduler.peck(bird, @now) catch _ {
     expect deserving is none
@@ -153,8 +161,9 @@ fn Room.peck(edit self, bird: Text) {
 fn Room.end(edit self, bird: Text, outcome: Outcome) {
   edit sound = @sounds.first_where(each => each.bird == bird and each.outcome is none) else return
   sound.outcome = outcome
-  Sound { pair, song, began, .. } = sound
-  @scheduler.finish(Ending { bird, outcome, began, length: @now - began })
+  sound.length = @now - sound.began
+  Sound { pair, song, began, length, .. } = sound
+  @scheduler.finish(Ending { bird, outcome, began, length })
   if outcome is :played and bird == pair.leader.name {
     @owed.push(Owed {
       pair: pair.name,
@@ -256,10 +265,33 @@ fn Room.take_step(edit self, step: Step) {
   @serve()
 }
 
-// Once nothing is left to play, every song that was owed is matched or a mismatch.
-fn Room.check_report(self) {
+fn Room.history(self) -> History {
   var history = History.new()
   for event in @journal { history.add(event) }
+  history
+}
+
+// Each song that a leader earned is in one column of the summary, which says what it heard.
+fn Room.check_summary(self) {
+  columns = @sounds
+    .filter(sound => sound.bird == sound.pair.leader.name)
+    .map(sound => match sound.outcome {
+      some(:played) => "played"
+      some(:not_started) => "not_started"
+      else => "cut_short"
+    })
+
+  summary = report.summary(@history(), @now)
+  for heading in ["played", "cut_short", "not_started"] {
+    totals = samples.totals_under(summary, heading)
+    expect totals.sum(cell => cell.to_int() else panic("it's a count"))
+      == columns.count(column => column == heading)
+  }
+}
+
+// Once nothing is left to play, every song that was owed is matched or a mismatch.
+fn Room.check_report(self) {
+  history = @history()
   for ring in Ring.all {
     played = @sounds.filter(
       sound => sound.pair.partner.name == ring.name and sound.outcome == Outcome.played
@@ -283,6 +315,7 @@ fn live_through(config: Config, steps: [Step]) {
 
   for step in steps { room.take_step(step) }
   room.take_step(:crash(:night, false))
+  room.check_summary()
   room.check_report()
 }
 
