@@ -26,8 +26,6 @@ The *leader* is the bird that pecks, and its *partner* is the one that gets the 
   lost can be earned again that day. To tell, its length would have to be synced somewhere else too.
 - **Must rest hours hold while the daemon is frozen?** Here a hung player then runs on. Only a second
   process could stop it, such as `timeout` in the player's script.
-- **Should the summary show a leader's songs that never started?** Here only the log and the CSV do.
-  With a missing player, pecks are answered with `earned` and the summary is all zeros.
 
 ## Rules that must always hold
 

@@ -30,7 +30,7 @@ and these for each of its `pairs`:
 | `name` | What the report calls the pair |
 | `songs` | The songs that the leader earns, in turn. Each day begins with the first |
 | `song_limit_seconds` | When to kill a player. Allow for the longest song and the player's startup |
-| `pause_seconds` | How long after a song the leader's pecks earn nothing. It's 1 if left out |
+| `pause_seconds` | How long after a song the leader's pecks earn nothing. It's 1 if left out, and at least 1 after a song whose player never started |
 | `delay_seconds` | How long after the leader's song begins the partner's does. At least the song limit |
 | `leader`, `partner` | Each has a `name`, a `speaker`, a `daily_allowance` in songs, and a list of `rest` periods |
 
@@ -50,15 +50,17 @@ socket can peck, so set the daemon's umask to suit.
 It works whether or not the daemon is running. With `--csv` it lists every song instead.
 
     pair-1: blue-12 leads, red-7 follows
-    day         played  cut_short  matched  missed  pending  match  leader_s  partner_s  late_ms  spacing_ms
-    2027-03-01       3          0        2       1        0    66%       6.0        4.0       30          20
-    total            3          0        2       1        0    66%       6.0        4.0       30          20
+    day         played  cut_short  not_started  matched  missed  pending  match  leader_s  partner_s  late_ms  spacing_ms
+    2027-03-01       3          0            0        2       1        0    66%       6.0        4.0       30          20
+    total            3          0            0        2       1        0    66%       6.0        4.0       30          20
     missed: 1 resting
 
 - `played` counts the songs that played in full for the leader. For the partner, each of those is
   `matched`, `missed` or still `pending`. `match` leaves out the pending ones.
 - `cut_short` counts the leader's songs whose player failed or was stopped. The partner isn't owed
   them, but the leader may have heard a part.
+- `not_started` counts the leader's songs whose player never started, as when it has gone missing.
+  The leader heard nothing, and they use no allowance.
 - `leader_s` and `partner_s` are the seconds that each bird's complete songs took.
 - `late_ms` is the latest that a matched song began. `spacing_ms` is the most that the gap between
   two matched songs differed from the leader's.

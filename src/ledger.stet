@@ -1,7 +1,7 @@
 // What each bird has heard and is owed. Events are the only way to change it, so replaying the
 // journal after a restart gives the same ledger as before.
 import time
-import ./events { Ending, Event, Offer, Trial }
+import ./events { Ending, Event, Offer, Outcome, Trial }
 
 pub type Role = leader | partner
 
@@ -11,11 +11,13 @@ pub data Playback { trial: Trial, role: Role, at: Moment, day: time.Date }
 // A song that played for the leader, and that the partner hasn't yet been offered or missed.
 pub data Debt { trial: Trial, due: Moment }
 
+pub data LastSong { ended: Moment, outcome: Outcome }
+
 pub type Ledger {
   pub readonly trials: Int = 0,
-  pub readonly playing: Map<Text, Playback> = Map(),   // by bird
-  pub readonly owed: Map<Int, Debt> = Map(),           // by trial
-  pub readonly last_ended: Map<Text, Moment> = Map(),  // by bird
+  pub readonly playing: Map<Text, Playback> = Map(),     // by bird
+  pub readonly owed: Map<Int, Debt> = Map(),             // by trial
+  pub readonly last_songs: Map<Text, LastSong> = Map(),  // by bird
   counts: Map<(Text, time.Date), Int> = Map(),
 }
   claim @trials >= 0
@@ -78,7 +80,7 @@ pub fn Ledger.apply(edit self, event: Event) {
   // A leader's pause is counted from the end of its own last song.
   claim if succeeds {
     every bird: Text {
-      @last_ended.get(bird) == (old self).last_ending_after(event, bird)
+      @last_songs.get(bird) == (old self).last_song_after(event, bird)
     }
   }
 
@@ -130,11 +132,15 @@ spec fn Ledger.creates_debt(self, event: Event, debt: Debt) -> Bool {
     and debt.due == ending.began + playback.trial.delay
 }
 
-spec fn Ledger.last_ending_after(self, event: Event, bird: Text) -> Moment? {
+spec fn Ledger.last_song_after(self, event: Event, bird: Text) -> LastSong? {
+  last = @last_songs.get(bird)
   match event {
-    :ended(ending) if ending.bird == bird => ending.began + ending.length
-    :clock_set(step) => (try @last_ended.get(bird)) + step.by
-    else => @last_ended.get(bird)
+    :ended(ending) if ending.bird == bird => LastSong {
+      ended: ending.began + ending.length,
+      outcome: ending.outcome,
+    }
+    :clock_set(step) if last is some(song) => LastSong { ..song, ended: song.ended + step.by }
+    else => last
   }
 }
 
@@ -174,7 +180,11 @@ fn Ledger.begin(edit self, playback: Playback) {
 
 fn Ledger.end(edit self, ending: Ending) {
   Playback { trial, role, day, .. } = @playing.swap_remove(ending.bird) else fail Impossible {}
-  @last_ended[ending.bird] = ending.began + ending.length
+  @last_songs[ending.bird] = LastSong {
+    ended: ending.began + ending.length,
+    outcome: ending.outcome,
+  }
+
   if ending.outcome is :not_started { @counts[(ending.bird, day)] = @heard(ending.bird, day) - 1 }
   if ending.outcome is :played and role is :leader {
     @owed[trial.number] = Debt { trial, due: ending.began + trial.delay }
@@ -183,5 +193,5 @@ fn Ledger.end(edit self, ending: Ending) {
 
 fn Ledger.shift(edit self, by: Duration) {
   for _, edit debt in @owed { debt.due += by }
-  for _, edit ended in @last_ended { ended += by }
+  for _, edit song in @last_songs { song.ended += by }
 }

@@ -179,7 +179,7 @@ fn totals() -> Text {
   output = run_command("report --state state").stdout
   (_, some(rest)) = output.cut_text("\ntotal") else return output
   lines = rest.lines()
-  ([lines[0].words().list()[..6].join(" ")] + lines[1..].map(line => "{line}")).join("; ")
+  ([lines[0].words().list()[..7].join(" ")] + lines[1..].map(line => "{line}")).join("; ")
 }
 
 test "the report follows a running daemon, and shows which player failed" {
@@ -192,12 +192,12 @@ test "the report follows a running daemon, and shows which player failed" {
       wait(10s)
     }
 
-    expect totals() == "2 1 0 0 2 -"
+    expect totals() == "2 1 0 0 0 2 -"
     wait(40s)
-    expect totals() == "2 1 1 0 1 100%"
+    expect totals() == "2 1 0 1 0 1 100%"
     Exec.register("play", Script { steps: [:sleep(1h)] }, ["box2"])
     wait(1m)
-    expect totals() == "2 1 1 1 0 50%; missed: 1 player_timed_out"
+    expect totals() == "2 1 0 1 1 0 50%; missed: 1 player_timed_out"
     expect played() == ["box1 a.wav", "box1 b.wav", "box1 a.wav", "box2 a.wav", "box2 a.wav"]
     expect run_command("report --state state --csv").stdout.lines().size == 4
   })
@@ -234,7 +234,7 @@ test "after a suspend, the songs that were due meanwhile are missed, and the nex
     wait(2s)
     expect played()[3..] == ["box2 a.wav"]
     wait(1m)
-    expect totals() == "3 0 1 2 0 33%; missed: 2 late"
+    expect totals() == "3 0 0 1 2 0 33%; missed: 2 late"
     expect not process.stderr().contains("the clock was set")
   })
 }
@@ -247,7 +247,7 @@ test "a song stops when the machine resumes in the rest hours, and isn't owed" {
     wait(110ms)
     expect process.stderr() == "listening for pecks\nthe player for blue was stopped\n"
     wait(1s)
-    expect peck() == "refused resting" and totals() == "0 1 0 0 0 -"
+    expect peck() == "refused resting" and totals() == "0 1 0 0 0 0 -"
   })
 }
 
@@ -261,7 +261,7 @@ test "after a crash, the songs that were due meanwhile are missed, and the next 
 
     if each(true, false) { kill() } else { power_loss() }
     wait(45s)
-    expect totals() == "3 0 0 2 1 0%; missed: 2 overdue"
+    expect totals() == "3 0 0 0 2 1 0%; missed: 2 overdue"
     _ = start_daemon()
     expect peck() == "refused allowance_used"
     wait(4s)
@@ -269,7 +269,7 @@ test "after a crash, the songs that were due meanwhile are missed, and the next 
     wait(2s)
     expect played()[3..] == ["box2 a.wav"]
     wait(1m)
-    expect totals() == "3 0 1 2 0 33%; missed: 2 daemon_down"
+    expect totals() == "3 0 0 1 2 0 33%; missed: 2 daemon_down"
   })
 }
 
@@ -282,7 +282,7 @@ test "a partner's song that a crash cut short isn't played again" {
     _ = start_daemon()
     wait(10s)
     expect played() == ["box1 a.wav", "box2 a.wav"]
-    expect totals() == "1 0 0 1 0 0%; missed: 1 player_interrupted"
+    expect totals() == "1 0 0 0 1 0 0%; missed: 1 player_interrupted"
   })
 }
 
@@ -292,9 +292,9 @@ test "a partner's song that a crash cut short is a mismatch, even with no restar
     expect peck() == "earned"
     wait(60.5s)
     kill()
-    expect played().size == 2 and totals() == "1 0 0 0 1 -"
+    expect played().size == 2 and totals() == "1 0 0 0 0 1 -"
     wait(7s)
-    expect totals() == "1 0 0 1 0 0%; missed: 1 overdue"
+    expect totals() == "1 0 0 0 1 0 0%; missed: 1 overdue"
   })
 }
 
@@ -337,7 +337,7 @@ test "a slow disk can't push a song into the rest hours" {
     set_disk_fault(:slow(9s))
     expect peck() == "earned"
     wait(1m)
-    expect played().is_empty() and totals() == "0 0 0 0 0 -"
+    expect played().is_empty() and totals() == "0 0 1 0 0 0 -"
   })
 }
 
@@ -351,7 +351,7 @@ test "a player that goes missing uses no allowance" {
     }
 
     expect process.stderr().contains("the player for blue didn't start")
-    expect totals() == "0 0 0 0 0 -"
+    expect totals() == "0 0 5 0 0 0 -"
   })
 }
 
@@ -375,12 +375,6 @@ fn install_player(length: Duration = 200ms) {
   Exec.register("play", Script { steps: [:sleep(length)] })
 }
 
-// Returns the cells of the summary's last row that have these headings.
-fn totals_under(names: Str) -> Text {
-  summary = run_command("report --state state").stdout
-  names.words().list().flat_map(name => samples.totals_under(summary, name)).join(" ")
-}
-
 test "songs whose player never started are in the summary, and are a second apart" {
   with_lab(() => {
     write_quick_config(allowance: 1)
@@ -396,7 +390,7 @@ test "songs whose player never started are in the summary, and are a second apar
     wait(1s)
     expect peck() == "earned" and played().last() == "box1 a"
     wait(3s)
-    expect totals_under("played cut_short not_started matched match") == "1 0 2 1 100%"
+    expect totals() == "1 0 2 1 0 0 100%"
   })
 }
 

@@ -11,6 +11,7 @@ type Tally {
   pending: Int = 0,
   mismatches: Map<Text, Int> = Map(),  // by cause
   cut_short: Int = 0,                  // songs that the leader may have heard part of
+  not_started: Int = 0,                // songs that the leader heard none of
   leader_time: Duration = 0s,
   partner_time: Duration = 0s,
   worst_lateness: Duration? = none,
@@ -25,8 +26,10 @@ fn Tally.add(edit self, song: Song, result: Result) {
     :matched => @matched += 1
     :mismatch(cause) => @mismatches.increment(cause)
     :pending => @pending += 1
-    :not_owed => if song.leader?.outcome is some(:failed | :timed_out | :interrupted) {
-      @cut_short += 1
+    :not_owed => match song.leader?.outcome {
+      some(:failed | :timed_out | :interrupted) => @cut_short += 1
+      some(:not_started) => @not_started += 1
+      some(:played) | none => {}
     }
   }
 
@@ -49,8 +52,8 @@ fn time_played(ending: Ending?) -> Duration {
 }
 
 const headings: List<Text> = [
-  "day", "played", "cut_short", "matched", "missed", "pending", "match", "leader_s", "partner_s",
-  "late_ms", "spacing_ms",
+  "day", "played", "cut_short", "not_started", "matched", "missed", "pending", "match", "leader_s",
+  "partner_s", "late_ms", "spacing_ms",
 ]
 
 fn Tally.row(self, label: Text) -> List<Text> {
@@ -60,6 +63,7 @@ fn Tally.row(self, label: Text) -> List<Text> {
     label,
     "{settled + @pending}",
     "{@cut_short}",
+    "{@not_started}",
     "{@matched}",
     "{missed}",
     "{@pending}",

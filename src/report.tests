@@ -38,10 +38,10 @@ fn two_days() -> History {
 test "the summary accounts for every song" {
   expect summary(two_days(), noon() + 24h + 5m + 30s) == """
     one: blue leads, red follows
-    day         played  cut_short  matched  missed  pending  match  leader_s  partner_s  late_ms  spacing_ms
-    2027-03-01       3          0        2       1        0    66%       6.0        4.0       30          20
-    2027-03-02       3          1        0       2        1     0%       6.0        0.0        -           -
-    total            6          1        2       3        1    40%      12.0        4.0       30          20
+    day         played  cut_short  not_started  matched  missed  pending  match  leader_s  partner_s  late_ms  spacing_ms
+    2027-03-01       3          0            0        2       1        0    66%       6.0        4.0       30          20
+    2027-03-02       3          1            1        0       2        1     0%       6.0        0.0        -           -
+    total            6          1            1        2       3        1    40%      12.0        4.0       30          20
     missed: 1 resting, 1 player_failed, 1 overdue
 
     """

@@ -282,9 +282,9 @@ fn Room.check_summary(self) {
     })
 
   summary = report.summary(@history(), @now)
-  for heading in ["played", "cut_short", "not_started"] {
-    totals = samples.totals_under(summary, heading)
-    expect totals.sum(cell => cell.to_int() else panic("it's a count"))
+  totals = summary.lines().filter(line => line.starts_with("total"))
+  for at, heading in ["played", "cut_short", "not_started"] {
+    expect totals.sum(row => row.words().list()[at + 1].to_int() else panic("it's a count"))
       == columns.count(column => column == heading)
   }
 }

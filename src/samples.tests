@@ -66,10 +66,3 @@ pub fn pair() -> Pair {
 }
 
 pub fn lab_with(only: Pair) -> Lab { Lab { time_zone: Zone.new_utc(), pairs: [only] } }
-
-// Returns each pair's total in the summary's column with this heading, if it has one.
-pub fn totals_under(summary: Str, heading: Str) -> List<Text> {
-  rows = summary.lines().map(line => line.words().map(word => "{word}"))
-  column = rows.get(1)?.find_where(word => word == heading) else return []
-  rows.filter(row => row.first() == "total").map(row => row[column])
-}

@@ -8,6 +8,9 @@ import ./permits { Permit, Request, max_lateness }
 
 part scheduler_terms
 
+// A song that never started uses no allowance, so only this keeps a stuck key from filling a disk.
+const min_pause_after_no_start = 1s
+
 pub type Scheduler {
   pub readonly lab: Lab,
   pub readonly ledger: Ledger,
@@ -60,6 +63,7 @@ pub fn Scheduler.peck(edit self, bird: Text, now: Moment) -> Permit {
       and result.start_by == now + 1s
       and any pair in @lab.pairs {
         pair.leader == result.bird
+          and not (old self).is_pausing(pair, now)
           and pair.songs.has(result.song)
           and pair.song_limit == result.song_limit
           and pair.name == trial.pair
@@ -81,8 +85,9 @@ pub fn Scheduler.peck(edit self, bird: Text, now: Moment) -> Permit {
   }
 
   pair = @pair_led_by(bird)
-  if @ledger.last_ended.get(bird) is some(ended) and ended <= now < ended + pair.pause {
-    fail Reason.too_soon
+  if @ledger.last_songs.get(bird) is some(last) {
+    min_pause = if last.outcome is :not_started { min_pause_after_no_start } else { 0s }
+    if last.ended <= now < last.ended + max(pair.pause, min_pause) { fail Reason.too_soon }
   }
 
   song = pair.songs[@ledger.heard(bird, @lab.day(now)) % pair.songs.size]

@@ -49,6 +49,15 @@ test "a peck earns nothing during a song or the pause after it" {
   _ = scheduler.lead(noon() + 3s)
 }
 
+test "after a song that never started, the pause is a second or the config's, whichever is longer" {
+  (pause, expected) = each((0s, 1s), (300ms, 1s), (4s, 4s))
+  var scheduler = fresh(Pair { ..samples.pair(), pause })
+  _ = scheduler.lead(noon(), :not_started, 0s)
+  expect scheduler.lead(noon() + expected - 1us) fails :too_soon
+  _ = scheduler.lead(noon() + expected, :failed, 0s)
+  _ = scheduler.lead(noon() + expected + pause)
+}
+
 test "a song that could run into the rest hours isn't started" {
   var scheduler = fresh()
   dusk = noon() + 8h
@@ -180,7 +189,7 @@ test "a restart can bring two songs closer together, and the report says by how 
   var history = History.new()
   for event in scheduler.take_events() { history.add(event) }
   summary = report.summary(history, noon() + 2m)
-  expect summary.lines()[3].words().list().join(" ") == "total 2 0 2 0 0 100% 0.2 0.2 850 850"
+  expect summary.lines()[3].words().list().join(" ") == "total 2 0 0 2 0 0 100% 0.2 0.2 850 850"
 }
 
 test "a restart drops a song that's dated in the future" {

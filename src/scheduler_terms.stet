@@ -22,7 +22,9 @@ spec fn Scheduler.has_room(
 }
 
 spec fn Scheduler.is_pausing(self, pair: Pair, now: Moment) -> Bool {
-  @ledger.last_ended.get(pair.leader.name) is some(ended) and ended <= now < ended + pair.pause
+  @ledger.last_songs.get(pair.leader.name) is some(last)
+    and last.ended <= now
+    and (now < last.ended + pair.pause or (last.outcome is :not_started and now < last.ended + 1s))
 }
 
 // The permit is for the song that's owed and the bird that it's owed to, and is on time.

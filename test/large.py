@@ -71,6 +71,6 @@ with subprocess.Popen([PROGRAM, "run", *options.split()], stderr=subprocess.PIPE
         daemon.terminate()
 
 songs = str(DAYS * SONGS_PER_DAY + 1)
-totals = [line.split()[1:7] for line in report() if line.startswith("total")]
-assert totals == [[songs, "0", songs, "0", "0", "100%"]] * PAIRS, totals
+totals = [line.split()[1:8] for line in report() if line.startswith("total")]
+assert totals == [[songs, "0", "0", songs, "0", "0", "100%"]] * PAIRS, totals
 assert len(report("--csv")) == 1 + PAIRS * int(songs)
