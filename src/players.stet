@@ -48,9 +48,13 @@ pub fn check(program: Setting, state: Path) {
 
 // A path counts even if a link then takes it out of the folder again.
 fn leads_into(path: Path, folder: Path) -> Bool {
-  // What can't be examined is left for `check_exists` to judge, or the journal if it's the folder.
-  is_inside = io.is_within(path, folder) catch _ { false }
-  is_inside or (path.parent() is some(above) and leads_into(above, folder))
+  var prefix = path
+  loop {
+    // What can't be examined is left for `check_exists`, or for the journal if it's the folder.
+    is_inside = io.is_within(prefix, folder) catch _ { false }
+    if is_inside { return true }
+    prefix = prefix.parent() else return false
+  }
 }
 
 pub fn Players.new() -> Players { Players { processes: Children<Text>.new(0) } }
