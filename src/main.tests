@@ -332,7 +332,7 @@ test "no song plays if it can't be counted" {
 
 test "a slow disk can't push a song into the rest hours" {
   with_lab(() => {
-    move_clock(samples.moment("2027-03-01T19:59:50Z") - Moment.from_ms(scenarios.checkpoint().at))
+    move_clock(samples.moment("2027-03-01T19:59:50Z") - scene_time())
     _ = start_daemon()
     set_disk_fault(:slow(9s))
     expect peck() == "earned"
@@ -391,6 +391,67 @@ test "songs whose player never started are in the summary, and are a second apar
     expect peck() == "earned" and played().last() == "box1 a"
     wait(3s)
     expect totals() == "1 0 2 1 0 0 100%"
+  })
+}
+
+fn scene_time() -> Moment { Moment.from_ms(scenarios.checkpoint().at) }
+
+// Waits until this long after noon.
+fn wait_until(time: Duration) { wait(samples.noon() + time - scene_time()) }
+
+// The leader earns a at noon with a delay of 6 s, and then the daemon restarts with one of 2 s.
+fn earn_and_shorten_delay(partner_rest: Str = "") {
+  install_player()
+  write_quick_config(delay: 6)
+  move_clock(samples.noon() - 1s - scene_time())
+  process = start_daemon()
+  wait_until(0s)
+  expect peck() == "earned"
+  wait_until(500ms)
+  process.signal(:term)
+  expect process.wait_for_exit(100ms) == 0
+  write_quick_config(delay: 2, partner_rest: partner_rest)
+  _ = start_daemon()
+}
+
+test "a song that a shorter delay overtakes is missed at once, and never played" {
+  with_lab(() => {
+    earn_and_shorten_delay()
+    wait_until(1s)
+    expect peck() == "earned"
+    wait_until(4s)
+    expect played() == ["box1 a", "box1 b", "box2 b"]
+    expect totals() == "2 0 0 1 1 0 50%; missed: 1 overtaken"
+    if each(false, true) {
+      wait_until(4.5s)
+      kill()
+      _ = start_daemon()
+    }
+
+    wait_until(10s)
+    expect played().size == 3 and totals() == "2 0 0 1 1 0 50%; missed: 1 overtaken"
+  })
+}
+
+test "a shorter delay costs nothing if the songs stay in order" {
+  with_lab(() => {
+    earn_and_shorten_delay()
+    wait_until(5s)
+    expect peck() == "earned"
+    wait_until(6.5s)
+    expect played()[2..] == ["box2 a"]
+    wait_until(7.5s)
+    expect played()[2..] == ["box2 a", "box2 b"] and totals() == "2 0 0 2 0 0 100%"
+  })
+}
+
+test "a song that's missed overtakes nothing" {
+  with_lab(() => {
+    earn_and_shorten_delay(`{"from": "12:00:02", "until": "12:00:05"}`)
+    wait_until(1s)
+    expect peck() == "earned"
+    wait_until(6.5s)
+    expect played()[2..] == ["box2 a"] and totals() == "2 0 0 1 1 0 50%; missed: 1 resting"
   })
 }
 

@@ -167,6 +167,37 @@ test "of two songs that a changed delay makes due together, the second waits for
   expect scheduler.follow(noon() + 62s).is_empty() and scheduler.misses() == [:late]
 }
 
+// An older version granted the second song, which had a shorter delay, and left the first owed.
+fn overtaken_in_older_journal() -> List<Event> {
+  :earned(second) = samples.earned(2, noon() + 10s) else panic("it's a trial")
+  [
+    samples.earned(1, noon()),
+    samples.ended("blue", :played, noon()),
+    :earned(Trial { ..second, delay: 5s }),
+    samples.ended("blue", :played, noon() + 10s),
+    samples.offered(2, noon() + 15s, noon() + 15s),
+    samples.ended("red", :played, noon() + 15s),
+  ]
+}
+
+test "a song that was overtaken under an older version isn't played after an upgrade" {
+  var ledger = Ledger.new()
+  for event in overtaken_in_older_journal() { ledger.apply(event) }
+  var scheduler = Scheduler.new(lab_with(samples.pair()), ledger)
+  now = noon() + each(20s, 1m)
+  scheduler.recover(now)
+  expect scheduler.follow(now).is_empty()
+  expect scheduler.misses().map(reason => "{reason.name}") == ["overtaken"]
+}
+
+test "songs that an older version played out of order are reported as they happened" {
+  due = noon() + 1m
+  first = [samples.offered(1, due, due), samples.ended("red", :played, due)]
+  var history = History.new()
+  for event in overtaken_in_older_journal() + first { history.add(event) }
+  expect history.songs.map(song => history.result(song, noon() + 1h)) == [:matched, :matched]
+}
+
 test "a restart keeps the songs that are still to come, and drops the rest" {
   var scheduler = fresh()
   for later in [0s, 30s] { _ = scheduler.lead(noon() + later) }
