@@ -84,7 +84,9 @@ fn Config.lab(self) -> Lab {
 }
 
 // `began` and `due` move with the clock when it's set, so the time since or until them stays true.
+// `earned` counts up with every song that's earned, and is the same for both birds.
 type Sound {
+  earned: Int,
   bird: Text,
   pair: Pair,
   song: Text,
@@ -95,6 +97,7 @@ type Sound {
 }
 
 type Owed {
+  earned: Int,
   pair: Text,
   partner: Text,
   song: Text,
@@ -128,8 +131,9 @@ fn Room.has_room(self, bird: Bird, wanted_at: Moment) -> Bool {
   is_awake and heard < bird.daily_allowance and not @is_busy(bird.name)
 }
 
-fn Room.hear(edit self, pair: Pair, permit: Permit) {
+fn Room.hear(edit self, pair: Pair, permit: Permit, earned: Int) {
   @sounds.push(Sound {
+    earned,
     bird: permit.bird.name,
     pair,
     song: permit.song,
@@ -155,17 +159,18 @@ fn Room.peck(edit self, bird: Text) {
 
   pair = deserving else panic("the peck shouldn't have earned a song")
   expect permit.bird == pair.leader and pair.songs.any(song => song == permit.song)
-  @hear(pair, permit)
+  @hear(pair, permit, @sounds.size)
 }
 
 fn Room.end(edit self, bird: Text, outcome: Outcome) {
   edit sound = @sounds.first_where(each => each.bird == bird and each.outcome is none) else return
   sound.outcome = outcome
   sound.length = @now - sound.began
-  Sound { pair, song, began, length, .. } = sound
+  Sound { earned, pair, song, began, length, .. } = sound
   @scheduler.finish(Ending { bird, outcome, began, length })
   if outcome is :played and bird == pair.leader.name {
     @owed.push(Owed {
+      earned,
       pair: pair.name,
       partner: pair.partner.name,
       song,
@@ -205,7 +210,7 @@ fn Room.serve(edit self) {
     permit =
       granted.first_where(each => each.bird == pair.partner) else panic("a song was withheld")
     expect permit.song == owed.song
-    @hear(pair, permit)
+    @hear(pair, permit, owed.earned)
   }
 
   @journal += @scheduler.take_events()
@@ -265,6 +270,15 @@ fn Room.take_step(edit self, step: Step) {
   @serve()
 }
 
+// Each partner got its songs in the order in which they were earned.
+fn Room.check_order(self) {
+  for ring in Ring.all {
+    followed =
+      @sounds.filter(sound => sound.bird == ring.name and sound.pair.partner.name == ring.name)
+    expect followed.map(sound => sound.earned).is_sorted()
+  }
+}
+
 fn Room.history(self) -> History {
   var history = History.new()
   for event in @journal { history.add(event) }
@@ -315,6 +329,7 @@ fn live_through(config: Config, steps: [Step]) {
 
   for step in steps { room.take_step(step) }
   room.take_step(:crash(:night, false))
+  room.check_order()
   room.check_summary()
   room.check_report()
 }
