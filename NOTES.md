@@ -16,9 +16,6 @@ The *leader* is the bird that pecks, and its *partner* is the one that gets the 
   gap would have to turn one of them into a mismatch.
 - **Should a leader be refused a song that its partner won't be able to hear?** Here it isn't,
   because that would take away its choice. The song becomes a mismatch.
-- **May a shorter delay change the order of a partner's songs?** Here it may. After the restart, new
-  songs can overtake those still owed, and all count as matched. Only `spacing_ms` shows it. The
-  overtaken songs could be mismatches instead.
 - **Should owed songs survive a clock that's set while no daemon runs?** Here they're timed by the new
   clock, so one can play early or late, and the report calls it on time. To tell, the journal would
   need each song's time since boot, and a reboot would have to cancel what's owed.
@@ -36,6 +33,8 @@ The *leader* is the bird that pecks, and its *partner* is the one that gets the 
 4. A partner's song starts on time or not at all. There's never a catch-up burst.
 5. A partner's own pecks change nothing.
 6. Every song that a partner is owed ends up in the report, as matched or as a mismatch.
+7. A partner never hears two songs in a different order from the one in which they were earned,
+   whatever restarts or changes of config come between.
 
 ## Other rules
 
@@ -54,6 +53,11 @@ The *leader* is the bird that pecks, and its *partner* is the one that gets the 
 - A peck counts from when the daemon reads it. Pecks that earn nothing aren't recorded.
 - A partner's song is never tried twice, even if its player didn't start.
 - Songs that are owed keep their song and delay if the config changes, and obey the new limits.
+- A song overtakes the earlier ones as soon as it's granted, even if its player then fails, and even
+  if they were owed under another pair. One that's missed without being granted overtakes nothing.
+  An earlier song that was due before the granted one is missed as `late`.
+- Songs that an older version played out of order stay `matched`. One that it left owed behind a later
+  song is missed as `overtaken` when the daemon starts.
 - The daemon trusts the system's clock for the date and the rest hours. If the clock is set while it
   runs, owed songs keep their true delay, apart from those of an earlier run, which are missed. A
   song that's playing is killed within a tenth of a second if the clock leaves its granted time.

@@ -69,6 +69,7 @@ It works whether or not the daemon is running. With `--csv` it lists every song 
 |-|-|
 | `resting`, `allowance_used` | The partner's own limits forbade it |
 | `busy`, `late` | The partner's last song was still playing, or the daemon was held up |
+| `overtaken` | The partner was granted a song that was earned later, as it can be after the delay is shortened |
 | `daemon_down` | The daemon wasn't running when the song was due |
 | `overdue` | The song should have begun or ended by now, and no daemon has recorded that it did. The next one to run gives the real cause |
 | `player_failed`, `player_timed_out`, `player_interrupted`, `player_not_started` | The partner's player didn't finish |
@@ -87,8 +88,10 @@ then begin 0.25 s apart, if the first is over by then. Only `late_ms` and `spaci
 To be sure of a gap, set `pause_seconds` to a second more than you need between two songs' starts.
 
 A restart can move songs further than that in two ways, which the daemon doesn't prevent. If
-`delay_seconds` has changed, the songs that are still owed keep the old delay, so they can fall among
-the new ones. And if the clock was set while no daemon was running, they're timed by the new clock.
+`delay_seconds` has changed, the songs that are still owed keep the old delay, so the gap before the
+first new one changes too. And if the clock was set while no daemon was running, they're timed by
+the new clock. Neither changes their order: once a partner is granted a song, any that it's still
+owed from earlier are missed as `overtaken`.
 
 ## If the journal is damaged
 
@@ -140,10 +143,13 @@ the clock jumps or the machine resumes, and for longer if the daemon is frozen (
   and never when a later song that it's owed is due too. Its player has to start in that second too,
   and is told to stop if it took longer to load. So the gap between two songs that are left to play
   is within a second of the gap between their due times.
-- If a round of the daemon's falls in that second, the song is granted, so long as its pair is still
-  in the config, the partner is free, its limits allow it, and no other song of its has come due
-  since, or at the same moment.
-- Each round records every song that's over a second late as missed.
+- A partner is never granted a song that was earned before one that it was granted already, by this
+  run or by any in the journal.
+- If a round of the daemon's falls in a song's second, the song is granted, so long as it hasn't been
+  overtaken, its pair is still in the config, the partner is free, its limits allow it, and no other
+  song of its has come due since, or at the same moment.
+- Each round records as missed every song that's over a second late or has been overtaken, even by
+  that round's grant. It leaves alone any other that isn't due.
 
 That the daemon wakes for that round, and runs the player with the right speaker and song, is only
 tested.

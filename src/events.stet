@@ -61,3 +61,4 @@ pub type Reason =
   | daemon_down
   | reconfigured
   | clock_changed
+  | overtaken

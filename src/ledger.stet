@@ -18,6 +18,7 @@ pub type Ledger {
   pub readonly playing: Map<Text, Playback> = Map(),     // by bird
   pub readonly owed: Map<Int, Debt> = Map(),             // by trial
   pub readonly last_songs: Map<Text, LastSong> = Map(),  // by bird
+  latest_offers: Map<Text, Int> = Map(),                 // by partner
   counts: Map<(Text, time.Date), Int> = Map(),
 }
   claim @trials >= 0
@@ -42,6 +43,15 @@ pub fn Ledger.new() -> Ledger { Ledger {} }
 
 // Returns how many songs the bird may have heard that day, in whole or in part.
 pub fn Ledger.heard(self, bird: Text, day: time.Date) -> Int { @counts.get((bird, day)) else 0 }
+
+// Returns the highest trial that this partner has been offered, or 0 if there's none.
+pub fn Ledger.latest_offer(self, bird: Text) -> Int { @latest_offers.get(bird) else 0 }
+
+// The partner has been offered a song that was earned after this one. `apply` still takes an offer
+// of it, since older journals have them.
+pub fn Ledger.is_overtaken(self, debt: Debt) -> Bool {
+  debt.trial.number < @latest_offer(debt.trial.partner)
+}
 
 pub fn Ledger.apply(edit self, event: Event) {
   claim if fails { identical(self, old self) }
@@ -81,6 +91,13 @@ pub fn Ledger.apply(edit self, event: Event) {
   claim if succeeds {
     every bird: Text {
       @last_songs.get(bird) == (old self).last_song_after(event, bird)
+    }
+  }
+
+  // No offer is forgotten, so that a song which it overtook can't be played later.
+  claim if succeeds {
+    every bird: Text {
+      @latest_offer(bird) == (old self).latest_offer_after(event, bird)
     }
   }
 
@@ -144,6 +161,14 @@ spec fn Ledger.last_song_after(self, event: Event, bird: Text) -> LastSong? {
   }
 }
 
+spec fn Ledger.latest_offer_after(self, event: Event, bird: Text) -> Int {
+  if event is :offered(offer) and @owed.get(offer.trial)?.trial.partner == bird {
+    max(@latest_offer(bird), offer.trial)
+  } else {
+    @latest_offer(bird)
+  }
+}
+
 // The trial has been earned, and is neither playing to its leader nor owed to its partner.
 spec fn Ledger.is_closed(self, number: Int) -> Bool {
   number <= @trials and not @owed.has(number) and every _, playback in @playing {
@@ -166,6 +191,7 @@ fn Ledger.offer(edit self, offer: Offer) {
   trial = (@owed.get(offer.trial) else fail Impossible {}).trial
   if @playing.has(trial.partner) { fail Impossible {} }
   @owed.swap_remove(offer.trial)
+  @latest_offers[trial.partner] = max(@latest_offer(trial.partner), offer.trial)
   @begin(Playback { trial, role: :partner, at: offer.at, day: offer.day })
 }
 

@@ -211,6 +211,7 @@ fn Room.serve(edit self) {
       granted.first_where(each => each.bird == pair.partner) else panic("a song was withheld")
     expect permit.song == owed.song
     @hear(pair, permit, owed.earned)
+    @owed.retain(each => each.partner != owed.partner or each.earned > owed.earned)
   }
 
   @journal += @scheduler.take_events()

@@ -126,6 +126,12 @@ pub fn Scheduler.serve_partners(edit self, now: Moment) -> List<Permit> {
       and (old self).is_latest(debt, now)
   }
 
+  // No partner is granted a song that was earned before one that it has been granted already.
+  claim every permit in result { @is_in_order(old @ledger, permit.bird.name) }
+  claim every bird: Text {
+    @is_untouched(old @ledger, bird) or any permit in result { permit.bird.name == bird }
+  }
+
   // No bird gets two at once.
   claim every j in 0..result.size {
     every i in 0..j { result[i].bird.name != result[j].bird.name }
@@ -138,10 +144,16 @@ pub fn Scheduler.serve_partners(edit self, now: Moment) -> List<Permit> {
     }
   }
 
-  // An overdue song is recorded as missed, and one that isn't due is left alone. In between, a
-  // song only stays owed while its partner is hearing another.
+  // An overdue or overtaken song is recorded as missed, and any other that isn't due is left alone.
+  // In between, a song only stays owed while its partner is hearing another.
   claim every number, debt in old @ledger.owed {
-    if now < debt.due { @ledger.owed.get(number) == debt } else { @has_served(debt, result, now) }
+    if number < @ledger.latest_offer(debt.trial.partner) {
+      @has_missed(number)
+    } else if now < debt.due {
+      @ledger.owed.get(number) == debt
+    } else {
+      @has_served(debt, result, now)
+    }
   }
 
   spec before = self
@@ -172,6 +184,11 @@ pub fn Scheduler.serve_partners(edit self, now: Moment) -> List<Permit> {
         and before.is_latest(each, now)
     }
 
+    invariant every permit in to_play { @is_in_order(before.ledger, permit.bird.name) }
+    invariant every bird: Text {
+      @is_untouched(before.ledger, bird) or any permit in to_play { permit.bird.name == bird }
+    }
+
     invariant every j in 0..to_play.size {
       every i in 0..j { to_play[i].bird.name != to_play[j].bird.name }
     }
@@ -195,7 +212,36 @@ pub fn Scheduler.serve_partners(edit self, now: Moment) -> List<Permit> {
     to_play.push(permit)
   }
 
+  @miss_overtaken()
   to_play
+}
+
+// Besides this round's, it finds any that an older version left owed.
+fn Scheduler.miss_overtaken(edit self) {
+  claim every bird: Text { @is_untouched(old @ledger, bird) }
+  claim every number, debt in old @ledger.owed {
+    if (old @ledger).is_overtaken(debt) {
+      @has_missed(number)
+    } else {
+      @ledger.owed.get(number) == debt
+    }
+  }
+
+  claim every number, _ in @ledger.owed { (old @ledger.owed).has(number) }
+
+  overtaken =
+    @ledger.owed.filter_map((_, debt) => if @ledger.is_overtaken(debt) { debt } else { none })
+  for at, debt in overtaken {
+    invariant every bird: Text { @is_untouched(old @ledger, bird) }
+    invariant every number, _ in @ledger.owed { (old @ledger.owed).has(number) }
+    invariant every number, each in old @ledger.owed {
+      (old @ledger).is_overtaken(each) or @ledger.owed.get(number) == each
+    }
+
+    invariant every i in 0..at { @has_missed(overtaken[i].trial.number) }
+
+    @miss(debt, :overtaken)
+  }
 }
 
 // This is how far the rule against bursts reaches. Either of two songs may start up to a second
@@ -275,6 +321,7 @@ fn Scheduler.offer(edit self, number: Int, now: Moment) -> Permit {
   // It's counted, and is then no longer owed.
   claim if succeeds {
     @has_counted(old @ledger, result)
+      and @is_in_order(old @ledger, result.bird.name)
       and @has_settled_only(old @ledger, number)
       and @ledger.playing.get(result.bird.name)?.trial.number == number
       and every bird: Text { bird == result.bird.name or @is_untouched(old @ledger, bird) }
@@ -284,7 +331,8 @@ fn Scheduler.offer(edit self, number: Int, now: Moment) -> Permit {
   debt = @ledger.owed[number]
   Debt { trial, due } = debt
   if @ledger.playing.has(trial.partner) { fail Reason.busy }
-  if is_overdue(debt, now) or @is_overtaken(debt, now) { fail Reason.late }
+  if is_overdue(debt, now) or @is_in_backlog(debt, now) { fail Reason.late }
+  if @ledger.is_overtaken(debt) { fail Reason.overtaken }
   pair = @lab.pairs.first_where(
     each => each.name == trial.pair and each.partner.name == trial.partner
   ) else fail Reason.reconfigured
@@ -308,7 +356,7 @@ fn Scheduler.offer(edit self, number: Int, now: Moment) -> Permit {
 }
 
 // Songs can be less than `max_lateness` apart, so being on time isn't enough to rule out a burst.
-fn Scheduler.is_overtaken(self, debt: Debt, now: Moment) -> Bool {
+fn Scheduler.is_in_backlog(self, debt: Debt, now: Moment) -> Bool {
   @ledger.owed.any(
     (_, other) => other.trial.partner == debt.trial.partner and debt.due < other.due <= now
   )

@@ -167,6 +167,20 @@ test "of two songs that a changed delay makes due together, the second waits for
   expect scheduler.follow(noon() + 62s).is_empty() and scheduler.misses() == [:late]
 }
 
+test "a grant overtakes the earlier songs even if its player fails, but one that was due is late" {
+  var before = fresh()
+  for later in [0s, 5s, 10s] { _ = before.lead(noon() + later) }
+  var pair = Pair { ..samples.pair(), delay: 40.5s }
+  pair.leader.daily_allowance = 4
+  var scheduler = Scheduler.new(lab_with(pair), before.ledger)
+  _ = scheduler.lead(noon() + 20s)
+  began = noon() + 60.5s
+  expect scheduler.follow(began) == ["b.wav"]
+  expect scheduler.misses() == [:late, :overtaken, :overtaken]
+  scheduler.finish(Ending { bird: "red", outcome: each(Outcome.all), began, length: 0s })
+  expect scheduler.ledger.owed.is_empty()
+}
+
 // An older version granted the second song, which had a shorter delay, and left the first owed.
 fn overtaken_in_older_journal() -> List<Event> {
   :earned(second) = samples.earned(2, noon() + 10s) else panic("it's a trial")
@@ -186,8 +200,7 @@ test "a song that was overtaken under an older version isn't played after an upg
   var scheduler = Scheduler.new(lab_with(samples.pair()), ledger)
   now = noon() + each(20s, 1m)
   scheduler.recover(now)
-  expect scheduler.follow(now).is_empty()
-  expect scheduler.misses().map(reason => "{reason.name}") == ["overtaken"]
+  expect scheduler.follow(now).is_empty() and scheduler.misses() == [:overtaken]
 }
 
 test "songs that an older version played out of order are reported as they happened" {

@@ -48,10 +48,19 @@ spec fn Scheduler.is_latest(self, debt: Debt, now: Moment) -> Bool {
   }
 }
 
-// It's the song's time, its pair is still in the config, and the partner's limits leave room.
+// The song that's playing to this partner is its latest offer, and none before it was earned later.
+spec fn Scheduler.is_in_order(self, before: Ledger, bird: Text) -> Bool {
+  @ledger.playing.get(bird) is some(playback)
+    and before.latest_offer(bird) <= playback.trial.number
+    and @ledger.latest_offer(bird) == playback.trial.number
+}
+
+// It's the song's time, nothing has overtaken it, its pair is still in the config, and the
+// partner's limits leave room.
 spec fn Scheduler.is_playable(self, debt: Debt, now: Moment) -> Bool {
   debt.due <= now <= debt.due + 1s
     and @is_latest(debt, now)
+    and @ledger.latest_offer(debt.trial.partner) <= debt.trial.number
     and (any pair in @lab.pairs {
       pair.name == debt.trial.pair and pair.partner.name == debt.trial.partner
     })
@@ -91,6 +100,7 @@ spec fn Scheduler.has_counted(self, before: Ledger, permit: Permit) -> Bool {
 // Nothing has started or ended for this bird since `before`.
 spec fn Scheduler.is_untouched(self, before: Ledger, bird: Text) -> Bool {
   @ledger.playing.get(bird) == before.playing.get(bird)
+    and @ledger.latest_offer(bird) == before.latest_offer(bird)
     and every day: time.Date { @ledger.heard(bird, day) == before.heard(bird, day) }
 }
 
