@@ -182,6 +182,11 @@ fn totals() -> Text {
   ([lines[0].words().list()[..7].join(" ")] + lines[1..].map(line => "{line}")).join("; ")
 }
 
+// Returns the CSV's rows, without its headings.
+fn songs_csv() -> List<Text> {
+  run_command("report --state state --csv").stdout.lines()[1..].map(line => "{line}")
+}
+
 test "the report follows a running daemon, and shows which player failed" {
   with_lab(() => {
     expect run_command("report --state state").exit_code == 1
@@ -295,6 +300,27 @@ test "a partner's song that a crash cut short is a mismatch, even with no restar
     expect played().size == 2 and totals() == "1 0 0 0 0 1 -"
     wait(7s)
     expect totals() == "1 0 0 0 1 0 0%; missed: 1 overdue"
+  })
+}
+
+test "a leader's song that a crash cut short is counted, even with no restart" {
+  with_lab(() => {
+    write_quick_config()
+    install_player(800ms)
+    _ = start_daemon()
+    expect peck() == "earned"
+    wait(300ms)
+    kill()
+    wait(700ms)
+    expect totals() == "0 0 0 0 0 0 -"
+    wait(4s)
+    expect totals() == "0 1 0 0 0 0 -"
+    expect songs_csv()[0].ends_with(",a,not_owed,,blue,overdue,,,red,,,,")
+    _ = start_daemon()
+    expect totals() == "0 1 0 0 0 0 -"
+    expect songs_csv()[0].contains(",a,not_owed,,blue,interrupted,")
+    wait(5s)
+    expect played() == ["box1 a"]
   })
 }
 
@@ -468,7 +494,7 @@ fn check_recovery(with_faults: fn()) {
 
     wait(10s)
     power_loss()
-    rows = run_command("report --state state --csv").stdout.lines()[1..].map(line => "{line}")
+    rows = songs_csv()
     to_leader = played().count(song => song.starts_with("box1"))
     to_partner = played().count(song => song.starts_with("box2"))
     expect 2 <= to_leader <= 3
