@@ -287,7 +287,7 @@ fn Room.history(self) -> History {
 }
 
 // Each song that a leader earned is in one column of the summary, which says what it heard.
-fn Room.check_summary(self) {
+fn Room.check_summary(self, now: Moment) {
   columns = @sounds
     .filter(sound => sound.bird == sound.pair.leader.name)
     .map(sound => match sound.outcome {
@@ -296,7 +296,7 @@ fn Room.check_summary(self) {
       else => "cut_short"
     })
 
-  summary = report.summary(@history(), @now)
+  summary = report.summary(@history(), now)
   totals = summary.lines().filter(line => line.starts_with("total"))
   for at, heading in ["played", "cut_short", "not_started"] {
     expect totals.sum(row => row.words().list()[at + 1].to_int() else panic("it's a count"))
@@ -329,9 +329,12 @@ fn live_through(config: Config, steps: [Step]) {
   }
 
   for step in steps { room.take_step(step) }
+
+  // The daemon dies here. No config's delay is over 3 s, so every song's time is up after 5 s.
+  room.check_summary(room.now + 5s)
   room.take_step(:crash(:night, false))
   room.check_order()
-  room.check_summary()
+  room.check_summary(room.now)
   room.check_report()
 }
 
