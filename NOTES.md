@@ -35,6 +35,8 @@ The *leader* is the bird that pecks, and its *partner* is the one that gets the 
 6. Every song that a partner is owed ends up in the report, as matched or as a mismatch.
 7. A partner never hears two songs in a different order from the one in which they were earned,
    whatever restarts or changes of config come between.
+8. Once its time is up, every song that a leader earned is counted in exactly one of `played`,
+   `cut_short` and `not_started`.
 
 ## Other rules
 
@@ -67,8 +69,7 @@ The *leader* is the bird that pecks, and its *partner* is the one that gets the 
   the daemon's exit, once its players are dead.
 - A song that was playing at a crash is recorded as interrupted, with a length of 0. Until a restart
   records that, the report calls a partner's song `overdue` from its song limit plus two seconds after
-  it was due. If an older version saved it with no limit, the pair's delay stands in for that. A
-  leader's song isn't in `cut_short` until that restart.
+  it was due. If an older version saved it with no limit, the pair's delay stands in for that.
 - The journal's last line is dropped only if a crash could have torn it: its events are cut short, or
   it has zeros for a lost sector. That's logged. A line that lacks only its newline is kept. Any other
   damage stops the daemon and the report, and the file is left as it is.

@@ -58,7 +58,9 @@ It works whether or not the daemon is running. With `--csv` it lists every song 
 - `played` counts the songs that played in full for the leader. For the partner, each of those is
   `matched`, `missed` or still `pending`. `match` leaves out the pending ones.
 - `cut_short` counts the leader's songs whose player failed or was stopped. The partner isn't owed
-  them, but the leader may have heard a part.
+  them, but the leader may have heard a part. It includes a song with no recorded ending, as after a
+  crash, once more than its delay and two seconds have passed since it was earned. In the CSV, that
+  song's `leader_outcome` is `overdue` until a daemon records the real ending.
 - `not_started` counts the leader's songs whose player never started, as when it has gone missing.
   The leader heard nothing, and they use no allowance.
 - `leader_s` and `partner_s` are the seconds that each bird's complete songs took.
@@ -159,8 +161,11 @@ tested.
   as having played that song.
 - An owed song is pending only until a second after it's due, or if it was granted, for the song
   limit and a second more. Every other owed song that isn't matched is a mismatch.
+- Adding a song to a row of the summary puts it in exactly one of `played`, `cut_short` and
+  `not_started`, by how it ended, once it has ended or its time is up.
 
-Adding up the results and printing them is only tested.
+That each song is added to its day's row and its pair's total, the other columns' sums, moving a
+song's time when the clock is set, and printing it all are only tested.
 
 ## What's checked as it runs, or only tested
 

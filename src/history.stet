@@ -30,6 +30,7 @@ pub type History { ledger: Ledger, pub readonly songs: List<Song> = [] }
 
 pub data Song {
   trial: Trial,
+  earned_at: Moment,  // the trial's `at`, which moves if the clock is set during the leader's song
   leader: Ending? = none,
   partner: Ending? = none,
   due: Moment? = none,        // set once the partner has been offered the song
@@ -64,7 +65,14 @@ pub fn History.add(edit self, event: Event) {
           }
   }
 
-  claim if succeeds and event is :earned(trial) { @songs.last() == Song { trial } }
+  claim if succeeds and event is :earned(trial) {
+    @songs.last() == Song { trial, earned_at: trial.at }
+  }
+
+  claim if event is not :clock_set(_) {
+    every at, was in old @songs { @songs.get(at)?.earned_at == was.earned_at }
+  }
+
   claim if succeeds and event is :offered(offer) {
     @songs.get(offer.trial - 1) is some(song)
       and song.due == offer.due
@@ -76,7 +84,7 @@ pub fn History.add(edit self, event: Event) {
   // This refuses any event that names a trial which doesn't exist.
   @ledger.apply(event)
   match event {
-    :earned(trial) => @songs.push(Song { trial })
+    :earned(trial) => @songs.push(Song { trial, earned_at: trial.at })
     :offered(offer) => {
       edit song = @songs[offer.trial - 1]
       song.due = offer.due
@@ -90,7 +98,8 @@ pub fn History.add(edit self, event: Event) {
     }
     // A song that's playing will have its start dated by the new clock.
     :clock_set(step) => for _, playback in @ledger.playing {
-      if edit @songs[playback.trial.number - 1].due is some(due) { due += step.by }
+      edit song = @songs[playback.trial.number - 1]
+      if edit song.due is some(due) { due += step.by } else { song.earned_at += step.by }
     }
   }
 }
@@ -134,6 +143,12 @@ fn History.may_still_hear(self, song: Song, now: Moment) -> Bool {
   }
 
   @ledger.owed.get(song.trial.number) is some(debt) and not scheduler.is_overdue(debt, now)
+}
+
+// A daemon that was running would have recorded by now how the leader's song ended. The journal
+// doesn't have its limit, but no config has one that's longer than the delay.
+pub fn Song.is_leader_overdue(self, now: Moment) -> Bool {
+  @leader is none and now > @earned_at + @trial.delay + max_lateness + time_to_silence
 }
 
 // Returns how long after it was due the partner's player began, if the song played.

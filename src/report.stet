@@ -2,7 +2,7 @@
 import csv
 import time
 import unicode
-import ./events { Ending }
+import ./events { Ending, Outcome }
 import ./history { History, Result, Song }
 
 // The totals for one pair, over a day or the whole experiment.
@@ -21,15 +21,29 @@ type Tally {
 
 type PairTallies { days: Map<time.Date, Tally> = Map(), total: Tally = Tally {} }
 
-fn Tally.add(edit self, song: Song, result: Result) {
+spec fn Tally.played(self) -> Int { @matched + @mismatches.values().sum() + @pending }
+
+fn Tally.add(edit self, song: Song, result: Result, now: Moment) {
+  proved require (result is :not_owed) == (song.leader?.outcome != Outcome.played)
+
+  // Once it has ended or its time is up, a song is in exactly one of the leader's three columns.
+  spec is_over = song.leader is not none or now > song.earned_at + song.trial.delay + 2s
+  claim @played() + @cut_short + @not_started
+    == (old self).played() + old @cut_short + old @not_started + if is_over { 1 } else { 0 }
+  claim @played()
+    == (old self).played() + if song.leader?.outcome == Outcome.played { 1 } else { 0 }
+  claim @not_started
+    == old @not_started + if song.leader?.outcome == Outcome.not_started { 1 } else { 0 }
+
   match result {
     :matched => @matched += 1
-    :mismatch(cause) => @mismatches.increment(cause)
+    :mismatch(cause) => @mismatches.get_or_insert(cause, 0) += 1
     :pending => @pending += 1
     :not_owed => match song.leader?.outcome {
       some(:failed | :timed_out | :interrupted) => @cut_short += 1
       some(:not_started) => @not_started += 1
-      some(:played) | none => {}
+      some(:played) => panic("a song that played is owed")
+      none => if song.is_leader_overdue(now) { @cut_short += 1 }
     }
   }
 
@@ -87,8 +101,8 @@ pub fn summary(history: History, now: Moment) -> Text {
     result = history.result(song, now)
     title = "{trial.pair}: {trial.leader} leads, {trial.partner} follows"
     edit pair = pairs.get_or_insert(title, PairTallies {})
-    pair.days.get_or_insert(trial.day, Tally {}).add(song, result)
-    pair.total.add(song, result)
+    pair.days.get_or_insert(trial.day, Tally {}).add(song, result, now)
+    pair.total.add(song, result, now)
   }
 
   if pairs.is_empty() { return "No songs have been earned.\n" }
@@ -118,7 +132,7 @@ pub fn songs_csv(history: History, now: Moment) -> Text {
     trial = song.trial
     var cells: List<Text> = ["{trial.number}", trial.pair, "{trial.day}", trial.song]
     cells += result_cells(history.result(song, now))
-    cells += bird_cells(trial.leader, song.leader)
+    cells += bird_cells(trial.leader, song.leader, is_overdue: song.is_leader_overdue(now))
     cells += bird_cells(trial.partner, song.partner)
     cells.push(if song.lateness() is some(late) { seconds_cell(late) } else { "" })
     writer.write_row(cells)
@@ -136,8 +150,8 @@ fn result_cells(result: Result) -> List<Text> {
   }
 }
 
-fn bird_cells(bird: Text, ending: Ending?) -> List<Text> {
-  ended = ending else return [bird, "", "", ""]
+fn bird_cells(bird: Text, ending: Ending?, is_overdue: Bool = false) -> List<Text> {
+  ended = ending else return [bird, if is_overdue { "overdue" } else { "" }, "", ""]
   [bird, ended.outcome.name, time.format_ms(ended.began), seconds_cell(ended.length)]
 }
 

@@ -77,6 +77,18 @@ test "a partner's song whose end was never recorded is pending only until its li
   expect history.result(history.songs[0], last + 1us) == :mismatch("overdue")
 }
 
+test "a leader's song whose end was never recorded is overdue after its delay and two seconds" {
+  by = each(0s, -1h, 1h)
+  step: Event = :clock_set(ClockStep { by, to: noon() + by + 1s })
+  history = history_of([earned(1, noon())] + if by == 0s { [] } else { [step] })
+  for (later, cut_short, outcome) in [(62s, "0", ""), (62s + 1us, "1", "overdue")] {
+    now = noon() + by + later
+    expect summary(history, now).lines()[3].words().list()[1..4] == ["0", cut_short, "0"]
+    expect songs_csv(history, now).lines()[1]
+      == "1,one,2027-03-01,a.wav,not_owed,,blue,{outcome},,,red,,,,"
+  }
+}
+
 test "an empty journal has a report too" {
   expect summary(History.new(), noon()) == "No songs have been earned.\n"
 }
