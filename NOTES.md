@@ -4,25 +4,7 @@ The *leader* is the bird that pecks, and its *partner* is the one that gets the 
 
 ## Open questions about the spec
 
-- **What is an allowance measured in?** Here it's songs per calendar day, in the lab's time zone. A
-  lab whose birds are awake across midnight may want the day to begin at lights-on instead.
-- **Does a song that failed use up allowance?** Here it does, unless its player never started,
-  since the bird may have heard most of it. So a broken player can spend a bird's whole day.
-- **When has a song "actually played"?** Here, when its player exits with 0 before it's killed.
-  The partner isn't owed a song that was cut short, though the leader may have heard some of it.
-- **How late may a partner's song be?** Here, one second. After that it's missed for good.
-- **Is it a burst if a late song is followed closely by one that's on time?** Here it isn't. Both are
-  played and count as matched, though the gap may be up to a second shorter than the leader's. A least
-  gap would have to turn one of them into a mismatch.
-- **Should a leader be refused a song that its partner won't be able to hear?** Here it isn't,
-  because that would take away its choice. The song becomes a mismatch.
-- **Should owed songs survive a clock that's set while no daemon runs?** Here they're timed by the new
-  clock, so one can play early or late, and the report calls it on time. To tell, the journal would
-  need each song's time since boot, and a reboot would have to cancel what's owed.
-- **Should a journal that has lost its end stop the daemon?** Here it doesn't, so the songs that were
-  lost can be earned again that day. To tell, its length would have to be synced somewhere else too.
-- **Must rest hours hold while the daemon is frozen?** Here a hung player then runs on. Only a second
-  process could stop it, such as `timeout` in the player's script.
+There are none.
 
 ## Rules that must always hold
 
@@ -40,6 +22,12 @@ The *leader* is the bird that pecks, and its *partner* is the one that gets the 
 
 ## Other rules
 
+- An allowance is songs per calendar day, in the lab's time zone. A song uses it unless its player
+  never started, so a player that keeps failing can spend a bird's whole day.
+- A song has played if its player exited with 0 before it was killed.
+- A partner's song may be one second late. A late song that's followed closely by one on time isn't
+  a burst.
+- A leader is never refused for its partner's sake. A song that the partner can't hear is a mismatch.
 - A song is saved in the journal before its player starts. If it can't be, the daemon kills its
   players and exits. If saving takes over a second, the song isn't started, though its peck is still
   answered with `earned`.
@@ -63,8 +51,8 @@ The *leader* is the bird that pecks, and its *partner* is the one that gets the 
 - The daemon trusts the system's clock for the date and the rest hours. If the clock is set while it
   runs, owed songs keep their true delay, apart from those of an earlier run, which are missed. A
   song that's playing is killed within a tenth of a second if the clock leaves its granted time.
-- The daemon times and kills the players itself. While it's frozen, as by SIGSTOP, a hung player runs
-  on, and a song's length is measured to when the daemon resumes.
+- The daemon needn't detect a clock that was set while it was down, or a journal that lost its end,
+  nor act while it's frozen. README.md gives each limit.
 - If nobody reads the log, its lines are dropped. A player that writes to it is held up, and so is
   the daemon's exit, once its players are dead.
 - A song that was playing at a crash is recorded as interrupted, with a length of 0. Until a restart

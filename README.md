@@ -89,18 +89,25 @@ leader's songs began 1.10 s apart, and a restart makes the partner's first 0.85 
 then begin 0.25 s apart, if the first is over by then. Only `late_ms` and `spacing_ms` show it, as 850.
 To be sure of a gap, set `pause_seconds` to a second more than you need between two songs' starts.
 
-A restart can move songs further than that in two ways, which the daemon doesn't prevent. If
-`delay_seconds` has changed, the songs that are still owed keep the old delay, so the gap before the
-first new one changes too. And if the clock was set while no daemon was running, they're timed by
-the new clock. Neither changes their order: once a partner is granted a song, any that it's still
-owed from earlier are missed as `overtaken`.
+A restart can move songs further than that. If `delay_seconds` has changed, the songs that are still
+owed keep the old delay, so the gap before the first new one changes too. Their order never does:
+once a partner is granted a song, any that it's still owed from earlier are missed as `overtaken`.
 
 ## If the journal is damaged
 
 A last line that a crash tore is dropped, since no song was started for it. Any other damage stops
 the daemon and the report, which name the line, because it may count a song that a bird heard. Undo
-the edit, or restore the file. If you have to give up lines, don't run the daemon again that day. It
-can't tell a journal whose end was removed, or zeroed by the disk, from one that ended in a crash.
+the edit, or restore the file. If you have to give up lines, don't run the daemon again that day.
+
+## Limits
+
+- **A clock that's set while no daemon is running isn't noticed.** Owed songs are timed by the new
+  clock, so one can play early or late, and the report calls it on time.
+- **A journal that has lost its end isn't noticed.** One whose end was removed, or zeroed by the disk,
+  looks like one that ended in a crash, so the songs that were lost can be earned again that day.
+- **A frozen daemon does nothing.** Under SIGSTOP, a hung player runs on, even into rest hours, and a
+  song's length is measured to when the daemon resumes. To guard against that, use `timeout` in the
+  player's script.
 
 ## What's proved
 
@@ -127,11 +134,12 @@ Writing those events to the file and reading them back is only tested.
 
 That it looks every tenth of a second, even with a slow disk, a log that nobody reads or a flood of
 pecks, is only tested, and so is that the player then dies. A song can be heard for that long after
-the clock jumps or the machine resumes, and for longer if the daemon is frozen (see NOTES.md).
+the clock jumps or the machine resumes, and for longer if the daemon is frozen (see Limits).
 
 **What's owed**
 - A peck that isn't a leader's changes nothing. A leader is refused only if it's hearing a song, is
-  in the pause after one, is too near its rest or has used its allowance.
+  in the pause after one, is too near its rest or has used its allowance. It earns nothing in
+  that pause, which is at least a second after a song that never started.
 - What's recorded for a peck is the song that the leader was granted, with its own pair's partner
   and delay.
 - A partner comes to be owed that song exactly when it's recorded as played for the leader. It's due
@@ -177,8 +185,9 @@ applying an event returns, which `stet prove` lists as `Ledger.applied`.
 These are also only tested: reading the config, surviving kills and power cuts, telling a torn line
 from a damaged one, judging how a player ended and when it began, noticing a clock that's set or a
 suspend, which cause a mismatch is given, and the socket, apart from a proof that a round takes at
-most 1,000 pecks. src/rules.tests compares generated days with a plain model of the rules, with two
-pairs, crashes, clock changes and new configs.
+most 1,000 pecks. So is which players `run` refuses, though it's proved to check before the daemon
+starts, and to run nothing as it does. src/rules.tests compares generated days with a plain model of
+the rules, with two pairs, crashes, clock changes and new configs.
 
 The tests in src/ use a simulated machine, and only they try a suspend. Those in test/ use real
 processes and signals. None uses a sound card: the daemon knows only what the player tells it.
