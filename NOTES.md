@@ -19,11 +19,15 @@ There are none.
    whatever restarts or changes of config come between.
 8. Once its time is up, every song that a leader earned is counted in exactly one of `played`,
    `cut_short` and `not_started`.
+9. From a hold until its release, no song starts for that bird, whatever crashes or restarts.
+10. Holding or releasing never gives back allowance, moves an owed song's time, or revives a missed
+    song.
 
 ## Other rules
 
 - An allowance is songs per calendar day, in the lab's time zone. A song uses it unless its player
-  never started, so a player that keeps failing can spend a bird's whole day.
+  never started, so without `hold_after_failures`, a player that keeps failing can spend a bird's
+  whole day.
 - A song has played if its player exited with 0 before it was killed.
 - A partner's song may be one second late. A late song that's followed closely by one on time isn't
   a burst.
@@ -48,6 +52,15 @@ There are none.
   An earlier song that was due before the granted one is missed as `late`.
 - Songs that an older version played out of order stay `matched`. One that it left owed behind a later
   song is missed as `overtaken` when the daemon starts.
+- A hold or a release counts from when the daemon reads it. A peck or a partner's song that the daemon
+  deals with at that same moment finds the bird held.
+- A song that's waiting for the partner's last one to end is missed as `held` if the partner is held.
+- A held bird that leaves the config stays held, and can't be released until it's back. Meanwhile its
+  peck is `refused unknown_bird`.
+- Every song that's recorded as never started is a failure, even one that a slow save kept from
+  starting. Failures go by the bird's name, and are compared with the number of the pair it's in now.
+- `--holds` lists holds in the order in which they were made, with the times that the clock then
+  showed, even if it was set afterwards.
 - The daemon trusts the system's clock for the date and the rest hours. If the clock is set while it
   runs, owed songs keep their true delay, apart from those of an earlier run, which are missed. A
   song that's playing is killed within a tenth of a second if the clock leaves its granted time.
@@ -66,8 +79,9 @@ There are none.
 - If the journal is removed while the daemon runs, or is touched before the run's first save, the
   daemon exits at its next save.
 - A player counts as inside the state folder if a link leads there, or if its path passes through it.
+  One that gets there by a link or PATH may be refused with another reason, after a second line.
 - A player counts as executable by its permissions. A script with a bad `#!` line, or none, is
   accepted, and then never starts.
 - The socket takes 512 clients at once, and lines of up to 4,096 bytes. A client that lets a megabyte
-  of replies pile up loses the later ones. Pecks are taken in turn, so if hundreds of clients flood
-  the socket, another's peck can wait for seconds. Players and partners' songs don't wait.
+  of replies pile up loses the later ones. Pecks and commands are taken in turn, so if hundreds of
+  clients flood the socket, another's can wait for seconds. Players and partners' songs don't wait.
