@@ -4,7 +4,10 @@ The *leader* is the bird that pecks, and its *partner* is the one that gets the 
 
 ## Open questions about the spec
 
-There are none.
+- May a player in the state folder get the less exact refusal when `--player` is a relative path that
+  doesn't begin with `--state`'s, as in `--state /lab/data --player data/play`? It does today, though
+  no link or PATH is involved. Matching the two takes the working folder's name, which the program may
+  not read.
 
 ## Rules that must always hold
 

@@ -2,8 +2,7 @@ stet 55 sha384:26ddffcae810c9e652173bd82c143449b901fbec22662ef3d37be99e9c436ea6b
 
 // All that this program may access. If its code needs more, stet check says what to add.
 limits src/main.stet
-  // PATH and links can put the player anywhere, and players.check has to see where it is.
-  may read anything
+  may read $--config, /usr/share/zoneinfo
   may edit $--state
   may listen on $--socket
   may connect to $--socket

@@ -4,6 +4,7 @@ import exec { any_argument }
 import io
 import system
 import tasks
+import unix { FileInfo }
 import ./clocks { Reading }
 import ./events { Ending, Outcome }
 import ./lab { Lab }
@@ -30,10 +31,9 @@ pub data Unusable { problem: Text }
 pub fn check(program: Setting, state: Path) {
   claim never uses programs except [exec.check_exists]
 
-  // This comes first, or `check_exists` would refuse it too, and log a second line.
-  if exec.which(program) is some(file) and leads_into(file, state) {
-    fail Unusable { problem: "is inside the state folder" }
-  }
+  // `check_exists` refuses every way into the state folder, but as :denied and with a line of its
+  // own in the log. So this comes first.
+  if is_named_inside(program, state) { fail Unusable { problem: "is inside the state folder" } }
 
   exec.check_exists("{program}") catch cause {
     fail Unusable {
@@ -46,15 +46,37 @@ pub fn check(program: Setting, state: Path) {
   }
 }
 
-// A path counts even if a link then takes it out of the folder again.
-fn leads_into(path: Path, folder: Path) -> Bool {
-  var prefix = path
-  loop {
-    // What can't be examined is left for `check_exists`, or for the journal if it's the folder.
-    is_inside = io.is_within(prefix, folder) catch _ { false }
-    if is_inside { return true }
-    prefix = prefix.parent() else return false
+// Returns true if the program's path spells out an executable file in the folder. The limits hide
+// all that's outside it, even the working folder's name, so there's only the text to go by.
+fn is_named_inside(program: Str, folder: Path) -> Bool {
+  if not program.has('/') { return false }
+  names = names_in(program)
+  resolved = io.real_path(folder) catch _ { return false }  // That's the journal's to deal with.
+  [names_in(folder.display()), names_in(resolved)].any(
+    prefix => names.first_items(prefix.size) == prefix
+      and has_executable(folder, names[prefix.size..].join("/"))
+  )
+}
+
+// An absolute path's first name is "/".
+fn names_in(path: Str) -> List<Text> {
+  var names: List<Text> = if path.starts_with("/") { ["/"] } else { [] }
+  for name in path.split('/') {
+    match name {
+      "" | "." => {}
+      ".." if names.last() is some(last) and last != "/" and last != ".." => _ = names.pop()
+      else => names.push(name)
+    }
   }
+
+  names
+}
+
+// A link, or what can't be examined, is left for `check_exists` to judge.
+fn has_executable(folder: Path, below: Str) -> Bool {
+  file = folder.inside(below) else return false
+  stat = (io.Folder.open_to_read(folder).stat(below)) catch _ { return false }
+  stat?.kind is some(:file) and FileInfo.check_access(file, :execute) is :done
 }
 
 pub fn Players.new() -> Players { Players { processes: Children<Text>.new(0) } }

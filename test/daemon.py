@@ -29,6 +29,8 @@ esac
 # These are the standard signals that Stet lets a program catch.
 CATCHABLE_SIGNALS = "TERM INT QUIT HUP USR1 USR2 WINCH CHLD CONT TSTP XCPU ALRM IO PROF VTALRM PWR"
 
+REACHES_STATE = "gets to the state folder by a link or PATH"
+
 
 def wait_until(condition):
     deadline = time.monotonic() + 20
@@ -90,11 +92,17 @@ class DaemonTest(unittest.TestCase):
         wait_until(lambda: "listening for pecks" in lines_of("log"))
         return daemon
 
-    def refusal(self, **settings):
-        """Returns what the daemon says as it refuses to run, having made no file or socket."""
+    def refusal(self, is_denied=False, **settings):
+        """Returns what the daemon says as it refuses to run, having made no file or socket.
+
+        If `is_denied`, the runtime has to say first that the player is where the daemon can write.
+        """
         before = files_below(".")
         daemon = self.spawn(stderr=subprocess.PIPE, text=True, **settings)
         line = daemon.stderr.readline()
+        if is_denied:
+            self.assertRegex(line, "^Limits: denied running .*, which the program can write to")
+            line = daemon.stderr.readline()
         if line == "listening for pecks\n":
             daemon.terminate()
         self.assertEqual((daemon.wait(20), daemon.stderr.read()), (2, ""), line)
@@ -125,7 +133,10 @@ class DaemonTest(unittest.TestCase):
         return self.column("leader_outcome")[-1]
 
     def check_player(self, player, problem, env):
-        if problem:
+        if problem == REACHES_STATE:
+            line = self.refusal(is_denied=True, player=player, env=env)
+            self.assertEqual(line, f"playbacks: the player {player} isn't an executable file\n")
+        elif problem:
             line = self.refusal(player=player, env=env)
             self.assertEqual(line, f"playbacks: the player {player} {problem}\n")
         else:
@@ -133,6 +144,7 @@ class DaemonTest(unittest.TestCase):
             self.assertEqual(self.earn_song(), "played")
             daemon.terminate()
             daemon.wait()
+            self.assertEqual(lines_of("log"), ["listening for pecks"])
 
     def test_partner_hears_what_played_with_the_same_spacing(self):
         self.configure(["a", "broken", "b"], allowance=3)
@@ -213,6 +225,20 @@ class DaemonTest(unittest.TestCase):
             self.refusal(state="."), "playbacks: the player ./play is inside the state folder\n"
         )
 
+        os.mkdir("tools")
+        here = os.getcwd()
+        for state, player in [(f"{here}/", f"{here}//play"), (".", "tools/../play")]:
+            self.assertEqual(
+                self.refusal(state=state, player=player),
+                f"playbacks: the player {player} is inside the state folder\n",
+            )
+
+        # The daemon may not read the working folder's name, so it can't match these two paths.
+        self.assertEqual(
+            self.refusal(is_denied=True, state=here),
+            "playbacks: the player ./play isn't an executable file\n",
+        )
+
     def test_however_the_player_is_named_it_plays_or_is_refused(self):
         self.configure(["a"], allowance=100)
         kinds = {
@@ -233,17 +259,19 @@ class DaemonTest(unittest.TestCase):
                 name = f"{kind}-player"
                 path = f"{folder}/{name}"
                 make(path)
-                if folder != "state-tools" and not problem:
-                    problem = "is inside the state folder"
                 for player in [path, os.path.abspath(path), f"shortcut/{name}", name]:
+                    expected = problem
+                    if folder != "state-tools" and not problem:
+                        is_direct = kind == "script" and player.endswith(path)
+                        expected = "is inside the state folder" if is_direct else REACHES_STATE
                     with self.subTest(folder=folder, player=player):
-                        self.check_player(player, problem, env)
+                        self.check_player(player, expected, env)
             os.remove("shortcut")
 
         os.symlink("state/script-player", "alias")
         os.symlink("../state-tools", "state/elsewhere")
         for player in ["./alias", "state/elsewhere/script-player"]:
-            self.check_player(player, "is inside the state folder", os.environ)
+            self.check_player(player, REACHES_STATE, os.environ)
 
     def test_player_is_not_run_until_a_peck(self):
         self.configure(["a"])
