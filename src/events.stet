@@ -8,6 +8,8 @@ pub type Event =
   | ended(Ending)         // A player has ended, or didn't start after all.
   | missed(Miss)          // The partner will never get a song that it was owed.
   | clock_set(ClockStep)  // The wall clock jumped, so the times of owed songs move with it.
+  | held(Hold)            // No song may start for a bird until it's released.
+  | released(Release)     // A bird's hold is over.
 
 pub Event is Json {
   tag = :member("event")
@@ -38,6 +40,10 @@ pub data Offer {
 pub data Ending { bird: Text, outcome: Outcome, began: Moment, length: time.Seconds }
 pub data Miss { trial: Int, reason: Reason }
 pub data ClockStep { by: time.Seconds, to: Moment }
+pub data Hold { bird: Text, why: HoldCause, at: Moment }
+pub data Release { bird: Text, at: Moment }
+
+pub type HoldCause = by_hand | failures
 
 pub type Outcome =
   | played       // The player exited with 0 in time.
@@ -52,6 +58,7 @@ pub type Reason =
   | resting
   | allowance_used
   | busy
+  | held
   // For a peck:
   | unknown_bird
   | not_a_leader

@@ -101,6 +101,7 @@ pub fn History.add(edit self, event: Event) {
       edit song = @songs[playback.trial.number - 1]
       if edit song.due is some(due) { due += step.by } else { song.earned_at += step.by }
     }
+    :held(_) | :released(_) => {}
   }
 }
 

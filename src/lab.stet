@@ -75,6 +75,10 @@ fn check_distinct(what: Str, values: [Text]) {
   }
 }
 
+pub fn Lab.pair_of(self, bird: Str) -> read Pair? {
+  @pairs.first_where(pair => pair.leader.name == bird or pair.partner.name == bird)
+}
+
 // Returns the date on the lab's calendar, which is the day whose allowance a song uses.
 pub fn Lab.day(self, moment: Moment) -> time.Date { @time_zone.to_local(moment).date }
 

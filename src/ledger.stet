@@ -1,7 +1,7 @@
 // What each bird has heard and is owed. Events are the only way to change it, so replaying the
 // journal after a restart gives the same ledger as before.
 import time
-import ./events { Ending, Event, Offer, Outcome, Trial }
+import ./events { Ending, Event, Hold, HoldCause, Offer, Outcome, Trial }
 
 pub type Role = leader | partner
 
@@ -18,6 +18,7 @@ pub type Ledger {
   pub readonly playing: Map<Text, Playback> = Map(),     // by bird
   pub readonly owed: Map<Int, Debt> = Map(),             // by trial
   pub readonly last_songs: Map<Text, LastSong> = Map(),  // by bird
+  pub readonly holds: Map<Text, HoldCause> = Map(),      // by bird
   latest_offers: Map<Text, Int> = Map(),                 // by partner
   counts: Map<(Text, time.Date), Int> = Map(),
 }
@@ -101,12 +102,23 @@ pub fn Ledger.apply(edit self, event: Event) {
     }
   }
 
+  // A hold lasts until its release, and no song begins for the bird meanwhile.
+  claim if succeeds {
+    every bird: Text { @holds.get(bird) == (old self).hold_after(event, bird) }
+  }
+
+  claim every bird, playback in @playing {
+    if (old @holds).has(bird) { (old @playing).get(bird) == playback }
+  }
+
   match event {
     :earned(trial) => @earn(trial)
     :offered(offer) => @offer(offer)
     :ended(ending) => @end(ending)
     :missed(miss) => _ = @owed.swap_remove(miss.trial) else fail Impossible {}
     :clock_set(step) => @shift(step.by)
+    :held(hold) => @hold(hold)
+    :released(release) => @release(release.bird)
   }
 }
 
@@ -169,6 +181,14 @@ spec fn Ledger.latest_offer_after(self, event: Event, bird: Text) -> Int {
   }
 }
 
+spec fn Ledger.hold_after(self, event: Event, bird: Text) -> HoldCause? {
+  match event {
+    :held(hold) if hold.bird == bird => hold.why
+    :released(release) if release.bird == bird => none
+    else => @holds.get(bird)
+  }
+}
+
 // The trial has been earned, and is neither playing to its leader nor owed to its partner.
 spec fn Ledger.is_closed(self, number: Int) -> Bool {
   number <= @trials and not @owed.has(number) and every _, playback in @playing {
@@ -183,13 +203,14 @@ pub spec fn settles(event: Event, number: Int) -> Bool {
 
 fn Ledger.earn(edit self, trial: Trial) {
   if trial.number != @trials + 1 or @playing.has(trial.leader) { fail Impossible {} }
+  if @holds.has(trial.leader) { fail Impossible {} }
   @trials = trial.number
   @begin(Playback { trial, role: :leader, at: trial.at, day: trial.day })
 }
 
 fn Ledger.offer(edit self, offer: Offer) {
   trial = (@owed.get(offer.trial) else fail Impossible {}).trial
-  if @playing.has(trial.partner) { fail Impossible {} }
+  if @playing.has(trial.partner) or @holds.has(trial.partner) { fail Impossible {} }
   @owed.swap_remove(offer.trial)
   @latest_offers[trial.partner] = max(@latest_offer(trial.partner), offer.trial)
   @begin(Playback { trial, role: :partner, at: offer.at, day: offer.day })
@@ -216,6 +237,13 @@ fn Ledger.end(edit self, ending: Ending) {
     @owed[trial.number] = Debt { trial, due: ending.began + trial.delay }
   }
 }
+
+fn Ledger.hold(edit self, hold: Hold) {
+  if @holds.has(hold.bird) { fail Impossible {} }
+  @holds[hold.bird] = hold.why
+}
+
+fn Ledger.release(edit self, bird: Text) { _ = @holds.swap_remove(bird) else fail Impossible {} }
 
 fn Ledger.shift(edit self, by: Duration) {
   for _, edit debt in @owed { debt.due += by }

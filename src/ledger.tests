@@ -1,5 +1,5 @@
 import ./events { Miss, Outcome }
-import ./samples { earned, ended, noon, offered }
+import ./samples { earned, ended, held, noon, offered, released }
 
 fn after(history: [Event]) -> Ledger {
   var ledger = Ledger.new()
@@ -35,4 +35,12 @@ test "events out of order are refused" {
   expect after([ended("blue", :played, noon())]) fails Impossible {}
   expect after([earned(1, noon()), offered(1, noon(), noon())]) fails Impossible {}
   expect after([earned(1, noon()), :missed(Miss { trial: 1, reason: :late })]) fails Impossible {}
+}
+
+test "a journal can't begin a song during a hold, repeat a hold or release a free bird" {
+  owed = [earned(1, noon()), ended("blue", :played, noon())]
+  expect after([held("blue", noon()), earned(1, noon())]) fails Impossible {}
+  expect after(owed[..] + [held("red", noon()), offered(1, noon(), noon())]) fails Impossible {}
+  expect after([held("blue", noon()), held("blue", noon())]) fails Impossible {}
+  expect after([held("blue", noon()), released("red", noon())]) fails Impossible {}
 }

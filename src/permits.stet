@@ -39,11 +39,12 @@ pub fn issue(lab: Lab, ledger: Ledger, request: Request, now: Moment) -> Permit 
       and result.silent_by == result.start_by + request.song_limit + 1s
   }
 
-  // The bird has a song left today, and isn't hearing one now.
+  // The bird has a song left today, isn't hearing one now, and isn't held.
   claim if succeeds {
     result.day == lab.time_zone.to_local(now).date
       and ledger.heard(request.bird.name, result.day) < request.bird.daily_allowance
       and not ledger.playing.has(request.bird.name)
+      and not ledger.holds.has(request.bird.name)
   }
 
   // The bird isn't resting at any moment when the song could be heard.
@@ -54,6 +55,7 @@ pub fn issue(lab: Lab, ledger: Ledger, request: Request, now: Moment) -> Permit 
   // A song is only refused for a reason that's true.
   claim if fails reason {
     match reason {
+      :held => ledger.holds.has(request.bird.name)
       :busy => ledger.playing.has(request.bird.name)
       :resting => not is_awake
       :allowance_used => ledger.heard(request.bird.name, lab.time_zone.to_local(now).date)
@@ -66,6 +68,7 @@ pub fn issue(lab: Lab, ledger: Ledger, request: Request, now: Moment) -> Permit 
   day = lab.day(now)
   start_by = wanted_at + max_lateness
   silent_by = start_by + song_limit + time_to_silence
+  if ledger.holds.has(bird.name) { fail Reason.held }
   if ledger.playing.has(bird.name) { fail Reason.busy }
   for rest in bird.rest {
     if rest.overlaps(lab.time_zone, now, silent_by) { fail Reason.resting }

@@ -41,6 +41,8 @@ type Step =
   | set_clock(Gap, is_back: Bool)
   | crash(Gap, is_back: Bool)  // It comes back with the clock this much later, or earlier.
   | reconfigure(Config)
+  | hold(Ring)  // Its player runs on, as one that's slow to die does.
+  | release(Ring)
 
 fn new_bird(name: Name, daily_allowance: Size, dusk: Int) -> Bird {
   midnight = samples.noon() - 12h
@@ -106,16 +108,50 @@ type Owed {
   is_from_this_run: Bool = true,
 }
 
+type Held { bird: Text, why: Text, from: Moment, until: Moment? = none }
+
 type Room {
   scheduler: Scheduler,
   now: Moment,
   journal: List<Event> = [],
   sounds: List<Sound> = [],
   owed: List<Owed> = [],
+  holds: List<Held> = [],
 }
 
 fn Room.is_busy(self, bird: Text) -> Bool {
   @sounds.any(sound => sound.bird == bird and sound.outcome is none)
+}
+
+fn Room.is_held(self, bird: Text) -> Bool {
+  @holds.any(hold => hold.bird == bird and hold.until is none)
+}
+
+fn Room.pair_of(self, bird: Text) -> Pair? {
+  copy @scheduler.lab.pairs.first_where(
+    pair => [pair.leader, pair.partner].any(b => b.name == bird)
+  )
+}
+
+fn Room.hold(edit self, bird: Text) {
+  if @pair_of(bird) is none {
+    expect @scheduler.hold(bird, @now) fails :unknown_bird
+    return
+  }
+
+  @scheduler.hold(bird, @now)
+  if not @is_held(bird) { @holds.push(Held { bird, why: "by_hand", from: @now }) }
+}
+
+fn Room.release(edit self, bird: Text) {
+  if @pair_of(bird) is none {
+    expect @scheduler.release(bird, @now) fails :unknown_bird
+    return
+  }
+
+  @scheduler.release(bird, @now)
+  edit hold = @holds.first_where(each => each.bird == bird and each.until is none) else return
+  hold.until = @now
 }
 
 // Returns true if the bird's limits allow a song that's wanted then. It could last three seconds.
@@ -128,7 +164,7 @@ fn Room.has_room(self, bird: Bird, wanted_at: Moment) -> Bool {
   is_awake = [@now, wanted_at + 3s].all(
     moment => 7 <= time.time_of_day(moment).hour < bird.rest[0].from.hour
   )
-  is_awake and heard < bird.daily_allowance and not @is_busy(bird.name)
+  is_awake and heard < bird.daily_allowance and not @is_busy(bird.name) and not @is_held(bird.name)
 }
 
 fn Room.hear(edit self, pair: Pair, permit: Permit, earned: Int) {
@@ -206,6 +242,7 @@ fn Room.serve(edit self) {
   // A song only waits for the one that's playing, and only for a second.
   @owed =
     @owed.filter(each => @now < each.due or (@is_busy(each.partner) and @now <= each.due + 1s))
+  @owed = @owed.filter(each => @now < each.due or not @is_held(each.partner))
   for (pair, owed) in expected {
     permit =
       granted.first_where(each => each.bird == pair.partner) else panic("a song was withheld")
@@ -266,6 +303,8 @@ fn Room.take_step(edit self, step: Step) {
       @restart(@scheduler.lab)
     }
     :reconfigure(config) => @restart(config.lab())
+    :hold(ring) => @hold(ring.name)
+    :release(ring) => @release(ring.name)
   }
 
   @serve()
@@ -346,7 +385,7 @@ test "whatever happens, the birds hear all that the rules allow, and no more" (s
 fn likely_step(edit rng: random.Rng) -> Step {
   ring = Ring.all[rng.below(Ring.all.size)]
   gap = if rng.below(15) == 0 { Gap.night } else { [Gap.moment, :song, :delay][rng.below(3)] }
-  match rng.below(20) {
+  match rng.below(25) {
     0..=5 => :whole_songs
     6..=10 => :run_for(gap)
     11..=12 => :stall(gap)
@@ -354,11 +393,13 @@ fn likely_step(edit rng: random.Rng) -> Step {
     15..=16 => :ends(ring, Outcome.all[rng.below(Outcome.all.size)])
     17 => :set_clock(gap, rng.below(2) == 0)
     18 => :crash(gap, rng.below(4) == 0)
+    19 => :hold(ring)
+    20..=23 => :release(ring)
     else => :reconfigure(Config.all[rng.below(Config.all.size)])
   }
 }
 
 test "the same holds through long days with a few upsets" (seed: u32) {
   var rng = random.new(seed)
-  live_through(:usual, List.filled_by(100, _ => likely_step(edit rng)))
+  live_through(:usual, List.filled_by(125, _ => likely_step(edit rng)))
 }

@@ -1,7 +1,7 @@
 // A small lab and its events, for the other tests.
 import time
 import zone { Zone }
-import ./events { Ending, Event, Offer, Outcome, Trial }
+import ./events { Ending, Event, Hold, HoldCause, Offer, Outcome, Release, Trial }
 import ./lab { Bird, Lab, Pair }
 import ./rest { Rest }
 
@@ -50,6 +50,12 @@ pub fn offered(trial: Int, due: Moment, at: Moment) -> Event {
 pub fn ended(bird: Str, outcome: Outcome, began: Moment) -> Event {
   :ended(Ending { bird, outcome, began, length: if outcome is :not_started { 0s } else { 2s } })
 }
+
+pub fn held(bird: Str, at: Moment, why: HoldCause = :by_hand) -> Event {
+  :held(Hold { bird, why, at })
+}
+
+pub fn released(bird: Str, at: Moment) -> Event { :released(Release { bird, at }) }
 
 // The pair that `config` describes.
 pub fn pair() -> Pair {

@@ -1,7 +1,7 @@
 // Decides which songs play. It uses no ports: the caller passes in the time, saves the events, and
 // only then starts a player for each Permit.
 import time
-import ./events { ClockStep, Ending, Event, Miss, Offer, Reason, Trial }
+import ./events { ClockStep, Ending, Event, Hold, HoldCause, Miss, Offer, Reason, Release, Trial }
 import ./lab { Bird, Lab, Pair }
 import ./ledger { Debt, Ledger, Playback }
 import ./permits { Permit, Request, max_lateness }
@@ -72,7 +72,11 @@ pub fn Scheduler.peck(edit self, bird: Text, now: Moment) -> Permit {
       }
   }
 
-  // A leader is only refused for its own limits, or during the pause after its last song.
+  // A held leader is always refused, and that's the reason that it's given.
+  claim (fails :held)
+    == ((old @ledger.holds).has(bird) and any pair in @lab.pairs { pair.leader.name == bird })
+
+  // A leader is only refused for a hold or its own limits, or during the pause after its last song.
   claim if fails and any pair in @lab.pairs { pair.leader.name == bird } {
     any pair in @lab.pairs {
       pair.leader.name == bird
@@ -85,6 +89,7 @@ pub fn Scheduler.peck(edit self, bird: Text, now: Moment) -> Permit {
   }
 
   pair = @pair_led_by(bird)
+  if @ledger.holds.has(bird) { fail Reason.held }
   if @ledger.last_songs.get(bird) is some(last) {
     min_pause = if last.outcome is :not_started { min_pause_after_no_start } else { 0s }
     if last.ended <= now < last.ended + max(pair.pause, min_pause) { fail Reason.too_soon }
@@ -113,6 +118,34 @@ fn Scheduler.pair_led_by(self, bird: Str) -> Pair {
   if @lab.pairs.first_where(pair => pair.leader.name == bird) is some(pair) { return pair }
   if @lab.pairs.any(pair => pair.partner.name == bird) { fail Reason.not_a_leader }
   fail Reason.unknown_bird
+}
+
+// The caller has to stop any song that the bird is hearing.
+pub fn Scheduler.hold(edit self, bird: Text, now: Moment) {
+  claim succeeds == is_in_config(@lab, bird)
+  claim @has_changed_only_hold(old @ledger, bird)
+  claim if fails or (old @ledger.holds).has(bird) {
+    identical(self, old self)
+  } else {
+    @ledger.holds.get(bird) == HoldCause.by_hand
+  }
+
+  if @lab.pair_of(bird) is none { fail Reason.unknown_bird }
+  if not @ledger.holds.has(bird) { @record(:held(Hold { bird, why: :by_hand, at: now })) }
+}
+
+// Serve the partners first, or a song that came due during the hold could still play.
+pub fn Scheduler.release(edit self, bird: Text, now: Moment) {
+  claim succeeds == is_in_config(@lab, bird)
+  claim @has_changed_only_hold(old @ledger, bird)
+  claim if fails or not (old @ledger.holds).has(bird) {
+    identical(self, old self)
+  } else {
+    not @ledger.holds.has(bird)
+  }
+
+  if @lab.pair_of(bird) is none { fail Reason.unknown_bird }
+  if @ledger.holds.has(bird) { @record(:released(Release { bird, at: now })) }
 }
 
 // Settles the songs that have come due. Returns those to play, and records the rest as missed.
@@ -330,7 +363,10 @@ fn Scheduler.offer(edit self, number: Int, now: Moment) -> Permit {
 
   debt = @ledger.owed[number]
   Debt { trial, due } = debt
-  if @ledger.playing.has(trial.partner) { fail Reason.busy }
+  if @ledger.playing.has(trial.partner) and not @ledger.holds.has(trial.partner) {
+    fail Reason.busy
+  }
+
   if is_overdue(debt, now) or @is_in_backlog(debt, now) { fail Reason.late }
   if @ledger.is_overtaken(debt) { fail Reason.overtaken }
   pair = @lab.pairs.first_where(

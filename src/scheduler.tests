@@ -252,3 +252,48 @@ test "when the clock jumps, this run's songs move with it, and an earlier run's 
   expect scheduler.misses() == [:clock_changed]
   expect scheduler.follow(noon() + 1h + 70s) == ["b.wav"]
 }
+
+test "a held leader is refused as held, whatever else would refuse it" {
+  var pair = samples.pair()
+  pair.leader.daily_allowance = 1
+  var scheduler = fresh(pair)
+  _ = scheduler.peck("blue", noon())
+  scheduler.hold("blue", noon())
+  expect scheduler.lead(noon() + 1s) fails :held
+  scheduler.finish(Ending { bird: "blue", outcome: :interrupted, began: noon(), length: 2s })
+  (later, reason) = each((2s, Reason.too_soon), (1m, Reason.allowance_used), (9h, Reason.resting))
+  expect scheduler.lead(noon() + later) fails :held
+  scheduler.release("blue", noon() + later)
+  expect (scheduler.lead(noon() + later) catch e { "{e.name}" }) == reason.name
+}
+
+test "held outranks resting, allowance_used and busy" {
+  cause = each(Reason.resting, :allowance_used, :busy)
+  var pair = samples.pair()
+  if cause is :allowance_used { pair.partner.daily_allowance = 1 }
+  start = if cause is :resting { noon() + 8h - 70s } else { noon() }
+  var scheduler = fresh(pair)
+  for later in [0s, 4s] { _ = scheduler.lead(start + later) }
+  expect scheduler.follow(start + 60s) == ["a.wav"]
+  if cause is not :busy { scheduler.end_partner(start + 60s) }
+  scheduler.hold("red", start + 64s)
+  expect scheduler.follow(start + 64s).is_empty() and scheduler.misses() == [:held]
+  scheduler.release("red", start + 64s)
+  expect scheduler.ledger.owed.is_empty()
+}
+
+test "held outranks no other cause" {
+  cause = each(Reason.late, :daemon_down, :clock_changed, :reconfigured, :overtaken)
+  var ledger = Ledger.new(), pair = samples.pair()
+  for event in overtaken_in_older_journal().first_items(if cause is :overtaken { 6 } else { 2 }) {
+    ledger.apply(event)
+  }
+
+  if cause is :reconfigured { pair.name = "two" }
+  var scheduler = Scheduler.new(lab_with(pair), ledger)
+  scheduler.hold("red", noon() + 20s)
+  now = noon() + if cause is :late | :daemon_down { 62s } else { 60s }
+  if cause is :daemon_down { scheduler.recover(now) }
+  if cause is :clock_changed { scheduler.follow_clock(ClockStep { by: 1s, to: now }) }
+  expect scheduler.follow(now).is_empty() and scheduler.misses() == [cause]
+}

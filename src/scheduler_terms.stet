@@ -8,7 +8,7 @@ spec fn is_current(lab: Lab, permit: Permit, now: Moment) -> Bool {
     and identical(permit.time_zone, lab.time_zone)
 }
 
-// The bird's own limits leave room for a song now, which is wanted at `wanted_at`.
+// The bird isn't held, and its limits leave room for a song now, which is wanted at `wanted_at`.
 spec fn Scheduler.has_room(
   self,
   bird: Bird,
@@ -17,6 +17,7 @@ spec fn Scheduler.has_room(
   now: Moment,
 ) -> Bool {
   not @ledger.playing.has(bird.name)
+    and not @ledger.holds.has(bird.name)
     and @ledger.heard(bird.name, @lab.time_zone.to_local(now).date) < bird.daily_allowance
     and bird.is_awake(@lab.time_zone, now, wanted_at + 1s + song_limit + 1s)
 }
@@ -122,4 +123,18 @@ spec fn Scheduler.has_served(self, debt: Debt, granted: [Permit], now: Moment) -
 // No bird's count has changed since `before`.
 spec fn Scheduler.has_same_counts(self, before: Ledger) -> Bool {
   every bird: Text, day: time.Date { @ledger.heard(bird, day) == before.heard(bird, day) }
+}
+
+spec fn is_in_config(lab: Lab, bird: Text) -> Bool {
+  any pair in lab.pairs { pair.leader.name == bird or pair.partner.name == bird }
+}
+
+// Since `before`, no count, no song that's owed or playing, and no other bird's hold has changed.
+spec fn Scheduler.has_changed_only_hold(self, before: Ledger, bird: Text) -> Bool {
+  @has_same_counts(before)
+    and identical(@ledger.owed, before.owed)
+    and identical(@ledger.playing, before.playing)
+    and every other: Text {
+      other == bird or @ledger.holds.get(other) == before.holds.get(other)
+    }
 }
