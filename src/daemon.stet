@@ -68,21 +68,46 @@ fn Daemon.play_round(edit self, program: Setting, now: Moment) {
   claim before Players.start(_, _, _, _) { Daemon.save returned _ }
   claim if succeeds { @scheduler.unsaved.is_empty() and Daemon.save never failed }
   claim if succeeds { Scheduler.serve_partners(now: now) called }
-  claim KeySocket.take_pecks.calls.size <= 1
+  claim KeySocket.take_batch.calls.size <= 1
 
+  // A hold comes before every grant of the round, and a release after them. So no bird is held
+  // between a grant and its start, and a song that came due during a hold is missed.
+  batch = @keys.take_batch()
+  hold_reply = if batch.command is some((_, :hold(bird))) { @hold(bird, now) } else { "" }
   var to_play = @scheduler.serve_partners(now)
-  for peck in @keys.take_pecks() {
-    permit = @scheduler.peck(peck.bird, now) catch reason {
-      @keys.reply(peck, "refused {reason.name}")
+  for peck in batch.pecks {
+    permit = @scheduler.peck(peck.text, now) catch reason {
+      @keys.reply(peck.client, "refused {reason.name}")
       continue
     }
 
     to_play.push(permit)
-    @keys.reply(peck, "earned")  // Nothing is sent until the next wait, which is after the save.
+    @keys.reply(peck.client, "earned")
   }
 
-  @save()
+  if batch.command is some((client, request)) {
+    reply = match request {
+      :hold(_) => hold_reply
+      :release(bird) => @release(bird, now)
+    }
+
+    @keys.reply(client, reply)
+  }
+
+  @save()  // No reply is sent until the next wait, which is after this.
   for permit in take to_play { @start_player(program, permit) }
+}
+
+// The player is stopped before the save, which can be slow.
+fn Daemon.hold(edit self, bird: Text, now: Moment) -> Text {
+  @scheduler.hold(bird, now) catch reason { return "refused {reason.name}" }
+  @players.stop(bird)
+  "held {bird}"
+}
+
+fn Daemon.release(edit self, bird: Text, now: Moment) -> Text {
+  @scheduler.release(bird, now) catch reason { return "refused {reason.name}" }
+  "released {bird}"
 }
 
 fn Daemon.start_player(edit self, program: Setting, take permit: Permit) {
@@ -116,7 +141,7 @@ fn Daemon.save(edit self) {
 
 type Next = carry_on | stop
 
-// Waits for a peck, a player's end, a signal or the next song that's due. That includes one that
+// Waits for a line, a player's end, a signal or the next song that's due. That includes one that
 // came due while the last round was being saved.
 fn Daemon.wait(edit self, signals: sockets.SignalQueue, last_round: Moment) -> Next {
   due = @scheduler.next_due(last_round)

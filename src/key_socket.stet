@@ -1,9 +1,11 @@
 // The Unix socket that key presses arrive on. A client sends a bird's name on a line for each
 // peck, and gets a line back for each. It may stay connected, and it needn't read the replies.
+// A command is a line too. It begins with a slash, which no bird's name has.
 import conns { Conns }
 import net
 import streams { LineReader }
 import tasks
+import ./lab
 
 const max_line_bytes = 4096
 const max_pecks_per_round = 1000
@@ -26,7 +28,27 @@ pub unique type KeySocket {
 
 type Chunk { client: Int, bytes: List<u8> }
 
-pub data Peck { client: Int, bird: Text }
+pub data Line { client: Int, text: Text }
+
+pub type Request = hold(Text) | release(Text)
+
+// One round's work. The command, with the client that sent it, arrived after the pecks.
+pub data Batch { pecks: List<Line>, command: (Int, Request)? = none }
+
+pub fn Request.line(self) -> Text {
+  match self {
+    :hold(bird) => "/hold {bird}"
+    :release(bird) => "/release {bird}"
+  }
+}
+
+fn parse_request(line: Str) -> Request? {
+  claim if lab.is_name(line) { result is none }
+
+  if line.strip_prefix("/hold ") is some(bird) { return :hold(bird) }
+  if line.strip_prefix("/release ") is some(bird) { return :release(bird) }
+  none
+}
 
 pub fn listen(path: Path) -> KeySocket {
   KeySocket { listener: net.listen_at(path), clients: Conns<Int>.new(limits) }
@@ -39,19 +61,26 @@ pub fn KeySocket.wait(edit self) {
   @clients.wait_and_accept([@listener.id()])
 }
 
-// Returns the oldest pecks, and leaves any others for the next round.
-pub fn KeySocket.take_pecks(edit self) -> List<Peck> {
+// Returns the oldest lines, as far as the first command, and leaves any others for the next round.
+pub fn KeySocket.take_batch(edit self) -> Batch {
   // Nobody watches the players or serves a partner during a round, so no flood may stretch one.
-  claim result.size <= 1000
+  claim result.pecks.size <= 1000
 
-  var pecks = List<Peck>()
-  while pecks.size < max_pecks_per_round and @next_peck() is some(peck) { pecks.push(peck) }
-  pecks
+  var pecks = List<Line>()
+  while pecks.size < max_pecks_per_round and @next_line() is some(line) {
+    if parse_request(line.text) is some(request) {
+      return Batch { pecks, command: (line.client, request) }
+    }
+
+    pecks.push(line)
+  }
+
+  Batch { pecks }
 }
 
-fn KeySocket.next_peck(edit self) -> Peck? {
+fn KeySocket.next_line(edit self) -> Line? {
   loop {
-    if @next_unread_peck() is some(peck) { return peck }
+    if @next_unread_line() is some(line) { return line }
     @unread = none
     match take try @clients.next() {
       :accepted(connection, _) => {
@@ -67,26 +96,26 @@ fn KeySocket.next_peck(edit self) -> Peck? {
 }
 
 // A line that's never finished isn't a peck, since it may be the start of another bird's name.
-fn KeySocket.next_unread_peck(edit self) -> Peck? {
+fn KeySocket.next_unread_line(edit self) -> Line? {
   edit chunk = @unread else return none
   client = chunk.client
   edit lines = @lines.get_or_insert_by(client, () => LineReader.new(max_line_bytes))
   has_line = lines.next_from_buffer(edit chunk.bytes, false) catch _ {
-    return Peck { client, bird: "" }  // An overlong line is answered as naming no bird.
+    return Line { client, text: "" }  // An overlong line is answered as naming no bird.
   }
 
-  if has_line { Peck { client, bird: lines.line().utf8_lossy() } } else { none }
+  if has_line { Line { client, text: lines.line().utf8_lossy() } } else { none }
 }
 
 // The reply is dropped if the client has gone, or has let too many pile up.
-pub fn KeySocket.reply(edit self, peck: Peck, answer: Str) {
-  _ = @clients.send(peck.client, "{answer}\n")
+pub fn KeySocket.reply(edit self, client: Int, answer: Str) {
+  _ = @clients.send(client, "{answer}\n")
 }
 
-// Sends one peck as a key would, and returns the reply.
-pub fn peck(path: Path, bird: Str) -> Text? {
+// Sends one peck or command, and returns the reply.
+pub fn ask(path: Path, line: Str) -> Text? {
   connection = net.connect_at(path)
-  connection.add("{bird}\n")
+  connection.add("{line}\n")
   var lines = LineReader.new(max_line_bytes)
   has_reply = tasks.limit_waits(10s, () => connection.next_line(edit lines))
   if has_reply { lines.line().utf8_lossy() } else { none }

@@ -40,7 +40,7 @@ pub data Lab { time_zone: Zone, pairs: List<Pair> }
 
 pub data BadConfig { reason: Text }
 
-fn is_name(text: Str) -> Bool {
+pub fn is_name(text: Str) -> Bool {
   not text.is_empty()
     and text.bytes.all(byte => byte.is_letter() or byte.is_digit() or byte is '.' | '-' | '_')
 }

@@ -8,7 +8,7 @@ import tasks
 import ./daemon
 import ./history { History }
 import ./journal { Journal }
-import ./key_socket
+import ./key_socket { Request }
 import ./lab { Name }
 import ./permits { Permit }
 import ./players { Players }
@@ -28,6 +28,8 @@ claim before Journal.append(_, _) inside Players.watch_during { true }
 type Subcommand =
   | run(Run)        // run the daemon until it's signaled
   | peck(Peck)      // send the daemon a key press, and print its reply
+  | hold(Hold)      // silence a bird until it's released
+  | release(Hold)   // let a held bird hear songs again
   | report(Report)  // say how closely each pair's listening matched
   | check(Check)    // check a config file
 
@@ -40,6 +42,11 @@ data Run {
 
 data Peck {
   bird: Name,        // the bird that pecked
+  socket: cli.File,  // where the daemon listens
+}
+
+data Hold {
+  bird: Text,        // the bird's name in the config
   socket: cli.File,  // where the daemon listens
 }
 
@@ -62,6 +69,7 @@ Run is cli.Cli {
 }
 
 Peck is cli.Cli { bird as "BIRD", socket as "--socket PATH" }
+Hold is cli.Cli { bird as "BIRD", socket as "--socket PATH" }
 Report is cli.Cli { state as "--state FOLDER" }
 Check is cli.Cli { config as "--config FILE" }
 
@@ -96,12 +104,28 @@ fn without_waiting_for_log<E>(work: fn() fails E) {
   })
 }
 
-fn send_peck(options: Peck) -> u8 {
-  reply = key_socket.peck(options.socket.path(), options.bird) catch e {
-    return complain(1, "no reply from a daemon at {options.socket.text()}: {e}")
+data NoReply { reason: Text }
+
+fn ask_daemon(socket: Path, line: Str) -> Text {
+  reply = key_socket.ask(socket, line) catch e {
+    fail NoReply { reason: "no reply from a daemon at {socket}: {e}" }
   }
 
-  Console.print(reply else return complain(1, "the daemon hung up without a reply"))
+  reply else fail NoReply { reason: "the daemon hung up without a reply" }
+}
+
+fn send_peck(options: Peck) -> u8 {
+  reply = ask_daemon(options.socket.path(), options.bird) catch e { return complain(1, e.reason) }
+  Console.print(reply)
+  0
+}
+
+fn change_hold(options: Hold, request: Request) -> u8 {
+  unknown = "there's no bird called {options.bird} in the daemon's config"
+  if not lab.is_name(options.bird) { return complain(2, unknown) }  // It may be several lines.
+  reply = ask_daemon(options.socket.path(), request.line()) catch e { return complain(1, e.reason) }
+  if reply == "refused unknown_bird" { return complain(2, unknown) }
+  Console.print(reply)
   0
 }
 
@@ -132,6 +156,8 @@ fn main() -> u8 {
   match subcommand {
     :run(options) => run_daemon(options)
     :peck(options) => send_peck(options)
+    :hold(options) => change_hold(options, :hold(options.bird))
+    :release(options) => change_hold(options, :release(options.bird))
     :report(options) => print_report(options)
     :check(options) => check_config(options)
   }

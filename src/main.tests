@@ -521,3 +521,201 @@ test "a failed sync that couldn't be undone doesn't lose the next run's songs" {
     )
   )
 }
+
+// L leads and P follows. The fields are in an order that lets `replace` pick out one bird's.
+const hold_config = `
+  {"time_zone": "UTC", "pairs": [{
+    "name": "p", "songs": ["a", "b"],
+    "song_limit_seconds": 1, "delay_seconds": 2, "pause_seconds": 0,
+    "leader": {"name": "L", "speaker": "box1", "daily_allowance": 9, "rest": []},
+    "partner": {"name": "P", "daily_allowance": 9, "speaker": "box2", "rest": []}
+  }]}
+  `
+
+// Returns at noon, with a daemon running whose songs take 0.2 s.
+fn start_at_noon(config: Str = hold_config) -> HostProcess {
+  install_player()
+  write_file("lab.json", config)
+  move_clock(samples.noon() - 1s - scene_time())
+  process = start_daemon()
+  wait_until(0s)
+  process
+}
+
+fn crash_and_restart() -> HostProcess {
+  if each(true, false) { kill() } else { power_loss() }
+  start_daemon()
+}
+
+fn hold(bird: Str) {
+  expect run_command("hold --socket keys.sock {bird}") == CommandResult { stdout: "held {bird}\n" }
+}
+
+fn release(bird: Str) {
+  expect run_command("release --socket keys.sock {bird}")
+    == CommandResult { stdout: "released {bird}\n" }
+}
+
+fn earn_at(time: Duration) {
+  wait_until(time)
+  expect peck("L") == "earned"
+}
+
+test "a held leader earns nothing until it's released, and its partner gets what it's owed" {
+  with_lab(() => {
+    _ = start_at_noon()
+    earn_at(0s)
+    wait_until(500ms)
+    hold("L")
+    wait_until(1s)
+    expect peck("L") == "refused held"
+    wait_until(2.1s)
+    expect played() == ["box1 a", "box2 a"]
+    wait_until(3s)
+    _ = crash_and_restart()
+    wait_until(4s)
+    expect peck("L") == "refused held"
+    wait_until(4.5s)
+    hold("L")
+    wait_until(5s)
+    release("L")
+    earn_at(5.5s)
+    expect played()[2..] == ["box1 b"]
+  })
+}
+
+test "a held partner misses the songs that come due, even if it's released within their second" {
+  with_lab(() => {
+    _ = start_at_noon()
+    for time in [0s, 1s] { earn_at(time) }
+    wait_until(1.5s)
+    hold("P")
+    earn_at(2s)
+    expect peck("P") == "refused not_a_leader"
+    wait_until(3.3s)
+    release("P")
+    wait_until(3.9s)
+    expect played().size == 3
+    wait_until(5s)
+    expect played()[3..] == ["box2 a"] and totals() == "3 0 0 1 2 0 33%; missed: 2 held"
+  })
+}
+
+test "a hold stops the song that its bird is hearing, without waiting for the disk" {
+  with_lab(() => {
+    process = start_at_noon(hold_config.replace(`1, "delay_seconds": 2`, `4, "delay_seconds": 4`))
+    install_player(3s)
+    earn_at(0s)
+    (bird, time, songs, expected) = each(
+      ("L", 500ms, 1, "0 1 0 0 0 0 -"),
+      ("P", 4.5s, 2, "1 0 0 0 1 0 0%; missed: 1 player_interrupted"),
+    )
+    wait_until(time)
+    is_slow = each(false, true)
+    if is_slow { set_disk_fault(:slow(2s)) }
+    command = start_command("hold --socket keys.sock {bird}")
+    wait(500ms)
+    expect process.stderr().contains("the player for {bird} was stopped")
+    expect command.stdout() == if is_slow { "" } else { "held {bird}\n" }
+    set_disk_fault(:ok)
+    expect command.wait_for_exit(5s) == 0
+    wait(10s)
+    expect played().size == songs and totals() == expected
+    expect songs_csv()[0].contains(",{bird},interrupted,")
+  })
+}
+
+test "a song or a peck in the same round as a hold or a release finds its bird held" {
+  with_lab(() => {
+    process = start_at_noon()
+    earn_at(0s)
+    wait_until(500ms)
+    (lines, answers, songs) = each(
+      ("/hold P\n", "held P\n", 1),
+      ("/hold P\n/release P\n", "held P\nreleased P\n", 1),
+      ("/release P\n", "released P\n", 1),
+      ("L\n/hold L\nL\n", "refused held\nheld L\nrefused held\n", 2),
+    )
+    if lines == "/release P\n" { hold("P") }
+    main_host().run_function(() => {
+      key = net.connect_at("keys.sock")
+      wait_until(1.8s)
+      process.signal(:stop)
+      key.add(lines)
+      wait_until(2.3s)
+      process.signal(:cont)
+      expect replies(key, lines.count("\n")) == answers
+    })
+
+    wait(2s)
+    expect played().size == songs and totals().ends_with("missed: 1 held") == (songs == 1)
+  })
+}
+
+test "of holds and pecks that arrive together, no song is left playing" {
+  with_lab(() => {
+    _ = start_daemon()
+    sim.set_max_delay(20ms)  // With longer pauses, a song could end before the holds.
+    verbs = ["peck", "hold", "peck", "hold"]
+    outputs = simulate(
+      only: [],
+      () => tasks.map_index(4, at => run_command("{verbs[at]} --socket keys.sock blue").stdout),
+    )
+    earned = outputs.count(output => output == "earned\n")
+    expect outputs[1] == "held blue\n" and outputs[3] == "held blue\n" and earned <= 1
+    wait(500ms)
+    expect played().size == earned and peck() == "refused held"
+    expect songs_csv().count(row => row.contains("blue,interrupted")) == earned
+  })
+}
+
+test "a hold follows its bird's name through midnight and changes of config" {
+  with_lab(() => {
+    _ = start_at_noon()
+    hold("P")
+    wait_until(1s)
+    move_clock(24h)
+    kill()
+    write_file("lab.json", hold_config.replace(`"P"`, `"Q"`))
+    _ = start_daemon()
+    expect run_command("release --socket keys.sock P").exit_code == 2
+    kill()
+    write_file("lab.json", hold_config.replace(`"P"`, `"Q"`).replace(`"L"`, `"P"`))
+    _ = start_daemon()
+    expect peck("P") == "refused held"
+    release("P")
+    expect peck("P") == "earned"
+  })
+}
+
+test "whatever fails, a hold that was answered is kept" {
+  with_lab(() => {
+    _ = start_daemon()
+    answer = simulate(() => run_command("hold --socket keys.sock blue"))
+    power_loss()
+    _ = start_daemon()
+    if answer.exit_code == 0 { expect peck() == "refused held" }
+  })
+}
+
+test "a bird may have a command's name, and a command needs a known bird and a daemon" {
+  with_lab(() => {
+    process = start_at_noon(hold_config.replace(`"L"`, `"status"`).replace(`"P"`, `"hold"`))
+    expect peck("status") == "earned" and peck("hold") == "refused not_a_leader"
+    for verb in ["hold", "release"] {
+      expect run_command("{verb} --socket keys.sock nobody") == CommandResult {
+        exit_code: 2,
+        stderr: "playbacks: there's no bird called nobody in the daemon's config\n",
+      }
+
+      misspelled = run_command("{verb} --socket keys.sock no/body")
+      expect misspelled.exit_code == 2 and misspelled.stderr.contains("no/body")
+    }
+
+    process.signal(:term)
+    expect process.wait_for_exit(1s) == 0
+    for command in ["hold status", "release status"] {
+      expect run_command("{command} --socket keys.sock").exit_code == 1
+    }
+  })
+}

@@ -157,6 +157,9 @@ pub fn Players.watch_during<R: Any, E>(edit self, work: fn() -> R fails E) -> R 
   })
 }
 
+// Kills the bird's player, if it has one, without waiting. An Ending follows.
+pub fn Players.stop(edit self, bird: Text) { @processes.stop(bird) }
+
 // Kills the players and waits until they're gone. Their endings can then be taken.
 pub fn Players.stop_all(edit self) {
   for bird, _ in @running { @processes.stop(bird) }
