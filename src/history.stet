@@ -1,10 +1,14 @@
-// What came of each song, for both birds, as the journal tells it.
-import ./events { Ending, Event, Outcome, Reason, Trial }
+// What came of each song, for both birds, and of each hold, as the journal tells it.
+import ./events { Ending, Event, Hold, Outcome, Reason, Trial }
 import ./ledger { Ledger }
 import ./permits { max_lateness, time_to_silence }
 import ./scheduler
 
-pub type History { ledger: Ledger, pub readonly songs: List<Song> = [] }
+pub type History {
+  ledger: Ledger,
+  pub readonly songs: List<Song> = [],
+  pub readonly holds: List<HoldPeriod> = [],
+}
   // Every trial is listed once, in order, and each of its endings is the right bird's.
   claim @songs.size == @ledger.trials
   claim every at, song in @songs {
@@ -37,6 +41,8 @@ pub data Song {
   song_limit: Duration = 0s,  // the partner's, which is set with `due`
   missed: Reason? = none,
 }
+
+pub data HoldPeriod { hold: Hold, until: Moment? = none }
 
 pub type Result =
   | matched
@@ -79,6 +85,20 @@ pub fn History.add(edit self, event: Event) {
       and song.song_limit == (offer.song_limit else song.trial.delay)
   }
 
+  // Every hold is added at the end of the list, and only its bird's release can end it.
+  claim if succeeds and event is :held(hold) {
+    @holds == old @holds + [HoldPeriod { hold }]
+  } else {
+    @holds.size == (old @holds).size
+  }
+
+  claim every at, was in old @holds {
+    @holds.get(at) == was
+      or (event is :released(release)
+        and release.bird == was.hold.bird
+        and @holds.get(at) == HoldPeriod { ..was, until: release.at })
+  }
+
   ended = if event is :ended(ending) { copy @ledger.playing.get(ending.bird) } else { none }
 
   // This refuses any event that names a trial which doesn't exist.
@@ -101,7 +121,12 @@ pub fn History.add(edit self, event: Event) {
       edit song = @songs[playback.trial.number - 1]
       if edit song.due is some(due) { due += step.by } else { song.earned_at += step.by }
     }
-    :held(_) | :released(_) => {}
+    :held(hold) => @holds.push(HoldPeriod { hold })
+    :released(release) => {
+      edit period = @holds.last_where(each => each.hold.bird == release.bird)
+        else panic("the ledger refuses a release with no hold")
+      period.until = release.at
+    }
   }
 }
 

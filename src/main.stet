@@ -53,6 +53,7 @@ data Hold {
 data Report {
   state: cli.File,  // where the daemon keeps its journal
   csv: Bool,        // list every song as CSV, in place of the totals
+  holds: Bool,      // list every hold as CSV, and nothing else
 }
 
 data Check {
@@ -137,7 +138,14 @@ fn print_report(options: Report) -> u8 {
     return complain(1, "{e}")
   }
 
-  text = if options.csv { report.songs_csv(history, now) } else { report.summary(history, now) }
+  text = if options.holds {
+    report.holds_csv(history)
+  } else if options.csv {
+    report.songs_csv(history, now)
+  } else {
+    report.summary(history, now)
+  }
+
   io.write_stdout(text) catch e { return complain(1, "{e}") }
   0
 }

@@ -556,6 +556,15 @@ fn release(bird: Str) {
     == CommandResult { stdout: "released {bird}\n" }
 }
 
+// Returns the rows of the holds' CSV, with each time as the seconds since noon. A simulated command
+// takes a millisecond to reach the daemon.
+fn holds() -> List<Text> {
+  output = run_command("report --state state --holds")
+  expect output == run_command("report --state state --csv --holds")
+  expect output.stdout.starts_with("bird,why,from,until\n")
+  output.stdout.lines()[1..].map(line => line.replace("2027-03-01T12:00:", "").replace("Z", ""))
+}
+
 fn earn_at(time: Duration) {
   wait_until(time)
   expect peck("L") == "earned"
@@ -580,7 +589,9 @@ test "a held leader earns nothing until it's released, and its partner gets what
     wait_until(5s)
     release("L")
     earn_at(5.5s)
-    expect played()[2..] == ["box1 b"]
+    expect played()[2..] == ["box1 b"] and holds() == ["L,by_hand,00.501,05.001"]
+    kill()
+    expect holds() == ["L,by_hand,00.501,05.001"]
   })
 }
 
@@ -664,7 +675,7 @@ test "of holds and pecks that arrive together, no song is left playing" {
     earned = outputs.count(output => output == "earned\n")
     expect outputs[1] == "held blue\n" and outputs[3] == "held blue\n" and earned <= 1
     wait(500ms)
-    expect played().size == earned and peck() == "refused held"
+    expect played().size == earned and peck() == "refused held" and holds().size == 1
     expect songs_csv().count(row => row.contains("blue,interrupted")) == earned
   })
 }

@@ -1,9 +1,9 @@
-// How closely each pair's listening matched.
+// How closely each pair's listening matched, and when its birds were held.
 import csv
 import time
 import unicode
 import ./events { Ending, Outcome }
-import ./history { History, Result, Song }
+import ./history { History, HoldPeriod, Result, Song }
 
 // The totals for one pair, over a day or the whole experiment.
 type Tally {
@@ -156,3 +156,16 @@ fn bird_cells(bird: Text, ending: Ending?, is_overdue: Bool = false) -> List<Tex
 }
 
 fn seconds_cell(length: Duration) -> Text { length.float_seconds().to_fixed(3) }
+
+// Returns a row for each hold, in the order in which they were made.
+pub fn holds_csv(history: History) -> Text {
+  var writer = csv.Writer.for_programs(',', :lf)
+  writer.write_row(["bird", "why", "from", "until"])
+  for period in history.holds {
+    HoldPeriod { hold, until } = period
+    ended = if until is some(moment) { time.format_ms(moment) } else { "" }
+    writer.write_row([hold.bird, hold.why.name, time.format_ms(hold.at), ended])
+  }
+
+  writer.take_text()
+}

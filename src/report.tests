@@ -1,5 +1,5 @@
 import ./events { ClockStep, Event, Miss, Offer }
-import ./samples { earned, ended, noon, offered }
+import ./samples { earned, ended, held, noon, offered, released }
 
 fn history_of(all: [Event]) -> History {
   var history = History.new()
@@ -91,6 +91,7 @@ test "a leader's song whose end was never recorded is overdue after its delay an
 
 test "an empty journal has a report too" {
   expect summary(History.new(), noon()) == "No songs have been earned.\n"
+  expect holds_csv(History.new()) == "bird,why,from,until\n"
 }
 
 test "the CSV has a row for every song" {
@@ -108,4 +109,21 @@ test "the CSV has a row for every song" {
     == "5,one,2027-03-02,a.wav,not_owed,,blue,timed_out,2027-03-02T12:02:00.000Z,2.000,red,,,,"
   expect rows[8]
     == "8,one,2027-03-02,a.wav,pending,,blue,played,2027-03-02T12:05:00.000Z,2.000,red,,,,"
+}
+
+test "holds are listed oldest first, and each release ends its own bird's" {
+  history = history_of([
+    held("blue", noon()),
+    held("red", noon() + 1s, :failures),
+    released("blue", noon() + 2.5s),
+    held("blue", noon() + 3s),
+    released("blue", noon() + 24h),
+  ])
+  expect holds_csv(history) == """
+    bird,why,from,until
+    blue,by_hand,2027-03-01T12:00:00.000Z,2027-03-01T12:00:02.500Z
+    red,failures,2027-03-01T12:00:01.000Z,
+    blue,by_hand,2027-03-01T12:00:03.000Z,2027-03-02T12:00:00.000Z
+
+    """
 }

@@ -361,6 +361,15 @@ fn Room.check_report(self) {
   }
 }
 
+fn Room.check_holds(self) {
+  rows = @holds.map(hold => {
+    until = hold.until.map(moment => time.format_ms(moment)) else ""
+    "{hold.bird},{hold.why},{time.format_ms(hold.from)},{until}\n"
+  })
+
+  expect report.holds_csv(@history()) == "bird,why,from,until\n" + rows.join("")
+}
+
 fn live_through(config: Config, steps: [Step]) {
   var room = Room {
     scheduler: Scheduler.new(config.lab(), Ledger.new()),
@@ -375,6 +384,7 @@ fn live_through(config: Config, steps: [Step]) {
   room.check_order()
   room.check_summary(room.now)
   room.check_report()
+  room.check_holds()
 }
 
 test "whatever happens, the birds hear all that the rules allow, and no more" (steps: List<Step>) {
