@@ -125,7 +125,13 @@ fn Daemon.catch_up(edit self) -> Moment {
   }
 
   @last_reading = now
-  for ending in @players.take_endings(now) { @scheduler.finish(ending) }
+  for ending in @players.take_endings(now) {
+    if @scheduler.finish(ending, now.wall) {
+      failures = @scheduler.ledger.failures(ending.bird)
+      Log.line("holding {ending.bird}: its player's failures in a row have reached {failures}")
+    }
+  }
+
   now.wall
 }
 

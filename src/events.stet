@@ -52,6 +52,8 @@ pub type Outcome =
   | interrupted  // The daemon stopped it, or itself ended first.
   | not_started  // It never ran, so the bird certainly heard nothing.
 
+pub fn Outcome.is_failure(self) -> Bool { self is :failed | :timed_out | :not_started }
+
 // Why a bird gets no song.
 pub type Reason =
   // For either bird:

@@ -15,6 +15,7 @@ pub type Argument = Text where is_argument(it), "can't be empty, begin with - or
 type Songs = List<Argument> where not it.is_empty(), "must have a song"
 type TimeLimit = time.Seconds where it > 0s, "must be more than 0"
 type Pause = time.Seconds where it >= 0s, "can't be negative"
+pub type FailureLimit = Int where it >= 1, "must be at least 1"
 
 pub data Bird { name: Name, speaker: Argument, daily_allowance: Size, rest: List<Rest> }
 
@@ -26,6 +27,7 @@ pub data Pair {
   song_limit: TimeLimit,  // A player that runs for this long is killed.
   pause: Pause = 1s,      // After a song, the leader's pecks earn nothing for this long.
   delay: time.Seconds,
+  hold_after_failures: FailureLimit? = none,
 } where delay >= song_limit, "delay_seconds can't be less than song_limit_seconds"
 
 Pair is Json {

@@ -31,3 +31,10 @@ test "a mistake is named, and never falls back to a default" {
   expect complaint("a.wav", "-a.wav").contains("begin with -")
   expect complaint("blue", "blue 1").contains("must be letters")
 }
+
+test "hold_after_failures is a whole number of at least 1, if it's there" {
+  expect parse(samples.config).pairs[0].hold_after_failures is none
+  expect complaint(`"songs"`, `"hold_after_failures": 1, "songs"`) == "accepted"
+  field = "\"hold_after_failures\": {each("0", "-1", "1.5", "true")}"
+  expect complaint(`"songs"`, field + `, "songs"`).contains("hold_after_failures")
+}

@@ -20,6 +20,7 @@ pub type Ledger {
   pub readonly last_songs: Map<Text, LastSong> = Map(),  // by bird
   pub readonly holds: Map<Text, HoldCause> = Map(),      // by bird
   latest_offers: Map<Text, Int> = Map(),                 // by partner
+  failure_counts: Map<Text, Int> = Map(),                // by bird
   counts: Map<(Text, time.Date), Int> = Map(),
 }
   claim @trials >= 0
@@ -44,6 +45,9 @@ pub fn Ledger.new() -> Ledger { Ledger {} }
 
 // Returns how many songs the bird may have heard that day, in whole or in part.
 pub fn Ledger.heard(self, bird: Text, day: time.Date) -> Int { @counts.get((bird, day)) else 0 }
+
+// Returns how many of the bird's songs have failed since one played or its hold was released.
+pub fn Ledger.failures(self, bird: Text) -> Int { @failure_counts.get(bird) else 0 }
 
 // Returns the highest trial that this partner has been offered, or 0 if there's none.
 pub fn Ledger.latest_offer(self, bird: Text) -> Int { @latest_offers.get(bird) else 0 }
@@ -109,6 +113,11 @@ pub fn Ledger.apply(edit self, event: Event) {
 
   claim every bird, playback in @playing {
     if (old @holds).has(bird) { (old @playing).get(bird) == playback }
+  }
+
+  // Each bird's failures are counted until a song plays for it or it's released.
+  claim if succeeds {
+    every bird: Text { @failures(bird) == (old self).failures_after(event, bird) }
   }
 
   match event {
@@ -189,6 +198,18 @@ spec fn Ledger.hold_after(self, event: Event, bird: Text) -> HoldCause? {
   }
 }
 
+spec fn Ledger.failures_after(self, event: Event, bird: Text) -> Int {
+  match event {
+    :ended(ending) if ending.bird == bird => match ending.outcome {
+      :played => 0
+      :interrupted => @failures(bird)
+      :failed | :timed_out | :not_started => @failures(bird) + 1
+    }
+    :released(release) if release.bird == bird => 0
+    else => @failures(bird)
+  }
+}
+
 // The trial has been earned, and is neither playing to its leader nor owed to its partner.
 spec fn Ledger.is_closed(self, number: Int) -> Bool {
   number <= @trials and not @owed.has(number) and every _, playback in @playing {
@@ -232,6 +253,8 @@ fn Ledger.end(edit self, ending: Ending) {
     outcome: ending.outcome,
   }
 
+  if ending.outcome.is_failure() { @failure_counts[ending.bird] = @failures(ending.bird) + 1 }
+  if ending.outcome is :played { @failure_counts.swap_remove(ending.bird) }
   if ending.outcome is :not_started { @counts[(ending.bird, day)] = @heard(ending.bird, day) - 1 }
   if ending.outcome is :played and role is :leader {
     @owed[trial.number] = Debt { trial, due: ending.began + trial.delay }
@@ -243,7 +266,10 @@ fn Ledger.hold(edit self, hold: Hold) {
   @holds[hold.bird] = hold.why
 }
 
-fn Ledger.release(edit self, bird: Text) { _ = @holds.swap_remove(bird) else fail Impossible {} }
+fn Ledger.release(edit self, bird: Text) {
+  _ = @holds.swap_remove(bird) else fail Impossible {}
+  @failure_counts.swap_remove(bird)
+}
 
 fn Ledger.shift(edit self, by: Duration) {
   for _, edit debt in @owed { debt.due += by }

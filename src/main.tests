@@ -730,3 +730,64 @@ test "a bird may have a command's name, and a command needs a known bird and a d
     }
   })
 }
+
+fn holding_after(failures: Str) -> Text {
+  hold_config.replace(`"songs"`, "\"hold_after_failures\": {failures}, \"songs\"")
+}
+
+// L earns a song for each of these exit codes of its player's.
+fn earn_with_codes(codes: [u8]) {
+  for code in codes {
+    Exec.register("play", Script { code })
+    expect peck("L") == "earned"
+    wait(500ms)
+  }
+}
+
+test "a leader is held after enough failures in a row, counted across a restart" {
+  with_lab(() => {
+    _ = start_at_noon(holding_after("3"))
+    earn_with_codes([1, 1, 0, 1, 1])
+    process = crash_and_restart()
+    earn_with_codes([1])
+    expect peck("L") == "refused held"
+    expect process.stderr().contains("holding L: its player's failures in a row have reached 3\n")
+    hold("L")
+    [row] = holds() else panic("there's one hold")
+    expect row.starts_with("L,failures,") and row.ends_with(",")
+    release("L")
+    earn_with_codes([1, 1])
+    expect holds().size == 1
+  })
+}
+
+test "a partner whose player keeps failing is held, if its pair says so" {
+  with_lab(() => {
+    has_limit = each(true, false)
+    _ = start_at_noon(if has_limit { holding_after("2") } else { "{hold_config}" })
+    Exec.register("play", Script { code: 1 }, ["box2"])
+    for time in [0s, 1s, 2s, 3s] { earn_at(time) }
+    wait_until(6s)
+    causes = if has_limit { "2 player_failed, 2 held" } else { "4 player_failed" }
+    expect totals() == "4 0 0 0 4 0 0%; missed: {causes}"
+    for bad in ["0", "1.5"] {
+      write_file("lab.json", holding_after(bad))
+      expect run_command("check --config lab.json").exit_code == 2
+    }
+  })
+}
+
+test "a needless release and a crash leave the count alone, and a missing player adds to it" {
+  with_lab(() => {
+    _ = start_at_noon(holding_after("2"))
+    earn_with_codes([1])
+    release("L")
+    install_player()
+    earn_at(1s)
+    _ = crash_and_restart()
+    remove_player()
+    earn_at(3s)
+    wait(100ms)
+    expect peck("L") == "refused held"
+  })
+}

@@ -31,6 +31,7 @@ type Config =
   | partners_swapped
   | roles_swapped
   | one_pair
+  | quick_holds
 
 type Step =
   | pecks(Ring)
@@ -70,6 +71,7 @@ fn Config.lab(self) -> Lab {
     partner: new_bird("gold", 20, 20),
     songs: ["c.wav", "d.wav", "e.wav"],
     delay: 2s,
+    hold_after_failures: 2,
   }
 
   match self {
@@ -79,6 +81,7 @@ fn Config.lab(self) -> Lab {
     :earlier_dusk => one.partner = new_bird("red", 3, 18)
     :partners_swapped => swap(edit one.partner, edit two.partner)
     :roles_swapped => swap(edit one.leader, edit one.partner)
+    :quick_holds => (one.hold_after_failures, two.hold_after_failures) = (1, 1)
     :one_pair => return samples.lab_with(one)
   }
 
@@ -117,6 +120,7 @@ type Room {
   sounds: List<Sound> = [],
   owed: List<Owed> = [],
   holds: List<Held> = [],
+  failures: List<Text> = [],  // a bird's name for each failure that still counts
 }
 
 fn Room.is_busy(self, bird: Text) -> Bool {
@@ -152,6 +156,7 @@ fn Room.release(edit self, bird: Text) {
   @scheduler.release(bird, @now)
   edit hold = @holds.first_where(each => each.bird == bird and each.until is none) else return
   hold.until = @now
+  @failures.retain(name => name != bird)
 }
 
 // Returns true if the bird's limits allow a song that's wanted then. It could last three seconds.
@@ -198,12 +203,20 @@ fn Room.peck(edit self, bird: Text) {
   @hear(pair, permit, @sounds.size)
 }
 
+fn Room.count_failure(edit self, bird: Text) {
+  @failures.push(bird)
+  limit = @pair_of(bird)?.hold_after_failures else return
+  if @failures.count(name => name == bird) >= limit and not @is_held(bird) {
+    @holds.push(Held { bird, why: "failures", from: @now })
+  }
+}
+
 fn Room.end(edit self, bird: Text, outcome: Outcome) {
   edit sound = @sounds.first_where(each => each.bird == bird and each.outcome is none) else return
   sound.outcome = outcome
   sound.length = @now - sound.began
   Sound { earned, pair, song, began, length, .. } = sound
-  @scheduler.finish(Ending { bird, outcome, began, length })
+  _ = @scheduler.finish(Ending { bird, outcome, began, length }, @now)
   if outcome is :played and bird == pair.leader.name {
     @owed.push(Owed {
       earned,
@@ -214,6 +227,9 @@ fn Room.end(edit self, bird: Text, outcome: Outcome) {
       due: began + pair.delay,
     })
   }
+
+  if outcome is :played { @failures.retain(name => name != bird) }
+  if outcome is :failed | :timed_out | :not_started { @count_failure(bird) }
 }
 
 // Returns the song that has to start now for this pair's partner, which is the last to come due.

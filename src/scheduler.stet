@@ -405,11 +405,30 @@ fn Scheduler.miss(edit self, debt: Debt, reason: Reason) {
   @record(:missed(Miss { trial: debt.trial.number, reason }))
 }
 
-// Call this once for each Permit, even if its player was never started.
-pub fn Scheduler.finish(edit self, ending: Ending) {
-  claim @unsaved == old @unsaved + [Event.ended(ending)]
+// Call this once for each Permit, even if its player was never started. Returns true if it has held
+// the bird for its failures.
+pub fn Scheduler.finish(edit self, ending: Ending, now: Moment) -> Bool {
+  // The hold is saved along with the failure, so no crash can come between them.
+  spec hold = Event.held(Hold { bird: ending.bird, why: :failures, at: now })
+  claim if result {
+    @unsaved == old @unsaved + [Event.ended(ending)] + [hold] and @ledger.holds.has(ending.bird)
+  } else {
+    @unsaved == old @unsaved + [Event.ended(ending)]
+  }
+
+  // A free bird is held just when a failure leaves its count at its pair's number or above.
+  claim result
+    == (ending.outcome is :failed | :timed_out | :not_started
+      and not (old @ledger.holds).has(ending.bird)
+      and @has_reached_failure_limit(ending.bird))
 
   @record(:ended(ending))
+  bird = ending.bird
+  if not ending.outcome.is_failure() or @ledger.holds.has(bird) { return false }
+  limit = @lab.pair_of(bird)?.hold_after_failures else return false
+  if @ledger.failures(bird) < limit { return false }
+  @record(:held(Hold { bird, why: :failures, at: now }))
+  true
 }
 
 pub fn is_overdue(debt: Debt, now: Moment) -> Bool { now > debt.due + max_lateness }
@@ -435,7 +454,7 @@ pub fn Scheduler.recover(edit self, now: Moment) {
     invariant @has_same_counts(old @ledger) and identical(@ledger.owed, old @ledger.owed)
     invariant every other, _ in @ledger.playing { _rest.has(other) }
 
-    @finish(Ending { bird, outcome: :interrupted, began: playback.at, length: 0s })
+    @record(:ended(Ending { bird, outcome: :interrupted, began: playback.at, length: 0s }))
   }
 
   owed = @ledger.owed

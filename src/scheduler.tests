@@ -6,6 +6,8 @@ import ./samples { lab_with, moment, noon }
 
 fn fresh(pair: Pair = samples.pair()) -> Scheduler { Scheduler.new(lab_with(pair), Ledger.new()) }
 
+fn Scheduler.end(edit self, ending: Ending) { _ = @finish(ending, ending.began + ending.length) }
+
 // Blue pecks, and its player runs for `length`. Returns the song.
 fn Scheduler.lead(
   edit self,
@@ -14,7 +16,7 @@ fn Scheduler.lead(
   length: Duration = 2s,
 ) -> Text {
   permit = @peck("blue", at)
-  @finish(Ending { bird: "blue", outcome, began: at, length })
+  @end(Ending { bird: "blue", outcome, began: at, length })
   permit.song
 }
 
@@ -44,7 +46,7 @@ test "a peck earns nothing during a song or the pause after it" {
   var scheduler = fresh()
   _ = scheduler.peck("blue", noon())
   expect scheduler.lead(noon() + 1s) fails :busy
-  scheduler.finish(Ending { bird: "blue", outcome: :played, began: noon(), length: 2s })
+  scheduler.end(Ending { bird: "blue", outcome: :played, began: noon(), length: 2s })
   expect scheduler.lead(noon() + 2999ms) fails :too_soon
   _ = scheduler.lead(noon() + 3s)
 }
@@ -93,7 +95,7 @@ fn Scheduler.follow(edit self, at: Moment) -> List<Text> {
 }
 
 fn Scheduler.end_partner(edit self, began: Moment) {
-  @finish(Ending { bird: "red", outcome: :played, began, length: 2s })
+  @end(Ending { bird: "red", outcome: :played, began, length: 2s })
 }
 
 fn Scheduler.misses(edit self) -> List<Reason> {
@@ -177,7 +179,7 @@ test "a grant overtakes the earlier songs even if its player fails, but one that
   began = noon() + 60.5s
   expect scheduler.follow(began) == ["b.wav"]
   expect scheduler.misses() == [:late, :overtaken, :overtaken]
-  scheduler.finish(Ending { bird: "red", outcome: each(Outcome.all), began, length: 0s })
+  scheduler.end(Ending { bird: "red", outcome: each(Outcome.all), began, length: 0s })
   expect scheduler.ledger.owed.is_empty()
 }
 
@@ -227,7 +229,7 @@ test "a restart can bring two songs closer together, and the report says by how 
   scheduler.recover(noon() + 60.85s)
   for began in [noon() + 60.85s, noon() + 61.1s] {
     expect scheduler.follow(began).size == 1
-    scheduler.finish(Ending { bird: "red", outcome: :played, began, length: 100ms })
+    scheduler.end(Ending { bird: "red", outcome: :played, began, length: 100ms })
   }
 
   var history = History.new()
@@ -260,7 +262,7 @@ test "a held leader is refused as held, whatever else would refuse it" {
   _ = scheduler.peck("blue", noon())
   scheduler.hold("blue", noon())
   expect scheduler.lead(noon() + 1s) fails :held
-  scheduler.finish(Ending { bird: "blue", outcome: :interrupted, began: noon(), length: 2s })
+  scheduler.end(Ending { bird: "blue", outcome: :interrupted, began: noon(), length: 2s })
   (later, reason) = each((2s, Reason.too_soon), (1m, Reason.allowance_used), (9h, Reason.resting))
   expect scheduler.lead(noon() + later) fails :held
   scheduler.release("blue", noon() + later)
@@ -296,4 +298,17 @@ test "held outranks no other cause" {
   if cause is :daemon_down { scheduler.recover(now) }
   if cause is :clock_changed { scheduler.follow_clock(ClockStep { by: 1s, to: now }) }
   expect scheduler.follow(now).is_empty() and scheduler.misses() == [cause]
+}
+
+test "earlier failures count, but a lower number holds nobody until the next one" {
+  var before = fresh()
+  for day in 0..3 { _ = before.lead(noon() + day * 24h, :failed) }
+  var scheduler =
+    Scheduler.new(lab_with(Pair { ..samples.pair(), hold_after_failures: 2 }), before.ledger)
+  now = noon() + 72h
+  scheduler.recover(now)
+  _ = scheduler.lead(now, :interrupted)
+  _ = scheduler.lead(now + 1m, each(Outcome.failed, :timed_out, :not_started))
+  expect scheduler.lead(now + 2m) fails :held
+  expect scheduler.ledger.failures("blue") == 4
 }

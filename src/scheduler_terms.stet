@@ -138,3 +138,8 @@ spec fn Scheduler.has_changed_only_hold(self, before: Ledger, bird: Text) -> Boo
       other == bird or @ledger.holds.get(other) == before.holds.get(other)
     }
 }
+
+spec fn Scheduler.has_reached_failure_limit(self, bird: Text) -> Bool {
+  pair = @lab.pairs.first_where(each => each.leader.name == bird or each.partner.name == bird)
+  pair?.hold_after_failures is some(limit) and @ledger.failures(bird) >= limit
+}
