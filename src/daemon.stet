@@ -1,4 +1,5 @@
 // The event loop. Each round decides what to do, saves that, and only then starts any players.
+import json
 import sockets
 import system
 import tasks
@@ -11,6 +12,7 @@ import ./ledger { Ledger }
 import ./permits { Permit }
 import ./players { Players }
 import ./scheduler { Scheduler }
+import ./status
 
 // A sleep doesn't notice that the machine was suspended, so none is longer than this.
 const max_sleep = 1s
@@ -89,6 +91,7 @@ fn Daemon.play_round(edit self, program: Setting, now: Moment) {
     reply = match request {
       :hold(_) => hold_reply
       :release(bird) => @release(bird, now)
+      :status => json.encode(status.text(@scheduler.lab, @scheduler.ledger, now))
     }
 
     @keys.reply(client, reply)

@@ -4,6 +4,7 @@
 import conns { Conns }
 import net
 import streams { LineReader }
+import system
 import tasks
 import ./lab
 
@@ -30,7 +31,8 @@ type Chunk { client: Int, bytes: List<u8> }
 
 pub data Line { client: Int, text: Text }
 
-pub type Request = hold(Text) | release(Text)
+// The reply to `status` is its table as a JSON string, so that it's one line like the others.
+pub type Request = hold(Text) | release(Text) | status
 
 // One round's work. The command, with the client that sent it, arrived after the pecks.
 pub data Batch { pecks: List<Line>, command: (Int, Request)? = none }
@@ -39,6 +41,7 @@ pub fn Request.line(self) -> Text {
   match self {
     :hold(bird) => "/hold {bird}"
     :release(bird) => "/release {bird}"
+    :status => "/status"
   }
 }
 
@@ -47,7 +50,7 @@ fn parse_request(line: Str) -> Request? {
 
   if line.strip_prefix("/hold ") is some(bird) { return :hold(bird) }
   if line.strip_prefix("/release ") is some(bird) { return :release(bird) }
-  none
+  if line == "/status" { :status } else { none }
 }
 
 pub fn listen(path: Path) -> KeySocket {
@@ -116,7 +119,7 @@ pub fn KeySocket.reply(edit self, client: Int, answer: Str) {
 pub fn ask(path: Path, line: Str) -> Text? {
   connection = net.connect_at(path)
   connection.add("{line}\n")
-  var lines = LineReader.new(max_line_bytes)
+  var lines = LineReader.new(system.no_limit)  // A status grows with the config.
   has_reply = tasks.limit_waits(10s, () => connection.next_line(edit lines))
   if has_reply { lines.line().utf8_lossy() } else { none }
 }

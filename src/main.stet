@@ -2,6 +2,7 @@
 import cli
 import exec
 import io
+import json
 import serving
 import system
 import tasks
@@ -30,6 +31,7 @@ type Subcommand =
   | peck(Peck)      // send the daemon a key press, and print its reply
   | hold(Hold)      // silence a bird until it's released
   | release(Hold)   // let a held bird hear songs again
+  | status(Status)  // say how each bird stands
   | report(Report)  // say how closely each pair's listening matched
   | check(Check)    // check a config file
 
@@ -47,6 +49,10 @@ data Peck {
 
 data Hold {
   bird: Text,        // the bird's name in the config
+  socket: cli.File,  // where the daemon listens
+}
+
+data Status {
   socket: cli.File,  // where the daemon listens
 }
 
@@ -71,6 +77,7 @@ Run is cli.Cli {
 
 Peck is cli.Cli { bird as "BIRD", socket as "--socket PATH" }
 Hold is cli.Cli { bird as "BIRD", socket as "--socket PATH" }
+Status is cli.Cli { socket as "--socket PATH" }
 Report is cli.Cli { state as "--state FOLDER" }
 Check is cli.Cli { config as "--config FILE" }
 
@@ -130,6 +137,14 @@ fn change_hold(options: Hold, request: Request) -> u8 {
   0
 }
 
+fn print_status(options: Status) -> u8 {
+  line = Request.status.line()
+  reply = ask_daemon(options.socket.path(), line) catch e { return complain(1, e.reason) }
+  text = json.try_decode<Text>(reply) else return complain(1, "the daemon answered: {reply}")
+  io.write_stdout(text) catch e { return complain(1, "{e}") }
+  0
+}
+
 fn print_report(options: Report) -> u8 {
   // The time comes first, so that a song which is played during a long read isn't called overdue.
   now = Clock.now()
@@ -166,6 +181,7 @@ fn main() -> u8 {
     :peck(options) => send_peck(options)
     :hold(options) => change_hold(options, :hold(options.bird))
     :release(options) => change_hold(options, :release(options.bird))
+    :status(options) => print_status(options)
     :report(options) => print_report(options)
     :check(options) => check_config(options)
   }

@@ -565,6 +565,16 @@ fn holds() -> List<Text> {
   output.stdout.lines()[1..].map(line => line.replace("2027-03-01T12:00:", "").replace("Z", ""))
 }
 
+// Returns the bird's row of the status, from `state` to `failures`.
+fn standing(bird: Str) -> Text {
+  for line in run_command("status --socket keys.sock").stdout.lines()[1..] {
+    cells = line.words().list()
+    if cells[1] == bird { return cells[3..].join(" ") }
+  }
+
+  panic("every bird has a row")
+}
+
 fn earn_at(time: Duration) {
   wait_until(time)
   expect peck("L") == "earned"
@@ -609,6 +619,7 @@ test "a held partner misses the songs that come due, even if it's released withi
     expect played().size == 3
     wait_until(5s)
     expect played()[3..] == ["box2 a"] and totals() == "3 0 0 1 2 0 33%; missed: 2 held"
+    expect standing("P") == "ready 1 9 0 0"
   })
 }
 
@@ -633,6 +644,7 @@ test "a hold stops the song that its bird is hearing, without waiting for the di
     wait(10s)
     expect played().size == songs and totals() == expected
     expect songs_csv()[0].contains(",{bird},interrupted,")
+      and standing(bird).starts_with("held 1 9")
   })
 }
 
@@ -712,6 +724,7 @@ test "whatever fails, a hold that was answered is kept" {
 test "a bird may have a command's name, and a command needs a known bird and a daemon" {
   with_lab(() => {
     process = start_at_noon(hold_config.replace(`"L"`, `"status"`).replace(`"P"`, `"hold"`))
+    expect standing("status") == "ready 0 9 - 0" and played().is_empty()
     expect peck("status") == "earned" and peck("hold") == "refused not_a_leader"
     for verb in ["hold", "release"] {
       expect run_command("{verb} --socket keys.sock nobody") == CommandResult {
@@ -725,7 +738,7 @@ test "a bird may have a command's name, and a command needs a known bird and a d
 
     process.signal(:term)
     expect process.wait_for_exit(1s) == 0
-    for command in ["hold status", "release status"] {
+    for command in ["hold status", "release status", "status"] {
       expect run_command("{command} --socket keys.sock").exit_code == 1
     }
   })
@@ -752,12 +765,14 @@ test "a leader is held after enough failures in a row, counted across a restart"
     earn_with_codes([1])
     expect peck("L") == "refused held"
     expect process.stderr().contains("holding L: its player's failures in a row have reached 3\n")
+    expect standing("L") == "held_failures 6 9 - 3"
     hold("L")
+    expect standing("L") == "held_failures 6 9 - 3"
     [row] = holds() else panic("there's one hold")
     expect row.starts_with("L,failures,") and row.ends_with(",")
     release("L")
     earn_with_codes([1, 1])
-    expect holds().size == 1
+    expect standing("L") == "ready 8 9 - 2" and holds().size == 1
   })
 }
 
@@ -770,6 +785,8 @@ test "a partner whose player keeps failing is held, if its pair says so" {
     wait_until(6s)
     causes = if has_limit { "2 player_failed, 2 held" } else { "4 player_failed" }
     expect totals() == "4 0 0 0 4 0 0%; missed: {causes}"
+    expect standing("P") == if has_limit { "held_failures 2 9 0 2" } else { "ready 4 9 0 4" }
+    expect standing("L") == "ready 4 9 - 0"
     for bad in ["0", "1.5"] {
       write_file("lab.json", holding_after(bad))
       expect run_command("check --config lab.json").exit_code == 2
@@ -782,12 +799,35 @@ test "a needless release and a crash leave the count alone, and a missing player
     _ = start_at_noon(holding_after("2"))
     earn_with_codes([1])
     release("L")
+    expect standing("L") == "ready 1 9 - 1"
     install_player()
     earn_at(1s)
     _ = crash_and_restart()
+    expect standing("L") == "ready 2 9 - 1"
     remove_player()
     earn_at(3s)
     wait(100ms)
-    expect peck("L") == "refused held"
+    expect standing("L") == "held_failures 2 9 - 2" and peck("L") == "refused held"
+  })
+}
+
+test "status prints an aligned table, and changes nothing" {
+  with_lab(() => {
+    _ = start_at_noon(
+      hold_config
+        .replace(`9, "rest"`, `1, "rest"`)
+        .replace(`"box2", "rest": []`, `"box2", "rest": [{"from": "00:00", "until": "00:00"}]`)
+    )
+    earn_at(0s)
+    wait_until(1s)
+    saved = read_file("state/journal")
+    stdout = """
+      pair  bird  role     state           used  allowance  owed  failures
+      p     L     leader   allowance_used     1          1     -         0
+      p     P     partner  resting            0          9     1         0
+
+      """
+    expect run_command("status --socket keys.sock") == CommandResult { stdout }
+    expect holds().is_empty() and read_file("state/journal") == saved
   })
 }

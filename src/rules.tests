@@ -12,6 +12,7 @@ import ./report
 import ./rest { Rest }
 import ./samples
 import ./scheduler { Scheduler }
+import ./status
 
 table Gap | length: Duration {
   moment  | 300ms
@@ -44,6 +45,7 @@ type Step =
   | reconfigure(Config)
   | hold(Ring)  // Its player runs on, as one that's slow to die does.
   | release(Ring)
+  | status
 
 fn new_bird(name: Name, daily_allowance: Size, dusk: Int) -> Bird {
   midnight = samples.noon() - 12h
@@ -159,17 +161,25 @@ fn Room.release(edit self, bird: Text) {
   @failures.retain(name => name != bird)
 }
 
-// Returns true if the bird's limits allow a song that's wanted then. It could last three seconds.
-fn Room.has_room(self, bird: Bird, wanted_at: Moment) -> Bool {
-  heard = @sounds.count(
+fn Room.heard(self, bird: Bird) -> Int {
+  @sounds.count(
     sound => sound.bird == bird.name
       and sound.day == time.date(@now)
       and sound.outcome != Outcome.not_started
   )
-  is_awake = [@now, wanted_at + 3s].all(
-    moment => 7 <= time.time_of_day(moment).hour < bird.rest[0].from.hour
-  )
-  is_awake and heard < bird.daily_allowance and not @is_busy(bird.name) and not @is_held(bird.name)
+}
+
+// A song could last three seconds from when it's wanted.
+fn Room.is_awake(self, bird: Bird, wanted_at: Moment) -> Bool {
+  [@now, wanted_at + 3s].all(moment => 7 <= time.time_of_day(moment).hour < bird.rest[0].from.hour)
+}
+
+// Returns true if the bird may have a song that's wanted then.
+fn Room.has_room(self, bird: Bird, wanted_at: Moment) -> Bool {
+  @is_awake(bird, wanted_at)
+    and @heard(bird) < bird.daily_allowance
+    and not @is_busy(bird.name)
+    and not @is_held(bird.name)
 }
 
 fn Room.hear(edit self, pair: Pair, permit: Permit, earned: Int) {
@@ -302,6 +312,32 @@ fn Room.restart(edit self, lab: Lab) {
   @scheduler.recover(@now)
 }
 
+fn Room.state_of(self, bird: Bird) -> Text {
+  if @holds.first_where(each => each.bird == bird.name and each.until is none) is some(hold) {
+    return if hold.why == "by_hand" { "held" } else { "held_failures" }
+  }
+
+  if @is_busy(bird.name) { return "playing" }
+  if not @is_awake(bird, @now) { return "resting" }
+  if @heard(bird) >= bird.daily_allowance { "allowance_used" } else { "ready" }
+}
+
+fn Room.check_status(self) {
+  var expected = List<Text>()
+  for pair in @scheduler.lab.pairs {
+    songs = @owed.count(each => each.partner == pair.partner.name)
+    for at, bird in [pair.leader, pair.partner] {
+      (role, owed): (Text, Text) = if at == 0 { ("leader", "-") } else { ("partner", "{songs}") }
+      failures = @failures.count(name => name == bird.name)
+      counts = "{@heard(bird)} {bird.daily_allowance} {owed} {failures}"
+      expected.push("{pair.name} {bird.name} {role} {@state_of(bird)} {counts}")
+    }
+  }
+
+  printed = status.text(@scheduler.lab, @scheduler.ledger, @now)
+  expect printed.lines()[1..].map(row => row.words().list().join(" ")) == expected
+}
+
 fn Room.take_step(edit self, step: Step) {
   match step {
     :pecks(ring) => @peck(ring.name)
@@ -321,6 +357,7 @@ fn Room.take_step(edit self, step: Step) {
     :reconfigure(config) => @restart(config.lab())
     :hold(ring) => @hold(ring.name)
     :release(ring) => @release(ring.name)
+    :status => @check_status()
   }
 
   @serve()
@@ -411,7 +448,7 @@ test "whatever happens, the birds hear all that the rules allow, and no more" (s
 fn likely_step(edit rng: random.Rng) -> Step {
   ring = Ring.all[rng.below(Ring.all.size)]
   gap = if rng.below(15) == 0 { Gap.night } else { [Gap.moment, :song, :delay][rng.below(3)] }
-  match rng.below(25) {
+  match rng.below(27) {
     0..=5 => :whole_songs
     6..=10 => :run_for(gap)
     11..=12 => :stall(gap)
@@ -421,11 +458,12 @@ fn likely_step(edit rng: random.Rng) -> Step {
     18 => :crash(gap, rng.below(4) == 0)
     19 => :hold(ring)
     20..=23 => :release(ring)
+    24..=25 => :status
     else => :reconfigure(Config.all[rng.below(Config.all.size)])
   }
 }
 
 test "the same holds through long days with a few upsets" (seed: u32) {
   var rng = random.new(seed)
-  live_through(:usual, List.filled_by(125, _ => likely_step(edit rng)))
+  live_through(:usual, List.filled_by(135, _ => likely_step(edit rng)))
 }
