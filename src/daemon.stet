@@ -72,8 +72,18 @@ fn Daemon.play_round(edit self, program: Setting, now: Moment) {
   claim if succeeds { Scheduler.serve_partners(now: now) called }
   claim KeySocket.take_batch.calls.size <= 1
 
+  to_play = @decide(now)
+  @save()  // No reply is sent until the next wait, which is after this.
+  for permit in take to_play { @start_player(program, permit) }
+}
+
+// Serves the partners and answers the socket's next lines. Returns the songs to play.
+fn Daemon.decide(edit self, now: Moment) -> List<Permit> {
   // A hold comes before every grant of the round, and a release after them. So no bird is held
   // between a grant and its start, and a song that came due during a hold is missed.
+  claim every permit in result { not @scheduler.ledger.holds.has(permit.bird.name) }
+  claim before Scheduler.release(_, _, at) { Scheduler.serve_partners(now: at) called }
+
   batch = @keys.take_batch()
   hold_reply = if batch.command is some((_, :hold(bird))) { @hold(bird, now) } else { "" }
   var to_play = @scheduler.serve_partners(now)
@@ -97,8 +107,7 @@ fn Daemon.play_round(edit self, program: Setting, now: Moment) {
     @keys.reply(client, reply)
   }
 
-  @save()  // No reply is sent until the next wait, which is after this.
-  for permit in take to_play { @start_player(program, permit) }
+  to_play
 }
 
 // The player is stopped before the save, which can be slow.
@@ -115,6 +124,7 @@ fn Daemon.release(edit self, bird: Text, now: Moment) -> Text {
 
 fn Daemon.start_player(edit self, program: Setting, take permit: Permit) {
   proved require @scheduler.unsaved.is_empty()
+  proved require not @scheduler.ledger.holds.has(permit.bird.name)
 
   @players.start(program, @scheduler.lab, permit)
 }

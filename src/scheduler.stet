@@ -26,6 +26,13 @@ pub type Scheduler {
   claim every method {
     identical(@lab, old @lab) and @earlier_trials == old @earlier_trials
   }
+  // Only a release ends a hold, and only a command or an ending begins one.
+  claim every method except [record, release] {
+    every bird, why in old @ledger.holds { @ledger.holds.get(bird) == why }
+  }
+  claim every method except [record, hold, release, finish] {
+    identical(@ledger.holds, old @ledger.holds)
+  }
 
 pub fn Scheduler.new(take lab: Lab, take ledger: Ledger) -> Scheduler {
   claim identical(result.handed_over, old ledger) and result.unsaved.is_empty()
@@ -165,6 +172,12 @@ pub fn Scheduler.serve_partners(edit self, now: Moment) -> List<Permit> {
     @is_untouched(old @ledger, bird) or any permit in result { permit.bird.name == bird }
   }
 
+  // A held partner is granted nothing, and what's due to it is missed at once.
+  claim every permit in result { not @ledger.holds.has(permit.bird.name) }
+  claim every number, debt in old @ledger.owed {
+    if debt.due <= now and @ledger.holds.has(debt.trial.partner) { @has_missed(number) }
+  }
+
   // No bird gets two at once.
   claim every j in 0..result.size {
     every i in 0..j { result[i].bird.name != result[j].bird.name }
@@ -193,7 +206,7 @@ pub fn Scheduler.serve_partners(edit self, now: Moment) -> List<Permit> {
   var to_play = List<Permit>()
   debts = @debts_due(now)
   for at, debt in debts {
-    invariant identical(@lab, before.lab)
+    invariant identical(@lab, before.lab) and identical(@ledger.holds, before.ledger.holds)
     invariant every number, each in @ledger.owed { before.ledger.owed.get(number) == each }
     invariant every number, each in before.ledger.owed {
       if now < each.due { @ledger.owed.get(number) == each }
@@ -217,6 +230,7 @@ pub fn Scheduler.serve_partners(edit self, now: Moment) -> List<Permit> {
         and before.is_latest(each, now)
     }
 
+    invariant every permit in to_play { not @ledger.holds.has(permit.bird.name) }
     invariant every permit in to_play { @is_in_order(before.ledger, permit.bird.name) }
     invariant every bird: Text {
       @is_untouched(before.ledger, bird) or any permit in to_play { permit.bird.name == bird }
@@ -332,6 +346,12 @@ fn Scheduler.offer(edit self, number: Int, now: Moment) -> Permit {
   require @ledger.owed.get(number) is some(debt) and debt.due <= now
 
   claim if fails { identical(self, old self) }
+
+  // A hold outranks these three causes, and is only given if it's true.
+  spec partner = (old @ledger.owed)[number].trial.partner
+  claim if fails :resting | :allowance_used | :busy { not @ledger.holds.has(partner) }
+  claim if fails :held { @ledger.holds.has(partner) }
+  claim if succeeds { not @ledger.holds.has(partner) }
 
   claim if fails :busy { @ledger.playing.has(@ledger.owed[number].trial.partner) }
   claim if (old self).is_playable((old @ledger.owed)[number], now) { succeeds }

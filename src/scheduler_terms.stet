@@ -114,8 +114,9 @@ spec fn Scheduler.has_settled_only(self, before: Ledger, number: Int) -> Bool {
 
 // A song that's due is recorded as missed, or else is still on time, and is granted or waiting.
 spec fn Scheduler.has_served(self, debt: Debt, granted: [Permit], now: Moment) -> Bool {
-  is_waiting =
-    @ledger.owed.get(debt.trial.number) == debt and @ledger.playing.has(debt.trial.partner)
+  is_waiting = @ledger.owed.get(debt.trial.number) == debt
+    and @ledger.playing.has(debt.trial.partner)
+    and not @ledger.holds.has(debt.trial.partner)
   @has_missed(debt.trial.number)
     or (now <= debt.due + 1s and (is_waiting or @has_granted(debt, granted, now)))
 }
