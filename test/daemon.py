@@ -184,6 +184,22 @@ class DaemonTest(unittest.TestCase):
         self.assertEqual(self.peck(), "refused allowance_used")
         self.assertEqual(self.column("leader_outcome"), ["interrupted", "interrupted"])
 
+    def test_hold_silences_a_bird_and_outlasts_the_daemon(self):
+        self.configure(["stuck"], limit=60, delay=60)
+        daemon = self.start()
+        self.assertEqual(self.peck(), "earned")
+        wait_until(is_sound_playing)
+        self.assertEqual(self.output("hold --socket keys.sock blue"), "held blue\n")
+        time.sleep(0.5)
+        self.assertFalse(is_sound_playing())
+        daemon.kill()
+        daemon.wait()
+
+        self.start()
+        self.assertEqual(self.peck(), "refused held")
+        self.assertEqual(self.output("release --socket keys.sock blue"), "released blue\n")
+        self.assertEqual(self.peck(), "earned")
+
     def test_log_that_nobody_reads_lets_no_player_run_on(self):
         self.configure(["noisy", "stuck"], limit=1)
         daemon = self.spawn(stderr=subprocess.PIPE)

@@ -1,5 +1,8 @@
 #!/usr/bin/env python3
-"""Runs $PROGRAM for 50 pairs that all peck at once, on a journal of 200,000 earlier songs."""
+"""Runs $PROGRAM for 50 pairs that all peck at once, on a journal of 200,000 earlier songs.
+
+Then it holds all of their leaders at once.
+"""
 import datetime
 import json
 import os
@@ -67,6 +70,12 @@ with subprocess.Popen([PROGRAM, "run", *options.split()], stderr=subprocess.PIPE
             key.sendall(f"leader{n}\n".encode())
         assert all(key.recv(100) == b"earned\n" for key in keys)
         time.sleep(6)
+
+        for n, key in enumerate(keys):
+            key.sendall(f"/hold leader{n}\n".encode())
+        assert all(key.recv(100) == f"held leader{n}\n".encode() for n, key in enumerate(keys))
+        status = subprocess.check_output([PROGRAM, "status", "--socket", "keys.sock"], text=True)
+        assert [row.split()[3] for row in status.splitlines()[1:]] == ["held", "ready"] * PAIRS
     finally:
         daemon.terminate()
 
@@ -74,3 +83,4 @@ songs = str(DAYS * SONGS_PER_DAY + 1)
 totals = [line.split()[1:8] for line in report() if line.startswith("total")]
 assert totals == [[songs, "0", "0", songs, "0", "0", "100%"]] * PAIRS, totals
 assert len(report("--csv")) == 1 + PAIRS * int(songs)
+assert len(report("--holds")) == 1 + PAIRS
