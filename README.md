@@ -13,8 +13,12 @@ A report shows how closely each pair's listening really matched.
 Then, in another terminal:
 
     tmp/playbacks peck --socket tmp/keys.sock blue-12
+    tmp/playbacks hold --socket tmp/keys.sock blue-12
+    tmp/playbacks status --socket tmp/keys.sock
+    tmp/playbacks release --socket tmp/keys.sock blue-12
     tmp/playbacks report --state data
     tmp/playbacks report --state data --csv
+    tmp/playbacks report --state data --holds
 
 To try it with no speakers, pass `--player true`. The daemon stays in the foreground, logs to
 standard error, ignores Ctrl-Z, and once it's listening, exits with 0 at SIGTERM, SIGINT or SIGHUP.
@@ -32,6 +36,7 @@ and these for each of its `pairs`:
 | `song_limit_seconds` | When to kill a player. Allow for the longest song and the player's startup |
 | `pause_seconds` | How long after a song the leader's pecks earn nothing. It's 1 if left out, and at least 1 after a song whose player never started |
 | `delay_seconds` | How long after the leader's song begins the partner's does. At least the song limit |
+| `hold_after_failures` | How many failures in a row hold either bird, at least 1. If it's left out, none do |
 | `leader`, `partner` | Each has a `name`, a `speaker`, a `daily_allowance` in songs, and a list of `rest` periods |
 
 **The player** is any program, which is run as `PROGRAM SPEAKER SONG`. It has to keep running until
@@ -43,13 +48,39 @@ to the state folder by a link, by PATH or by a relative path that doesn't begin 
 said not to be executable or not to be found, after a line that gives the real cause.
 
 **A key** connects to the socket, and sends its bird's name and a newline for each peck. It may stay
-connected, and needn't read the replies. Each is `earned`, or `refused` and one of `resting`,
+connected, and needn't read the replies. Each is `earned`, or `refused` and one of `held`, `resting`,
 `allowance_used`, `busy`, `too_soon`, `not_a_leader` and `unknown_bird`. Anyone who may write to the
-socket can peck, so set the daemon's umask to suit.
+socket can peck, hold and release, so set the daemon's umask to suit. The commands send the lines
+`/hold BIRD`, `/release BIRD` and `/status`, which can't be a bird's name.
+
+## Holding a bird
+
+`hold` stops the song that a bird is hearing, as `interrupted`, and no other starts until `release`,
+through midnight, crashes and changes of config. A held leader's pecks are refused, and a held partner
+misses the songs that come due. The other bird of the pair carries on. The commands print `held BIRD`
+or `released BIRD` once that's saved, or if it was so already. They exit with 2 for a bird that isn't
+in the config, and with 1 if no daemon answers.
+
+A *failure* is a song whose player failed, timed out or never started. Each bird's failures are
+counted until a song plays for it or its hold is released. When one leaves the count at
+`hold_after_failures` or above, the daemon holds that bird and logs why.
+
+`status` changes nothing, and exits with 1 if no daemon answers.
+
+    pair    bird     role     state  used  allowance  owed  failures
+    pair-1  blue-12  leader   held      1         60     -         0
+    pair-1  red-7    partner  ready     0         60     1         0
+
+- `state` is the first that applies of `held` (by hand), `held_failures`, `playing`, `resting` (or too
+  near a rest for a song), `allowance_used` and `ready`.
+- `used` is today's count against the allowance. `owed` counts a partner's songs that are neither
+  granted nor missed yet.
 
 ## The report
 
-It works whether or not the daemon is running. With `--csv` it lists every song instead.
+It works whether or not the daemon is running. With `--csv` it lists every song instead. With
+`--holds` it lists only the holds, oldest first, as a CSV of `bird,why,from,until`. `why` is `by_hand`
+or `failures`, and `until` is empty while the hold lasts.
 
     pair-1: blue-12 leads, red-7 follows
     day         played  cut_short  not_started  matched  missed  pending  match  leader_s  partner_s  late_ms  spacing_ms
@@ -71,6 +102,7 @@ It works whether or not the daemon is running. With `--csv` it lists every song 
 
 | A song was missed as | Because |
 |-|-|
+| `held` | The partner was held. This outranks `resting`, `allowance_used` and `busy`, and no other cause |
 | `resting`, `allowance_used` | The partner's own limits forbade it |
 | `busy`, `late` | The partner's last song was still playing, or the daemon was held up |
 | `overtaken` | The partner was granted a song that was earned later, as it can be after the delay is shortened |
@@ -110,6 +142,9 @@ the edit, or restore the file. If you have to give up lines, don't run the daemo
 - **A frozen daemon does nothing.** Under SIGSTOP, a hung player runs on, even into rest hours, and a
   song's length is measured to when the daemon resumes. To guard against that, use `timeout` in the
   player's script.
+- **A hold waits its turn, as a peck does.** The daemon doesn't read it during a slow save, while a
+  player loads, or ahead of a flood of pecks, and the song plays on until then. The command gives up
+  after ten seconds, but may still take effect, so check `status`.
 
 ## What's proved
 
@@ -139,8 +174,8 @@ pecks, is only tested, and so is that the player then dies. A song can be heard 
 the clock jumps or the machine resumes, and for longer if the daemon is frozen (see Limits).
 
 **What's owed**
-- A peck that isn't a leader's changes nothing. A leader is refused only if it's hearing a song, is
-  in the pause after one, is too near its rest or has used its allowance. It earns nothing in
+- A peck that isn't a leader's changes nothing. A leader is refused only if it's held, is hearing a
+  song, is in the pause after one, is too near its rest or has used its allowance. It earns nothing in
   that pause, which is at least a second after a song that never started.
 - What's recorded for a peck is the song that the leader was granted, with its own pair's partner
   and delay.
@@ -158,13 +193,27 @@ the clock jumps or the machine resumes, and for longer if the daemon is frozen (
 - A partner is never granted a song that was earned before one that it was granted already, by this
   run or by any in the journal.
 - If a round of the daemon's falls in a song's second, the song is granted, so long as it hasn't been
-  overtaken, its pair is still in the config, the partner is free, its limits allow it, and no other
-  song of its has come due since, or at the same moment.
+  overtaken, its pair is still in the config, the partner is neither busy nor held, its limits allow
+  it, and no other song of its has come due since, or at the same moment.
 - Each round records as missed every song that's over a second late or has been overtaken, even by
   that round's grant. It leaves alone any other that isn't due.
 
 That the daemon wakes for that round, and runs the player with the right speaker and song, is only
 tested.
+
+**Holds**
+- No player is started for a held bird, and only its release ends a hold.
+- Any bird in the config can be held or released. Neither changes the allowance that any bird has
+  used, a song that's owed or its time, or another bird's hold. Repeating either records nothing.
+- A held leader's peck is refused as `held`. A song that's due to a held partner is missed in that
+  round, ahead of any release, and never as `resting`, `allowance_used` or `busy`.
+- A failure adds one to a bird's count, a played song or the end of a hold clears it, and nothing else
+  changes it. An ending holds a free bird exactly when it's a failure that leaves the count at its
+  pair's number or above.
+- A line that's a bird's name is never read as a command.
+
+That a hold stops the song that's playing, that it's answered only once it's saved, and what `status`
+and `--holds` print are only tested.
 
 **The report**
 - Every song that was earned has one result. It's matched only if both birds' players are recorded
@@ -189,7 +238,7 @@ from a damaged one, judging how a player ended and when it began, noticing a clo
 suspend, which cause a mismatch is given, and the socket, apart from a proof that a round takes at
 most 1,000 pecks. So is which players `run` refuses, though it's proved to check before the daemon
 starts, and to run nothing as it does. src/rules.tests compares generated days with a plain model of
-the rules, with two pairs, crashes, clock changes and new configs.
+the rules, with two pairs, crashes, clock changes, holds and new configs.
 
 The tests in src/ use a simulated machine, and only they try a suspend. Those in test/ use real
 processes and signals. None uses a sound card: the daemon knows only what the player tells it.
