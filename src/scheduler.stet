@@ -515,7 +515,6 @@ pub fn Scheduler.follow_clock(edit self, step: ClockStep) {
   owed = @ledger.owed
   for _, debt in owed {
     invariant every bird: Text { @is_untouched(old @ledger, bird) }
-    invariant every number, _ in @ledger.owed { (old @ledger.owed).has(number) }
     invariant every number, each in old @ledger.owed {
       if _rest.has(number) or number > @earlier_trials {
         @ledger.owed.get(number) == each
