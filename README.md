@@ -206,14 +206,14 @@ tested.
 - Any bird in the config can be held or released. Neither changes the allowance that any bird has
   used, a song that's owed or its time, or another bird's hold. Repeating either records nothing.
 - A held leader's peck is refused as `held`. A song that's due to a held partner is missed in that
-  round, ahead of any release, and never as `resting`, `allowance_used` or `busy`.
+  round, ahead of any release.
 - A failure adds one to a bird's count, a played song or the end of a hold clears it, and nothing else
   changes it. An ending holds a free bird exactly when it's a failure that leaves the count at its
   pair's number or above.
 - A line that's a bird's name is never read as a command.
 
-That a hold stops the song that's playing, that it's answered only once it's saved, and what `status`
-and `--holds` print are only tested.
+That a command reaches the right bird and is answered only once it's saved, that a hold stops the song
+that's playing, and what `status` and `--holds` print are only tested.
 
 **The report**
 - Every song that was earned has one result. It's matched only if both birds' players are recorded
