@@ -4,10 +4,7 @@ The *leader* is the bird that pecks, and its *partner* is the one that gets the 
 
 ## Open questions about the spec
 
-- May a player in the state folder get the less exact refusal when `--player` is a relative path that
-  doesn't begin with `--state`'s, as in `--state /lab/data --player data/play`? It does today, though
-  no link or PATH is involved. Matching the two takes the working folder's name, which the program may
-  not read.
+None.
 
 ## Rules that must always hold
 
@@ -25,6 +22,8 @@ The *leader* is the bird that pecks, and its *partner* is the one that gets the 
 9. From a hold until its release, no song starts for that bird, whatever crashes or restarts.
 10. Holding or releasing never gives back allowance, moves an owed song's time, or revives a missed
     song.
+11. No partner is ever owed a sound check.
+12. A sound check never moves a leader's place in its list of songs, whatever crashes or restarts.
 
 ## Other rules
 
@@ -60,8 +59,16 @@ The *leader* is the bird that pecks, and its *partner* is the one that gets the 
 - A song that's waiting for the partner's last one to end is missed as `held` if the partner is held.
 - A held bird that leaves the config stays held, and can't be released until it's back. Meanwhile its
   peck is `refused unknown_bird`.
-- Every song that's recorded as never started is a failure, even one that a slow save kept from
-  starting. Failures go by the bird's name, and are compared with the number of the pair it's in now.
+- A sound check is a song under rules 1, 2 and 9. So it uses allowance, it's refused as `held`,
+  `resting` or `allowance_used` as a peck would be, and a hold stops it.
+- A sound check isn't refused for the sake of a song that's owed, which may then be missed as `busy`,
+  `late` or `allowance_used`. But a peck or a partner's song that the daemon deals with at that same
+  moment goes first.
+- A sound check never shortens a pause, even the second after a song that never started.
+- `playing SONG` means that the sound check is granted and saved. Its player may still not start.
+- Apart from a sound check, every song that's recorded as never started is a failure, even one that a
+  slow save kept from starting. Failures go by the bird's name, and are compared with the number of
+  the pair it's in now. A failed sound check holds no bird, even one whose count is at that number.
 - `--holds` lists holds in the order in which they were made, with the times that the clock then
   showed, even if it was set afterwards.
 - The daemon trusts the system's clock for the date and the rest hours. If the clock is set while it
@@ -82,7 +89,8 @@ The *leader* is the bird that pecks, and its *partner* is the one that gets the 
 - If the journal is removed while the daemon runs, or is touched before the run's first save, the
   daemon exits at its next save.
 - A player counts as inside the state folder if a link leads there, or if its path passes through it.
-  One that gets there by a link or PATH may be refused with another reason, after a second line.
+  One that gets there by a link, by PATH or by a relative path that doesn't begin with `--state`'s may
+  be refused with another reason, after a second line.
 - A player counts as executable by its permissions. A script with a bad `#!` line, or none, is
   accepted, and then never starts.
 - The socket takes 512 clients at once, and lines of up to 4,096 bytes. A client that lets a megabyte

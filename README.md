@@ -43,9 +43,7 @@ and these for each of its `pairs`:
 the song is over, and exit with 0 only if it played all of it. Whatever it starts is killed with it,
 so have it make the sound itself, and not queue the song with a server that would play on.
 `run` refuses a player that can't be found, isn't an executable file, or is inside the state folder,
-before it listens or touches the journal. It never runs the player to find out. If the player gets
-to the state folder by a link, by PATH or by a relative path that doesn't begin with `--state`'s, it's
-said not to be executable or not to be found, after a line that gives the real cause.
+before it listens or touches the journal. It never runs the player to find out.
 
 **A key** connects to the socket, and sends its bird's name and a newline for each peck. It may stay
 connected, and needn't read the replies. Each is `earned`, or `refused` and one of `held`, `resting`,
@@ -145,6 +143,9 @@ the edit, or restore the file. If you have to give up lines, don't run the daemo
 - **A hold waits its turn, as a peck does.** The daemon doesn't read it during a slow save, while a
   player loads, or ahead of a flood of pecks, and the song plays on until then. The command gives up
   after ten seconds, but may still take effect, so check `status`.
+- **A player in the state folder may be refused for a less exact reason.** If it gets there by a link,
+  by PATH or by a relative path that doesn't begin with `--state`'s, it's said not to be executable or
+  not to be found, after a line that gives the real cause.
 
 ## What's proved
 
