@@ -22,14 +22,16 @@ pub type History {
     @ledger.owed.get(at + 1)?.trial == if is_owed { song.trial } else { none }
   }
   claim every _, playback in @ledger.playing {
-    @songs.get(playback.trial.number - 1) is some(song)
-      and song.trial == playback.trial
-      and song.missed is none
-      and if playback.role is :leader {
-        song.leader is none and song.due is none
-      } else {
-        song.due is not none
-      }
+    if playback.trial() is some(trial) {
+      @songs.get(trial.number - 1) is some(song)
+        and song.trial == trial
+        and song.missed is none
+        and if playback.purpose is :leading(_) {
+          song.leader is none and song.due is none
+        } else {
+          song.due is not none
+        }
+    }
   }
 
 pub data Song {
@@ -59,9 +61,9 @@ pub fn History.add(edit self, event: Event) {
       and if succeeds
           and event is :ended(ending)
           and (old @ledger.playing).get(ending.bird) is some(playback)
-          and playback.trial.number == at + 1 {
+          and playback.trial()?.number == at + 1 {
             song
-              == if playback.role is :leader {
+              == if playback.purpose is :leading(_) {
                 Song { ..was, leader: ending }
               } else {
                 Song { ..was, partner: ending }
@@ -113,13 +115,19 @@ pub fn History.add(edit self, event: Event) {
     :missed(miss) => @songs[miss.trial - 1].missed = miss.reason
     :ended(ending) => {
       playback = ended else panic("the ledger refuses an ending with no playback")
-      edit song = @songs[playback.trial.number - 1]
-      if playback.role is :leader { song.leader = ending } else { song.partner = ending }
+      match playback.purpose {
+        :leading(trial) => @songs[trial.number - 1].leader = ending
+        :following(trial) => @songs[trial.number - 1].partner = ending
+      }
     }
     // A song that's playing will have its start dated by the new clock.
     :clock_set(step) => for _, playback in @ledger.playing {
-      edit song = @songs[playback.trial.number - 1]
-      if edit song.due is some(due) { due += step.by } else { song.earned_at += step.by }
+      match playback.purpose {
+        :leading(trial) | :following(trial) => {
+          edit song = @songs[trial.number - 1]
+          if edit song.due is some(due) { due += step.by } else { song.earned_at += step.by }
+        }
+      }
     }
     :held(hold) => @holds.push(HoldPeriod { hold })
     :released(release) => {

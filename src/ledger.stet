@@ -3,10 +3,17 @@
 import time
 import ./events { Ending, Event, Hold, HoldCause, Offer, Outcome, Trial }
 
-pub type Role = leader | partner
+// Why a bird is hearing a song.
+pub type Purpose = leading(Trial) | following(Trial)
 
 // A song whose player may be running. `day` is the one whose allowance it has used.
-pub data Playback { trial: Trial, role: Role, at: Moment, day: time.Date }
+pub data Playback { purpose: Purpose, at: Moment, day: time.Date }
+
+pub spec fn Playback.trial(self) -> Trial? {
+  match @purpose {
+    :leading(trial) | :following(trial) => trial
+  }
+}
 
 // A song that played for the leader, and that the partner hasn't yet been offered or missed.
 pub data Debt { trial: Trial, due: Moment }
@@ -27,14 +34,17 @@ pub type Ledger {
   claim every number, debt in @owed { debt.trial.number == number and 1 <= number <= @trials }
   // A trial is in one place at a time: playing to one of its birds, owed, or finished with.
   claim every bird, playback in @playing {
-    1 <= playback.trial.number <= @trials
-      and not @owed.has(playback.trial.number)
-      and bird
-        == if playback.role is :leader { playback.trial.leader } else { playback.trial.partner }
+    if playback.trial() is some(trial) {
+      1 <= trial.number <= @trials
+        and not @owed.has(trial.number)
+        and bird == if playback.purpose is :leading(_) { trial.leader } else { trial.partner }
+    }
   }
   claim every bird, playback in @playing {
     every other_bird, other in @playing {
-      bird == other_bird or playback.trial.number != other.trial.number
+      if playback.trial() is some(trial) {
+        bird == other_bird or other.trial()?.number != trial.number
+      }
     }
   }
 
@@ -146,6 +156,11 @@ fn Ledger.applied(self, event: Event) -> Ledger? {
   next
 }
 
+// The number of the trial whose song the bird is hearing.
+pub spec fn Ledger.trial_playing_to(self, bird: Text) -> Int? {
+  (try @playing.get(bird)).trial()?.number
+}
+
 spec fn Ledger.charge(self, event: Event, bird: Text, day: time.Date) -> Int {
   match event {
     :earned(trial) if trial.leader == bird and trial.day == day => 1
@@ -164,10 +179,9 @@ spec fn Ledger.charge(self, event: Event, bird: Text, day: time.Date) -> Int {
 spec fn Ledger.creates_debt(self, event: Event, debt: Debt) -> Bool {
   event is :ended(ending)
     and ending.outcome is :played
-    and @playing.get(ending.bird) is some(playback)
-    and playback.role is :leader
-    and debt.trial == playback.trial
-    and debt.due == ending.began + playback.trial.delay
+    and @playing.get(ending.bird)?.purpose is some(:leading(trial))
+    and debt.trial == trial
+    and debt.due == ending.began + trial.delay
 }
 
 spec fn Ledger.last_song_after(self, event: Event, bird: Text) -> LastSong? {
@@ -213,7 +227,7 @@ spec fn Ledger.failures_after(self, event: Event, bird: Text) -> Int {
 // The trial has been earned, and is neither playing to its leader nor owed to its partner.
 spec fn Ledger.is_closed(self, number: Int) -> Bool {
   number <= @trials and not @owed.has(number) and every _, playback in @playing {
-    playback.role is :partner or playback.trial.number != number
+    if playback.purpose is :leading(trial) { trial.number != number }
   }
 }
 
@@ -226,7 +240,7 @@ fn Ledger.earn(edit self, trial: Trial) {
   if trial.number != @trials + 1 or @playing.has(trial.leader) { fail Impossible {} }
   if @holds.has(trial.leader) { fail Impossible {} }
   @trials = trial.number
-  @begin(Playback { trial, role: :leader, at: trial.at, day: trial.day })
+  @begin(trial.leader, Playback { purpose: :leading(trial), at: trial.at, day: trial.day })
 }
 
 fn Ledger.offer(edit self, offer: Offer) {
@@ -234,20 +248,23 @@ fn Ledger.offer(edit self, offer: Offer) {
   if @playing.has(trial.partner) or @holds.has(trial.partner) { fail Impossible {} }
   @owed.swap_remove(offer.trial)
   @latest_offers[trial.partner] = max(@latest_offer(trial.partner), offer.trial)
-  @begin(Playback { trial, role: :partner, at: offer.at, day: offer.day })
+  @begin(trial.partner, Playback { purpose: :following(trial), at: offer.at, day: offer.day })
 }
 
-fn Ledger.begin(edit self, playback: Playback) {
-  proved require 1 <= playback.trial.number <= @trials and not @owed.has(playback.trial.number)
-  proved require every _, other in @playing { other.trial.number != playback.trial.number }
+fn Ledger.begin(edit self, bird: Text, playback: Playback) {
+  proved require if playback.trial() is some(trial) {
+    1 <= trial.number <= @trials
+      and not @owed.has(trial.number)
+      and bird == (if playback.purpose is :leading(_) { trial.leader } else { trial.partner })
+      and every _, other in @playing { other.trial()?.number != trial.number }
+  }
 
-  bird = if playback.role is :leader { playback.trial.leader } else { playback.trial.partner }
   @counts[(bird, playback.day)] = @heard(bird, playback.day) + 1
   @playing[bird] = playback
 }
 
 fn Ledger.end(edit self, ending: Ending) {
-  Playback { trial, role, day, .. } = @playing.swap_remove(ending.bird) else fail Impossible {}
+  Playback { purpose, day, .. } = @playing.swap_remove(ending.bird) else fail Impossible {}
   @last_songs[ending.bird] = LastSong {
     ended: ending.began + ending.length,
     outcome: ending.outcome,
@@ -256,7 +273,7 @@ fn Ledger.end(edit self, ending: Ending) {
   if ending.outcome.is_failure() { @failure_counts[ending.bird] = @failures(ending.bird) + 1 }
   if ending.outcome is :played { @failure_counts.swap_remove(ending.bird) }
   if ending.outcome is :not_started { @counts[(ending.bird, day)] = @heard(ending.bird, day) - 1 }
-  if ending.outcome is :played and role is :leader {
+  if ending.outcome is :played and purpose is :leading(trial) {
     @owed[trial.number] = Debt { trial, due: ending.began + trial.delay }
   }
 }

@@ -3,7 +3,7 @@
 import time
 import ./events { ClockStep, Ending, Event, Hold, HoldCause, Miss, Offer, Reason, Release, Trial }
 import ./lab { Bird, Lab, Pair }
-import ./ledger { Debt, Ledger, Playback }
+import ./ledger { Debt, Ledger }
 import ./permits { Permit, Request, max_lateness }
 
 part scheduler_terms
@@ -62,7 +62,7 @@ pub fn Scheduler.peck(edit self, bird: Text, now: Moment) -> Permit {
 
   // The trial has the song that was granted, and the partner and delay of the leader's own pair.
   claim if succeeds {
-    @ledger.playing.get(bird) is some(Playback { trial, role: :leader, .. })
+    @ledger.playing.get(bird)?.purpose is some(:leading(trial))
       and @unsaved == old @unsaved + [Event.earned(trial)]
       and result.bird.name == bird
       and trial.leader == bird
@@ -160,8 +160,8 @@ pub fn Scheduler.serve_partners(edit self, now: Moment) -> List<Permit> {
   // Each song was owed, is on time, isn't part of a backlog, and is within its bird's allowance.
   claim every permit in result {
     @has_counted(old @ledger, permit)
-      and @ledger.playing.get(permit.bird.name) is some(playback)
-      and (old @ledger.owed).get(playback.trial.number) is some(debt)
+      and @ledger.trial_playing_to(permit.bird.name) is some(number)
+      and (old @ledger.owed).get(number) is some(debt)
       and repays(@lab, permit, debt, now)
       and (old self).is_latest(debt, now)
   }
@@ -224,8 +224,8 @@ pub fn Scheduler.serve_partners(edit self, now: Moment) -> List<Permit> {
 
     invariant every permit in to_play {
       @has_counted(before.ledger, permit)
-        and @ledger.playing.get(permit.bird.name) is some(playback)
-        and before.ledger.owed.get(playback.trial.number) is some(each)
+        and @ledger.trial_playing_to(permit.bird.name) is some(number)
+        and before.ledger.owed.get(number) is some(each)
         and repays(@lab, permit, each, now)
         and before.is_latest(each, now)
     }
@@ -376,7 +376,7 @@ fn Scheduler.offer(edit self, number: Int, now: Moment) -> Permit {
     @has_counted(old @ledger, result)
       and @is_in_order(old @ledger, result.bird.name)
       and @has_settled_only(old @ledger, number)
-      and @ledger.playing.get(result.bird.name)?.trial.number == number
+      and @ledger.trial_playing_to(result.bird.name) == number
       and every bird: Text { bird == result.bird.name or @is_untouched(old @ledger, bird) }
       and not (old @ledger.playing).has(result.bird.name)
   }

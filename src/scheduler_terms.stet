@@ -51,9 +51,9 @@ spec fn Scheduler.is_latest(self, debt: Debt, now: Moment) -> Bool {
 
 // The song that's playing to this partner is its latest offer, and none before it was earned later.
 spec fn Scheduler.is_in_order(self, before: Ledger, bird: Text) -> Bool {
-  @ledger.playing.get(bird) is some(playback)
-    and before.latest_offer(bird) <= playback.trial.number
-    and @ledger.latest_offer(bird) == playback.trial.number
+  @ledger.trial_playing_to(bird) is some(number)
+    and before.latest_offer(bird) <= number
+    and @ledger.latest_offer(bird) == number
 }
 
 // It's the song's time, nothing has overtaken it, its pair is still in the config, and the
@@ -87,8 +87,7 @@ spec fn Scheduler.has_missed(self, number: Int) -> Bool {
 }
 
 spec fn Scheduler.has_granted(self, debt: Debt, granted: [Permit], now: Moment) -> Bool {
-  @ledger.playing.get(debt.trial.partner) is some(playback)
-    and playback.trial.number == debt.trial.number
+  @ledger.trial_playing_to(debt.trial.partner) == debt.trial.number
     and any permit in granted { repays(@lab, permit, debt, now) }
 }
 

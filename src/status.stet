@@ -2,9 +2,10 @@
 import unicode
 import ./events { HoldCause }
 import ./lab { Bird, Lab }
-import ./ledger { Ledger, Role }
+import ./ledger { Ledger }
 import ./permits { max_lateness, time_to_silence }
 
+type Role = leader | partner
 type State = held | held_failures | playing | resting | allowance_used | ready
 
 fn state_of(lab: Lab, ledger: Ledger, bird: Bird, song_limit: Duration, now: Moment) -> State {
