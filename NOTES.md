@@ -4,7 +4,7 @@ The *leader* is the bird that pecks, and its *partner* is the one that gets the 
 
 ## Open questions about the spec
 
-None.
+There are none.
 
 ## Rules that must always hold
 
@@ -64,7 +64,7 @@ None.
 - A sound check isn't refused for the sake of a song that's owed, which may then be missed as `busy`,
   `late` or `allowance_used`. But a peck or a partner's song that the daemon deals with at that same
   moment goes first.
-- A sound check never shortens a pause, even the second after a song that never started.
+- A sound check doesn't shorten the second's pause after a song that never started.
 - `playing SONG` means that the sound check is granted and saved. Its player may still not start.
 - Apart from a sound check, every song that's recorded as never started is a failure, even one that a
   slow save kept from starting. Failures go by the bird's name, and are compared with the number of

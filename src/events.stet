@@ -3,13 +3,14 @@ import json { Json }
 import time
 
 pub type Event =
-  | earned(Trial)         // A peck earned a song, and the leader's player is about to start.
-  | offered(Offer)        // The partner's player is about to start.
-  | ended(Ending)         // A player has ended, or didn't start after all.
-  | missed(Miss)          // The partner will never get a song that it was owed.
-  | clock_set(ClockStep)  // The wall clock jumped, so the times of owed songs move with it.
-  | held(Hold)            // No song may start for a bird until it's released.
-  | released(Release)     // A bird's hold is over.
+  | earned(Trial)            // A peck earned a song, and the leader's player is about to start.
+  | offered(Offer)           // The partner's player is about to start.
+  | sound_check(SoundCheck)  // A player is about to start, to try a bird's speaker.
+  | ended(Ending)            // A player has ended, or didn't start after all.
+  | missed(Miss)             // The partner will never get a song that it was owed.
+  | clock_set(ClockStep)     // The wall clock jumped, so the times of owed songs move with it.
+  | held(Hold)               // No song may start for a bird until it's released.
+  | released(Release)        // A bird's hold is over.
 
 pub Event is Json {
   tag = :member("event")
@@ -37,6 +38,7 @@ pub data Offer {
   song_limit: time.Seconds? = none,  // The first version didn't record this.
 }
 
+pub data SoundCheck { bird: Text, song: Text, at: Moment, day: time.Date }
 pub data Ending { bird: Text, outcome: Outcome, began: Moment, length: time.Seconds }
 pub data Miss { trial: Int, reason: Reason }
 pub data ClockStep { by: time.Seconds, to: Moment }
@@ -61,8 +63,9 @@ pub type Reason =
   | allowance_used
   | busy
   | held
-  // For a peck:
+  // For a peck or a command:
   | unknown_bird
+  // For a peck:
   | not_a_leader
   | too_soon
   // For a partner:

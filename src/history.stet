@@ -112,12 +112,14 @@ pub fn History.add(edit self, event: Event) {
       song.due = offer.due
       song.song_limit = offer.song_limit else song.trial.delay  // No config has a longer limit.
     }
+    :sound_check(_) => {}
     :missed(miss) => @songs[miss.trial - 1].missed = miss.reason
     :ended(ending) => {
       playback = ended else panic("the ledger refuses an ending with no playback")
       match playback.purpose {
         :leading(trial) => @songs[trial.number - 1].leader = ending
         :following(trial) => @songs[trial.number - 1].partner = ending
+        :sound_check => {}
       }
     }
     // A song that's playing will have its start dated by the new clock.
@@ -127,6 +129,7 @@ pub fn History.add(edit self, event: Event) {
           edit song = @songs[trial.number - 1]
           if edit song.due is some(due) { due += step.by } else { song.earned_at += step.by }
         }
+        :sound_check => {}
       }
     }
     :held(hold) => @holds.push(HoldPeriod { hold })

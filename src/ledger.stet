@@ -1,10 +1,10 @@
 // What each bird has heard and is owed. Events are the only way to change it, so replaying the
 // journal after a restart gives the same ledger as before.
 import time
-import ./events { Ending, Event, Hold, HoldCause, Offer, Outcome, Trial }
+import ./events { Ending, Event, Hold, HoldCause, Offer, SoundCheck, Trial }
 
 // Why a bird is hearing a song.
-pub type Purpose = leading(Trial) | following(Trial)
+pub type Purpose = leading(Trial) | following(Trial) | sound_check
 
 // A song whose player may be running. `day` is the one whose allowance it has used.
 pub data Playback { purpose: Purpose, at: Moment, day: time.Date }
@@ -12,13 +12,15 @@ pub data Playback { purpose: Purpose, at: Moment, day: time.Date }
 pub spec fn Playback.trial(self) -> Trial? {
   match @purpose {
     :leading(trial) | :following(trial) => trial
+    :sound_check => none
   }
 }
 
 // A song that played for the leader, and that the partner hasn't yet been offered or missed.
 pub data Debt { trial: Trial, due: Moment }
 
-pub data LastSong { ended: Moment, outcome: Outcome }
+// `no_start` is when a song last failed to start, if nothing but sound checks has followed it.
+pub data LastSong { ended: Moment, no_start: Moment? }
 
 pub type Ledger {
   pub readonly trials: Int = 0,
@@ -29,6 +31,7 @@ pub type Ledger {
   latest_offers: Map<Text, Int> = Map(),                 // by partner
   failure_counts: Map<Text, Int> = Map(),                // by bird
   counts: Map<(Text, time.Date), Int> = Map(),
+  check_counts: Map<(Text, time.Date), Int> = Map(),  // the sound checks among `counts`
 }
   claim @trials >= 0
   claim every number, debt in @owed { debt.trial.number == number and 1 <= number <= @trials }
@@ -55,6 +58,11 @@ pub fn Ledger.new() -> Ledger { Ledger {} }
 
 // Returns how many songs the bird may have heard that day, in whole or in part.
 pub fn Ledger.heard(self, bird: Text, day: time.Date) -> Int { @counts.get((bird, day)) else 0 }
+
+// Returns how far a leader has got through its list of songs that day.
+pub fn Ledger.place(self, bird: Text, day: time.Date) -> Int {
+  @heard(bird, day) - (@check_counts.get((bird, day)) else 0)
+}
 
 // Returns how many of the bird's songs have failed since one played or its hold was released.
 pub fn Ledger.failures(self, bird: Text) -> Int { @failure_counts.get(bird) else 0 }
@@ -102,7 +110,7 @@ pub fn Ledger.apply(edit self, event: Event) {
     if (old self).is_closed(number) or (succeeds and settles(event, number)) { @is_closed(number) }
   }
 
-  // A leader's pause is counted from the end of its own last song.
+  // A leader's pause is counted from the end of its own last song, which may be a sound check.
   claim if succeeds {
     every bird: Text {
       @last_songs.get(bird) == (old self).last_song_after(event, bird)
@@ -125,7 +133,8 @@ pub fn Ledger.apply(edit self, event: Event) {
     if (old @holds).has(bird) { (old @playing).get(bird) == playback }
   }
 
-  // Each bird's failures are counted until a song plays for it or it's released.
+  // Each bird's failures are counted until a song plays for it or it's released. Sound checks don't
+  // count either way.
   claim if succeeds {
     every bird: Text { @failures(bird) == (old self).failures_after(event, bird) }
   }
@@ -133,6 +142,7 @@ pub fn Ledger.apply(edit self, event: Event) {
   match event {
     :earned(trial) => @earn(trial)
     :offered(offer) => @offer(offer)
+    :sound_check(check) => @begin_check(check)
     :ended(ending) => @end(ending)
     :missed(miss) => _ = @owed.swap_remove(miss.trial) else fail Impossible {}
     :clock_set(step) => @shift(step.by)
@@ -161,12 +171,19 @@ pub spec fn Ledger.trial_playing_to(self, bird: Text) -> Int? {
   (try @playing.get(bird)).trial()?.number
 }
 
+// The event begins or ends a sound check.
+pub spec fn Ledger.is_check(self, event: Event) -> Bool {
+  event is :sound_check(_)
+    or (event is :ended(ending) and @playing.get(ending.bird)?.purpose == Purpose.sound_check)
+}
+
 spec fn Ledger.charge(self, event: Event, bird: Text, day: time.Date) -> Int {
   match event {
     :earned(trial) if trial.leader == bird and trial.day == day => 1
     :offered(offer)
       if offer.day == day and @owed.get(offer.trial) is some(debt) and debt.trial.partner == bird =>
         1
+    :sound_check(check) if check.bird == bird and check.day == day => 1
     :ended(ending)
       if ending.bird == bird
         and ending.outcome is :not_started
@@ -189,9 +206,18 @@ spec fn Ledger.last_song_after(self, event: Event, bird: Text) -> LastSong? {
   match event {
     :ended(ending) if ending.bird == bird => LastSong {
       ended: ending.began + ending.length,
-      outcome: ending.outcome,
+      no_start: if ending.outcome is :not_started {
+        ending.began + ending.length
+      } else if @is_check(event) {
+        last?.no_start
+      } else {
+        none
+      },
     }
-    :clock_set(step) if last is some(song) => LastSong { ..song, ended: song.ended + step.by }
+    :clock_set(step) if last is some(song) => LastSong {
+      ended: song.ended + step.by,
+      no_start: song.no_start.map(moment => moment + step.by),
+    }
     else => last
   }
 }
@@ -214,7 +240,7 @@ spec fn Ledger.hold_after(self, event: Event, bird: Text) -> HoldCause? {
 
 spec fn Ledger.failures_after(self, event: Event, bird: Text) -> Int {
   match event {
-    :ended(ending) if ending.bird == bird => match ending.outcome {
+    :ended(ending) if ending.bird == bird and not @is_check(event) => match ending.outcome {
       :played => 0
       :interrupted => @failures(bird)
       :failed | :timed_out | :not_started => @failures(bird) + 1
@@ -251,6 +277,11 @@ fn Ledger.offer(edit self, offer: Offer) {
   @begin(trial.partner, Playback { purpose: :following(trial), at: offer.at, day: offer.day })
 }
 
+fn Ledger.begin_check(edit self, check: SoundCheck) {
+  if @playing.has(check.bird) or @holds.has(check.bird) { fail Impossible {} }
+  @begin(check.bird, Playback { purpose: :sound_check, at: check.at, day: check.day })
+}
+
 fn Ledger.begin(edit self, bird: Text, playback: Playback) {
   proved require if playback.trial() is some(trial) {
     1 <= trial.number <= @trials
@@ -259,22 +290,34 @@ fn Ledger.begin(edit self, bird: Text, playback: Playback) {
       and every _, other in @playing { other.trial()?.number != trial.number }
   }
 
-  @counts[(bird, playback.day)] = @heard(bird, playback.day) + 1
+  @count(bird, playback, 1)
   @playing[bird] = playback
 }
 
+fn Ledger.count(edit self, bird: Text, playback: Playback, change: Int) {
+  key: (Text, time.Date) = (bird, playback.day)
+  if playback.purpose is :sound_check { @check_counts.get_or_insert(key, 0) += change }
+  @counts.get_or_insert(key, 0) += change
+}
+
 fn Ledger.end(edit self, ending: Ending) {
-  Playback { purpose, day, .. } = @playing.swap_remove(ending.bird) else fail Impossible {}
-  @last_songs[ending.bird] = LastSong {
-    ended: ending.began + ending.length,
-    outcome: ending.outcome,
+  Ending { bird, outcome, began, length } = ending
+  playback = @playing.swap_remove(bird) else fail Impossible {}
+  ended = began + length
+  is_check = playback.purpose is :sound_check
+  var no_start: Moment? = if is_check { @last_songs.get(bird)?.no_start } else { none }
+  if outcome is :not_started {
+    no_start = ended
+    @count(bird, playback, -1)
   }
 
-  if ending.outcome.is_failure() { @failure_counts[ending.bird] = @failures(ending.bird) + 1 }
-  if ending.outcome is :played { @failure_counts.swap_remove(ending.bird) }
-  if ending.outcome is :not_started { @counts[(ending.bird, day)] = @heard(ending.bird, day) - 1 }
-  if ending.outcome is :played and purpose is :leading(trial) {
-    @owed[trial.number] = Debt { trial, due: ending.began + trial.delay }
+  @last_songs[bird] = LastSong { ended, no_start }
+  if is_check { return }
+
+  if outcome.is_failure() { @failure_counts[bird] = @failures(bird) + 1 }
+  if outcome is :played { @failure_counts.swap_remove(bird) }
+  if outcome is :played and playback.purpose is :leading(trial) {
+    @owed[trial.number] = Debt { trial, due: began + trial.delay }
   }
 }
 
@@ -290,5 +333,8 @@ fn Ledger.release(edit self, bird: Text) {
 
 fn Ledger.shift(edit self, by: Duration) {
   for _, edit debt in @owed { debt.due += by }
-  for _, edit song in @last_songs { song.ended += by }
+  for _, edit song in @last_songs {
+    song.ended += by
+    if edit song.no_start is some(moment) { moment += by }
+  }
 }

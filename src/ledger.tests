@@ -1,5 +1,5 @@
 import ./events { Miss, Outcome }
-import ./samples { earned, ended, held, noon, offered, released }
+import ./samples { earned, ended, held, noon, offered, released, sound_check }
 
 fn after(history: [Event]) -> Ledger {
   var ledger = Ledger.new()
@@ -43,4 +43,10 @@ test "a journal can't begin a song during a hold, repeat a hold or release a fre
   expect after(owed[..] + [held("red", noon()), offered(1, noon(), noon())]) fails Impossible {}
   expect after([held("blue", noon()), held("blue", noon())]) fails Impossible {}
   expect after([held("blue", noon()), released("red", noon())]) fails Impossible {}
+}
+
+test "a journal can't begin a sound check during a hold or a song, or a song during one" {
+  check = sound_check("blue", noon())
+  expect after([each(held("blue", noon()), earned(1, noon()), check), check]) fails Impossible {}
+  expect after([check, earned(1, noon())]) fails Impossible {}
 }

@@ -1,7 +1,7 @@
 // A small lab and its events, for the other tests.
 import time
 import zone { Zone }
-import ./events { Ending, Event, Hold, HoldCause, Offer, Outcome, Release, Trial }
+import ./events { Ending, Event, Hold, HoldCause, Offer, Outcome, Release, SoundCheck, Trial }
 import ./lab { Bird, Lab, Pair }
 import ./rest { Rest }
 
@@ -45,6 +45,10 @@ pub fn earned(number: Int, at: Moment) -> Event {
 
 pub fn offered(trial: Int, due: Moment, at: Moment) -> Event {
   :offered(Offer { trial, due, at, day: time.date(at) })
+}
+
+pub fn sound_check(bird: Str, at: Moment) -> Event {
+  :sound_check(SoundCheck { bird, song: "a.wav", at, day: time.date(at) })
 }
 
 pub fn ended(bird: Str, outcome: Outcome, began: Moment) -> Event {

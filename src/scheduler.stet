@@ -1,7 +1,9 @@
 // Decides which songs play. It uses no ports: the caller passes in the time, saves the events, and
 // only then starts a player for each Permit.
 import time
-import ./events { ClockStep, Ending, Event, Hold, HoldCause, Miss, Offer, Reason, Release, Trial }
+import ./events {
+  ClockStep, Ending, Event, Hold, HoldCause, Miss, Offer, Reason, Release, SoundCheck, Trial,
+}
 import ./lab { Bird, Lab, Pair }
 import ./ledger { Debt, Ledger }
 import ./permits { Permit, Request, max_lateness }
@@ -97,12 +99,15 @@ pub fn Scheduler.peck(edit self, bird: Text, now: Moment) -> Permit {
 
   pair = @pair_led_by(bird)
   if @ledger.holds.has(bird) { fail Reason.held }
+  if @ledger.playing.has(bird) { fail Reason.busy }  // A sound check can play during a pause.
   if @ledger.last_songs.get(bird) is some(last) {
-    min_pause = if last.outcome is :not_started { min_pause_after_no_start } else { 0s }
-    if last.ended <= now < last.ended + max(pair.pause, min_pause) { fail Reason.too_soon }
+    if last.ended <= now < last.ended + pair.pause { fail Reason.too_soon }
+    if last.no_start is some(moment) and moment <= now < moment + min_pause_after_no_start {
+      fail Reason.too_soon
+    }
   }
 
-  song = pair.songs[@ledger.heard(bird, @lab.day(now)) % pair.songs.size]
+  song = pair.songs[@ledger.place(bird, @lab.day(now)) % pair.songs.size]
   request = Request { bird: pair.leader, song, song_limit: pair.song_limit, wanted_at: now }
   permit = permits.issue(@lab, @ledger, request, now)
   @record(:earned(Trial {
@@ -125,6 +130,22 @@ fn Scheduler.pair_led_by(self, bird: Str) -> Pair {
   if @lab.pairs.first_where(pair => pair.leader.name == bird) is some(pair) { return pair }
   if @lab.pairs.any(pair => pair.partner.name == bird) { fail Reason.not_a_leader }
   fail Reason.unknown_bird
+}
+
+// Returns the song with which to try the bird's speaker, or fails with the reason why it can't
+// play.
+pub fn Scheduler.sound_check(edit self, bird: Text, now: Moment) -> Permit {
+  pair = @lab.pair_of(bird) else fail Reason.unknown_bird
+  request = Request {
+    bird: if pair.leader.name == bird { pair.leader } else { pair.partner },
+    song: pair.songs[0],
+    song_limit: pair.song_limit,
+    wanted_at: now,
+  }
+
+  permit = permits.issue(@lab, @ledger, request, now)
+  @record(:sound_check(SoundCheck { bird, song: permit.song, at: now, day: permit.day }))
+  permit
 }
 
 // The caller has to stop any song that the bird is hearing.
@@ -439,12 +460,14 @@ pub fn Scheduler.finish(edit self, ending: Ending, now: Moment) -> Bool {
   // A free bird is held just when a failure leaves its count at its pair's number or above.
   claim result
     == (ending.outcome is :failed | :timed_out | :not_started
+      and not (old @ledger).is_check(:ended(ending))
       and not (old @ledger.holds).has(ending.bird)
       and @has_reached_failure_limit(ending.bird))
 
-  @record(:ended(ending))
   bird = ending.bird
-  if not ending.outcome.is_failure() or @ledger.holds.has(bird) { return false }
+  is_check = @ledger.playing.get(bird)?.purpose is some(:sound_check)
+  @record(:ended(ending))
+  if is_check or not ending.outcome.is_failure() or @ledger.holds.has(bird) { return false }
   limit = @lab.pair_of(bird)?.hold_after_failures else return false
   if @ledger.failures(bird) < limit { return false }
   @record(:held(Hold { bird, why: :failures, at: now }))

@@ -312,3 +312,53 @@ test "earlier failures count, but a lower number holds nobody until the next one
   expect scheduler.lead(now + 2m) fails :held
   expect scheduler.ledger.failures("blue") == 4
 }
+
+// The bird gets a sound check, whose player runs for `length`. Returns the song.
+fn Scheduler.check(
+  edit self,
+  bird: Text,
+  at: Moment,
+  outcome: Outcome = :played,
+  length: Duration = 2s,
+) -> Text {
+  permit = @sound_check(bird, at)
+  @end(Ending { bird, outcome, began: at, length })
+  permit.song
+}
+
+test "however a sound check ends, nobody is owed it, and the leader keeps its place" {
+  var scheduler = fresh()
+  _ = scheduler.lead(noon())
+  (bird, outcome): (Text, Outcome) = (each("blue", "red"), each(Outcome.all))
+  expect scheduler.check(bird, noon() + 10s, outcome) == "a.wav"
+  expect scheduler.ledger.owed.keys() == [1] and scheduler.lead(noon() + 20s) == "b.wav"
+}
+
+test "a sound check that ends after midnight moves neither day's place" {
+  var pair = samples.pair()
+  pair.leader.rest = []
+  var scheduler = fresh(pair)
+  midnight = noon() + 12h
+  _ = scheduler.sound_check("blue", midnight - 1ms)
+  scheduler.end(Ending { bird: "blue", outcome: each(Outcome.all), began: midnight, length: 0s })
+  expect scheduler.lead(midnight + each(-1m, 1m)) == "a.wav"
+}
+
+test "sound checks don't shorten the pause after a song that never started" {
+  var scheduler = fresh(Pair { ..samples.pair(), pause: 0s })
+  _ = scheduler.lead(noon(), :not_started, 0s)
+  for later in [100ms, 300ms] { _ = scheduler.check("blue", noon() + later, length: 100ms) }
+  by = each(0s, 1h)
+  scheduler.follow_clock(ClockStep { by, to: noon() + by + 500ms })
+  expect scheduler.lead(noon() + by + 999ms) fails :too_soon
+  _ = scheduler.lead(noon() + by + 1s)
+}
+
+test "a sound check holds no bird, even one whose failures have reached its pair's number" {
+  var before = fresh()
+  _ = before.lead(noon(), :failed)
+  var scheduler =
+    Scheduler.new(lab_with(Pair { ..samples.pair(), hold_after_failures: 1 }), before.ledger)
+  _ = scheduler.check("blue", noon() + 10s, each(Outcome.all))
+  expect scheduler.ledger.holds.is_empty() and scheduler.ledger.failures("blue") == 1
+}

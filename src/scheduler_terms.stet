@@ -24,8 +24,8 @@ spec fn Scheduler.has_room(
 
 spec fn Scheduler.is_pausing(self, pair: Pair, now: Moment) -> Bool {
   @ledger.last_songs.get(pair.leader.name) is some(last)
-    and last.ended <= now
-    and (now < last.ended + pair.pause or (last.outcome is :not_started and now < last.ended + 1s))
+    and (last.ended <= now < last.ended + pair.pause
+      or (last.no_start is some(moment) and moment <= now < moment + 1s))
 }
 
 // The permit is for the song that's owed and the bird that it's owed to, and is on time.
