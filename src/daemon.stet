@@ -34,7 +34,11 @@ pub fn run(take lab: Lab, state: Path, socket: Path, program: Setting) {
   claim before Players.start(_, _, _, _) { Daemon.save never failed }
 
   // Every Permit comes from a method that's proved to count its song.
-  claim never uses permits.issue except [Scheduler.peck, Scheduler.serve_partners]
+  claim never uses permits.issue except [
+    Scheduler.peck,
+    Scheduler.serve_partners,
+    Scheduler.sound_check,
+  ]
 
   // The last run's books are closed first.
   claim before Daemon.play_round(_, _, _) { Scheduler.recover called }
@@ -101,6 +105,7 @@ fn Daemon.decide(edit self, now: Moment) -> List<Permit> {
     reply = match request {
       :hold(_) => hold_reply
       :release(bird) => @release(bird, now)
+      :sound_check(bird) => @sound_check(bird, now, edit to_play)
       :status => json.encode(status.text(@scheduler.lab, @scheduler.ledger, now))
     }
 
@@ -120,6 +125,14 @@ fn Daemon.hold(edit self, bird: Text, now: Moment) -> Text {
 fn Daemon.release(edit self, bird: Text, now: Moment) -> Text {
   @scheduler.release(bird, now) catch reason { return "refused {reason.name}" }
   "released {bird}"
+}
+
+fn Daemon.sound_check(edit self, bird: Text, now: Moment, edit to_play: List<Permit>) -> Text {
+  permit = @scheduler.sound_check(bird, now) catch reason { return "refused {reason.name}" }
+  Log.line("sound check for {bird}: {permit.song}")
+  reply = "playing {json.encode(permit.song)}"
+  to_play.push(permit)
+  reply
 }
 
 fn Daemon.start_player(edit self, program: Setting, take permit: Permit) {

@@ -31,8 +31,9 @@ type Chunk { client: Int, bytes: List<u8> }
 
 pub data Line { client: Int, text: Text }
 
-// The reply to `status` is its table as a JSON string, so that it's one line like the others.
-pub type Request = hold(Text) | release(Text) | status
+// Every reply is one line, so the table for `status` and the song for `sound_check` are sent as
+// JSON strings.
+pub type Request = hold(Text) | release(Text) | sound_check(Text) | status
 
 // One round's work. The command, with the client that sent it, arrived after the pecks.
 pub data Batch { pecks: List<Line>, command: (Int, Request)? = none }
@@ -41,6 +42,7 @@ pub fn Request.line(self) -> Text {
   match self {
     :hold(bird) => "/hold {bird}"
     :release(bird) => "/release {bird}"
+    :sound_check(bird) => "/soundcheck {bird}"
     :status => "/status"
   }
 }
@@ -50,6 +52,7 @@ fn parse_request(line: Str) -> Request? {
 
   if line.strip_prefix("/hold ") is some(bird) { return :hold(bird) }
   if line.strip_prefix("/release ") is some(bird) { return :release(bird) }
+  if line.strip_prefix("/soundcheck ") is some(bird) { return :sound_check(bird) }
   if line == "/status" { :status } else { none }
 }
 

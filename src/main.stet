@@ -27,13 +27,14 @@ claim before Journal.append(_, _) inside Players.watch_during { true }
 
 // Plays tutor songs when a bird pecks a key, and the same songs later to its partner.
 type Subcommand =
-  | run(Run)        // run the daemon until it's signaled
-  | peck(Peck)      // send the daemon a key press, and print its reply
-  | hold(Hold)      // silence a bird until it's released
-  | release(Hold)   // let a held bird hear songs again
-  | status(Status)  // say how each bird stands
-  | report(Report)  // say how closely each pair's listening matched
-  | check(Check)    // check a config file
+  | run(Run)             // run the daemon until it's signaled
+  | peck(Peck)           // send the daemon a key press, and print its reply
+  | hold(ForBird)        // silence a bird until it's released
+  | release(ForBird)     // let a held bird hear songs again
+  | soundcheck(ForBird)  // play a song through a bird's speaker, to try it
+  | status(Status)       // say how each bird stands
+  | report(Report)       // say how closely each pair's listening matched
+  | check(Check)         // check a config file
 
 data Run {
   config: cli.File,     // the pairs, and each bird's limits
@@ -47,7 +48,7 @@ data Peck {
   socket: cli.File,  // where the daemon listens
 }
 
-data Hold {
+data ForBird {
   bird: Text,        // the bird's name in the config
   socket: cli.File,  // where the daemon listens
 }
@@ -76,7 +77,7 @@ Run is cli.Cli {
 }
 
 Peck is cli.Cli { bird as "BIRD", socket as "--socket PATH" }
-Hold is cli.Cli { bird as "BIRD", socket as "--socket PATH" }
+ForBird is cli.Cli { bird as "BIRD", socket as "--socket PATH" }
 Status is cli.Cli { socket as "--socket PATH" }
 Report is cli.Cli { state as "--state FOLDER" }
 Check is cli.Cli { config as "--config FILE" }
@@ -128,13 +129,33 @@ fn send_peck(options: Peck) -> u8 {
   0
 }
 
-fn change_hold(options: Hold, request: Request) -> u8 {
+// Returns the exit code, which `show` chooses if a daemon answers and knows the bird.
+fn ask_about_bird(options: ForBird, request: Request, show: fn(Str) -> u8) -> u8 {
   unknown = "there's no bird called {options.bird} in the daemon's config"
   if not lab.is_name(options.bird) { return complain(2, unknown) }  // It may be several lines.
   reply = ask_daemon(options.socket.path(), request.line()) catch e { return complain(1, e.reason) }
   if reply == "refused unknown_bird" { return complain(2, unknown) }
-  Console.print(reply)
-  0
+  show(reply)
+}
+
+fn change_hold(options: ForBird, request: Request) -> u8 {
+  ask_about_bird(options, request, reply => {
+    Console.print(reply)
+    0
+  })
+}
+
+fn send_sound_check(options: ForBird) -> u8 {
+  ask_about_bird(options, :sound_check(options.bird), reply => {
+    if reply.strip_prefix("playing ") is some(quoted)
+        and json.try_decode<Text>(quoted) is some(song) {
+      Console.print("playing {song}")
+      return 0
+    }
+
+    Console.print(reply)
+    1
+  })
 }
 
 fn print_status(options: Status) -> u8 {
@@ -181,6 +202,7 @@ fn main() -> u8 {
     :peck(options) => send_peck(options)
     :hold(options) => change_hold(options, :hold(options.bird))
     :release(options) => change_hold(options, :release(options.bird))
+    :soundcheck(options) => send_sound_check(options)
     :status(options) => print_status(options)
     :report(options) => print_report(options)
     :check(options) => check_config(options)

@@ -831,3 +831,198 @@ test "status prints an aligned table, and changes nothing" {
     expect holds().is_empty() and read_file("state/journal") == saved
   })
 }
+
+fn sound_check(bird: Str) -> CommandResult { run_command("soundcheck --socket keys.sock {bird}") }
+
+fn check_at(time: Duration, bird: Str) {
+  wait_until(time)
+  expect sound_check(bird) == CommandResult { stdout: "playing a\n" }
+}
+
+fn refusal(reason: Str) -> CommandResult {
+  CommandResult { exit_code: 1, stdout: "refused {reason}\n" }
+}
+
+test "a sound check plays once and is logged, and isn't in the report" {
+  with_lab(() => {
+    process = start_at_noon()
+    check_at(0s, "P")
+    wait_until(4s)
+    expect played() == ["box2 a"] and songs_csv().is_empty()
+    expect totals() == "No songs have been earned.\n"
+    expect process.stderr() == "listening for pecks\nsound check for P: a\n"
+  })
+}
+
+test "a sound check between two pecks isn't owed, and moves neither the songs nor the trials" {
+  with_lab(() => {
+    _ = start_at_noon()
+    earn_at(0s)
+    check_at(500ms, "L")
+    earn_at(1s)
+    wait_until(2.1s)
+    expect played() == ["box1 a", "box1 a", "box1 b", "box2 a"]
+    wait_until(3.1s)
+    expect played()[4..] == ["box2 b"]
+    wait_until(5s)
+    expect played().size == 5 and totals() == "2 0 0 2 0 0 100%"
+    expect songs_csv().map(row => "{row.cut(',').0}") == ["1", "2"]
+  })
+}
+
+test "a sound check makes a leader busy and starts a pause, but can play during one" {
+  with_lab(() => {
+    _ = start_at_noon(hold_config.replace(`"pause_seconds": 0`, `"pause_seconds": 1`))
+    install_player(800ms)
+    check_at(0s, "L")
+    wait_until(300ms)
+    expect standing("L") == "playing 1 9 - 0" and peck("L") == "refused busy"
+    expect sound_check("L") == refusal("busy")
+    check_at(1.2s, "L")
+    expect peck("L") == "refused busy"
+    wait_until(2.5s)
+    expect peck("L") == "refused too_soon"
+    earn_at(3.5s)
+    expect played() == ["box1 a", "box1 a", "box1 a"]
+  })
+}
+
+test "a partner misses a song that comes due during its sound check" {
+  with_lab(() => {
+    process = start_at_noon(hold_config.replace(`1, "delay_seconds": 2`, `4, "delay_seconds": 4`))
+    install_player(3s)
+    earn_at(0s)
+    check_at(3.5s, "P")
+    wait_until(8s)
+    expect played() == ["box1 a", "box2 a"] and not process.stderr().contains("the player")
+    expect totals() == "1 0 0 0 1 0 0%; missed: 1 busy"
+  })
+}
+
+test "a sound check leaves the count of failures alone, whether it fails or plays" {
+  with_lab(() => {
+    process = start_at_noon(holding_after("2"))
+    earn_with_codes([1])
+    check_at(1s, "L")
+    wait(500ms)
+    expect process.stderr().count("the player for L exited with 1\n") == 2
+    expect standing("L") == "ready 2 9 - 1"
+    install_player()
+    check_at(2s, "L")
+    wait(500ms)
+    expect standing("L") == "ready 3 9 - 1"
+  })
+}
+
+test "a sound check that a crash cut short isn't played again, and only uses allowance" {
+  with_lab(() => {
+    _ = start_at_noon()
+    install_player(800ms)
+    check_at(0s, "L")
+    wait_until(300ms)
+    if each(true, false) { kill() } else { power_loss() }
+    wait_until(1s)
+    _ = start_daemon()
+    earn_at(2s)
+    wait_until(6s)
+    expect played() == ["box1 a", "box1 a", "box2 a"] and songs_csv()[0].starts_with("1,")
+    expect totals() == "1 0 0 1 0 0 100%" and standing("L") == "ready 2 9 - 0"
+  })
+}
+
+test "a bird may be called soundcheck, and a sound check needs a known bird and a daemon" {
+  with_lab(() => {
+    process = start_at_noon(hold_config.replace(`"L"`, `"soundcheck"`))
+    expect peck("soundcheck") == "earned"
+    for bird in ["nobody", "no/body"] {
+      expect sound_check(bird) == CommandResult {
+        exit_code: 2,
+        stderr: "playbacks: there's no bird called {bird} in the daemon's config\n",
+      }
+    }
+
+    process.signal(:term)
+    expect process.wait_for_exit(1s) == 0 and sound_check("P").exit_code == 1
+  })
+}
+
+test "a sound check obeys the allowance, the rest hours and a hold, and isn't kept for later" {
+  with_lab(() => {
+    process = start_at_noon(
+      hold_config
+        .replace(`9, "rest"`, `1, "rest"`)
+        .replace(
+          `"box2", "rest": []`,
+          `"box2", "rest": [{"from": "12:00:02", "until": "12:00:03"}]`,
+        )
+    )
+    expect sound_check("P") == refusal("resting")
+    check_at(100ms, "L")
+    hold("L")
+    wait(100ms)
+    expect process.stderr().contains("the player for L was stopped")
+    expect sound_check("L") == refusal("held")
+    release("L")
+    expect sound_check("L") == refusal("allowance_used") and peck("L") == "refused allowance_used"
+    wait(10s)
+    expect played() == ["box1 a"]
+  })
+}
+
+test "a song or a peck in the same round as a sound check goes first" {
+  with_lab(() => {
+    process = start_at_noon()
+    earn_at(0s)
+    main_host().run_function(() => {
+      key = net.connect_at("keys.sock")
+      wait_until(1.8s)
+      process.signal(:stop)
+      key.add("/soundcheck P\nL\n/soundcheck L\n")
+      wait_until(2.3s)
+      process.signal(:cont)
+      expect replies(key, 3) == "refused busy\nearned\nrefused busy\n"
+    })
+
+    wait_until(5s)
+    expect totals() == "2 0 0 2 0 0 100%"
+  })
+}
+
+test "of sound checks and pecks that arrive together, one plays" {
+  with_lab(() => {
+    _ = start_daemon()
+    sim.set_max_delay(20ms)  // With longer pauses, they wouldn't be during one song.
+    verbs = ["soundcheck", "peck", "soundcheck"]
+    outputs = simulate(
+      only: [],
+      () => tasks.map_index(3, at => run_command("{verbs[at]} --socket keys.sock blue").stdout),
+    )
+    expect outputs.count(output => output == "refused busy\n") == 2 and played() == ["box1 a.wav"]
+    expect songs_csv().size == outputs.count(output => output == "earned\n")
+  })
+}
+
+test "whatever fails, a sound check that's heard is counted, and the leader keeps its place" {
+  with_lab(() => {
+    _ = start_at_noon()
+    _ = simulate(() => sound_check("L"))
+    power_loss()
+    _ = start_daemon()
+    wait(5s)
+    checks = played().size
+    if checks > 0 {
+      expect played() == ["box1 a"] and standing("L") == "ready 1 9 - 0"
+    }
+
+    expect peck("L") == "earned"
+    wait(5s)
+    expect played()[checks..] == ["box1 a", "box2 a"] and totals() == "1 0 0 1 0 0 100%"
+  })
+}
+
+test "a sound check prints its song as the config has it" {
+  with_lab(() => {
+    _ = start_at_noon(hold_config.replace(`"a"`, `"say \"é\"\nagain "`))
+    expect sound_check("L") == CommandResult { stdout: "playing say \"é\"\nagain \n" }
+  })
+}
