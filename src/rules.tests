@@ -45,6 +45,7 @@ type Step =
   | reconfigure(Config)
   | hold(Ring)  // Its player runs on, as one that's slow to die does.
   | release(Ring)
+  | sound_check(Ring)
   | status
 
 fn new_bird(name: Name, daily_allowance: Size, dusk: Int) -> Bird {
@@ -91,9 +92,10 @@ fn Config.lab(self) -> Lab {
 }
 
 // `began` and `due` move with the clock when it's set, so the time since or until them stays true.
-// `earned` counts up with every song that's earned, and is the same for both birds.
+// `earned` counts up with every song that's earned, and is the same for both birds. A sound check
+// has none.
 type Sound {
-  earned: Int,
+  earned: Int?,
   bird: Text,
   pair: Pair,
   song: Text,
@@ -102,6 +104,8 @@ type Sound {
   outcome: Outcome? = none,
   length: Duration = 0s,
 }
+
+fn Sound.is_check(self) -> Bool { @earned is none }
 
 type Owed {
   earned: Int,
@@ -161,13 +165,15 @@ fn Room.release(edit self, bird: Text) {
   @failures.retain(name => name != bird)
 }
 
-fn Room.heard(self, bird: Bird) -> Int {
-  @sounds.count(
-    sound => sound.bird == bird.name
+fn Room.heard_today(self, bird: Text) -> List<Sound> {
+  @sounds.filter(
+    sound => sound.bird == bird
       and sound.day == time.date(@now)
       and sound.outcome != Outcome.not_started
   )
 }
+
+fn Room.heard(self, bird: Bird) -> Int { @heard_today(bird.name).size }
 
 // A song could last three seconds from when it's wanted.
 fn Room.is_awake(self, bird: Bird, wanted_at: Moment) -> Bool {
@@ -182,7 +188,7 @@ fn Room.has_room(self, bird: Bird, wanted_at: Moment) -> Bool {
     and not @is_held(bird.name)
 }
 
-fn Room.hear(edit self, pair: Pair, permit: Permit, earned: Int) {
+fn Room.hear(edit self, pair: Pair, permit: Permit, earned: Int?) {
   @sounds.push(Sound {
     earned,
     bird: permit.bird.name,
@@ -195,7 +201,9 @@ fn Room.hear(edit self, pair: Pair, permit: Permit, earned: Int) {
 
 // No config here has a pause, but a song that's free has one, or pecks could earn without end.
 fn Room.is_pausing(self, bird: Text) -> Bool {
-  last = @sounds.last_where(sound => sound.bird == bird) else return false
+  last = @sounds.last_where(
+    sound => sound.bird == bird and (not sound.is_check() or sound.outcome == Outcome.not_started)
+  ) else return false
   last.outcome == Outcome.not_started and 0s <= @now - (last.began + last.length) < 1s
 }
 
@@ -209,8 +217,25 @@ fn Room.peck(edit self, bird: Text) {
   }
 
   pair = deserving else panic("the peck shouldn't have earned a song")
-  expect permit.bird == pair.leader and pair.songs.any(song => song == permit.song)
+  place = @heard_today(bird).count(sound => not sound.is_check())
+  expect permit.bird == pair.leader and permit.song == pair.songs[place % pair.songs.size]
   @hear(pair, permit, @sounds.size)
+}
+
+fn Room.sound_check(edit self, name: Text) {
+  pair = @pair_of(name) else {
+    expect @scheduler.sound_check(name, @now) fails :unknown_bird
+    return
+  }
+
+  bird = if name == pair.partner.name { pair.partner } else { pair.leader }
+  permit = @scheduler.sound_check(name, @now) catch reason {
+    expect reason.name == @state_of(bird).replace("playing", "busy").trim_suffix("_failures")
+    return
+  }
+
+  expect @has_room(bird, @now) and permit.bird == bird and permit.song == pair.songs[0]
+  @hear(pair, permit, none)
 }
 
 fn Room.count_failure(edit self, bird: Text) {
@@ -225,8 +250,9 @@ fn Room.end(edit self, bird: Text, outcome: Outcome) {
   edit sound = @sounds.first_where(each => each.bird == bird and each.outcome is none) else return
   sound.outcome = outcome
   sound.length = @now - sound.began
-  Sound { earned, pair, song, began, length, .. } = sound
+  Sound { pair, song, began, length, .. } = sound
   _ = @scheduler.finish(Ending { bird, outcome, began, length }, @now)
+  earned = sound.earned else return
   if outcome is :played and bird == pair.leader.name {
     @owed.push(Owed {
       earned,
@@ -357,6 +383,7 @@ fn Room.take_step(edit self, step: Step) {
     :reconfigure(config) => @restart(config.lab())
     :hold(ring) => @hold(ring.name)
     :release(ring) => @release(ring.name)
+    :sound_check(ring) => @sound_check(ring.name)
     :status => @check_status()
   }
 
@@ -368,7 +395,7 @@ fn Room.check_order(self) {
   for ring in Ring.all {
     followed =
       @sounds.filter(sound => sound.bird == ring.name and sound.pair.partner.name == ring.name)
-    expect followed.map(sound => sound.earned).is_sorted()
+    expect followed.filter_map(sound => sound.earned).is_sorted()
   }
 }
 
@@ -381,7 +408,7 @@ fn Room.history(self) -> History {
 // Each song that a leader earned is in one column of the summary, which says what it heard.
 fn Room.check_summary(self, now: Moment) {
   columns = @sounds
-    .filter(sound => sound.bird == sound.pair.leader.name)
+    .filter(sound => sound.bird == sound.pair.leader.name and not sound.is_check())
     .map(sound => match sound.outcome {
       some(:played) => "played"
       some(:not_started) => "not_started"
@@ -401,7 +428,9 @@ fn Room.check_report(self) {
   history = @history()
   for ring in Ring.all {
     played = @sounds.filter(
-      sound => sound.pair.partner.name == ring.name and sound.outcome == Outcome.played
+      sound => sound.pair.partner.name == ring.name
+        and sound.outcome == Outcome.played
+        and not sound.is_check()
     )
     matched = played.count(sound => sound.bird == ring.name)
     owed = played.size - matched
@@ -448,7 +477,7 @@ test "whatever happens, the birds hear all that the rules allow, and no more" (s
 fn likely_step(edit rng: random.Rng) -> Step {
   ring = Ring.all[rng.below(Ring.all.size)]
   gap = if rng.below(15) == 0 { Gap.night } else { [Gap.moment, :song, :delay][rng.below(3)] }
-  match rng.below(27) {
+  match rng.below(30) {
     0..=5 => :whole_songs
     6..=10 => :run_for(gap)
     11..=12 => :stall(gap)
@@ -459,11 +488,12 @@ fn likely_step(edit rng: random.Rng) -> Step {
     19 => :hold(ring)
     20..=23 => :release(ring)
     24..=25 => :status
+    26..=28 => :sound_check(ring)
     else => :reconfigure(Config.all[rng.below(Config.all.size)])
   }
 }
 
 test "the same holds through long days with a few upsets" (seed: u32) {
   var rng = random.new(seed)
-  live_through(:usual, List.filled_by(135, _ => likely_step(edit rng)))
+  live_through(:usual, List.filled_by(150, _ => likely_step(edit rng)))
 }
