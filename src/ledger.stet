@@ -22,6 +22,9 @@ pub data Debt { trial: Trial, due: Moment }
 // `no_start` is when a song last failed to start, if nothing but sound checks has followed it.
 pub data LastSong { ended: Moment, no_start: Moment? }
 
+// A bird's songs on one day. `place` leaves out its sound checks.
+type DayCount { heard: Int = 0, place: Int = 0 }
+
 pub type Ledger {
   pub readonly trials: Int = 0,
   pub readonly playing: Map<Text, Playback> = Map(),     // by bird
@@ -30,8 +33,7 @@ pub type Ledger {
   pub readonly holds: Map<Text, HoldCause> = Map(),      // by bird
   latest_offers: Map<Text, Int> = Map(),                 // by partner
   failure_counts: Map<Text, Int> = Map(),                // by bird
-  counts: Map<(Text, time.Date), Int> = Map(),
-  check_counts: Map<(Text, time.Date), Int> = Map(),  // the sound checks among `counts`
+  counts: Map<(Text, time.Date), DayCount> = Map(),
 }
   claim @trials >= 0
   claim every number, debt in @owed { debt.trial.number == number and 1 <= number <= @trials }
@@ -57,11 +59,13 @@ pub data Impossible {}
 pub fn Ledger.new() -> Ledger { Ledger {} }
 
 // Returns how many songs the bird may have heard that day, in whole or in part.
-pub fn Ledger.heard(self, bird: Text, day: time.Date) -> Int { @counts.get((bird, day)) else 0 }
+pub fn Ledger.heard(self, bird: Text, day: time.Date) -> Int {
+  @counts.get((bird, day))?.heard else 0
+}
 
 // Returns how far a leader has got through its list of songs that day.
 pub fn Ledger.place(self, bird: Text, day: time.Date) -> Int {
-  @heard(bird, day) - (@check_counts.get((bird, day)) else 0)
+  @counts.get((bird, day))?.place else 0
 }
 
 // Returns how many of the bird's songs have failed since one played or its hold was released.
@@ -83,6 +87,26 @@ pub fn Ledger.apply(edit self, event: Event) {
   claim if succeeds {
     every bird: Text, day: time.Date {
       @heard(bird, day) == (old self).heard(bird, day) + (old self).charge(event, bird, day)
+    }
+  }
+
+  // A leader's place moves with the allowance that it uses, but never for a sound check.
+  claim if succeeds {
+    every bird: Text, day: time.Date {
+      @place(bird, day)
+        == (old self).place(bird, day)
+          + if (old self).is_check(event) { 0 } else { (old self).charge(event, bird, day) }
+    }
+  }
+
+  // A sound check isn't a trial, and nobody comes to be owed it.
+  claim if (old self).is_check(event) { @trials == old @trials and identical(@owed, old @owed) }
+
+  // It's known as a sound check from its start until its bird's next ending.
+  claim if succeeds and event is :sound_check(check) { @is_checking(check.bird) }
+  claim every bird: Text {
+    if (old self).is_checking(bird) {
+      @is_checking(bird) or (event is :ended(ending) and ending.bird == bird)
     }
   }
 
@@ -171,10 +195,13 @@ pub spec fn Ledger.trial_playing_to(self, bird: Text) -> Int? {
   (try @playing.get(bird)).trial()?.number
 }
 
+pub spec fn Ledger.is_checking(self, bird: Text) -> Bool {
+  @playing.get(bird)?.purpose == Purpose.sound_check
+}
+
 // The event begins or ends a sound check.
 pub spec fn Ledger.is_check(self, event: Event) -> Bool {
-  event is :sound_check(_)
-    or (event is :ended(ending) and @playing.get(ending.bird)?.purpose == Purpose.sound_check)
+  event is :sound_check(_) or (event is :ended(ending) and @is_checking(ending.bird))
 }
 
 spec fn Ledger.charge(self, event: Event, bird: Text, day: time.Date) -> Int {
@@ -295,9 +322,9 @@ fn Ledger.begin(edit self, bird: Text, playback: Playback) {
 }
 
 fn Ledger.count(edit self, bird: Text, playback: Playback, change: Int) {
-  key: (Text, time.Date) = (bird, playback.day)
-  if playback.purpose is :sound_check { @check_counts.get_or_insert(key, 0) += change }
-  @counts.get_or_insert(key, 0) += change
+  edit count = @counts.get_or_insert((bird, playback.day), DayCount {})
+  count.heard += change
+  if playback.purpose is not :sound_check { count.place += change }
 }
 
 fn Ledger.end(edit self, ending: Ending) {

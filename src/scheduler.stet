@@ -73,7 +73,7 @@ pub fn Scheduler.peck(edit self, bird: Text, now: Moment) -> Permit {
       and any pair in @lab.pairs {
         pair.leader == result.bird
           and not (old self).is_pausing(pair, now)
-          and pair.songs.has(result.song)
+          and pair.songs.get((old @ledger).place(bird, result.day) % pair.songs.size) == result.song
           and pair.song_limit == result.song_limit
           and pair.name == trial.pair
           and pair.partner.name == trial.partner
@@ -135,6 +135,38 @@ fn Scheduler.pair_led_by(self, bird: Str) -> Pair {
 // Returns the song with which to try the bird's speaker, or fails with the reason why it can't
 // play.
 pub fn Scheduler.sound_check(edit self, bird: Text, now: Moment) -> Permit {
+  claim if fails { identical(self, old self) }
+
+  // It's the first song of the bird's own pair, and is recorded as a sound check.
+  claim if succeeds {
+    @unsaved
+        == old @unsaved
+          + [Event.sound_check(SoundCheck { bird, song: result.song, at: now, day: result.day })]
+      and result.bird.name == bird
+      and result.start_by == now + 1s
+      and any pair in @lab.pairs {
+        (pair.leader == result.bird or pair.partner == result.bird)
+          and pair.songs.first() == result.song
+          and pair.song_limit == result.song_limit
+      }
+  }
+
+  // It obeys the bird's limits, as any song does.
+  claim if succeeds {
+    is_current(@lab, result, now)
+      and (old self).has_room(result.bird, result.song_limit, now, now)
+      and @has_counted(old @ledger, result)
+  }
+
+  // Nothing else refuses it, not even a leader's pause.
+  claim (fails :unknown_bird) == not is_in_config(@lab, bird)
+  claim if fails and is_in_config(@lab, bird) {
+    any pair in @lab.pairs {
+      (pair.leader.name == bird and not @has_room(pair.leader, pair.song_limit, now, now))
+        or (pair.partner.name == bird and not @has_room(pair.partner, pair.song_limit, now, now))
+    }
+  }
+
   pair = @lab.pair_of(bird) else fail Reason.unknown_bird
   request = Request {
     bird: if pair.leader.name == bird { pair.leader } else { pair.partner },
@@ -460,7 +492,7 @@ pub fn Scheduler.finish(edit self, ending: Ending, now: Moment) -> Bool {
   // A free bird is held just when a failure leaves its count at its pair's number or above.
   claim result
     == (ending.outcome is :failed | :timed_out | :not_started
-      and not (old @ledger).is_check(:ended(ending))
+      and not (old @ledger).is_checking(ending.bird)
       and not (old @ledger.holds).has(ending.bird)
       and @has_reached_failure_limit(ending.bird))
 
