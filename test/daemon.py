@@ -200,6 +200,17 @@ class DaemonTest(unittest.TestCase):
         self.assertEqual(self.output("release --socket keys.sock blue"), "released blue\n")
         self.assertEqual(self.peck(), "earned")
 
+    def test_sound_check_is_not_waited_for_and_ends_at_the_song_limit(self):
+        self.configure(["stuck", "b"])
+        self.start()
+        self.assertEqual(self.output("soundcheck --socket keys.sock red"), "playing stuck\n")
+        wait_until(is_sound_playing)
+        wait_until(lambda: "the player for red reached the song limit" in lines_of("log"))
+        self.assertFalse(is_sound_playing())
+        self.assertIn("sound check for red: stuck", lines_of("log"))
+        self.assertEqual([line.split()[:2] for line in lines_of("heard")], [["red-box", "stuck"]])
+        self.assertEqual(self.column("trial"), [])
+
     def test_log_that_nobody_reads_lets_no_player_run_on(self):
         self.configure(["noisy", "stuck"], limit=1)
         daemon = self.spawn(stderr=subprocess.PIPE)

@@ -1,7 +1,7 @@
 #!/usr/bin/env python3
 """Runs $PROGRAM for 50 pairs that all peck at once, on a journal of 200,000 earlier songs.
 
-Then it holds all of their leaders at once.
+Then it holds all of their leaders at once, and tries all of their partners' speakers.
 """
 import datetime
 import json
@@ -76,6 +76,10 @@ with subprocess.Popen([PROGRAM, "run", *options.split()], stderr=subprocess.PIPE
         assert all(key.recv(100) == f"held leader{n}\n".encode() for n, key in enumerate(keys))
         status = subprocess.check_output([PROGRAM, "status", "--socket", "keys.sock"], text=True)
         assert [row.split()[3] for row in status.splitlines()[1:]] == ["held", "ready"] * PAIRS
+
+        for n, key in enumerate(keys):
+            key.sendall(f"/soundcheck partner{n}\n".encode())
+        assert all(key.recv(100) == b'playing "a.wav"\n' for key in keys)
     finally:
         daemon.terminate()
 
