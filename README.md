@@ -16,6 +16,7 @@ Then, in another terminal:
     tmp/playbacks hold --socket tmp/keys.sock blue-12
     tmp/playbacks status --socket tmp/keys.sock
     tmp/playbacks release --socket tmp/keys.sock blue-12
+    tmp/playbacks soundcheck --socket tmp/keys.sock red-7
     tmp/playbacks report --state data
     tmp/playbacks report --state data --csv
     tmp/playbacks report --state data --holds
@@ -48,8 +49,8 @@ before it listens or touches the journal. It never runs the player to find out.
 **A key** connects to the socket, and sends its bird's name and a newline for each peck. It may stay
 connected, and needn't read the replies. Each is `earned`, or `refused` and one of `held`, `resting`,
 `allowance_used`, `busy`, `too_soon`, `not_a_leader` and `unknown_bird`. Anyone who may write to the
-socket can peck, hold and release, so set the daemon's umask to suit. The commands send the lines
-`/hold BIRD`, `/release BIRD` and `/status`, which can't be a bird's name.
+socket can peck and give commands, so set the daemon's umask to suit. The commands send the lines
+`/hold BIRD`, `/release BIRD`, `/soundcheck BIRD` and `/status`, which can't be a bird's name.
 
 ## Holding a bird
 
@@ -73,6 +74,19 @@ counted until a song plays for it or its hold is released. When one leaves the c
   near a rest for a song), `allowance_used` and `ready`.
 - `used` is today's count against the allowance. `owed` counts a partner's songs that are neither
   granted nor missed yet.
+
+## Trying a speaker
+
+`soundcheck` plays the first of a pair's `songs` to its leader or its partner, straight away. It prints
+`playing SONG` and exits with 0 without waiting for the song. The daemon logs it, and any failure of
+its player. Or it prints `refused` and one of `held`, `busy`, `resting` and `allowance_used`, and exits
+with 1. It exits with 2 for a bird that isn't in the config, and with 1 if no daemon answers.
+
+- The bird hears it, so **it uses one song of the day's allowance**, and a held bird has to be released
+  first. A partner can miss a song because a sound check kept it busy or used up its allowance.
+- A leader's pause follows it, but a pause doesn't prevent it.
+- It isn't a trial. It's in no report, no partner is owed it, and the leader keeps its place in `songs`.
+- Whether it plays or fails, it leaves the bird's count of failures alone.
 
 ## The report
 
@@ -208,13 +222,23 @@ tested.
   used, a song that's owed or its time, or another bird's hold. Repeating either records nothing.
 - A held leader's peck is refused as `held`. A song that's due to a held partner is missed in that
   round, ahead of any release.
-- A failure adds one to a bird's count, a played song or the end of a hold clears it, and nothing else
-  changes it. An ending holds a free bird exactly when it's a failure that leaves the count at its
-  pair's number or above.
+- Sound checks aside, a failure adds one to a bird's count, a played song or the end of a hold clears
+  it, and nothing else changes it. An ending holds a free bird exactly when it's such a failure, and
+  leaves the count at its pair's number or above.
 - A line that's a bird's name is never read as a command.
 
 That a command reaches the right bird and is answered only once it's saved, that a hold stops the song
 that's playing, and what `status` and `--holds` print are only tested.
+
+**Sound checks**
+- A sound check is granted as any song is, so the rules on allowances, rest hours and holds cover it.
+  It's the first song of the bird's pair. A bird in the config is refused only if it's held, is hearing
+  a song, is too near its rest or has used its allowance, and a refusal changes nothing.
+- Neither its start nor its ending changes what any partner is owed, the number of trials, a count of
+  failures or a leader's place in its songs. Nor does tidying up after a crash move that place, and a
+  peck earns the song that's there.
+
+That the command reaches the right bird, and what it prints and logs, are only tested.
 
 **The report**
 - Every song that was earned has one result. It's matched only if both birds' players are recorded
