@@ -164,52 +164,59 @@ the edit, or restore the file. If you have to give up lines, don't run the daemo
 ## What's proved
 
 The proofs are about the times that the daemon read and the endings that it recorded. To *grant* a
-song is to count it and allow one player for it.
+song is to count it and allow one player for it. The daemon works in *rounds*: it wakes, decides what
+to play, saves that, and then starts the players.
+
+**Writing the journal and reading it back is only tested.** Every rule below depends on that to last
+through a restart, and so does the report.
 
 **Allowances**
 - A song is granted only if the bird's count for that day is below its own allowance. Each grant
   adds one to the count, and only a player that's recorded as never started takes one off. No player
   starts without a grant.
-- Replaying the events that are handed to the journal gives exactly the daemon's counts and owed
-  songs. No player starts while one is waiting to be saved, or after a save has failed.
+- What's handed to the journal is enough to rebuild the daemon's counts, owed songs and holds exactly.
+  No player starts while any of it is waiting to be saved, or after a save has failed.
 - Tidying up after a crash, and following a clock that's set, change no count.
-
-Writing those events to the file and reading them back is only tested.
 
 **Rest hours**
 - A song is granted only if the bird isn't resting at any moment that the song could take, even
   across a change to or from summer time.
-- A player starts only if, by the clock as it was read just before, it's still the day of the grant,
-  and the bird won't rest for the song limit and a second more.
-- Each time that the daemon looks at its players, it tells any to stop whose bird is resting, or
-  will be within a second.
+- The daemon reads the clock again just before it starts a player. It goes ahead only if it's still the
+  day of the grant, and the bird's rest is more than the song limit and a second away.
+- Each time that the daemon looks at a player, it tells it to stop if its bird is resting, or will be
+  within a second.
 
-That it looks every tenth of a second, even with a slow disk, a log that nobody reads or a flood of
-pecks, is only tested, and so is that the player then dies. A song can be heard for that long after
-the clock jumps or the machine resumes, and for longer if the daemon is frozen (see Limits).
+It's only tested that the daemon looks every tenth of a second, even with a slow disk, a log that
+nobody reads or a flood of pecks, and that the player and whatever it started then die. A song can be
+heard for that tenth of a second after the clock jumps or the machine resumes, and for longer if the
+daemon is frozen (see Limits).
 
 **What's owed**
 - A peck that isn't a leader's changes nothing. A leader is refused only if it's held, is hearing a
-  song, is in the pause after one, is too near its rest or has used its allowance. It earns nothing in
-  that pause, which is at least a second after a song that never started.
+  song, is in the pause after one, is too near its rest or has used its allowance.
+- A leader earns nothing in that pause, which is at least a second after a song that never started.
+  The pause runs from the song's recorded end. After a crash that's the song's start, so the pause
+  may be over already.
 - What's recorded for a peck is the song that the leader was granted, with its own pair's partner
   and delay.
 - A partner comes to be owed that song exactly when it's recorded as played for the leader. It's due
   that delay after it began, and stays owed until it's granted or recorded as missed. It's never owed
   again.
-- At a restart, an owed song keeps its time, unless that has passed or is more than its delay away.
-  When the daemon sees the clock set, this run's songs move with it. The rest are recorded as missed.
+- At a restart, an owed song keeps its time. But it's recorded as missed if it's over a second late,
+  or is due further ahead than its delay.
+- When the daemon sees the clock set, the owed songs that were earned since it started keep their true
+  delay. Older ones are recorded as missed.
 
 **A partner's songs**
 - A partner is granted only a song that it's owed, within a second after it's due, one at a time,
   and never when a later song that it's owed is due too. Its player has to start in that second too,
-  and is told to stop if it took longer to load. So the gap between two songs that are left to play
-  is within a second of the gap between their due times.
+  and is told to stop if it took longer to load. So two songs that aren't stopped start as far apart
+  as their due times, to within a second.
 - A partner is never granted a song that was earned before one that it was granted already, by this
   run or by any in the journal.
-- If a round of the daemon's falls in a song's second, the song is granted, so long as it hasn't been
-  overtaken, its pair is still in the config, the partner is neither busy nor held, its limits allow
-  it, and no other song of its has come due since, or at the same moment.
+- A round within a second after a song is due grants it, unless the partner is busy, is held, is too
+  near its rest, has used its allowance or is no longer in that pair, or the song has been overtaken,
+  or another of the partner's songs came due at the same moment or since.
 - Each round records as missed every song that's over a second late or has been overtaken, even by
   that round's grant. It leaves alone any other that isn't due.
 
@@ -220,11 +227,11 @@ tested.
 - No player is started for a held bird, and only its release ends a hold.
 - Any bird in the config can be held or released. Neither changes the allowance that any bird has
   used, a song that's owed or its time, or another bird's hold. Repeating either records nothing.
-- A held leader's peck is refused as `held`. A song that's due to a held partner is missed in that
-  round, ahead of any release.
-- Sound checks aside, a failure adds one to a bird's count, a played song or the end of a hold clears
-  it, and nothing else changes it. An ending holds a free bird exactly when it's such a failure, and
-  leaves the count at its pair's number or above.
+- A held leader's peck is refused as `held`. A song that comes due while its partner is held is missed,
+  even if the partner is released in that same round.
+- Sound checks aside, a failure adds one to a bird's count of failures, a played song or the end of a
+  hold clears it, and nothing else changes it. The daemon holds a bird by itself exactly when such a
+  failure leaves that count at `hold_after_failures` or above, if it isn't held already.
 - A line that's a bird's name is never read as a command.
 
 That a command reaches the right bird and is answered only once it's saved, that a hold stops the song
@@ -234,22 +241,24 @@ that's playing, and what `status` and `--holds` print are only tested.
 - A sound check is granted as any song is, so the rules on allowances, rest hours and holds cover it.
   It's the first song of the bird's pair. A bird in the config is refused only if it's held, is hearing
   a song, is too near its rest or has used its allowance, and a refusal changes nothing.
-- Neither its start nor its ending changes what any partner is owed, the number of trials, a count of
-  failures or a leader's place in its songs. Nor does tidying up after a crash move that place, and a
-  peck earns the song that's there.
+- No partner is owed a sound check. It isn't a trial, and it changes no count of failures. It can still
+  cost a partner a song that it's owed, by keeping it busy or using its allowance.
+- A peck earns the song at the leader's place in `songs`. A sound check never moves that place, and
+  nor does tidying up after a crash.
 
 That the command reaches the right bird, and what it prints and logs, are only tested.
 
 **The report**
 - Every song that was earned has one result. It's matched only if both birds' players are recorded
   as having played that song.
-- An owed song is pending only until a second after it's due, or if it was granted, for the song
-  limit and a second more. Every other owed song that isn't matched is a mismatch.
+- An owed song is pending only until a second after it's due. If it was granted, it has the song limit
+  and another second on top of that. Every other owed song that isn't matched is a mismatch.
 - Adding a song to a row of the summary puts it in exactly one of `played`, `cut_short` and
   `not_started`, by how it ended, once it has ended or its time is up.
 
-That each song is added to its day's row and its pair's total, the other columns' sums, moving a
-song's time when the clock is set, and printing it all are only tested.
+The rest of the summary is only tested, including its counts of `matched`, `missed` and `pending`, and
+that each song is added to its day's row and its pair's total. So are moving a song's time when the
+clock is set, and printing it all.
 
 ## What's checked as it runs, or only tested
 
