@@ -1,7 +1,5 @@
 #!/usr/bin/env python3
 """Runs the built program, $PROGRAM, with real sockets, processes and signals."""
-import csv
-import json
 import os
 import pathlib
 import shutil
@@ -11,7 +9,7 @@ import subprocess
 import time
 import unittest
 
-PROGRAM = os.environ["PROGRAM"]
+from harness import LabTest, lines_of, wait_until
 
 # Each song's name says how its player behaves. `sleep` stands for the program that makes the sound.
 PLAYER = """#!/bin/sh
@@ -32,20 +30,6 @@ CATCHABLE_SIGNALS = "TERM INT QUIT HUP USR1 USR2 WINCH CHLD CONT TSTP XCPU ALRM 
 REACHES_STATE = "gets to the state folder by a link or PATH"
 
 
-def wait_until(condition):
-    deadline = time.monotonic() + 20
-    while not condition():
-        assert time.monotonic() < deadline, "gave up waiting"
-        time.sleep(0.02)
-
-
-def lines_of(path):
-    if not os.path.exists(path):
-        return []
-    with open(path) as file:
-        return file.read().splitlines()
-
-
 def files_below(folder):
     return {path: path.lstat().st_mtime_ns for path in pathlib.Path(folder).rglob("*")}
 
@@ -57,40 +41,8 @@ def is_sound_playing():
         return False
 
 
-class DaemonTest(unittest.TestCase):
-    def setUp(self):
-        self.addCleanup(os.chdir, os.getcwd())
-        os.mkdir(self.id())
-        os.chdir(self.id())
-        with open("play", "w") as file:
-            file.write(PLAYER)
-        os.chmod("play", 0o755)
-
-    def configure(self, songs, limit=2, delay=2, allowance=10, rest=()):
-        limits = {"daily_allowance": allowance, "rest": rest}
-        pair = {
-            "name": "one", "songs": songs,
-            "song_limit_seconds": limit, "pause_seconds": 0, "delay_seconds": delay,
-            "leader": {"name": "blue", "speaker": "blue-box", **limits},
-            "partner": {"name": "red", "speaker": "red-box", **limits},
-        }
-
-        # It's about noon in this zone, so the day can't end during a test.
-        time_zone = f"Etc/GMT{time.gmtime().tm_hour - 12:+d}"
-        with open("lab.json", "w") as file:
-            json.dump({"time_zone": time_zone, "pairs": [pair]}, file)
-
-    def spawn(self, player="./play", state="state", **settings):
-        options = f"--config lab.json --state {state} --socket keys.sock --player {player}"
-        daemon = self.enterContext(subprocess.Popen([PROGRAM, "run", *options.split()], **settings))
-        self.addCleanup(daemon.kill)
-        return daemon
-
-    def start(self, **settings):
-        with open("log", "w") as log:
-            daemon = self.spawn(stderr=log, **settings)
-        wait_until(lambda: "listening for pecks" in lines_of("log"))
-        return daemon
+class DaemonTest(LabTest):
+    player = PLAYER
 
     def refusal(self, is_denied=False, **settings):
         """Returns what the daemon says as it refuses to run, having made no file or socket.
@@ -108,29 +60,6 @@ class DaemonTest(unittest.TestCase):
         self.assertEqual((daemon.wait(20), daemon.stderr.read()), (2, ""), line)
         self.assertEqual(files_below("."), before)
         return line
-
-    def connect(self):
-        key = socket.socket(socket.AF_UNIX)
-        self.addCleanup(key.close)
-        key.settimeout(20)
-        key.connect("keys.sock")
-        return key
-
-    def output(self, arguments):
-        return subprocess.check_output([PROGRAM, *arguments.split()], text=True)
-
-    def peck(self):
-        return self.output("peck --socket keys.sock blue").strip()
-
-    def column(self, name):
-        rows = csv.DictReader(self.output("report --state state --csv").splitlines())
-        return [row[name] for row in rows]
-
-    def earn_song(self):
-        """Pecks, and returns how the leader's player ended."""
-        self.assertEqual(self.peck(), "earned")
-        wait_until(lambda: self.column("leader_outcome")[-1] != "")
-        return self.column("leader_outcome")[-1]
 
     def check_player(self, player, problem, env):
         if problem == REACHES_STATE:
