@@ -1,5 +1,6 @@
 """What the scripts share for running the built program, $PROGRAM, as a daemon."""
 import csv
+import fcntl
 import json
 import os
 import socket
@@ -10,8 +11,8 @@ import unittest
 PROGRAM = os.environ["PROGRAM"]
 
 
-def wait_until(condition):
-    deadline = time.monotonic() + 20
+def wait_until(condition, seconds=20):
+    deadline = time.monotonic() + seconds
     while not condition():
         assert time.monotonic() < deadline, "gave up waiting"
         time.sleep(0.02)
@@ -22,6 +23,16 @@ def lines_of(path):
         return []
     with open(path) as file:
         return file.read().splitlines()
+
+
+def is_sounding(bird):
+    """For a player that locks SPEAKER.sound: all that it starts holds that lock until it ends."""
+    with open(f"{bird}-box.sound", "a") as file:
+        try:
+            fcntl.flock(file, fcntl.LOCK_EX | fcntl.LOCK_NB)
+        except BlockingIOError:
+            return True
+    return False
 
 
 class LabTest(unittest.TestCase):
@@ -35,19 +46,24 @@ class LabTest(unittest.TestCase):
             file.write(self.player)
         os.chmod("play", 0o755)
 
-    def configure(self, songs, limit=2, delay=2, allowance=10, rest=()):
-        limits = {"daily_allowance": allowance, "rest": rest}
-        pair = {
-            "name": "one", "songs": songs,
+    def configure(self, songs, limit=2, delay=2, allowance=10, rest=(), others=()):
+        """Blue leads red. Each of `others` leads a further pair, with the same settings."""
+        def bird(name):
+            return {
+                "name": name, "speaker": f"{name}-box", "daily_allowance": allowance, "rest": rest,
+            }
+
+        names = [("one", "blue", "red")] + [(name, name, f"{name}-partner") for name in others]
+        pairs = [{
+            "name": name, "songs": songs,
             "song_limit_seconds": limit, "pause_seconds": 0, "delay_seconds": delay,
-            "leader": {"name": "blue", "speaker": "blue-box", **limits},
-            "partner": {"name": "red", "speaker": "red-box", **limits},
-        }
+            "leader": bird(leader), "partner": bird(partner),
+        } for name, leader, partner in names]
 
         # It's about noon in this zone, so the day can't end during a test.
         time_zone = f"Etc/GMT{time.gmtime().tm_hour - 12:+d}"
         with open("lab.json", "w") as file:
-            json.dump({"time_zone": time_zone, "pairs": [pair]}, file)
+            json.dump({"time_zone": time_zone, "pairs": pairs}, file)
 
     def spawn(self, player="./play", state="state", **settings):
         options = f"--config lab.json --state {state} --socket keys.sock --player {player}"
@@ -71,12 +87,17 @@ class LabTest(unittest.TestCase):
     def output(self, arguments):
         return subprocess.check_output([PROGRAM, *arguments.split()], text=True)
 
-    def peck(self):
-        return self.output("peck --socket keys.sock blue").strip()
+    def peck(self, bird="blue"):
+        return self.output(f"peck --socket keys.sock {bird}").strip()
 
     def column(self, name):
         rows = csv.DictReader(self.output("report --state state --csv").splitlines())
         return [row[name] for row in rows]
+
+    def totals(self):
+        """Returns each pair's played, cut_short, not_started, matched, missed and pending."""
+        rows = map(str.split, self.output("report --state state").splitlines())
+        return [" ".join(row[1:7]) for row in rows if row[:1] == ["total"]]
 
     def earn_song(self):
         """Pecks, and returns how the leader's player ended."""
