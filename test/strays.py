@@ -1,5 +1,6 @@
 #!/usr/bin/env python3
 """Runs $PROGRAM with players whose sound is a process of its own, which has to end with the song."""
+import contextlib
 import os
 import signal
 import time
@@ -11,6 +12,14 @@ from harness import LabTest, is_sounding, lines_of, wait_until
 PLAYER = """#!/bin/sh
 exec 9> "$1.sound"
 flock 9
+nest() { if [ $1 = 0 ]; then sleep 15; else (nest $(($1 - 1))) & wait; fi; }
+if [ "$2" = tangled ]; then
+  trap '' TERM INT HUP
+  setsid sleep 15 2> /dev/null &
+  (sleep 15 &)
+  nest 30 &
+  (for _ in $(seq 300); do setsid sleep 0.05; done) &
+fi
 echo $$ $PPID > "$1.pids"
 sleep 3
 """
@@ -21,6 +30,11 @@ def pids(bird):
     path = f"{bird}-box.pids"
     wait_until(lambda: lines_of(path))
     return [int(pid) for pid in lines_of(path)[0].split()]
+
+
+def signal_if_running(pid, sent):
+    with contextlib.suppress(ProcessLookupError):
+        os.kill(pid, sent)
 
 
 class StraysTest(LabTest):
@@ -35,6 +49,49 @@ class StraysTest(LabTest):
         time.sleep(1)
         self.assertEqual([is_sounding("blue"), is_sounding("green")], [False, True])
         wait_until(lambda: self.totals() == ["1 0 0 1 0 0", "0 1 0 0 0 0"])
+
+    def test_however_a_song_ends_none_of_its_processes_lasts_another_second(self):
+        self.configure(["tangled"], limit=2, delay=600, allowance=100)
+        endings = {
+            "limit": lambda daemon, player: None,
+            "player killed": lambda daemon, player: os.kill(player, signal.SIGKILL),
+            "hold": lambda daemon, player: key.sendall(b"/hold blue\n/release blue\n"),
+            "daemon stopped": lambda daemon, player: daemon.terminate(),
+        }
+
+        for sent in [None, signal.SIGKILL, signal.SIGSTOP]:
+            for name, end in endings.items():
+                with self.subTest(name, stet_exec_gets=sent):
+                    daemon = self.start()
+                    try:
+                        key = self.connect()
+                        self.assertEqual(self.peck(), "earned")
+                        player, stet_exec = pids("blue")
+
+                        # The daemon finds that both have happened at once.
+                        daemon.send_signal(signal.SIGSTOP)
+                        end(daemon, player)
+                        if sent:
+                            signal_if_running(stet_exec, sent)
+                        daemon.send_signal(signal.SIGCONT)
+
+                        wait_until(lambda: self.column("leader_outcome")[-1] != "")
+                        wait_until(lambda: not is_sounding("blue"), seconds=1)
+                    finally:
+                        daemon.terminate()
+                        daemon.wait()
+                        os.remove("blue-box.pids")
+                        os.remove("blue-box.sound")
+
+    def test_sound_ends_even_if_its_ending_cannot_be_saved(self):
+        self.configure(["tangled"], limit=4, delay=4)
+        daemon = self.start()
+        self.assertEqual(self.peck(), "earned")
+        _, stet_exec = pids("blue")
+        os.remove("state/journal")
+        os.kill(stet_exec, signal.SIGKILL)
+        self.assertEqual(daemon.wait(20), 1)
+        wait_until(lambda: not is_sounding("blue"), seconds=1)
 
 
 unittest.main()
