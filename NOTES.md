@@ -24,6 +24,7 @@ There are none.
     song.
 11. No partner is ever owed a sound check.
 12. A sound check never moves a leader's place in its list of songs, whatever crashes or restarts.
+13. Unless the daemon is killed, no sound outlasts its song's recorded ending by over a second.
 
 ## Other rules
 
@@ -31,6 +32,9 @@ There are none.
   never started, so without `hold_after_failures`, a player that keeps failing can spend a bird's
   whole day.
 - A song has played if its player exited with 0 before it was killed.
+- After a song that started but didn't play, the daemon kills every orphan that has passed to it since
+  it last started a player with none running. So a process that it inherited, such as a `tee` for its
+  log, is left alone. It logs one that it can't kill within five seconds, and gives up on it.
 - A partner's song may be one second late. A late song that's followed closely by one on time isn't
   a burst.
 - A leader is never refused for its partner's sake. A song that the partner can't hear is a mismatch.

@@ -154,6 +154,13 @@ the edit, or restore the file. If you have to give up lines, don't run the daemo
 - **A frozen daemon does nothing.** Under SIGSTOP, a hung player runs on, even into rest hours, and a
   song's length is measured to when the daemon resumes. To guard against that, use `timeout` in the
   player's script.
+- **Killing the daemon along with a `stet-exec` process can leave a sound playing.** Each player runs
+  under one, and either it or the daemon kills what the player started. But
+  `kill -9 $(pidof /full/path/to/playbacks)` kills both, and then only the player's own process dies.
+  Anything that it started plays on, through holds and rest hours. To be safe from that, end the
+  script by running the sound program with `exec`, as [example/play](example/play) does, and not in a
+  pipeline or under `sudo`. `timeout` starts a process too, so write
+  `exec timeout 10 setpriv --pdeathsig KILL aplay …` if you use it.
 - **A hold waits its turn, as a peck does.** The daemon doesn't read it during a slow save, while a
   player loads, or ahead of a flood of pecks, and the song plays on until then. The command gives up
   after ten seconds, but may still take effect, so check `status`.
@@ -187,9 +194,9 @@ through a restart, and so does the report.
   within a second.
 
 It's only tested that the daemon looks every tenth of a second, even with a slow disk, a log that
-nobody reads or a flood of pecks, and that the player and whatever it started then die. A song can be
-heard for that tenth of a second after the clock jumps or the machine resumes, and for longer if the
-daemon is frozen (see Limits).
+nobody reads or a flood of pecks, and that the player and whatever it started then die, even if its
+`stet-exec` was killed. A song can be heard for that tenth of a second after the clock jumps or the
+machine resumes, and for longer if the daemon is frozen or killed (see Limits).
 
 **What's owed**
 - A peck that isn't a leader's changes nothing. A leader is refused only if it's held, is hearing a

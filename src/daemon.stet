@@ -56,10 +56,9 @@ pub fn run(take lab: Lab, state: Path, socket: Path, program: Setting) {
   sockets.receive_signals([:term, :int, :hup, :tstp], signals => {
     daemon.scheduler.recover(daemon.last_reading.wall)
     Log.line("listening for pecks")
-    loop {
-      now = daemon.catch_up()
-      daemon.play_round(program, now)
-      if daemon.wait(signals, now) is :stop { break }
+    daemon.serve(program, signals) catch e {
+      daemon.players.stop_all()  // Just dropping them would miss any strays.
+      fail e
     }
 
     daemon.players.stop_all()
@@ -67,6 +66,14 @@ pub fn run(take lab: Lab, state: Path, socket: Path, program: Setting) {
     daemon.save()
     daemon.journal.mark_closed()
   })
+}
+
+fn Daemon.serve(edit self, program: Setting, signals: sockets.SignalQueue) {
+  loop {
+    now = @catch_up()
+    @play_round(program, now)
+    if @wait(signals, now) is :stop { return }
+  }
 }
 
 fn Daemon.play_round(edit self, program: Setting, now: Moment) {

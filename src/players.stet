@@ -10,12 +10,15 @@ import ./events { Ending, Outcome }
 import ./lab { Lab }
 import ./permits { Permit }
 
+part strays
+
 // Timeouts don't notice that the clock was set or the machine slept, so running players are also
 // compared with their permits this often.
 const check_interval = 100ms
 
 pub type Players {
   processes: Children<Text>,
+  strays: Strays,
   running: Map<Text, Running> = Map(),  // by bird
   finished: List<Finished> = [],
 }
@@ -79,7 +82,9 @@ fn has_executable(folder: Path, below: Str) -> Bool {
   stat?.kind is some(:file) and FileInfo.check_access(file, :execute) is :done
 }
 
-pub fn Players.new() -> Players { Players { processes: Children<Text>.new(0) } }
+pub fn Players.new() -> Players {
+  Players { processes: Children<Text>.new(0), strays: Strays.new() }
+}
 
 // Runs `PROGRAM SPEAKER SONG`, unless the permit has run out. Either way, an Ending follows.
 pub fn Players.start(edit self, program: Setting, lab: Lab, take permit: Permit) {
@@ -90,6 +95,7 @@ pub fn Players.start(edit self, program: Setting, lab: Lab, take permit: Permit)
   claim before Players.track(_, kept, _) { identical(kept, old permit) }
   claim exec.start never called or Players.track called
 
+  if @running.is_empty() { @strays.note_bystanders() }
   match take @watch_during(() => launch(program, lab, permit)) {
     some(started) => @track(permit, started)
     none => {
@@ -163,7 +169,7 @@ pub fn Players.stop(edit self, bird: Text) { @processes.stop(bird) }
 // Kills the players and waits until they're gone. Their endings can then be taken.
 pub fn Players.stop_all(edit self) {
   for bird, _ in @running { @processes.stop(bird) }
-  while not @running.is_empty() { @watch_briefly() }
+  while not @running.is_empty() or @strays.is_sweeping() { @watch_briefly() }
 }
 
 fn Players.watch_briefly(edit self) {
@@ -172,13 +178,21 @@ fn Players.watch_briefly(edit self) {
     running.permit.allows_playing(reading.wall) or Children<Text>.stop(key: bird) called
   }
 
-  patience = if @running.is_empty() { forever } else { check_interval }
+  patience = if @strays.is_sweeping() {
+    sweep_interval
+  } else if @running.is_empty() {
+    forever
+  } else {
+    check_interval
+  }
+
   tasks.limit_waits(patience, () => @processes.wait())
   now = clocks.read()
   while @processes.next() is some(event) {
     :exited(bird, result) = event else continue
     started = (@running.swap_remove(bird) else panic("every process is in `running`")).started
     outcome = outcome_of(bird, result)
+    if outcome is not :played | :not_started { @strays.begin_sweep() }
     length = if outcome is :not_started { 0s } else { now.uptime - started }
     @finished.push(Finished { bird, outcome, started, length })
   }
@@ -186,6 +200,8 @@ fn Players.watch_briefly(edit self) {
   for bird, running in @running {
     if not running.permit.allows_playing(now.wall) { @processes.stop(bird) }
   }
+
+  @strays.sweep()
 }
 
 // Also logs why, unless the song played.

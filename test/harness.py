@@ -65,9 +65,10 @@ class LabTest(unittest.TestCase):
         with open("lab.json", "w") as file:
             json.dump({"time_zone": time_zone, "pairs": pairs}, file)
 
-    def spawn(self, player="./play", state="state", **settings):
+    def spawn(self, player="./play", state="state", prefix=(), **settings):
         options = f"--config lab.json --state {state} --socket keys.sock --player {player}"
-        daemon = self.enterContext(subprocess.Popen([PROGRAM, "run", *options.split()], **settings))
+        command = [*prefix, PROGRAM, "run", *options.split()]
+        daemon = self.enterContext(subprocess.Popen(command, **settings))
         self.addCleanup(daemon.kill)
         return daemon
 

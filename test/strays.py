@@ -3,6 +3,7 @@
 import contextlib
 import os
 import signal
+import subprocess
 import time
 import unittest
 
@@ -21,6 +22,7 @@ if [ "$2" = tangled ]; then
   (for _ in $(seq 300); do setsid sleep 0.05; done) &
 fi
 echo $$ $PPID > "$1.pids"
+if [ "$2" = safe ]; then exec sleep 3; fi
 sleep 3
 """
 
@@ -92,6 +94,38 @@ class StraysTest(LabTest):
         os.kill(stet_exec, signal.SIGKILL)
         self.assertEqual(daemon.wait(20), 1)
         wait_until(lambda: not is_sounding("blue"), seconds=1)
+
+    def test_player_that_uses_exec_ends_even_if_the_daemon_is_killed_with_its_stet_exec(self):
+        self.configure(["safe"], limit=4, delay=4)
+        daemon = self.start()
+        self.assertEqual(self.peck(), "earned")
+        _, stet_exec = pids("blue")
+        for sent in [signal.SIGSTOP, signal.SIGKILL]:  # Neither gets to act on the other's death.
+            daemon.send_signal(sent)
+            signal_if_running(stet_exec, sent)
+        wait_until(lambda: not is_sounding("blue"), seconds=1)
+
+    def test_daemons_other_children_are_left_alone_and_none_is_left_unreaped(self):
+        self.configure(["tangled"], limit=4, delay=4)
+
+        # The daemon inherits `tee` from the shell, and then adopts a helper as it detaches.
+        shell = """
+          (exec 9> helper-box.sound; flock 9; sleep 0.5
+           exec setsid sh -c 'sleep 15 & echo $! > helper.pid') &
+          exec "$@" 2> >(tee log)
+        """
+        daemon = self.spawn(prefix=["bash", "-c", shell, "bash"], stdout=subprocess.DEVNULL)
+        wait_until(lambda: lines_of("helper.pid") and lines_of("log"))
+        self.addCleanup(signal_if_running, int(lines_of("helper.pid")[0]), signal.SIGKILL)
+        time.sleep(0.2)
+
+        self.assertEqual(self.peck(), "earned")
+        os.kill(pids("blue")[1], signal.SIGKILL)
+        children = f"/proc/{daemon.pid}/task/{daemon.pid}/children"
+        wait_until(lambda: not is_sounding("blue") and len(lines_of(children)[0].split()) == 2)
+        self.assertTrue(is_sounding("helper"))
+        self.assertEqual(self.output("soundcheck --socket keys.sock red"), "playing tangled\n")
+        wait_until(lambda: "sound check for red: tangled" in lines_of("log"))
 
 
 unittest.main()
