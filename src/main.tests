@@ -1,6 +1,7 @@
 // These tests run the real main on a simulated machine, whose clock starts on 2027-03-01 just after
 // 09:00 UTC.
 import exec { Script }
+import io
 import net
 import server/scenarios {
   CommandResult, HostProcess, becomes_true, kill, main_host, power_loss, read_file, set_disk_fault,
@@ -1024,5 +1025,27 @@ test "a sound check prints its song as the config has it" {
   with_lab(() => {
     _ = start_at_noon(hold_config.replace(`"a"`, `"say \"é\"\nagain "`))
     expect sound_check("L") == CommandResult { stdout: "playing say \"é\"\nagain \n" }
+  })
+}
+
+test "a removed socket is put back, and keys and owed songs carry on" {
+  with_lab(() => {
+    process = start_at_noon(hold_config.replace(`"delay_seconds": 2`, `"delay_seconds": 4`))
+    main_host().run_function(() => {
+      key = net.connect_at("keys.sock")
+      key.add("L\n")
+      expect replies(key, 1) == "earned\n"
+      wait_until(500ms)
+      io.remove("keys.sock")
+      wait_until(3s)
+      hold("P")
+      expect process.stderr().contains("socket")
+      wait_until(3.2s)
+      key.add("L\n")
+      expect replies(key, 1) == "earned\n"
+    })
+
+    wait_until(6s)
+    expect played() == ["box1 a", "box1 b"] and totals() == "2 0 0 0 1 1 0%; missed: 1 held"
   })
 }

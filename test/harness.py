@@ -38,6 +38,8 @@ def is_sounding(bird):
 class LabTest(unittest.TestCase):
     """Each test gets a folder of its own, in which ./play is the subclass's `player`."""
 
+    socket = "keys.sock"
+
     def setUp(self):
         self.addCleanup(os.chdir, os.getcwd())
         os.mkdir(self.id())
@@ -66,7 +68,7 @@ class LabTest(unittest.TestCase):
             json.dump({"time_zone": time_zone, "pairs": pairs}, file)
 
     def spawn(self, player="./play", state="state", prefix=(), **settings):
-        options = f"--config lab.json --state {state} --socket keys.sock --player {player}"
+        options = f"--config lab.json --state {state} --socket {self.socket} --player {player}"
         command = [*prefix, PROGRAM, "run", *options.split()]
         daemon = self.enterContext(subprocess.Popen(command, **settings))
         self.addCleanup(daemon.kill)
@@ -82,14 +84,14 @@ class LabTest(unittest.TestCase):
         key = socket.socket(socket.AF_UNIX)
         self.addCleanup(key.close)
         key.settimeout(20)
-        key.connect("keys.sock")
+        key.connect(self.socket)
         return key
 
     def output(self, arguments):
         return subprocess.check_output([PROGRAM, *arguments.split()], text=True)
 
     def peck(self, bird="blue"):
-        return self.output(f"peck --socket keys.sock {bird}").strip()
+        return self.output(f"peck --socket {self.socket} {bird}").strip()
 
     def column(self, name):
         rows = csv.DictReader(self.output("report --state state --csv").splitlines())
