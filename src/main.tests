@@ -1049,3 +1049,70 @@ test "a removed socket is put back, and keys and owed songs carry on" {
     expect played() == ["box1 a", "box1 b"] and totals() == "2 0 0 0 1 1 0%; missed: 1 held"
   })
 }
+
+// What can happen to the socket's path while the daemon runs.
+table Upset      | can_listen: Bool {
+  removed        | true
+  renamed        | true
+  stale_socket   | true
+  new_folder     | true
+  no_folder      | false
+  plain_file     | false
+  other_listener | false
+}
+
+// Returns whatever now listens at the path.
+fn Upset.befall(self) -> net.Conn? {
+  match self {
+    :renamed => io.rename("run/keys.sock", "run/old.sock")
+    :new_folder | :no_folder => io.remove_tree("run")
+    else => io.remove("run/keys.sock")
+  }
+
+  match self {
+    :new_folder => io.make_folders("run")
+    :plain_file => io.save("run/keys.sock", "notes")
+    :stale_socket => _ = net.listen_at("run/keys.sock")
+    :other_listener => return net.listen_at("run/keys.sock")
+    else => {}
+  }
+
+  none
+}
+
+// Returns once blue has begun a song of 4.5 s.
+fn play_with_socket_in_folder() -> HostProcess {
+  install_player(4.5s)
+  main_host().run_function(() => io.make_folders("run"))
+  process = start_command(run_daemon_command.replace("keys.sock", "run/keys.sock"))
+  expect becomes_true(5s, () => process.stderr().contains("listening"))
+  expect run_command("peck --socket run/keys.sock blue").stdout == "earned\n"
+  process
+}
+
+test "whatever befalls the socket, in two seconds the daemon answers there or has stopped" {
+  with_lab(() => {
+    process = play_with_socket_in_folder()
+    upsets = [each(Upset.removed, :new_folder), each(Upset.all)]
+    wait(each(0ms, 450ms))
+    for at, upset in upsets {
+      main_host().run_function(() => {
+        _listener = upset.befall()
+        wait(2s)
+      })
+
+      expect process.stderr().count("the socket's file") == at + 1
+      if upset.can_listen {
+        expect run_command("hold --socket run/keys.sock red").stdout == "held red\n"
+      }
+    }
+
+    wait(1s)
+    if upsets[1].can_listen {
+      expect process.exit_code() is none and songs_csv()[0].contains("blue,played")
+    } else {
+      expect process.exit_code() == 1 and process.stderr().contains("can't listen")
+      expect songs_csv()[0].contains("blue,interrupted") and read_file("state/in-use") is none
+    }
+  })
+}
