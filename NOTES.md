@@ -97,6 +97,9 @@ There are none.
   be refused with another reason, after a second line.
 - A player counts as executable by its permissions. A script with a bad `#!` line, or none, is
   accepted, and then never starts.
+- The daemon doesn't make the socket's folder, or take the path from another listener or a file that
+  isn't a socket. It looks at the path between rounds, so a slow save delays that. If the path's mount
+  hangs, pecks and partners' songs wait, but players are still watched.
 - The socket takes 512 clients at once, and lines of up to 4,096 bytes. A client that lets a megabyte
   of replies pile up loses the later ones. Pecks and commands are taken in turn, so if hundreds of
   clients flood the socket, another's can wait for seconds. Players and partners' songs don't wait.

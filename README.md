@@ -27,6 +27,10 @@ It exits with 2 for a bad option, config or player, and with 1 if it can't use i
 Run it under a service manager that restarts it, and that starts it after the clock has been set.
 Restart it to change the config.
 
+If the socket's file is removed or replaced, the daemon is listening there again within two seconds,
+and logs that. Connected keys, playing songs and owed songs carry on. If it can't listen there, it logs
+why, stops its players, records their songs as `interrupted` and exits with 1.
+
 **The config** is JSON, as in [example/lab.json](example/lab.json). It has the lab's `time_zone`,
 and these for each of its `pairs`:
 

@@ -14,7 +14,8 @@ import ./players { Players }
 import ./scheduler { Scheduler }
 import ./status
 
-// A sleep doesn't notice that the machine was suspended, so none is longer than this.
+// A sleep doesn't notice that the machine was suspended, or that the socket's file has gone, so
+// none is longer than this.
 const max_sleep = 1s
 
 unique type Daemon {
@@ -25,9 +26,12 @@ unique type Daemon {
   last_reading: Reading,
 }
 
-// Runs until it's told to stop. If the journal can't be written it fails, which kills the players,
-// since a song that isn't counted could take a bird past its allowance.
-pub fn run(take lab: Lab, state: Path, socket: Path, program: Setting) {
+// Why the daemon stopped in good order.
+pub type Stop = signaled | lost_socket
+
+// Runs until it's told to stop, or no hold could reach it. If the journal can't be written it kills
+// the players and fails, since a song that isn't counted could take a bird past its allowance.
+pub fn run(take lab: Lab, state: Path, socket: Path, program: Setting) -> Stop {
   // Events are only taken to be saved, and no player starts once any have been lost.
   claim never uses Scheduler.take_events except [Daemon.save]
   claim never uses Players.start except [Daemon.start_player]
@@ -56,7 +60,7 @@ pub fn run(take lab: Lab, state: Path, socket: Path, program: Setting) {
   sockets.receive_signals([:term, :int, :hup, :tstp], signals => {
     daemon.scheduler.recover(daemon.last_reading.wall)
     Log.line("listening for pecks")
-    daemon.serve(program, signals) catch e {
+    stop = daemon.serve(program, signals) catch e {
       daemon.players.stop_all()  // Just dropping them would miss any strays.
       fail e
     }
@@ -65,15 +69,25 @@ pub fn run(take lab: Lab, state: Path, socket: Path, program: Setting) {
     _ = daemon.catch_up()
     daemon.save()
     daemon.journal.mark_closed()
+    stop
   })
 }
 
-fn Daemon.serve(edit self, program: Setting, signals: sockets.SignalQueue) {
+fn Daemon.serve(edit self, program: Setting, signals: sockets.SignalQueue) -> Stop {
   loop {
     now = @catch_up()
     @play_round(program, now)
-    if @wait(signals, now) is :stop { return }
+    if @wait(signals, now) is :stop { return :signaled }
+    @keep_listening() catch e {
+      Log.line("stopping, since no bird could be held: {e}")
+      return :lost_socket
+    }
   }
+}
+
+fn Daemon.keep_listening(edit self) {
+  edit keys = @keys
+  if keys.is_check_due() { @players.watch_during(() => keys.keep_listening()) }
 }
 
 fn Daemon.play_round(edit self, program: Setting, now: Moment) {

@@ -2,6 +2,8 @@
 // peck, and gets a line back for each. It may stay connected, and it needn't read the replies.
 // A command is a line too. It begins with a slash, which no bird's name has.
 import conns { Conns }
+import cores
+import io
 import net
 import streams { LineReader }
 import system
@@ -10,6 +12,7 @@ import ./lab
 
 const max_line_bytes = 4096
 const max_pecks_per_round = 1000
+const file_check_interval = 500ms
 
 const limits = conns.Limits {
   max_unsent_bytes: 1 << 20,
@@ -19,7 +22,10 @@ const limits = conns.Limits {
 }
 
 pub unique type KeySocket {
-  listener: net.Conn,
+  path: Path,
+  listeners: List<net.Conn> = [],  // the latest, after any that it replaced
+  file: io.Stat? = none,           // the latest listener's
+  checked: MonotonicTime,
   clients: Conns<Int>,
   lines: Map<Int, LineReader> = Map(),
   unread: Chunk? = none,  // the latest bytes to arrive, until all their pecks have been taken
@@ -57,14 +63,46 @@ fn parse_request(line: Str) -> Request? {
 }
 
 pub fn listen(path: Path) -> KeySocket {
-  KeySocket { listener: net.listen_at(path), clients: Conns<Int>.new(limits) }
+  var keys = KeySocket { path, checked: Clock.monotonic(), clients: Conns<Int>.new(limits) }
+  keys.add_listener()
+  keys
+}
+
+fn KeySocket.add_listener(edit self) {
+  @listeners.push(net.listen_at(@path))
+  @file = file_at(@path)
+}
+
+// A mount that has hung holds up only this task.
+fn file_at(path: Path) -> io.Stat? { cores.without_blocking(() => io.stat(path)) }
+
+pub fn KeySocket.is_check_due(self) -> Bool { Clock.monotonic() - @checked >= file_check_interval }
+
+// Listens afresh if the path no longer leads to this socket, and fails if it can't. Clients stay
+// connected.
+pub fn KeySocket.keep_listening(edit self) {
+  @checked = Clock.monotonic()
+  found = file_at(@path) catch io.Error(e) {
+    if e.reason is not :denied | :invalid { return }  // A client may still get through.
+    none
+  }
+
+  if found is some(file) and @file is some(ours) and file.is_same_file(ours) { return }
+  Log.line("the socket's file has gone from {@path}")
+
+  // The last listener may still have keys queued. But while it's open, the runtime takes any file
+  // at the path for its own, and won't replace a stale one.
+  kept = if found is none { 1 } else { 0 }
+  while @listeners.size > kept { _ = @listeners.remove(0) }
+  @add_listener()
+  Log.line("listening for pecks again")
 }
 
 // Sends the replies and waits for more to arrive, unless there are still pecks to take.
 pub fn KeySocket.wait(edit self) {
   if @unread is not none { return }
   for client in replace(edit @done_sending, []) { @clients.close(client) }
-  @clients.wait_and_accept([@listener.id()])
+  @clients.wait_and_accept(@listeners.map(listener => listener.id()))
 }
 
 // Returns the oldest lines, as far as the first command, and leaves any others for the next round.

@@ -96,16 +96,16 @@ fn run_daemon(options: Run) -> u8 {
     return complain(2, "the player {player.text()} {e.problem}")
   }
 
-  without_waiting_for_log(() => daemon.run(loaded, folder, keys, program)) catch e {
+  stop = without_waiting_for_log(() => daemon.run(loaded, folder, keys, program)) catch e {
     if e is journal.InUse(_) { return complain(1, "another daemon is using {state.text()}") }
     return complain(1, "{e}")
   }
 
-  0
+  if stop is :signaled { 0 } else { 1 }
 }
 
 // Drops the lines that nobody reads, since a wait for the log would leave the players unwatched.
-fn without_waiting_for_log<E>(work: fn() fails E) {
+fn without_waiting_for_log<R: Any, E>(work: fn() -> R fails E) -> R {
   // In `work`'s own task, this would also restrict the players' variables, rights and PATH.
   tasks.cancel_when(work, () => {
     _serving = serving.begin()

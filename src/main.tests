@@ -1050,13 +1050,13 @@ test "a removed socket is put back, and keys and owed songs carry on" {
   })
 }
 
-// What can happen to the socket's path while the daemon runs.
+// What can happen to the socket's path while the daemon runs. A simulated socket needs no folder,
+// so test/surroundings.py tries losing that for good.
 table Upset      | can_listen: Bool {
   removed        | true
   renamed        | true
   stale_socket   | true
   new_folder     | true
-  no_folder      | false
   plain_file     | false
   other_listener | false
 }
@@ -1064,17 +1064,22 @@ table Upset      | can_listen: Bool {
 // Returns whatever now listens at the path.
 fn Upset.befall(self) -> net.Conn? {
   match self {
+    :removed => io.remove("run/keys.sock")
     :renamed => io.rename("run/keys.sock", "run/old.sock")
-    :new_folder | :no_folder => io.remove_tree("run")
-    else => io.remove("run/keys.sock")
-  }
-
-  match self {
-    :new_folder => io.make_folders("run")
-    :plain_file => io.save("run/keys.sock", "notes")
-    :stale_socket => _ = net.listen_at("run/keys.sock")
-    :other_listener => return net.listen_at("run/keys.sock")
-    else => {}
+    :new_folder => {
+      io.remove_tree("run")
+      io.make_folders("run")
+    }
+    // Made in place, a simulated file would get the inode of the socket that's still bound.
+    :plain_file => {
+      io.save("run/other", "notes")
+      io.rename("run/other", "run/keys.sock")
+    }
+    :stale_socket | :other_listener => {
+      listener = net.listen_at("run/other")
+      io.rename("run/other", "run/keys.sock")
+      if self is :other_listener { return listener }
+    }
   }
 
   none
@@ -1114,5 +1119,16 @@ test "whatever befalls the socket, in two seconds the daemon answers there or ha
       expect process.exit_code() == 1 and process.stderr().contains("can't listen")
       expect songs_csv()[0].contains("blue,interrupted") and read_file("state/in-use") is none
     }
+  })
+}
+
+test "a song ends at its limit while the socket's folder is on a mount that has hung" {
+  with_lab(() => {
+    write_quick_config()
+    process = play_with_socket_in_folder()
+    set_disk_fault(:stalled("run"))
+    wait(1.1s)
+    expect process.stderr().contains("the player for blue reached the song limit")
+    set_disk_fault(:ok)
   })
 }

@@ -2,6 +2,8 @@
 """Runs $PROGRAM while its socket, its log and its player's file are interfered with."""
 import os
 import shutil
+import signal
+import socket
 import time
 import unittest
 
@@ -19,6 +21,37 @@ esac
 
 class SocketTest(LabTest):
     player = PLAYER
+
+    def test_removed_socket_is_put_back_and_keys_carry_on(self):
+        self.configure(["a"], delay=60)
+        daemon = self.start()
+        accepted = self.connect()
+        self.assertEqual(self.earn_song(), "played")
+        daemon.send_signal(signal.SIGSTOP)
+        time.sleep(0.6)
+        queued = [self.connect() for _ in range(100)]
+        os.remove("keys.sock")
+        daemon.send_signal(signal.SIGCONT)
+        wait_until(lambda: "listening for pecks again" in lines_of("log"), seconds=2)
+        self.assertEqual(self.output("hold --socket keys.sock blue"), "held blue\n")
+        for key in [accepted, *queued]:
+            key.sendall(b"blue\n")
+            self.assertEqual(key.recv(100), b"refused held\n")
+
+    def test_socket_that_takes_the_path_is_replaced_unless_it_is_listening(self):
+        self.configure(["a"])
+        daemon = self.start()
+        for is_listening in [False, True]:
+            daemon.send_signal(signal.SIGSTOP)
+            os.remove("keys.sock")
+            other = self.enterContext(socket.socket(socket.AF_UNIX))
+            other.bind("keys.sock")
+            other.listen() if is_listening else other.close()
+            daemon.send_signal(signal.SIGCONT)
+            if not is_listening:
+                wait_until(lambda: "listening for pecks again" in lines_of("log"), seconds=2)
+                self.assertEqual(self.peck(), "earned")
+        self.assertEqual(daemon.wait(2), 1)
 
     def test_daemon_that_cannot_listen_again_stops_its_songs_and_exits(self):
         self.configure(["long"], limit=6, delay=6)
