@@ -48,7 +48,7 @@ class LabTest(unittest.TestCase):
             file.write(self.player)
         os.chmod("play", 0o755)
 
-    def configure(self, songs, limit=2, delay=2, allowance=10, rest=(), others=()):
+    def configure(self, songs, limit=2, delay=2, allowance=10, rest=(), others=(), **more):
         """Blue leads red. Each of `others` leads a further pair, with the same settings."""
         def bird(name):
             return {
@@ -59,7 +59,7 @@ class LabTest(unittest.TestCase):
         pairs = [{
             "name": name, "songs": songs,
             "song_limit_seconds": limit, "pause_seconds": 0, "delay_seconds": delay,
-            "leader": bird(leader), "partner": bird(partner),
+            "leader": bird(leader), "partner": bird(partner), **more,
         } for name, leader, partner in names]
 
         # It's about noon in this zone, so the day can't end during a test.
@@ -101,6 +101,11 @@ class LabTest(unittest.TestCase):
         """Returns each pair's played, cut_short, not_started, matched, missed and pending."""
         rows = map(str.split, self.output("report --state state").splitlines())
         return [" ".join(row[1:7]) for row in rows if row[:1] == ["total"]]
+
+    def standing(self, bird):
+        """Returns the bird's state, used and failures."""
+        rows = map(str.split, self.output(f"status --socket {self.socket}").splitlines())
+        return next(f"{row[3]} {row[4]} {row[7]}" for row in rows if row[1] == bird)
 
     def earn_song(self):
         """Pecks, and returns how the leader's player ended."""

@@ -4,16 +4,19 @@ import os
 import shutil
 import signal
 import socket
+import subprocess
 import time
 import unittest
 
 from harness import LabTest, is_sounding, lines_of, wait_until
 
 PLAYER = """#!/bin/sh
+echo "playing $2" >&2
 exec 9> "$1.sound"
 flock 9
 case $2 in
   long) sleep 5 ;;
+  noisy) head -c 200000 /dev/zero >&2; sleep 0.2 ;;
   *) sleep 0.2 ;;
 esac
 """
@@ -65,6 +68,37 @@ class SocketTest(LabTest):
         self.assertFalse(is_sounding("blue"))
         self.assertEqual(self.column("leader_outcome"), ["interrupted"])
         self.assertIn("can't listen: the path's folder doesn't exist", "".join(lines_of("log")))
+
+
+class LogTest(LabTest):
+    player = PLAYER
+
+    def start_with_pipe(self):
+        daemon = self.spawn(stderr=subprocess.PIPE)
+        self.assertEqual(daemon.stderr.readline(), b"listening for pecks\n")
+        return daemon
+
+    def check_three_songs_are_matched(self):
+        self.assertEqual([self.earn_song() for _ in range(3)], ["played"] * 3)
+        wait_until(lambda: self.totals() == ["3 0 0 3 0 0"])
+        self.assertEqual([self.standing("blue"), self.standing("red")], ["ready 3 0"] * 2)
+
+    def test_player_that_prints_plays_once_the_log_is_closed(self):
+        self.configure(["a", "b"], limit=1, hold_after_failures=2)
+        self.start_with_pipe().stderr.close()
+        self.check_three_songs_are_matched()
+
+    def test_what_a_player_prints_is_in_the_log(self):
+        self.configure(["a", "b"], limit=1, hold_after_failures=2)
+        self.start()
+        self.check_three_songs_are_matched()
+        self.assertEqual(sorted(lines_of("log")[1:]), ["playing a"] * 4 + ["playing b"] * 2)
+
+    def test_player_that_prints_a_lot_plays_while_the_log_is_unread(self):
+        self.configure(["noisy"], limit=1)
+        self.start_with_pipe()
+        self.assertEqual(self.earn_song(), "played")
+        wait_until(lambda: self.totals() == ["1 0 0 1 0 0"])
 
 
 unittest.main()
