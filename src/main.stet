@@ -18,6 +18,9 @@ import ./report
 // Nothing runs without a Permit.
 claim before exec.start(_, _) inside Players.start { last Permit.allows_start returned true }
 
+// No player is handed the log, where it could be held up or killed for printing.
+claim before exec.start(_, options) { options.output is :default and options.error is :pipe }
+
 // Nothing listens or opens the journal until the player has been checked.
 claim before daemon.run(_, folder, _, program) { players.check(program, folder) returned _ }
 

@@ -1,0 +1,95 @@
+#!/usr/bin/env python3
+"""Runs $PROGRAM with each kind of log, none of which may change what a bird hears."""
+import contextlib
+import os
+import pty
+import socket
+import subprocess
+import threading
+import time
+import unittest
+
+from harness import LabTest, lines_of, wait_until
+
+# Each song's name says how its player prints, and it's only heard if all of that worked.
+PLAYER = """#!/bin/sh
+set -e
+case $2 in
+  line) echo "playing $2" >&2 ;;
+  lines) seq 100000 >&2 ;;
+  unbroken) head -c 3000000 /dev/zero >&2 ;;
+  output) seq 100000 ;;
+  by_name) echo "playing $2" > /dev/stderr ;;
+  endless) yes >&2 & sleep 0.3; kill $!; wait $! || true ;;
+esac
+echo "$2" >> "$1.heard"
+"""
+
+SONGS = ["line", "lines", "unbroken", "output", "by_name", "endless", "line"]
+
+
+class LogsTest(LabTest):
+    player = PLAYER
+
+    def check_log(self, log, reader=None):
+        """If there's a `reader`, it's closed once the daemon has started."""
+        self.configure(SONGS, hold_after_failures=1)
+        daemon = self.spawn(stderr=log)
+        wait_until(lambda: os.path.exists("keys.sock"))
+        if reader:
+            reader.close()
+        self.assertEqual([self.earn_song() for _ in SONGS], ["played"] * len(SONGS))
+        wait_until(lambda: self.totals() == [f"{len(SONGS)} 0 0 {len(SONGS)} 0 0"])
+        self.assertEqual([lines_of("blue-box.heard"), lines_of("red-box.heard")], [SONGS, SONGS])
+
+        # It has to exit too, or nothing would restart it.
+        os.remove("state/journal")
+        self.connect().sendall(b"blue\n")
+        self.assertEqual(daemon.wait(10), 1)
+
+    def ends(self, descriptors):
+        return [self.enterContext(open(each, "rb", buffering=0)) for each in descriptors]
+
+    def test_log_that_is_read(self):
+        reader = self.enterContext(
+            subprocess.Popen(["cat"], stdin=subprocess.PIPE, stdout=subprocess.DEVNULL)
+        )
+        self.check_log(reader.stdin)
+
+    def test_full_disk(self):
+        self.check_log(self.enterContext(open("/dev/full", "w")))
+
+    def test_unread_pipe(self):
+        self.check_log(self.ends(os.pipe())[1])
+
+    def test_closed_pipe(self):
+        reader, log = self.ends(os.pipe())
+        self.check_log(log, reader)
+
+    def test_unread_socket(self):
+        self.check_log([self.enterContext(end) for end in socket.socketpair()][1])
+
+    def test_closed_socket(self):
+        reader, log = [self.enterContext(end) for end in socket.socketpair()]
+        self.check_log(log, reader)
+
+    def test_unread_terminal(self):
+        self.check_log(self.ends(pty.openpty())[1])
+
+    def test_slow_terminal(self):
+        reader, log = self.ends(pty.openpty())
+
+        def read_slowly():
+            with contextlib.suppress(OSError, ValueError):
+                while reader.read(2000):
+                    time.sleep(0.05)
+
+        threading.Thread(target=read_slowly, daemon=True).start()
+        self.check_log(log)
+
+    def test_closed_terminal(self):
+        reader, log = self.ends(pty.openpty())
+        self.check_log(log, reader)
+
+
+unittest.main()
