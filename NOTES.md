@@ -25,6 +25,7 @@ There are none.
 11. No partner is ever owed a sound check.
 12. A sound check never moves a leader's place in its list of songs, whatever crashes or restarts.
 13. Unless the daemon is killed, no sound outlasts its song's recorded ending by over a second.
+14. Whether anybody reads the log never changes what a bird hears.
 
 ## Other rules
 
@@ -80,8 +81,9 @@ There are none.
   song that's playing is killed within a tenth of a second if the clock leaves its granted time.
 - The daemon needn't detect a clock that was set while it was down, or a journal that lost its end,
   nor act while it's frozen. README.md gives each limit.
-- If nobody reads the log, its lines are dropped. A player that writes to it is held up, and so is
-  the daemon's exit, once its players are dead.
+- If the log's reader is a megabyte behind, later lines are dropped. An unread log can hold up the
+  daemon's exit by five seconds, once its players are dead, and whatever they printed that's still
+  waiting is then lost. A terminal that's full can hold up each of the daemon's own lines by 250 ms.
 - A song that was playing at a crash is recorded as interrupted, with a length of 0. Until a restart
   records that, the report calls a partner's song `overdue` from its song limit plus two seconds after
   it was due. If an older version saved it with no limit, the pair's delay stands in for that.

@@ -50,6 +50,9 @@ so have it make the sound itself, and not queue the song with a server that woul
 `run` refuses a player that can't be found, isn't an executable file, or is inside the state folder,
 before it listens or touches the journal. It never runs the player to find out.
 
+What a player prints to standard error appears in the daemon's log. If that's closed or unread, the
+player plays as usual, and its lines may be dropped.
+
 **A key** connects to the socket, and sends its bird's name and a newline for each peck. It may stay
 connected, and needn't read the replies. Each is `earned`, or `refused` and one of `held`, `resting`,
 `allowance_used`, `busy`, `too_soon`, `not_a_leader` and `unknown_bird`. Anyone who may write to the
@@ -258,6 +261,11 @@ that's playing, and what `status` and `--holds` print are only tested.
   nor does tidying up after a crash.
 
 That the command reaches the right bird, and what it prints and logs, are only tested.
+
+**The log**
+- A player's standard error is a pipe, and neither that nor its output is the daemon's log.
+
+That the daemon empties that pipe and passes it on, whether or not anybody reads, is only tested.
 
 **The report**
 - Every song that was earned has one result. It's matched only if both birds' players are recorded

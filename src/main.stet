@@ -99,16 +99,19 @@ fn run_daemon(options: Run) -> u8 {
     return complain(2, "the player {player.text()} {e.problem}")
   }
 
-  stop = without_waiting_for_log(() => daemon.run(loaded, folder, keys, program)) catch e {
-    if e is journal.InUse(_) { return complain(1, "another daemon is using {state.text()}") }
-    return complain(1, "{e}")
-  }
+  without_waiting_for_log(() => {
+    stop = daemon.run(loaded, folder, keys, program) catch e {
+      if e is journal.InUse(_) { return complain(1, "another daemon is using {state.text()}") }
+      return complain(1, "{e}")
+    }
 
-  if stop is :signaled { 0 } else { 1 }
+    if stop is :signaled { 0 } else { 1 }
+  })
 }
 
-// Drops the lines that nobody reads, since a wait for the log would leave the players unwatched.
-fn without_waiting_for_log<R: Any, E>(work: fn() -> R fails E) -> R {
+// Drops the lines that nobody reads, since a wait for the log would leave the players unwatched,
+// or keep a daemon that has failed from exiting.
+fn without_waiting_for_log(work: fn() -> u8) -> u8 {
   // In `work`'s own task, this would also restrict the players' variables, rights and PATH.
   tasks.cancel_when(work, () => {
     _serving = serving.begin()

@@ -9,6 +9,7 @@ import ./clocks { Reading }
 import ./events { Ending, Outcome }
 import ./lab { Lab }
 import ./permits { Permit }
+import ./relay { Relay }
 
 part strays
 
@@ -16,9 +17,16 @@ part strays
 // compared with their permits this often.
 const check_interval = 100ms
 
+// How often a log that had no room is tried again.
+const flush_interval = 20ms
+
+// A stray may hold a dead player's pipe open, and isn't swept up until the song has ended.
+const stop_options = exec.StopOptions { read_after: 200ms }
+
 pub type Players {
   processes: Children<Text>,
   strays: Strays,
+  relay: Relay,
   running: Map<Text, Running> = Map(),  // by bird
   finished: List<Finished> = [],
 }
@@ -83,7 +91,8 @@ fn has_executable(folder: Path, below: Str) -> Bool {
 }
 
 pub fn Players.new() -> Players {
-  Players { processes: Children<Text>.new(0), strays: Strays.new() }
+  relay = Relay.new(if Exec.standard_stream(:error) is :ok(log) { log } else { none })
+  Players { processes: Children<Text>.new(0), strays: Strays.new(), relay }
 }
 
 // Runs `PROGRAM SPEAKER SONG`, unless the permit has run out. Either way, an Ending follows.
@@ -120,7 +129,7 @@ fn launch(program: Setting, lab: Lab, permit: Permit) -> exec.StartResult? {
   if not permit.allows_start(lab, clocks.read().wall) { return none }
 
   // In a tree, whatever the player starts is killed with it, even if the daemon is killed first.
-  options = exec.Start { error: :inherit, group: :tree(0s) }
+  options = exec.Start { error: :pipe, group: :tree(0s) }
   command: Command = "{program} {any_argument(permit.bird.speaker)} {any_argument(permit.song)}"
   exec.start(command, options)
 }
@@ -136,7 +145,10 @@ fn Players.track(edit self, take permit: Permit, take started: exec.StartResult)
 
   bird = copy permit.bird.name
   now = clocks.read()
-  if not @processes.add(bird, started, permit.song_limit) { panic("a busy bird gets no permit") }
+  if not @processes.add(bird, started, permit.song_limit, stop_options) {
+    panic("a busy bird gets no permit")
+  }
+
   if now.wall > permit.start_by { @processes.stop(bird) }
   @running[bird] = Running { permit, started: now.uptime }
 }
@@ -180,6 +192,8 @@ fn Players.watch_briefly(edit self) {
 
   patience = if @strays.is_sweeping() {
     sweep_interval
+  } else if @relay.is_behind() {
+    flush_interval
   } else if @running.is_empty() {
     forever
   } else {
@@ -189,6 +203,7 @@ fn Players.watch_briefly(edit self) {
   tasks.limit_waits(patience, () => @processes.wait())
   now = clocks.read()
   while @processes.next() is some(event) {
+    if event is :error(_, printed) { @relay.add(printed) }
     :exited(bird, result) = event else continue
     started = (@running.swap_remove(bird) else panic("every process is in `running`")).started
     outcome = outcome_of(bird, result)
@@ -202,6 +217,7 @@ fn Players.watch_briefly(edit self) {
   }
 
   @strays.sweep()
+  @relay.flush()
 }
 
 // Also logs why, unless the song played.

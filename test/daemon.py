@@ -144,7 +144,7 @@ class DaemonTest(LabTest):
         self.configure(["noisy", "stuck"], limit=1)
         daemon = self.spawn(stderr=subprocess.PIPE)
         self.assertEqual(daemon.stderr.readline(), b"listening for pecks\n")
-        self.assertEqual([self.earn_song(), self.earn_song()], ["timed_out", "timed_out"])
+        self.assertEqual([self.earn_song(), self.earn_song()], ["played", "timed_out"])
         self.assertFalse(is_sound_playing())
         daemon.terminate()
         self.assertEqual(daemon.wait(10), 0)

@@ -80,6 +80,12 @@ class LabTest(unittest.TestCase):
         wait_until(lambda: "listening for pecks" in lines_of("log"))
         return daemon
 
+    def start_logging_to(self, log):
+        daemon = self.spawn(stderr=log)
+        with socket.socket(socket.AF_UNIX) as key:
+            wait_until(lambda: key.connect_ex(self.socket) == 0)
+        return daemon
+
     def connect(self):
         key = socket.socket(socket.AF_UNIX)
         self.addCleanup(key.close)

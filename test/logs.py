@@ -11,10 +11,10 @@ import unittest
 
 from harness import LabTest, lines_of, wait_until
 
-# Each song's name says how its player prints, and it's only heard if all of that worked.
+# Each bird's name says how its player prints, and a song is only heard if all of that worked.
 PLAYER = """#!/bin/sh
 set -e
-case $2 in
+case ${1%%-*} in
   line) echo "playing $2" >&2 ;;
   lines) seq 100000 >&2 ;;
   unbroken) head -c 3000000 /dev/zero >&2 ;;
@@ -25,7 +25,7 @@ esac
 echo "$2" >> "$1.heard"
 """
 
-SONGS = ["line", "lines", "unbroken", "output", "by_name", "endless", "line"]
+LEADERS = ["line", "lines", "unbroken", "output", "by_name", "endless"]
 
 
 class LogsTest(LabTest):
@@ -33,14 +33,17 @@ class LogsTest(LabTest):
 
     def check_log(self, log, reader=None):
         """If there's a `reader`, it's closed once the daemon has started."""
-        self.configure(SONGS, hold_after_failures=1)
-        daemon = self.spawn(stderr=log)
-        wait_until(lambda: os.path.exists("keys.sock"))
+        self.configure(["a", "b"], others=LEADERS)
+        daemon = self.start_logging_to(log)
         if reader:
             reader.close()
-        self.assertEqual([self.earn_song() for _ in SONGS], ["played"] * len(SONGS))
-        wait_until(lambda: self.totals() == [f"{len(SONGS)} 0 0 {len(SONGS)} 0 0"])
-        self.assertEqual([lines_of("blue-box.heard"), lines_of("red-box.heard")], [SONGS, SONGS])
+        for _ in "ab":
+            self.assertEqual({self.peck(bird) for bird in LEADERS}, {"earned"})
+            wait_until(lambda: "" not in self.column("leader_outcome"))
+            self.assertEqual(set(self.column("leader_outcome")), {"played"})
+        wait_until(lambda: self.totals() == ["2 0 0 2 0 0"] * len(LEADERS))
+        for bird in LEADERS + [f"{leader}-partner" for leader in LEADERS]:
+            self.assertEqual(lines_of(f"{bird}-box.heard"), ["a", "b"])
 
         # It has to exit too, or nothing would restart it.
         os.remove("state/journal")

@@ -16,6 +16,7 @@ exec 9> "$1.sound"
 flock 9
 case $2 in
   long) sleep 5 ;;
+  endless) yes >&2 ;;
   noisy) head -c 200000 /dev/zero >&2; sleep 0.2 ;;
   *) sleep 0.2 ;;
 esac
@@ -79,7 +80,9 @@ class LogTest(LabTest):
         return daemon
 
     def check_three_songs_are_matched(self):
-        self.assertEqual([self.earn_song() for _ in range(3)], ["played"] * 3)
+        for _ in range(3):
+            self.assertEqual(self.earn_song(), "played")
+            time.sleep(0.4)
         wait_until(lambda: self.totals() == ["3 0 0 3 0 0"])
         self.assertEqual([self.standing("blue"), self.standing("red")], ["ready 3 0"] * 2)
 
@@ -99,6 +102,30 @@ class LogTest(LabTest):
         self.start_with_pipe()
         self.assertEqual(self.earn_song(), "played")
         wait_until(lambda: self.totals() == ["1 0 0 1 0 0"])
+
+    def test_log_that_is_read_late_or_by_a_new_reader_gets_every_byte(self):
+        self.configure(["noisy"], delay=60)
+        os.mkfifo("pipe")
+        first = subprocess.Popen(["head", "-n1", "pipe"], stdout=subprocess.DEVNULL)
+        self.spawn(stderr=self.enterContext(open("pipe", "w")))
+        first.wait(20)
+        self.assertEqual(self.earn_song(), "played")
+
+        reader = self.enterContext(open("pipe", "rb"))
+        self.assertEqual(self.earn_song(), "played")
+        expected = b"playing noisy\n" + bytes(200_000)
+        found = subprocess.check_output(["head", f"-c{len(expected)}"], stdin=reader, timeout=20)
+        self.assertEqual(found, expected)
+
+    def test_players_that_never_stop_printing_are_held_and_timed_out(self):
+        others = [f"bird{n}" for n in range(20)]
+        self.configure(["endless"], others=others)
+        self.start_logging_to(subprocess.DEVNULL)
+        self.assertEqual({self.peck(bird) for bird in [*others, "blue"]}, {"earned"})
+        self.assertEqual(self.output("hold --socket keys.sock blue"), "held blue\n")
+        wait_until(lambda: "" not in self.column("leader_outcome"))
+        self.assertEqual(self.column("leader_outcome"), ["timed_out"] * 20 + ["interrupted"])
+        self.assertLess(max(map(float, self.column("leader_s"))), 3)
 
 
 unittest.main()
