@@ -128,4 +128,33 @@ class LogTest(LabTest):
         self.assertLess(max(map(float, self.column("leader_s"))), 3)
 
 
+class PlayerFileTest(LabTest):
+    player = PLAYER
+
+    def test_leaders_songs_use_no_allowance_while_the_player_is_being_written(self):
+        self.configure(["a", "b"], limit=1, allowance=2)
+        self.start()
+        with open("play", "a"):
+            key = self.connect()
+            for pause, reply in [(0, "earned"), (0.5, "refused too_soon"), (0.7, "earned")]:
+                time.sleep(pause)
+                key.sendall(b"blue\n")
+                self.assertEqual(key.recv(100).decode(), f"{reply}\n")
+            time.sleep(1.3)
+        self.assertEqual(self.earn_song(), "played")
+        wait_until(lambda: self.totals() == ["1 0 2 1 0 0"])
+        self.assertEqual(self.standing("blue"), "ready 1 0")
+
+    def test_partners_songs_use_no_allowance_while_the_player_is_being_written(self):
+        self.configure(["a", "b"], limit=1)
+        self.start()
+        self.assertEqual(self.earn_song(), "played")
+        with open("play", "a"):
+            wait_until(lambda: self.column("result") == ["missed"])
+            self.assertEqual(self.output("soundcheck --socket keys.sock red"), "playing a\n")
+            wait_until(lambda: not self.standing("red").startswith("playing"))
+        self.assertEqual(self.column("cause"), ["player_not_started"])
+        self.assertEqual(self.standing("red"), "ready 0 1")
+
+
 unittest.main()
