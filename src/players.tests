@@ -64,6 +64,14 @@ test "a player that fails, hangs or can't be run hasn't played" {
   expect ending_of(Script { runnable: false }) == (:not_started, 0s)
 }
 
+test "whatever goes wrong with a start, a player that ran isn't said to have never started" {
+  Exec.register("play", Script { steps: [:sleep(1s)] })
+  var players = Players.new()
+  simulate(() => players.start_song("blue"))
+  (outcome, _) = players.ending()
+  if not Exec.calls.is_empty() { expect outcome is not :not_started }
+}
+
 test "a permit that has run out starts nothing" {
   var players = started(Script {}, after: 1001ms)
   expect players.ending() == (:not_started, 0s) and Exec.calls.is_empty()

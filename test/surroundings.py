@@ -1,6 +1,9 @@
 #!/usr/bin/env python3
 """Runs $PROGRAM while its socket, its log and its player's file are interfered with."""
+import contextlib
 import os
+import pathlib
+import re
 import shutil
 import signal
 import socket
@@ -21,6 +24,12 @@ case $2 in
   *) sleep 0.2 ;;
 esac
 """
+
+
+def install(path, contents, mode=0o755):
+    pathlib.Path(path).unlink(missing_ok=True)
+    pathlib.Path(path).write_bytes(contents)
+    os.chmod(path, mode)
 
 
 class SocketTest(LabTest):
@@ -155,6 +164,41 @@ class PlayerFileTest(LabTest):
             wait_until(lambda: not self.standing("red").startswith("playing"))
         self.assertEqual(self.column("cause"), ["player_not_started"])
         self.assertEqual(self.standing("red"), "ready 0 1")
+
+    def test_allowance_is_used_just_when_the_player_ran(self):
+        shell = pathlib.Path("/bin/sh").read_bytes()
+        loader = re.search(rb"/[!-~]*/ld-[!-~]+", shell)[0]
+        shell_with_own_loader = shell.replace(loader, b"loader".ljust(len(loader), b"\0"), 1)
+        script = b'#!shell\necho > "$1.ran"\n'
+
+        # Each changes the player, or the shell that runs it, and may return a file to keep open.
+        changes = {
+            "unchanged": lambda: None,
+            "missing": lambda: os.remove("play"),
+            "not_executable": lambda: install("play", script, 0o644),
+            "not_a_program": lambda: install("play", b""),
+            "being_written": lambda: open("play", "a"),
+            "shell_missing": lambda: os.remove("shell"),
+            "shell_being_written": lambda: open("shell", "a"),
+            "loader_damaged": lambda: install("shell", shell_with_own_loader),
+            "exits_126": lambda: install("play", script + b"exit 126"),
+            "exits_127": lambda: install("play", script + b"exit 127"),
+            "kills_stet_exec": lambda: install("play", script + b"kill -9 $PPID; sleep 1"),
+        }
+
+        self.configure(["a"], delay=60, others=changes)
+        self.start()
+        install("loader", bytes(4096))
+        for bird, change in changes.items():
+            install("shell", shell)
+            install("play", script)
+            with self.subTest(bird), change() or contextlib.nullcontext():
+                self.assertEqual(self.peck(bird), "earned")
+                wait_until(lambda: self.column("leader_outcome")[-1] != "")
+                has_run = os.path.exists(f"{bird}-box.ran")
+                self.assertEqual(self.column("leader_outcome")[-1] != "not_started", has_run)
+                self.assertEqual(self.standing(bird).split()[1], "1" if has_run else "0")
+        self.assertEqual(len(list(pathlib.Path().glob("*.ran"))), 4)
 
 
 unittest.main()
