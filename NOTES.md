@@ -26,12 +26,14 @@ There are none.
 12. A sound check never moves a leader's place in its list of songs, whatever crashes or restarts.
 13. Unless the daemon is killed, no sound outlasts its song's recorded ending by over a second.
 14. Whether anybody reads the log never changes what a bird hears.
+15. Every song that a bird may have heard uses its allowance.
 
 ## Other rules
 
 - An allowance is songs per calendar day, in the lab's time zone. A song uses it unless its player
   never started, so without `hold_after_failures`, a player that keeps failing can spend a bird's
-  whole day.
+  whole day. A player that the system refused to run, with any error, never started. One whose start
+  timed out or went unanswered may have run, and has failed.
 - A song has played if its player exited with 0 before it was killed.
 - After a song that started but didn't play, the daemon kills every orphan that has passed to it since
   it last started a player with none running. So a process that it inherited, such as a `tee` for its

@@ -113,8 +113,9 @@ or `failures`, and `until` is empty while the hold lasts.
   them, but the leader may have heard a part. It includes a song with no recorded ending, as after a
   crash, once more than its delay and two seconds have passed since it was earned. In the CSV, that
   song's `leader_outcome` is `overdue` until a daemon records the real ending.
-- `not_started` counts the leader's songs whose player never started, as when it has gone missing.
-  The leader heard nothing, and they use no allowance.
+- `not_started` counts the leader's songs whose player never started, as when it has gone missing,
+  or the system refused to run it because its file was being written. The leader heard nothing, and
+  they use no allowance. A player that may have run is `cut_short` instead, and does use it.
 - `leader_s` and `partner_s` are the seconds that each bird's complete songs took.
 - `late_ms` is the latest that a matched song began. `spacing_ms` is the most that the gap between
   two matched songs differed from the leader's.

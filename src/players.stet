@@ -31,8 +31,9 @@ pub type Players {
   finished: List<Finished> = [],
 }
 
-// `started` is an uptime, so that setting the clock can't change a song's length.
-type Running { permit: Permit, started: Duration }
+// `started` is an uptime, so that setting the clock can't change a song's length. `is_refused`
+// means that the start failed with an error from the system, and didn't just go unanswered.
+type Running { permit: Permit, started: Duration, is_refused: Bool }
 type Finished { bird: Text, outcome: Outcome, started: Duration, length: Duration }
 
 // Why a program can't be the player, in words that follow its name.
@@ -131,6 +132,7 @@ fn launch(program: Setting, lab: Lab, permit: Permit) -> exec.StartResult? {
   // In a tree, whatever the player starts is killed with it, even if the daemon is killed first.
   options = exec.Start { error: :pipe, group: :tree(0s) }
   command: Command = "{program} {any_argument(permit.bird.speaker)} {any_argument(permit.song)}"
+  FileInfo.forget_causes()  // `track` asks for the cause of this start's failure.
   exec.start(command, options)
 }
 
@@ -144,13 +146,14 @@ fn Players.track(edit self, take permit: Permit, take started: exec.StartResult)
       or Children<Text>.stop(key: (old permit).bird.name) called)
 
   bird = copy permit.bird.name
+  is_refused = started is :failed(cause) and FileInfo.take_cause(cause) is not none
   now = clocks.read()
   if not @processes.add(bird, started, permit.song_limit, stop_options) {
     panic("a busy bird gets no permit")
   }
 
   if now.wall > permit.start_by { @processes.stop(bird) }
-  @running[bird] = Running { permit, started: now.uptime }
+  @running[bird] = Running { permit, started: now.uptime, is_refused }
 }
 
 // Returns the players that have ended since the last call, dated by the clock as it is `now`.
@@ -205,8 +208,9 @@ fn Players.watch_briefly(edit self) {
   while @processes.next() is some(event) {
     if event is :error(_, printed) { @relay.add(printed) }
     :exited(bird, result) = event else continue
-    started = (@running.swap_remove(bird) else panic("every process is in `running`")).started
-    outcome = outcome_of(bird, result)
+    ended = @running.swap_remove(bird) else panic("every process is in `running`")
+    started = ended.started
+    outcome = outcome_of(bird, result, ended.is_refused)
     if outcome is not :played | :not_started { @strays.begin_sweep() }
     length = if outcome is :not_started { 0s } else { now.uptime - started }
     @finished.push(Finished { bird, outcome, started, length })
@@ -221,7 +225,7 @@ fn Players.watch_briefly(edit self) {
 }
 
 // Also logs why, unless the song played.
-fn outcome_of(bird: Str, result: exec.RunResult) -> Outcome {
+fn outcome_of(bird: Str, result: exec.RunResult, is_refused: Bool) -> Outcome {
   (outcome, problem): (Outcome, LogLine) = match result.status {
     :exited(0) if result.complete => return :played
     :exited(0) => (:failed, "left a process behind, which was killed")
@@ -232,7 +236,8 @@ fn outcome_of(bird: Str, result: exec.RunResult) -> Outcome {
     :canceled => (:interrupted, "was stopped")
     :not_runnable => (:not_started, "isn't a program")
     // After these, the player may have run for a moment.
-    :failed(cause) if cause is :busy | :canceled | :other => (:failed, "failed to start: {cause}")
+    :failed(cause) if not is_refused and cause is :busy | :canceled | :other =>
+      (:failed, "failed to start: {cause}")
     :failed(cause) => (:not_started, "didn't start: {cause}")
   }
 

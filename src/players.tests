@@ -1,7 +1,7 @@
 import exec { FakeExec, FakeStreams, Script, Scripts }
 import net
 import sim
-import system { FakeLog }
+import system { FakeDisk, FakeLog }
 import unix { FakeProcess, Process }
 import ./lab { Name }
 import ./ledger { Ledger }
@@ -10,6 +10,7 @@ import ./samples
 
 with Exec, Scripts = FakeExec.new(),
   Net = FakeStreams.new(),
+  Fs, Disk, FileInfo = FakeDisk.new(),
   Log = FakeLog.new(),
   Process = FakeProcess.new()
 
