@@ -1132,3 +1132,27 @@ test "a song ends at its limit while the socket's folder is on a mount that has 
     set_disk_fault(:ok)
   })
 }
+
+test "a suspend near a song's end interrupts it, and isn't counted as listening" {
+  with_lab(() => {
+    process = start_at_noon()
+    install_player(600ms)
+    earn_at(0s)
+    (bird, time, expected, lengths) = each(
+      ("L", 550ms, "0 1 0 0 0 0 -", "0.0 0.0"),
+      ("P", 2.55s, "1 0 0 0 1 0 0%; missed: 1 player_interrupted", "0.6 0.0"),
+    )
+    wait_until(time)
+    suspend(2h)
+    wait(5s)
+    expect totals() == expected and listening() == lengths
+    expect process.stderr()
+      == "listening for pecks\nthe player for {bird} was interrupted by a suspend\n"
+  })
+}
+
+// Returns the total's `leader_s` and `partner_s`.
+fn listening() -> Text {
+  (_, rest) = run_command("report --state state").stdout.cut_text("\ntotal")
+  (rest else panic("there's a total")).words().list()[7..9].join(" ")
+}
