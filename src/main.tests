@@ -1156,3 +1156,26 @@ fn listening() -> Text {
   (_, rest) = run_command("report --state state").stdout.cut_text("\ntotal")
   (rest else panic("there's a total")).words().list()[7..9].join(" ")
 }
+
+test "a song is interrupted just when a second or more of suspend falls within it" {
+  with_lab(() => {
+    _ = start_at_noon(hold_config.replace(`1, "delay_seconds": 2`, `9, "delay_seconds": 60`))
+    code = each(0, 1)
+    Exec.register("play", Script { code, steps: [:sleep(2s)] })
+    suspend(1h)  // An earlier one doesn't count.
+    expect peck("L") == "earned"
+    at = each(50ms, 1950ms, 2050ms)
+    suspends: List<Duration> = each([950ms], [1s], [500ms, 500ms], [5s], [2h])
+    wait(at)
+    for length in suspends { suspend(length) }
+    is_interrupted = at < 2s and suspends != [950ms]
+    wait(110ms)
+    if is_interrupted { expect standing("L") == "ready 1 9 - 0" }
+    wait(3s)
+    outcome = if is_interrupted { "interrupted" } else if code == 0 { "played" } else { "failed" }
+    expect songs_csv()[0].contains(",L,{outcome},")
+    if outcome == "played" {
+      expect listening() == if at < 2s { "3.0 0.0" } else { "2.0 0.0" }
+    }
+  })
+}
