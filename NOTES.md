@@ -35,6 +35,9 @@ There are none.
   whole day. A player that the system refused to run, with any error, never started. One whose start
   timed out or went unanswered may have run, and has failed.
 - A song has played if its player exited with 0 before it was killed.
+- Several suspends in one song add up towards the second that interrupts it, which is measured to
+  within 10 ms. A song's length in the CSV runs to when the daemon saw it end, so it includes any
+  suspend. The summary leaves out an interrupted song, so only a shorter suspend shows there.
 - After a song that started but didn't play, the daemon kills every orphan that has passed to it since
   it last started a player with none running. So a process that it inherited, such as a `tee` for its
   log, is left alone. It logs one that it can't kill within five seconds, and gives up on it.

@@ -53,6 +53,10 @@ before it listens or touches the journal. It never runs the player to find out.
 What a player prints to standard error appears in the daemon's log. If that's closed or unread, the
 player plays as usual, and its lines may be dropped.
 
+A song is `interrupted` if the machine is suspended for a second or more between its start and the
+daemon's seeing it end, however its player exits. The daemon logs that, and stops the player if it's
+still running.
+
 **A key** connects to the socket, and sends its bird's name and a newline for each peck. It may stay
 connected, and needn't read the replies. Each is `earned`, or `refused` and one of `held`, `resting`,
 `allowance_used`, `busy`, `too_soon`, `not_a_leader` and `unknown_bird`. Anyone who may write to the

@@ -251,7 +251,8 @@ test "a song stops when the machine resumes in the rest hours, and isn't owed" {
     expect peck() == "earned"
     suspend(12h)
     wait(110ms)
-    expect process.stderr() == "listening for pecks\nthe player for blue was stopped\n"
+    expect process.stderr()
+      == "listening for pecks\nthe player for blue was interrupted by a suspend\n"
     wait(1s)
     expect peck() == "refused resting" and totals() == "0 1 0 0 0 0 -"
   })

@@ -31,9 +31,11 @@ pub type Players {
   finished: List<Finished> = [],
 }
 
-// `started` is an uptime, so that setting the clock can't change a song's length. `is_refused`
-// means that the start failed with an error from the system, and didn't just go unanswered.
-type Running { permit: Permit, started: Duration, is_refused: Bool }
+// `is_refused` means that the start failed with an error from the system, and didn't just go
+// unanswered.
+type Running { permit: Permit, started: Reading, is_refused: Bool }
+
+// `started` is an uptime, so that setting the clock can't change a song's length.
 type Finished { bird: Text, outcome: Outcome, started: Duration, length: Duration }
 
 // Why a program can't be the player, in words that follow its name.
@@ -153,7 +155,7 @@ fn Players.track(edit self, take permit: Permit, take started: exec.StartResult)
   }
 
   if now.wall > permit.start_by { @processes.stop(bird) }
-  @running[bird] = Running { permit, started: now.uptime, is_refused }
+  @running[bird] = Running { permit, started: now, is_refused }
 }
 
 // Returns the players that have ended since the last call, dated by the clock as it is `now`.
@@ -209,24 +211,33 @@ fn Players.watch_briefly(edit self) {
     if event is :error(_, printed) { @relay.add(printed) }
     :exited(bird, result) = event else continue
     ended = @running.swap_remove(bird) else panic("every process is in `running`")
-    started = ended.started
-    outcome = outcome_of(bird, result, ended.is_refused)
+    started = ended.started.uptime
+    outcome = ended.outcome(result, now)
     if outcome is not :played | :not_started { @strays.begin_sweep() }
     length = if outcome is :not_started { 0s } else { now.uptime - started }
     @finished.push(Finished { bird, outcome, started, length })
   }
 
   for bird, running in @running {
-    if not running.permit.allows_playing(now.wall) { @processes.stop(bird) }
+    if not running.permit.allows_playing(now.wall) or now.has_slept_since(running.started) {
+      @processes.stop(bird)
+    }
   }
 
   @strays.sweep()
   @relay.flush()
 }
 
-// Also logs why, unless the song played.
-fn outcome_of(bird: Str, result: exec.RunResult, is_refused: Bool) -> Outcome {
+// Judges a player that was seen to end `now`. Also logs why, unless the song played.
+fn Running.outcome(self, result: exec.RunResult, now: Reading) -> Outcome {
   (outcome, problem): (Outcome, LogLine) = match result.status {
+    :not_runnable => (:not_started, "isn't a program")
+    :failed(cause) if @is_refused or cause is not :busy | :canceled | :other =>
+      (:not_started, "didn't start: {cause}")
+
+    // From here on, the player may have run.
+    _ if now.has_slept_since(@started) => (:interrupted, "was interrupted by a suspend")
+    :failed(cause) => (:failed, "failed to start: {cause}")
     :exited(0) if result.complete => return :played
     :exited(0) => (:failed, "left a process behind, which was killed")
     :exited(code) => (:failed, "exited with {code}")
@@ -234,13 +245,8 @@ fn outcome_of(bird: Str, result: exec.RunResult, is_refused: Bool) -> Outcome {
     :needs_terminal | :too_large => (:failed, "was stopped for how it used its streams")
     :timed_out => (:timed_out, "reached the song limit")
     :canceled => (:interrupted, "was stopped")
-    :not_runnable => (:not_started, "isn't a program")
-    // After these, the player may have run for a moment.
-    :failed(cause) if not is_refused and cause is :busy | :canceled | :other =>
-      (:failed, "failed to start: {cause}")
-    :failed(cause) => (:not_started, "didn't start: {cause}")
   }
 
-  Log.line("the player for {bird} {problem}")
+  Log.line("the player for {@permit.bird.name} {problem}")
   outcome
 }
