@@ -34,7 +34,8 @@ There are none.
   never started, so without `hold_after_failures`, a player that keeps failing can spend a bird's
   whole day. A player that the system refused to run, with any error, never started. One whose start
   timed out or went unanswered may have run, and has failed.
-- A song has played if its player exited with 0 before it was killed.
+- A song has played if its player exited with 0 before it was killed, left no process running, and no
+  suspend interrupted it. One that leaves a process has failed, since that may be the sound itself.
 - Several suspends in one song add up towards the second that interrupts it, which is measured to
   within 10 ms. A song's length in the CSV runs to when the daemon saw it end, so it includes any
   suspend. The summary leaves out an interrupted song, so only a shorter suspend shows there.

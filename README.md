@@ -47,6 +47,8 @@ and these for each of its `pairs`:
 **The player** is any program, which is run as `PROGRAM SPEAKER SONG`. It has to keep running until
 the song is over, and exit with 0 only if it played all of it. Whatever it starts is killed with it,
 so have it make the sound itself, and not queue the song with a server that would play on.
+A player that exits with 0 but leaves a process running has failed, since that may be the sound itself,
+so have it wait for any helper.
 `run` refuses a player that can't be found, isn't an executable file, or is inside the state folder,
 before it listens or touches the journal. It never runs the player to find out.
 

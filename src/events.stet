@@ -48,10 +48,10 @@ pub data Release { bird: Text, at: Moment }
 pub type HoldCause = by_hand | failures
 
 pub type Outcome =
-  | played       // The player exited with 0 in time.
-  | failed       // It exited with another code, or a signal from elsewhere ended it.
+  | played       // The player exited with 0 in time, and left nothing running.
+  | failed       // It ended in some other way, and not by the daemon's doing.
   | timed_out    // It was killed at the song limit.
-  | interrupted  // The daemon stopped it, or itself ended first.
+  | interrupted  // The daemon stopped it or itself ended first, or the machine was suspended.
   | not_started  // It never ran, so the bird certainly heard nothing.
 
 pub fn Outcome.is_failure(self) -> Bool { self is :failed | :timed_out | :not_started }
