@@ -74,6 +74,8 @@ pub fn run(take lab: Lab, state: Path, socket: Path, program: Setting) -> Stop {
 }
 
 fn Daemon.serve(edit self, program: Setting, signals: sockets.SignalQueue) -> Stop {
+  claim before Players.start(_, _, _, _) { Daemon.save never failed }
+
   loop {
     now = @catch_up()
     @play_round(program, now)
