@@ -295,10 +295,11 @@ applying an event returns, which `stet prove` lists as `Ledger.applied`.
 
 These are also only tested: reading the config, surviving kills and power cuts, telling a torn line
 from a damaged one, judging how a player ended and when it began, noticing a clock that's set or a
-suspend, which cause a mismatch is given, and the socket, apart from a proof that a round takes at
-most 1,000 pecks. So is which players `run` refuses, though it's proved to check before the daemon
-starts, and to run nothing as it does. src/rules.tests compares generated days with a plain model of
-the rules, with two pairs, crashes, clock changes, holds and new configs.
+suspend, telling whether a player ran at all, which cause a mismatch is given, and the socket and its
+file, apart from a proof that a round takes at most 1,000 pecks. So is which players `run` refuses,
+though it's proved to check before the daemon starts, and to run nothing as it does. src/rules.tests
+compares generated days with a plain model of the rules, with two pairs, crashes, clock changes, holds
+and new configs.
 
 The tests in src/ use a simulated machine, and only they try a suspend. Those in test/ use real
 processes and signals. None uses a sound card: the daemon knows only what the player tells it.

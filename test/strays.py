@@ -1,5 +1,5 @@
 #!/usr/bin/env python3
-"""Runs $PROGRAM with players whose sound is a process of its own, which has to end with the song."""
+"""Runs $PROGRAM with players whose sound is a process of its own, which must end with the song."""
 import contextlib
 import os
 import signal
