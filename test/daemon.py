@@ -196,7 +196,7 @@ class DaemonTest(LabTest):
         )
 
     def test_however_the_player_is_named_it_plays_or_is_refused(self):
-        self.configure(["a"], allowance=100)
+        self.configure(["a"], delay=600, allowance=100)  # No partner's song may come due.
         kinds = {
             "script": (lambda path: shutil.copy("play", path), None),
             "link": (lambda path: os.symlink(os.path.abspath("play"), path), None),
