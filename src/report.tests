@@ -1,11 +1,5 @@
 import ./events { ClockStep, Event, Miss, Offer }
-import ./samples { earned, ended, held, noon, offered, released }
-
-fn history_of(all: [Event]) -> History {
-  var history = History.new()
-  for event in all { history.add(event) }
-  history
-}
+import ./samples { earned, ended, held, history_of, noon, offered, released }
 
 fn led(number: Int, at: Moment) -> List<Event> { [earned(number, at), ended("blue", :played, at)] }
 

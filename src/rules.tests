@@ -4,13 +4,12 @@ import random
 import time
 import zone { Zone }
 import ./events { ClockStep, Ending, Event, Outcome }
-import ./history { History }
 import ./lab { Bird, Lab, Name, Pair }
 import ./ledger { Ledger }
 import ./permits { Permit }
 import ./report
 import ./rest { Rest }
-import ./samples
+import ./samples { history_of, ledger_of }
 import ./scheduler { Scheduler }
 import ./status
 
@@ -332,9 +331,7 @@ fn Room.restart(edit self, lab: Lab) {
   @owed.retain(each => each.due - each.delay <= @now)
   for edit each in @owed { each.is_from_this_run = false }
 
-  var ledger = Ledger.new()
-  for event in @journal { ledger.apply(event) }
-  @scheduler = Scheduler.new(lab, ledger)
+  @scheduler = Scheduler.new(lab, ledger_of(@journal))
   @scheduler.recover(@now)
 }
 
@@ -399,12 +396,6 @@ fn Room.check_order(self) {
   }
 }
 
-fn Room.history(self) -> History {
-  var history = History.new()
-  for event in @journal { history.add(event) }
-  history
-}
-
 // Each song that a leader earned is in one column of the summary, which says what it heard.
 fn Room.check_summary(self, now: Moment) {
   columns = @sounds
@@ -415,7 +406,7 @@ fn Room.check_summary(self, now: Moment) {
       else => "cut_short"
     })
 
-  summary = report.summary(@history(), now)
+  summary = report.summary(history_of(@journal), now)
   totals = summary.lines().filter(line => line.starts_with("total"))
   for at, heading in ["played", "cut_short", "not_started"] {
     expect totals.sum(row => row.words().list()[at + 1].to_int() else panic("it's a count"))
@@ -425,7 +416,7 @@ fn Room.check_summary(self, now: Moment) {
 
 // Once nothing is left to play, every song that was owed is matched or a mismatch.
 fn Room.check_report(self) {
-  history = @history()
+  history = history_of(@journal)
   for ring in Ring.all {
     played = @sounds.filter(
       sound => sound.pair.partner.name == ring.name
@@ -449,7 +440,7 @@ fn Room.check_holds(self) {
     "{hold.bird},{hold.why},{time.format_ms(hold.from)},{until}\n"
   })
 
-  expect report.holds_csv(@history()) == "bird,why,from,until\n" + rows.join("")
+  expect report.holds_csv(history_of(@journal)) == "bird,why,from,until\n" + rows.join("")
 }
 
 fn live_through(config: Config, steps: [Step]) {

@@ -2,7 +2,9 @@
 import time
 import zone { Zone }
 import ./events { Ending, Event, Hold, HoldCause, Offer, Outcome, Release, SoundCheck, Trial }
+import ./history { History }
 import ./lab { Bird, Lab, Pair }
+import ./ledger { Ledger }
 import ./rest { Rest }
 
 // Blue leads and red follows, a minute later. Both rest from 20:00 to 07:00.
@@ -60,6 +62,18 @@ pub fn held(bird: Str, at: Moment, why: HoldCause = :by_hand) -> Event {
 }
 
 pub fn released(bird: Str, at: Moment) -> Event { :released(Release { bird, at }) }
+
+pub fn ledger_of(all: [Event]) -> Ledger {
+  var ledger = Ledger.new()
+  for event in all { ledger.apply(event) }
+  ledger
+}
+
+pub fn history_of(all: [Event]) -> History {
+  var history = History.new()
+  for event in all { history.add(event) }
+  history
+}
 
 // The pair that `config` describes.
 pub fn pair() -> Pair {

@@ -1,8 +1,7 @@
 import tzdata
 import ./events { Outcome }
-import ./history { History }
 import ./report
-import ./samples { lab_with, moment, noon }
+import ./samples { history_of, lab_with, ledger_of, moment, noon }
 
 fn fresh(pair: Pair = samples.pair()) -> Scheduler { Scheduler.new(lab_with(pair), Ledger.new()) }
 
@@ -197,8 +196,7 @@ fn overtaken_in_older_journal() -> List<Event> {
 }
 
 test "a song that was overtaken under an older version isn't played after an upgrade" {
-  var ledger = Ledger.new()
-  for event in overtaken_in_older_journal() { ledger.apply(event) }
+  ledger = ledger_of(overtaken_in_older_journal())
   var scheduler = Scheduler.new(lab_with(samples.pair()), ledger)
   now = noon() + each(20s, 1m)
   scheduler.recover(now)
@@ -208,8 +206,7 @@ test "a song that was overtaken under an older version isn't played after an upg
 test "songs that an older version played out of order are reported as they happened" {
   due = noon() + 1m
   first = [samples.offered(1, due, due), samples.ended("red", :played, due)]
-  var history = History.new()
-  for event in overtaken_in_older_journal() + first { history.add(event) }
+  history = history_of(overtaken_in_older_journal() + first)
   expect history.songs.map(song => history.result(song, noon() + 1h)) == [:matched, :matched]
 }
 
@@ -232,9 +229,7 @@ test "a restart can bring two songs closer together, and the report says by how 
     scheduler.end(Ending { bird: "red", outcome: :played, began, length: 100ms })
   }
 
-  var history = History.new()
-  for event in scheduler.take_events() { history.add(event) }
-  summary = report.summary(history, noon() + 2m)
+  summary = report.summary(history_of(scheduler.take_events()), noon() + 2m)
   expect summary.lines()[3].words().list().join(" ") == "total 2 0 0 2 0 0 100% 0.2 0.2 850 850"
 }
 
@@ -286,11 +281,9 @@ test "held outranks resting, allowance_used and busy" {
 
 test "held outranks no other cause" {
   cause = each(Reason.late, :daemon_down, :clock_changed, :reconfigured, :overtaken)
-  var ledger = Ledger.new(), pair = samples.pair()
-  for event in overtaken_in_older_journal().first_items(if cause is :overtaken { 6 } else { 2 }) {
-    ledger.apply(event)
-  }
-
+  ledger =
+    ledger_of(overtaken_in_older_journal().first_items(if cause is :overtaken { 6 } else { 2 }))
+  var pair = samples.pair()
   if cause is :reconfigured { pair.name = "two" }
   var scheduler = Scheduler.new(lab_with(pair), ledger)
   scheduler.hold("red", noon() + 20s)
