@@ -4,40 +4,25 @@ import exec { Script }
 import io
 import net
 import server/scenarios {
-  CommandResult, HostProcess, becomes_true, kill, main_host, power_loss, read_file, set_disk_fault,
-  move_clock, run_command, start_command, wait, write_file,
+  CommandResult, HostProcess, kill, main_host, power_loss, read_file, set_disk_fault, move_clock,
+  run_command, start_command, wait, write_file,
 }
 import sim
-import streams { LineReader }
 import tasks
 import unix { Process }
 import ./samples
+import ./scenes/harness {
+  crash, hold, holds, install_player, listening, peck, played, release, remove_player, replies,
+  run_daemon_command, set_clock, songs_csv, standing, start_daemon, totals, wait_until,
+}
 
 with scenarios, Process = SleepyMachine {}
 
-const run_daemon_command = "run --config lab.json --state state --socket keys.sock --player play"
-
 // Each song takes two seconds.
 fn with_lab(scene: fn()) {
-  Exec.register("play", Script { steps: [:sleep(2s)] })
+  install_player(2s)
   scenarios.run(main, autostart: false, files: [("lab.json", samples.config)], scene)
 }
-
-fn start_daemon() -> HostProcess {
-  process = start_command(run_daemon_command)
-  expect becomes_true(5s, () => process.stderr().contains("listening"))
-  process
-}
-
-fn remove_player() {
-  Exec.scripts.clear()
-  Exec.only_scripts = true
-}
-
-fn peck(bird: Str = "blue") -> Text { run_command("peck --socket keys.sock {bird}").stdout.trim() }
-
-// Returns each player that was started, as in "box1 a.wav".
-fn played() -> List<Text> { Exec.calls.map(words => words[1..].join(" ")) }
 
 test "check accepts a good config, and says what's wrong with a bad one" {
   with_lab(() => {
@@ -118,19 +103,10 @@ test "every line of a long burst is answered at once, in order and to its own ke
   })
 }
 
-fn replies(key: net.Conn, count: Int) -> Text {
-  var lines = LineReader.new(100), text = ""
-  while lines.number < count and key.next_line(edit lines) {
-    text.add(lines.line_with_ending().utf8_lossy())
-  }
-
-  text
-}
-
 test "a second daemon is refused, and the first carries on" {
   with_lab(() => {
     _ = start_daemon()
-    expect run_command(run_daemon_command)
+    expect run_command(run_daemon_command())
       == CommandResult { exit_code: 1, stderr: "playbacks: another daemon is using state\n" }
     expect peck() == "earned"
   })
@@ -173,19 +149,6 @@ test "a song stops when the clock jumps into the rest hours" {
     wait(1s)
     expect peck() == "refused resting"
   })
-}
-
-// Returns the report's last row from `played` to `match`, and then its causes of mismatches.
-fn totals() -> Text {
-  output = run_command("report --state state").stdout
-  (_, some(rest)) = output.cut_text("\ntotal") else return output
-  lines = rest.lines()
-  ([lines[0].words().list()[..7].join(" ")] + lines[1..].map(line => "{line}")).join("; ")
-}
-
-// Returns the CSV's rows, without its headings.
-fn songs_csv() -> List<Text> {
-  run_command("report --state state --csv").stdout.lines()[1..].map(line => "{line}")
 }
 
 test "the report follows a running daemon, and shows which player failed" {
@@ -266,7 +229,7 @@ test "after a crash, the songs that were due meanwhile are missed, and the next 
       wait(10s)
     }
 
-    if each(true, false) { kill() } else { power_loss() }
+    crash()
     wait(45s)
     expect totals() == "3 0 0 0 2 1 0%; missed: 2 overdue"
     _ = start_daemon()
@@ -334,7 +297,7 @@ test "editing the journal's last line doesn't earn a bird another song" {
     kill()
     saved = read_file("state/journal") else panic("the song was saved")
     write_file("state/journal", saved.replace("blue", "grey"))
-    refused = start_command(run_daemon_command)
+    refused = start_command(run_daemon_command())
     expect refused.wait_for_exit(1s) == 1
     expect refused.stderr()
       == "playbacks: line 1 of the journal is damaged, or is from a newer version\n"
@@ -360,7 +323,7 @@ test "no song plays if it can't be counted" {
 
 test "a slow disk can't push a song into the rest hours" {
   with_lab(() => {
-    move_clock(samples.moment("2027-03-01T19:59:50Z") - scene_time())
+    set_clock(samples.moment("2027-03-01T19:59:50Z"))
     _ = start_daemon()
     set_disk_fault(:slow(9s))
     expect peck() == "earned"
@@ -399,10 +362,6 @@ fn write_quick_config(delay: Int = 2, allowance: Int = 100, partner_rest: Str = 
   )
 }
 
-fn install_player(length: Duration = 200ms) {
-  Exec.register("play", Script { steps: [:sleep(length)] })
-}
-
 test "songs whose player never started are in the summary, and are a second apart" {
   with_lab(() => {
     write_quick_config(allowance: 1)
@@ -422,16 +381,11 @@ test "songs whose player never started are in the summary, and are a second apar
   })
 }
 
-fn scene_time() -> Moment { Moment.from_ms(scenarios.checkpoint().at) }
-
-// Waits until this long after noon.
-fn wait_until(time: Duration) { wait(samples.noon() + time - scene_time()) }
-
 // The leader earns a at noon with a delay of 6 s, and then the daemon restarts with one of 2 s.
 fn earn_and_shorten_delay(partner_rest: Str = "") {
   install_player()
   write_quick_config(delay: 6)
-  move_clock(samples.noon() - 1s - scene_time())
+  set_clock(samples.noon() - 1s)
   process = start_daemon()
   wait_until(0s)
   expect peck() == "earned"
@@ -538,43 +492,10 @@ const hold_config = `
 fn start_at_noon(config: Str = hold_config) -> HostProcess {
   install_player()
   write_file("lab.json", config)
-  move_clock(samples.noon() - 1s - scene_time())
+  set_clock(samples.noon() - 1s)
   process = start_daemon()
   wait_until(0s)
   process
-}
-
-fn crash_and_restart() -> HostProcess {
-  if each(true, false) { kill() } else { power_loss() }
-  start_daemon()
-}
-
-fn hold(bird: Str) {
-  expect run_command("hold --socket keys.sock {bird}") == CommandResult { stdout: "held {bird}\n" }
-}
-
-fn release(bird: Str) {
-  expect run_command("release --socket keys.sock {bird}")
-    == CommandResult { stdout: "released {bird}\n" }
-}
-
-// Returns the rows of the holds' CSV, with each time as the seconds since noon. A simulated command
-// takes a millisecond to reach the daemon.
-fn holds() -> List<Text> {
-  output = run_command("report --state state --holds")
-  expect output == run_command("report --state state --csv --holds")
-  expect output.stdout.starts_with("bird,why,from,until\n")
-  output.stdout.lines()[1..].map(line => line.replace("2027-03-01T12:00:", "").replace("Z", ""))
-}
-
-// Returns the bird's row of the status, from `state` to `failures`.
-fn standing(bird: Str) -> Text {
-  for line in run_command("status --socket keys.sock").stdout.lines()[1..] {
-    cells = line.words().list()
-    if cells[1] == bird { return cells[3..].join(" ") }
-  }
-
-  panic("every bird has a row")
 }
 
 fn earn_at(time: Duration) {
@@ -593,7 +514,8 @@ test "a held leader earns nothing until it's released, and its partner gets what
     wait_until(2.1s)
     expect played() == ["box1 a", "box2 a"]
     wait_until(3s)
-    _ = crash_and_restart()
+    crash()
+    _ = start_daemon()
     wait_until(4s)
     expect peck("L") == "refused held"
     wait_until(4.5s)
@@ -763,7 +685,8 @@ test "a leader is held after enough failures in a row, counted across a restart"
   with_lab(() => {
     _ = start_at_noon(holding_after("3"))
     earn_with_codes([1, 1, 0, 1, 1])
-    process = crash_and_restart()
+    crash()
+    process = start_daemon()
     earn_with_codes([1])
     expect peck("L") == "refused held"
     expect process.stderr().contains("holding L: its player's failures in a row have reached 3\n")
@@ -804,7 +727,8 @@ test "a needless release and a crash leave the count alone, and a missing player
     expect standing("L") == "ready 1 9 - 1"
     install_player()
     earn_at(1s)
-    _ = crash_and_restart()
+    crash()
+    _ = start_daemon()
     expect standing("L") == "ready 2 9 - 1"
     remove_player()
     earn_at(3s)
@@ -922,7 +846,7 @@ test "a sound check that a crash cut short isn't played again, and only uses all
     install_player(800ms)
     check_at(0s, "L")
     wait_until(300ms)
-    if each(true, false) { kill() } else { power_loss() }
+    crash()
     wait_until(1s)
     _ = start_daemon()
     earn_at(2s)
@@ -1090,8 +1014,7 @@ fn Upset.befall(self) -> net.Conn? {
 fn play_with_socket_in_folder() -> HostProcess {
   install_player(4.5s)
   main_host().run_function(() => io.make_folders("run"))
-  process = start_command(run_daemon_command.replace("keys.sock", "run/keys.sock"))
-  expect becomes_true(5s, () => process.stderr().contains("listening"))
+  process = start_daemon(socket: "run/keys.sock")
   expect run_command("peck --socket run/keys.sock blue").stdout == "earned\n"
   process
 }
@@ -1150,12 +1073,6 @@ test "a suspend near a song's end interrupts it, and isn't counted as listening"
     expect process.stderr()
       == "listening for pecks\nthe player for {bird} was interrupted by a suspend\n"
   })
-}
-
-// Returns the total's `leader_s` and `partner_s`.
-fn listening() -> Text {
-  (_, rest) = run_command("report --state state").stdout.cut_text("\ntotal")
-  (rest else panic("there's a total")).words().list()[7..9].join(" ")
 }
 
 test "a song is interrupted just when a second or more of suspend falls within it" {

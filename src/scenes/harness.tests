@@ -1,0 +1,125 @@
+// What the scenes share. They run the real main on a simulated machine, inside `with_lab`.
+import exec { Script }
+import net
+import server/scenarios {
+  CommandResult, HostProcess, becomes_true, kill, move_clock, power_loss, run_command,
+  start_command, wait,
+}
+import streams { LineReader }
+import /src/samples
+
+with scenarios
+
+// The time.
+
+fn scene_time() -> Moment { Moment.from_ms(scenarios.checkpoint().at) }
+
+pub fn set_clock(to: Moment) { move_clock(to - scene_time()) }
+
+// Waits until this long after noon.
+pub fn wait_until(time: Duration) { wait(samples.noon() + time - scene_time()) }
+
+// The player.
+
+pub fn install_player(length: Duration = 200ms) {
+  Exec.register("play", Script { steps: [:sleep(length)] })
+}
+
+pub fn remove_player() {
+  Exec.scripts.clear()
+  Exec.only_scripts = true
+}
+
+// Returns each player that was started, as in "box1 a".
+pub fn played() -> List<Text> { Exec.calls.map(words => words[1..].join(" ")) }
+
+// The daemon.
+
+pub fn run_daemon_command(socket: Str = "keys.sock") -> Text {
+  "run --config lab.json --state state --socket {socket} --player play"
+}
+
+pub fn start_daemon(socket: Str = "keys.sock") -> HostProcess {
+  process = start_command(run_daemon_command(socket))
+  expect becomes_true(5s, () => process.stderr().contains("listening"))
+  process
+}
+
+// The test is run once with a kill, and once with a power cut.
+pub fn crash() {
+  if each(true, false) { kill() } else { power_loss() }
+}
+
+// Pecks and commands.
+
+pub fn peck(bird: Str = "blue") -> Text {
+  run_command("peck --socket keys.sock {bird}").stdout.trim()
+}
+
+pub fn hold(bird: Str) {
+  expect run_command("hold --socket keys.sock {bird}") == CommandResult { stdout: "held {bird}\n" }
+}
+
+pub fn release(bird: Str) {
+  expect run_command("release --socket keys.sock {bird}")
+    == CommandResult { stdout: "released {bird}\n" }
+}
+
+// Returns the bird's row of the status, from `state` to `failures`.
+pub fn standing(bird: Str) -> Text {
+  for line in run_command("status --socket keys.sock").stdout.lines()[1..] {
+    cells = line.words().list()
+    if cells[1] == bird { return cells[3..].join(" ") }
+  }
+
+  panic("every bird has a row")
+}
+
+// Returns the next lines that the daemon sends to a key.
+pub fn replies(key: net.Conn, count: Int) -> Text {
+  var lines = LineReader.new(100), text = ""
+  while lines.number < count and key.next_line(edit lines) {
+    text.add(lines.line_with_ending().utf8_lossy())
+  }
+
+  text
+}
+
+// The reports.
+
+pub fn summary() -> Text { run_command("report --state state").stdout }
+
+// Returns the cells of the summary's total under these headings, including both.
+fn total_cells(lines: [Str], first: Str, last: Str) -> Text {
+  headings = lines[1].words().list()
+  from = headings.find(first) else panic("that's a heading")
+  to = headings.find(last) else panic("that's a heading")
+  total = lines.first_where(line => line.starts_with("total")) else panic("there's a total")
+  total.words().list()[from..to + 1].join(" ")
+}
+
+// Returns the total's played, cut_short, not_started, matched, missed, pending and match, and then
+// any lines below it, such as its causes of mismatches.
+pub fn totals() -> Text {
+  output = summary()
+  (_, some(rest)) = output.cut_text("\ntotal") else return output
+  below = rest.lines()[1..].map(line => "; {line}")
+  total_cells(output.lines(), "played", "match") + below.join("")
+}
+
+// Returns the seconds that the leader and the partner have listened for.
+pub fn listening() -> Text { total_cells(summary().lines(), "leader_s", "partner_s") }
+
+// Returns the CSV's rows, without its headings.
+pub fn songs_csv() -> List<Text> {
+  run_command("report --state state --csv").stdout.lines()[1..].map(line => "{line}")
+}
+
+// Returns the rows of the holds' CSV, with each time as the seconds since noon. A simulated command
+// takes a millisecond to reach the daemon.
+pub fn holds() -> List<Text> {
+  output = run_command("report --state state --holds")
+  expect output == run_command("report --state state --csv --holds")
+  expect output.stdout.starts_with("bird,why,from,until\n")
+  output.stdout.lines()[1..].map(line => line.replace("2027-03-01T12:00:", "").replace("Z", ""))
+}
