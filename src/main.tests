@@ -12,8 +12,9 @@ import tasks
 import unix { Process }
 import ./samples
 import ./scenes/harness {
-  crash, hold, holds, install_player, listening, peck, played, release, remove_player, replies,
-  run_daemon_command, set_clock, songs_csv, standing, start_daemon, totals, wait_until,
+  Bird, Pair, Rest, blue, configure, crash, earn_at, red, start_at_noon, hold, holds,
+  install_player, listening, peck, played, release, remove_player, replies, run_daemon_command,
+  set_clock, songs_csv, standing, start_daemon, totals, wait_until,
 }
 
 with scenarios, Process = SleepyMachine {}
@@ -478,54 +479,29 @@ test "a failed sync that couldn't be undone doesn't lose the next run's songs" {
   )
 }
 
-// L leads and P follows. The fields are in an order that lets `replace` pick out one bird's.
-const hold_config = `
-  {"time_zone": "UTC", "pairs": [{
-    "name": "p", "songs": ["a", "b"],
-    "song_limit_seconds": 1, "delay_seconds": 2, "pause_seconds": 0,
-    "leader": {"name": "L", "speaker": "box1", "daily_allowance": 9, "rest": []},
-    "partner": {"name": "P", "daily_allowance": 9, "speaker": "box2", "rest": []}
-  }]}
-  `
-
-// Returns at noon, with a daemon running whose songs take 0.2 s.
-fn start_at_noon(config: Str = hold_config) -> HostProcess {
-  install_player()
-  write_file("lab.json", config)
-  set_clock(samples.noon() - 1s)
-  process = start_daemon()
-  wait_until(0s)
-  process
-}
-
-fn earn_at(time: Duration) {
-  wait_until(time)
-  expect peck("L") == "earned"
-}
-
 test "a held leader earns nothing until it's released, and its partner gets what it's owed" {
   with_lab(() => {
     _ = start_at_noon()
     earn_at(0s)
     wait_until(500ms)
-    hold("L")
+    hold("blue")
     wait_until(1s)
-    expect peck("L") == "refused held"
+    expect peck() == "refused held"
     wait_until(2.1s)
     expect played() == ["box1 a", "box2 a"]
     wait_until(3s)
     crash()
     _ = start_daemon()
     wait_until(4s)
-    expect peck("L") == "refused held"
+    expect peck() == "refused held"
     wait_until(4.5s)
-    hold("L")
+    hold("blue")
     wait_until(5s)
-    release("L")
+    release("blue")
     earn_at(5.5s)
-    expect played()[2..] == ["box1 b"] and holds() == ["L,by_hand,00.501,05.001"]
+    expect played()[2..] == ["box1 b"] and holds() == ["blue,by_hand,00.501,05.001"]
     kill()
-    expect holds() == ["L,by_hand,00.501,05.001"]
+    expect holds() == ["blue,by_hand,00.501,05.001"]
   })
 }
 
@@ -534,27 +510,27 @@ test "a held partner misses the songs that come due, even if it's released withi
     _ = start_at_noon()
     for time in [0s, 1s] { earn_at(time) }
     wait_until(1.5s)
-    hold("P")
+    hold("red")
     earn_at(2s)
-    expect peck("P") == "refused not_a_leader"
+    expect peck("red") == "refused not_a_leader"
     wait_until(3.3s)
-    release("P")
+    release("red")
     wait_until(3.9s)
     expect played().size == 3
     wait_until(5s)
     expect played()[3..] == ["box2 a"] and totals() == "3 0 0 1 2 0 33%; missed: 2 held"
-    expect standing("P") == "ready 1 9 0 0"
+    expect standing("red") == "ready 1 9 0 0"
   })
 }
 
 test "a hold stops the song that its bird is hearing, without waiting for the disk" {
   with_lab(() => {
-    process = start_at_noon(hold_config.replace(`1, "delay_seconds": 2`, `4, "delay_seconds": 4`))
+    process = start_at_noon(Pair { song_limit_seconds: 4, delay_seconds: 4 })
     install_player(3s)
     earn_at(0s)
     (bird, time, songs, expected) = each(
-      ("L", 500ms, 1, "0 1 0 0 0 0 -"),
-      ("P", 4.5s, 2, "1 0 0 0 1 0 0%; missed: 1 player_interrupted"),
+      ("blue", 500ms, 1, "0 1 0 0 0 0 -"),
+      ("red", 4.5s, 2, "1 0 0 0 1 0 0%; missed: 1 player_interrupted"),
     )
     wait_until(time)
     is_slow = each(false, true)
@@ -578,12 +554,12 @@ test "a song or a peck in the same round as a hold or a release finds its bird h
     earn_at(0s)
     wait_until(500ms)
     (lines, answers, songs) = each(
-      ("/hold P\n", "held P\n", 1),
-      ("/hold P\n/release P\n", "held P\nreleased P\n", 1),
-      ("/release P\n", "released P\n", 1),
-      ("L\n/hold L\nL\n", "refused held\nheld L\nrefused held\n", 2),
+      ("/hold red\n", "held red\n", 1),
+      ("/hold red\n/release red\n", "held red\nreleased red\n", 1),
+      ("/release red\n", "released red\n", 1),
+      ("blue\n/hold blue\nblue\n", "refused held\nheld blue\nrefused held\n", 2),
     )
-    if lines == "/release P\n" { hold("P") }
+    if lines == "/release red\n" { hold("red") }
     main_host().run_function(() => {
       key = net.connect_at("keys.sock")
       wait_until(1.8s)
@@ -619,19 +595,20 @@ test "of holds and pecks that arrive together, no song is left playing" {
 test "a hold follows its bird's name through midnight and changes of config" {
   with_lab(() => {
     _ = start_at_noon()
-    hold("P")
+    hold("red")
     wait_until(1s)
     move_clock(24h)
     kill()
-    write_file("lab.json", hold_config.replace(`"P"`, `"Q"`))
+    gold = Bird { ..red, name: "gold" }
+    configure(Pair { partner: gold })
     _ = start_daemon()
-    expect run_command("release --socket keys.sock P").exit_code == 2
+    expect run_command("release --socket keys.sock red").exit_code == 2
     kill()
-    write_file("lab.json", hold_config.replace(`"P"`, `"Q"`).replace(`"L"`, `"P"`))
+    configure(Pair { leader: Bird { ..blue, name: "red" }, partner: gold })
     _ = start_daemon()
-    expect peck("P") == "refused held"
-    release("P")
-    expect peck("P") == "earned"
+    expect peck("red") == "refused held"
+    release("red")
+    expect peck("red") == "earned"
   })
 }
 
@@ -647,7 +624,11 @@ test "whatever fails, a hold that was answered is kept" {
 
 test "a bird may have a command's name, and a command needs a known bird and a daemon" {
   with_lab(() => {
-    process = start_at_noon(hold_config.replace(`"L"`, `"status"`).replace(`"P"`, `"hold"`))
+    process = start_at_noon(Pair {
+      leader: Bird { ..blue, name: "status" },
+      partner: Bird { ..red, name: "hold" },
+    })
+
     expect standing("status") == "ready 0 9 - 0" and played().is_empty()
     expect peck("status") == "earned" and peck("hold") == "refused not_a_leader"
     for verb in ["hold", "release"] {
@@ -668,52 +649,49 @@ test "a bird may have a command's name, and a command needs a known bird and a d
   })
 }
 
-fn holding_after(failures: Str) -> Text {
-  hold_config.replace(`"songs"`, "\"hold_after_failures\": {failures}, \"songs\"")
-}
-
-// L earns a song for each of these exit codes of its player's.
+// Blue earns a song for each of these exit codes of its player's.
 fn earn_with_codes(codes: [u8]) {
   for code in codes {
     Exec.register("play", Script { code })
-    expect peck("L") == "earned"
+    expect peck() == "earned"
     wait(500ms)
   }
 }
 
 test "a leader is held after enough failures in a row, counted across a restart" {
   with_lab(() => {
-    _ = start_at_noon(holding_after("3"))
+    _ = start_at_noon(Pair { hold_after_failures: 3 })
     earn_with_codes([1, 1, 0, 1, 1])
     crash()
     process = start_daemon()
     earn_with_codes([1])
-    expect peck("L") == "refused held"
-    expect process.stderr().contains("holding L: its player's failures in a row have reached 3\n")
-    expect standing("L") == "held_failures 6 9 - 3"
-    hold("L")
-    expect standing("L") == "held_failures 6 9 - 3"
+    expect peck() == "refused held"
+    expect process.stderr()
+      .contains("holding blue: its player's failures in a row have reached 3\n")
+    expect standing("blue") == "held_failures 6 9 - 3"
+    hold("blue")
+    expect standing("blue") == "held_failures 6 9 - 3"
     [row] = holds() else panic("there's one hold")
-    expect row.starts_with("L,failures,") and row.ends_with(",")
-    release("L")
+    expect row.starts_with("blue,failures,") and row.ends_with(",")
+    release("blue")
     earn_with_codes([1, 1])
-    expect standing("L") == "ready 8 9 - 2" and holds().size == 1
+    expect standing("blue") == "ready 8 9 - 2" and holds().size == 1
   })
 }
 
 test "a partner whose player keeps failing is held, if its pair says so" {
   with_lab(() => {
     has_limit = each(true, false)
-    _ = start_at_noon(if has_limit { holding_after("2") } else { "{hold_config}" })
+    _ = start_at_noon(if has_limit { Pair { hold_after_failures: 2 } } else { Pair {} })
     Exec.register("play", Script { code: 1 }, ["box2"])
     for time in [0s, 1s, 2s, 3s] { earn_at(time) }
     wait_until(6s)
     causes = if has_limit { "2 player_failed, 2 held" } else { "4 player_failed" }
     expect totals() == "4 0 0 0 4 0 0%; missed: {causes}"
-    expect standing("P") == if has_limit { "held_failures 2 9 0 2" } else { "ready 4 9 0 4" }
-    expect standing("L") == "ready 4 9 - 0"
-    for bad in ["0", "1.5"] {
-      write_file("lab.json", holding_after(bad))
+    expect standing("red") == if has_limit { "held_failures 2 9 0 2" } else { "ready 4 9 0 4" }
+    expect standing("blue") == "ready 4 9 - 0"
+    for bad in [0.0, 1.5] {
+      configure(Pair { hold_after_failures: bad })
       expect run_command("check --config lab.json").exit_code == 2
     }
   })
@@ -721,36 +699,36 @@ test "a partner whose player keeps failing is held, if its pair says so" {
 
 test "a needless release and a crash leave the count alone, and a missing player adds to it" {
   with_lab(() => {
-    _ = start_at_noon(holding_after("2"))
+    _ = start_at_noon(Pair { hold_after_failures: 2 })
     earn_with_codes([1])
-    release("L")
-    expect standing("L") == "ready 1 9 - 1"
+    release("blue")
+    expect standing("blue") == "ready 1 9 - 1"
     install_player()
     earn_at(1s)
     crash()
     _ = start_daemon()
-    expect standing("L") == "ready 2 9 - 1"
+    expect standing("blue") == "ready 2 9 - 1"
     remove_player()
     earn_at(3s)
     wait(100ms)
-    expect standing("L") == "held_failures 2 9 - 2" and peck("L") == "refused held"
+    expect standing("blue") == "held_failures 2 9 - 2" and peck() == "refused held"
   })
 }
 
 test "status prints an aligned table, and changes nothing" {
   with_lab(() => {
-    _ = start_at_noon(
-      hold_config
-        .replace(`9, "rest"`, `1, "rest"`)
-        .replace(`"box2", "rest": []`, `"box2", "rest": [{"from": "00:00", "until": "00:00"}]`)
-    )
+    _ = start_at_noon(Pair {
+      leader: Bird { ..blue, daily_allowance: 1 },
+      partner: Bird { ..red, rest: [Rest { from: "00:00", until: "00:00" }] },
+    })
+
     earn_at(0s)
     wait_until(1s)
     saved = read_file("state/journal")
     stdout = """
       pair  bird  role     state           used  allowance  owed  failures
-      p     L     leader   allowance_used     1          1     -         0
-      p     P     partner  resting            0          9     1         0
+      one   blue  leader   allowance_used     1          1     -         0
+      one   red   partner  resting            0          9     1         0
 
       """
     expect run_command("status --socket keys.sock") == CommandResult { stdout }
@@ -760,7 +738,7 @@ test "status prints an aligned table, and changes nothing" {
 
 fn sound_check(bird: Str) -> CommandResult { run_command("soundcheck --socket keys.sock {bird}") }
 
-fn check_at(time: Duration, bird: Str) {
+fn sound_check_at(time: Duration, bird: Str) {
   wait_until(time)
   expect sound_check(bird) == CommandResult { stdout: "playing a\n" }
 }
@@ -772,11 +750,11 @@ fn refusal(reason: Str) -> CommandResult {
 test "a sound check plays once and is logged, and isn't in the report" {
   with_lab(() => {
     process = start_at_noon()
-    check_at(0s, "P")
+    sound_check_at(0s, "red")
     wait_until(4s)
     expect played() == ["box2 a"] and songs_csv().is_empty()
     expect totals() == "No songs have been earned.\n"
-    expect process.stderr() == "listening for pecks\nsound check for P: a\n"
+    expect process.stderr() == "listening for pecks\nsound check for red: a\n"
   })
 }
 
@@ -784,7 +762,7 @@ test "a sound check between two pecks isn't owed, and moves neither the songs no
   with_lab(() => {
     _ = start_at_noon()
     earn_at(0s)
-    check_at(500ms, "L")
+    sound_check_at(500ms, "blue")
     earn_at(1s)
     wait_until(2.1s)
     expect played() == ["box1 a", "box1 a", "box1 b", "box2 a"]
@@ -798,16 +776,16 @@ test "a sound check between two pecks isn't owed, and moves neither the songs no
 
 test "a sound check makes a leader busy and starts a pause, but can play during one" {
   with_lab(() => {
-    _ = start_at_noon(hold_config.replace(`"pause_seconds": 0`, `"pause_seconds": 1`))
+    _ = start_at_noon(Pair { pause_seconds: 1 })
     install_player(800ms)
-    check_at(0s, "L")
+    sound_check_at(0s, "blue")
     wait_until(300ms)
-    expect standing("L") == "playing 1 9 - 0" and peck("L") == "refused busy"
-    expect sound_check("L") == refusal("busy")
-    check_at(1.2s, "L")
-    expect peck("L") == "refused busy"
+    expect standing("blue") == "playing 1 9 - 0" and peck() == "refused busy"
+    expect sound_check("blue") == refusal("busy")
+    sound_check_at(1.2s, "blue")
+    expect peck() == "refused busy"
     wait_until(2.5s)
-    expect peck("L") == "refused too_soon"
+    expect peck() == "refused too_soon"
     earn_at(3.5s)
     expect played() == ["box1 a", "box1 a", "box1 a"]
   })
@@ -815,10 +793,10 @@ test "a sound check makes a leader busy and starts a pause, but can play during 
 
 test "a partner misses a song that comes due during its sound check" {
   with_lab(() => {
-    process = start_at_noon(hold_config.replace(`1, "delay_seconds": 2`, `4, "delay_seconds": 4`))
+    process = start_at_noon(Pair { song_limit_seconds: 4, delay_seconds: 4 })
     install_player(3s)
     earn_at(0s)
-    check_at(3.5s, "P")
+    sound_check_at(3.5s, "red")
     wait_until(8s)
     expect played() == ["box1 a", "box2 a"] and not process.stderr().contains("the player")
     expect totals() == "1 0 0 0 1 0 0%; missed: 1 busy"
@@ -827,16 +805,16 @@ test "a partner misses a song that comes due during its sound check" {
 
 test "a sound check leaves the count of failures alone, whether it fails or plays" {
   with_lab(() => {
-    process = start_at_noon(holding_after("2"))
+    process = start_at_noon(Pair { hold_after_failures: 2 })
     earn_with_codes([1])
-    check_at(1s, "L")
+    sound_check_at(1s, "blue")
     wait(500ms)
-    expect process.stderr().count("the player for L exited with 1\n") == 2
-    expect standing("L") == "ready 2 9 - 1"
+    expect process.stderr().count("the player for blue exited with 1\n") == 2
+    expect standing("blue") == "ready 2 9 - 1"
     install_player()
-    check_at(2s, "L")
+    sound_check_at(2s, "blue")
     wait(500ms)
-    expect standing("L") == "ready 3 9 - 1"
+    expect standing("blue") == "ready 3 9 - 1"
   })
 }
 
@@ -844,7 +822,7 @@ test "a sound check that a crash cut short isn't played again, and only uses all
   with_lab(() => {
     _ = start_at_noon()
     install_player(800ms)
-    check_at(0s, "L")
+    sound_check_at(0s, "blue")
     wait_until(300ms)
     crash()
     wait_until(1s)
@@ -852,13 +830,13 @@ test "a sound check that a crash cut short isn't played again, and only uses all
     earn_at(2s)
     wait_until(6s)
     expect played() == ["box1 a", "box1 a", "box2 a"] and songs_csv()[0].starts_with("1,")
-    expect totals() == "1 0 0 1 0 0 100%" and standing("L") == "ready 2 9 - 0"
+    expect totals() == "1 0 0 1 0 0 100%" and standing("blue") == "ready 2 9 - 0"
   })
 }
 
 test "a bird may be called soundcheck, and a sound check needs a known bird and a daemon" {
   with_lab(() => {
-    process = start_at_noon(hold_config.replace(`"L"`, `"soundcheck"`))
+    process = start_at_noon(Pair { leader: Bird { ..blue, name: "soundcheck" } })
     expect peck("soundcheck") == "earned"
     for bird in ["nobody", "no/body"] {
       expect sound_check(bird) == CommandResult {
@@ -868,28 +846,25 @@ test "a bird may be called soundcheck, and a sound check needs a known bird and 
     }
 
     process.signal(:term)
-    expect process.wait_for_exit(1s) == 0 and sound_check("P").exit_code == 1
+    expect process.wait_for_exit(1s) == 0 and sound_check("red").exit_code == 1
   })
 }
 
 test "a sound check obeys the allowance, the rest hours and a hold, and isn't kept for later" {
   with_lab(() => {
-    process = start_at_noon(
-      hold_config
-        .replace(`9, "rest"`, `1, "rest"`)
-        .replace(
-          `"box2", "rest": []`,
-          `"box2", "rest": [{"from": "12:00:02", "until": "12:00:03"}]`,
-        )
-    )
-    expect sound_check("P") == refusal("resting")
-    check_at(100ms, "L")
-    hold("L")
+    process = start_at_noon(Pair {
+      leader: Bird { ..blue, daily_allowance: 1 },
+      partner: Bird { ..red, rest: [Rest { from: "12:00:02", until: "12:00:03" }] },
+    })
+
+    expect sound_check("red") == refusal("resting")
+    sound_check_at(100ms, "blue")
+    hold("blue")
     wait(100ms)
-    expect process.stderr().contains("the player for L was stopped")
-    expect sound_check("L") == refusal("held")
-    release("L")
-    expect sound_check("L") == refusal("allowance_used") and peck("L") == "refused allowance_used"
+    expect process.stderr().contains("the player for blue was stopped")
+    expect sound_check("blue") == refusal("held")
+    release("blue")
+    expect sound_check("blue") == refusal("allowance_used") and peck() == "refused allowance_used"
     wait(10s)
     expect played() == ["box1 a"]
   })
@@ -903,7 +878,7 @@ test "a song or a peck in the same round as a sound check goes first" {
       key = net.connect_at("keys.sock")
       wait_until(1.8s)
       process.signal(:stop)
-      key.add("/soundcheck P\nL\n/soundcheck L\n")
+      key.add("/soundcheck red\nblue\n/soundcheck blue\n")
       wait_until(2.3s)
       process.signal(:cont)
       expect replies(key, 3) == "refused busy\nearned\nrefused busy\n"
@@ -931,16 +906,16 @@ test "of sound checks and pecks that arrive together, one plays" {
 test "whatever fails, a sound check that's heard is counted, and the leader keeps its place" {
   with_lab(() => {
     _ = start_at_noon()
-    _ = simulate(() => sound_check("L"))
+    _ = simulate(() => sound_check("blue"))
     power_loss()
     _ = start_daemon()
     wait(5s)
     checks = played().size
     if checks > 0 {
-      expect played() == ["box1 a"] and standing("L") == "ready 1 9 - 0"
+      expect played() == ["box1 a"] and standing("blue") == "ready 1 9 - 0"
     }
 
-    expect peck("L") == "earned"
+    expect peck() == "earned"
     wait(5s)
     expect played()[checks..] == ["box1 a", "box2 a"] and totals() == "1 0 0 1 0 0 100%"
   })
@@ -948,25 +923,25 @@ test "whatever fails, a sound check that's heard is counted, and the leader keep
 
 test "a sound check prints its song as the config has it" {
   with_lab(() => {
-    _ = start_at_noon(hold_config.replace(`"a"`, `"say \"é\"\nagain "`))
-    expect sound_check("L") == CommandResult { stdout: "playing say \"é\"\nagain \n" }
+    _ = start_at_noon(Pair { songs: ["say \"é\"\nagain ", "b"] })
+    expect sound_check("blue") == CommandResult { stdout: "playing say \"é\"\nagain \n" }
   })
 }
 
 test "a removed socket is put back, and keys and owed songs carry on" {
   with_lab(() => {
-    process = start_at_noon(hold_config.replace(`"delay_seconds": 2`, `"delay_seconds": 4`))
+    process = start_at_noon(Pair { delay_seconds: 4 })
     main_host().run_function(() => {
       key = net.connect_at("keys.sock")
-      key.add("L\n")
+      key.add("blue\n")
       expect replies(key, 1) == "earned\n"
       wait_until(500ms)
       io.remove("keys.sock")
       wait_until(3s)
-      hold("P")
+      hold("red")
       expect process.stderr().contains("socket")
       wait_until(3.2s)
-      key.add("L\n")
+      key.add("blue\n")
       expect replies(key, 1) == "earned\n"
     })
 
@@ -1063,8 +1038,8 @@ test "a suspend near a song's end interrupts it, and isn't counted as listening"
     install_player(600ms)
     earn_at(0s)
     (bird, time, expected, lengths) = each(
-      ("L", 550ms, "0 1 0 0 0 0 -", "0.0 0.0"),
-      ("P", 2.55s, "1 0 0 0 1 0 0%; missed: 1 player_interrupted", "0.6 0.0"),
+      ("blue", 550ms, "0 1 0 0 0 0 -", "0.0 0.0"),
+      ("red", 2.55s, "1 0 0 0 1 0 0%; missed: 1 player_interrupted", "0.6 0.0"),
     )
     wait_until(time)
     suspend(2h)
@@ -1077,21 +1052,21 @@ test "a suspend near a song's end interrupts it, and isn't counted as listening"
 
 test "a song is interrupted just when a second or more of suspend falls within it" {
   with_lab(() => {
-    _ = start_at_noon(hold_config.replace(`1, "delay_seconds": 2`, `9, "delay_seconds": 60`))
+    _ = start_at_noon(Pair { song_limit_seconds: 9, delay_seconds: 60 })
     code = each(0, 1)
     Exec.register("play", Script { code, steps: [:sleep(2s)] })
     suspend(1h)  // An earlier one doesn't count.
-    expect peck("L") == "earned"
+    expect peck() == "earned"
     at = each(50ms, 1950ms, 2050ms)
     suspends: List<Duration> = each([950ms], [1s], [500ms, 500ms], [5s], [2h])
     wait(at)
     for length in suspends { suspend(length) }
     is_interrupted = at < 2s and suspends != [950ms]
     wait(110ms)
-    if is_interrupted { expect standing("L") == "ready 1 9 - 0" }
+    if is_interrupted { expect standing("blue") == "ready 1 9 - 0" }
     wait(3s)
     outcome = if is_interrupted { "interrupted" } else if code == 0 { "played" } else { "failed" }
-    expect songs_csv()[0].contains(",L,{outcome},")
+    expect songs_csv()[0].contains(",blue,{outcome},")
     if outcome == "played" {
       expect listening() == if at < 2s { "3.0 0.0" } else { "2.0 0.0" }
     }

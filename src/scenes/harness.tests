@@ -1,14 +1,42 @@
 // What the scenes share. They run the real main on a simulated machine, inside `with_lab`.
 import exec { Script }
+import json { Json }
 import net
 import server/scenarios {
   CommandResult, HostProcess, becomes_true, kill, move_clock, power_loss, run_command,
-  start_command, wait,
+  start_command, wait, write_file,
 }
 import streams { LineReader }
 import /src/samples
 
 with scenarios
+
+// The lab. These types spell out the config's fields, apart from the code that reads them. A test
+// names just the settings that it changes, as in `Pair { delay_seconds: 60 }`.
+
+pub data Rest is Json { from: Text, until: Text }
+
+pub data Bird is Json { name: Text, speaker: Text, daily_allowance: Int = 9, rest: List<Rest> = [] }
+
+pub const blue = Bird { name: "blue", speaker: "box1" }
+pub const red = Bird { name: "red", speaker: "box2" }
+
+pub data Pair is Json {
+  name: Text = "one",
+  songs: List<Text> = ["a", "b"],
+  song_limit_seconds: F64 = 1,
+  pause_seconds: F64 = 0,
+  delay_seconds: F64 = 2,
+  hold_after_failures: F64? = none,
+  leader: Bird = blue,
+  partner: Bird = red,
+}
+
+pub data Config is Json { time_zone: Text = "UTC", pairs: List<Pair> = [Pair {}] }
+
+pub fn write_config(config: Config) { write_file("lab.json", json.encode(config)) }
+
+pub fn configure(pair: Pair) { write_config(Config { pairs: [pair] }) }
 
 // The time.
 
@@ -45,6 +73,16 @@ pub fn start_daemon(socket: Str = "keys.sock") -> HostProcess {
   process
 }
 
+// Returns at noon, with a daemon running whose songs take 0.2 s.
+pub fn start_at_noon(pair: Pair = Pair {}) -> HostProcess {
+  install_player()
+  configure(pair)
+  set_clock(samples.noon() - 1s)
+  process = start_daemon()
+  wait_until(0s)
+  process
+}
+
 // The test is run once with a kill, and once with a power cut.
 pub fn crash() {
   if each(true, false) { kill() } else { power_loss() }
@@ -54,6 +92,12 @@ pub fn crash() {
 
 pub fn peck(bird: Str = "blue") -> Text {
   run_command("peck --socket keys.sock {bird}").stdout.trim()
+}
+
+// Blue earns a song this long after noon.
+pub fn earn_at(time: Duration) {
+  wait_until(time)
+  expect peck() == "earned"
 }
 
 pub fn hold(bird: Str) {
