@@ -1,7 +1,7 @@
-// These tests run the real main on a simulated machine, whose clock starts on 2027-03-01 just after
-// 09:00 UTC.
+// These tests run the real main on a simulated machine.
 import exec { Script }
 import io
+import json
 import net
 import server/scenarios {
   CommandResult, HostProcess, kill, main_host, power_loss, read_file, set_disk_fault, move_clock,
@@ -10,26 +10,25 @@ import server/scenarios {
 import sim
 import tasks
 import unix { Process }
-import ./samples
 import ./scenes/harness {
   Bird, Pair, Rest, blue, configure, crash, earn_at, red, start_at_noon, hold, holds,
   install_player, listening, peck, played, release, remove_player, replies, run_daemon_command,
-  set_clock, songs_csv, standing, start_daemon, totals, wait_until,
+  Config, night, write_config, songs_csv, standing, start_daemon, totals, wait_until,
 }
 
 with scenarios, Process = SleepyMachine {}
 
-// Each song takes two seconds.
+// Runs a scene with the usual config, and a player whose songs take 0.2 s.
 fn with_lab(scene: fn()) {
-  install_player(2s)
-  scenarios.run(main, autostart: false, files: [("lab.json", samples.config)], scene)
+  install_player()
+  scenarios.run(main, autostart: false, files: [("lab.json", json.encode(Config {}))], scene)
 }
 
 test "check accepts a good config, and says what's wrong with a bad one" {
   with_lab(() => {
     expect run_command("check --config lab.json") == CommandResult { stdout: "ok: 1 pair\n" }
 
-    write_file("lab.json", samples.config.replace("UTC", "Mars/Olympus"))
+    write_config(Config { time_zone: "Mars/Olympus" })
     expect run_command("check --config lab.json") == CommandResult {
       exit_code: 2,
       stderr: "playbacks: lab.json: there's no time zone called Mars/Olympus\n",
@@ -42,25 +41,26 @@ test "check accepts a good config, and says what's wrong with a bad one" {
 
 test "a peck earns a song, and the partner gets it a minute later" {
   with_lab(() => {
-    _ = start_daemon()
+    _ = start_at_noon(Pair { delay_seconds: 60 })
     expect peck() == "earned" and peck() == "refused busy"
     expect peck("red") == "refused not_a_leader" and peck("green") == "refused unknown_bird"
     wait(10s)
     expect peck() == "earned"
     wait(49s)
-    expect played() == ["box1 a.wav", "box1 b.wav"]
+    expect played() == ["box1 a", "box1 b"]
     wait(2s)
-    expect played()[2..] == ["box2 a.wav"]
+    expect played()[2..] == ["box2 a"]
     wait(8s)
     expect played().size == 3
     wait(2s)
-    expect played()[3..] == ["box2 b.wav"]
+    expect played()[3..] == ["box2 b"]
   })
 }
 
 test "of pecks that arrive together, one earns a song" {
   with_lab(() => {
-    _ = start_daemon()
+    _ = start_at_noon(Pair { song_limit_seconds: 5, delay_seconds: 60 })
+    install_player(2s)
     sim.set_max_delay(20ms)  // With longer pauses, the pecks wouldn't be during one song.
     replies = simulate(only: [], () => tasks.map_index(3, _ => peck()))
     expect played().size == 1
@@ -70,7 +70,7 @@ test "of pecks that arrive together, one earns a song" {
 
 test "a peck and a partner's song that fall in the same round both play" {
   with_lab(() => {
-    process = start_daemon()
+    process = start_at_noon(Pair { delay_seconds: 60 })
     expect peck() == "earned"
     main_host().run_function(() => {
       key = net.connect_at("keys.sock")  // A new connection's peck would be a round later.
@@ -83,7 +83,7 @@ test "a peck and a partner's song that fall in the same round both play" {
       wait(100ms)
     })
 
-    expect played() == ["box1 a.wav", "box2 a.wav", "box1 b.wav"]
+    expect played() == ["box1 a", "box2 a", "box1 b"]
     saved = read_file("state/journal") else panic("the songs were saved")
     expect saved.lines().any(line => line.contains("offered") and line.contains("earned"))
   })
@@ -91,7 +91,7 @@ test "a peck and a partner's song that fall in the same round both play" {
 
 test "every line of a long burst is answered at once, in order and to its own key" {
   with_lab(() => {
-    _ = start_daemon()
+    _ = start_at_noon()
     size = each(999, 1000, 1001, 2500)
     main_host().run_function(() => tasks.limit_waits(500ms, () => {
       keys = [net.connect_at("keys.sock"), net.connect_at("keys.sock")]
@@ -106,7 +106,7 @@ test "every line of a long burst is answered at once, in order and to its own ke
 
 test "a second daemon is refused, and the first carries on" {
   with_lab(() => {
-    _ = start_daemon()
+    _ = start_at_noon()
     expect run_command(run_daemon_command())
       == CommandResult { exit_code: 1, stderr: "playbacks: another daemon is using state\n" }
     expect peck() == "earned"
@@ -115,7 +115,8 @@ test "a second daemon is refused, and the first carries on" {
 
 test "SIGTERM stops the song, which the partner then isn't owed" {
   with_lab(() => {
-    process = start_daemon()
+    process = start_at_noon()
+    install_player(800ms)
     expect peck() == "earned"
     process.signal(:term)
     expect process.wait_for_exit(500ms) == 0 and read_file("state/in-use") is none
@@ -123,28 +124,29 @@ test "SIGTERM stops the song, which the partner then isn't owed" {
     expect unanswered.exit_code == 1 and unanswered.stderr.contains("a daemon at keys.sock")
     _ = start_daemon()
     wait(2m)
-    expect played() == ["box1 a.wav"]
+    expect played() == ["box1 a"]
   })
 }
 
 test "setting the clock doesn't change the partner's delay" {
   with_lab(() => {
-    _ = start_daemon()
+    _ = start_at_noon(Pair { delay_seconds: 60 })
     expect peck() == "earned"
     wait(10s)
     move_clock(each(-1h, -5s, 30s, 1h))
     wait(49s)
     expect played().size == 1
     wait(2s)
-    expect played() == ["box1 a.wav", "box2 a.wav"]
+    expect played() == ["box1 a", "box2 a"]
   })
 }
 
 test "a song stops when the clock jumps into the rest hours" {
   with_lab(() => {
-    process = start_daemon()
+    process = start_at_noon(Pair { leader: Bird { ..blue, rest: [night] } })
+    install_player(800ms)
     expect peck() == "earned"
-    move_clock(each(-3h, 12h))
+    move_clock(each(-6h, 9h))
     wait(200ms)
     expect process.stderr().contains("the player for blue was stopped")
     wait(1s)
@@ -155,8 +157,8 @@ test "a song stops when the clock jumps into the rest hours" {
 test "the report follows a running daemon, and shows which player failed" {
   with_lab(() => {
     expect run_command("report --state state").exit_code == 1
-    Exec.register("play", Script { code: 1 }, ["box1", "b.wav"])
-    _ = start_daemon()
+    Exec.register("play", Script { code: 1 }, ["box1", "b"])
+    _ = start_at_noon(Pair { delay_seconds: 60 })
     for _ in 0..3 {
       expect peck() == "earned"
       wait(10s)
@@ -168,7 +170,7 @@ test "the report follows a running daemon, and shows which player failed" {
     Exec.register("play", Script { steps: [:sleep(1h)] }, ["box2"])
     wait(1m)
     expect totals() == "2 1 0 1 1 0 50%; missed: 1 player_timed_out"
-    expect played() == ["box1 a.wav", "box1 b.wav", "box1 a.wav", "box2 a.wav", "box2 a.wav"]
+    expect played() == ["box1 a", "box1 b", "box1 a", "box2 a", "box2 a"]
     expect run_command("report --state state --csv").stdout.lines().size == 4
   })
 }
@@ -192,7 +194,7 @@ fn suspend(length: Duration) {
 
 test "after a suspend, the songs that were due meanwhile are missed, and the next is on time" {
   with_lab(() => {
-    process = start_daemon()
+    process = start_at_noon(Pair { delay_seconds: 60 })
     for _ in 0..3 {
       expect peck() == "earned"
       wait(10s)
@@ -202,7 +204,7 @@ test "after a suspend, the songs that were due meanwhile are missed, and the nex
     wait(4s)
     expect played().size == 3
     wait(2s)
-    expect played()[3..] == ["box2 a.wav"]
+    expect played()[3..] == ["box2 a"]
     wait(1m)
     expect totals() == "3 0 0 1 2 0 33%; missed: 2 late"
     expect not process.stderr().contains("the clock was set")
@@ -211,9 +213,10 @@ test "after a suspend, the songs that were due meanwhile are missed, and the nex
 
 test "a song stops when the machine resumes in the rest hours, and isn't owed" {
   with_lab(() => {
-    process = start_daemon()
+    process = start_at_noon(Pair { leader: Bird { ..blue, rest: [night] } })
+    install_player(800ms)
     expect peck() == "earned"
-    suspend(12h)
+    suspend(9h)
     wait(110ms)
     expect process.stderr()
       == "listening for pecks\nthe player for blue was interrupted by a suspend\n"
@@ -224,7 +227,7 @@ test "a song stops when the machine resumes in the rest hours, and isn't owed" {
 
 test "after a crash, the songs that were due meanwhile are missed, and the next is on time" {
   with_lab(() => {
-    _ = start_daemon()
+    _ = start_at_noon(Pair { delay_seconds: 60, leader: Bird { ..blue, daily_allowance: 3 } })
     for _ in 0..3 {
       expect peck() == "earned"
       wait(10s)
@@ -238,7 +241,7 @@ test "after a crash, the songs that were due meanwhile are missed, and the next 
     wait(4s)
     expect played().size == 3
     wait(2s)
-    expect played()[3..] == ["box2 a.wav"]
+    expect played()[3..] == ["box2 a"]
     wait(1m)
     expect totals() == "3 0 0 1 2 0 33%; missed: 2 daemon_down"
   })
@@ -246,20 +249,22 @@ test "after a crash, the songs that were due meanwhile are missed, and the next 
 
 test "a partner's song that a crash cut short isn't played again" {
   with_lab(() => {
-    _ = start_daemon()
+    _ = start_at_noon(Pair { delay_seconds: 60 })
+    install_player(800ms)
     expect peck() == "earned"
     wait(60.2s)
     power_loss()
     _ = start_daemon()
     wait(10s)
-    expect played() == ["box1 a.wav", "box2 a.wav"]
+    expect played() == ["box1 a", "box2 a"]
     expect totals() == "1 0 0 0 1 0 0%; missed: 1 player_interrupted"
   })
 }
 
 test "a partner's song that a crash cut short is a mismatch, even with no restart" {
   with_lab(() => {
-    _ = start_daemon()
+    _ = start_at_noon(Pair { song_limit_seconds: 5, delay_seconds: 60 })
+    install_player(800ms)
     expect peck() == "earned"
     wait(60.5s)
     kill()
@@ -271,9 +276,8 @@ test "a partner's song that a crash cut short is a mismatch, even with no restar
 
 test "a leader's song that a crash cut short is counted, even with no restart" {
   with_lab(() => {
-    write_quick_config()
+    _ = start_at_noon()
     install_player(800ms)
-    _ = start_daemon()
     expect peck() == "earned"
     wait(300ms)
     kill()
@@ -292,8 +296,7 @@ test "a leader's song that a crash cut short is counted, even with no restart" {
 
 test "editing the journal's last line doesn't earn a bird another song" {
   with_lab(() => {
-    write_file("lab.json", samples.config.replace(": 3", ": 1"))
-    _ = start_daemon()
+    _ = start_at_noon(Pair { leader: Bird { ..blue, daily_allowance: 1 } })
     expect peck() == "earned"
     kill()
     saved = read_file("state/journal") else panic("the song was saved")
@@ -306,13 +309,13 @@ test "editing the journal's last line doesn't earn a bird another song" {
     write_file("state/journal", each(saved[..], saved.trim_end()))
     _ = start_daemon()
     wait(5s)
-    expect peck() == "refused allowance_used" and played() == ["box1 a.wav"]
+    expect peck() == "refused allowance_used" and played() == ["box1 a"]
   })
 }
 
 test "no song plays if it can't be counted" {
   with_lab(() => {
-    process = start_daemon()
+    process = start_at_noon()
     set_disk_fault(each(scenarios.DiskFault.full, :error))
     expect peck() == ""
     expect process.wait_for_exit(1s) == 1 and played().is_empty()
@@ -324,8 +327,12 @@ test "no song plays if it can't be counted" {
 
 test "a slow disk can't push a song into the rest hours" {
   with_lab(() => {
-    set_clock(samples.moment("2027-03-01T19:59:50Z"))
-    _ = start_daemon()
+    _ = start_at_noon(Pair {
+      song_limit_seconds: 5,
+      delay_seconds: 60,
+      leader: Bird { ..blue, rest: [Rest { from: "12:00:10", until: "07:00" }] },
+    })
+
     set_disk_fault(:slow(9s))
     expect peck() == "earned"
     wait(1m)
@@ -335,7 +342,7 @@ test "a slow disk can't push a song into the rest hours" {
 
 test "a player that goes missing uses no allowance" {
   with_lab(() => {
-    process = start_daemon()
+    process = start_at_noon(Pair { leader: Bird { ..blue, daily_allowance: 3 } })
     remove_player()
     for _ in 0..5 {
       expect peck() == "earned"
@@ -347,26 +354,9 @@ test "a player that goes missing uses no allowance" {
   })
 }
 
-// Songs take 0.2 s and have a limit of 1 s, there's no pause, and the partner's allowance is large.
-fn write_quick_config(delay: Int = 2, allowance: Int = 100, partner_rest: Str = "") {
-  write_file(
-    "lab.json",
-    """
-      \{"time_zone": "UTC", "pairs": [\{
-        "name": "one", "songs": ["a", "b"],
-        "song_limit_seconds": 1, "pause_seconds": 0, "delay_seconds": {delay},
-        "leader": \{"name": "blue", "speaker": "box1", "daily_allowance": {allowance}, "rest": []},
-        "partner":
-          \{"name": "red", "speaker": "box2", "daily_allowance": 100, "rest": [{partner_rest}]}
-      }]}
-      """,
-  )
-}
-
 test "songs whose player never started are in the summary, and are a second apart" {
   with_lab(() => {
-    write_quick_config(allowance: 1)
-    _ = start_daemon()
+    _ = start_at_noon(Pair { leader: Bird { ..blue, daily_allowance: 1 } })
     remove_player()
     expect peck() == "earned"
     wait(500ms)
@@ -383,25 +373,20 @@ test "songs whose player never started are in the summary, and are a second apar
 }
 
 // The leader earns a at noon with a delay of 6 s, and then the daemon restarts with one of 2 s.
-fn earn_and_shorten_delay(partner_rest: Str = "") {
-  install_player()
-  write_quick_config(delay: 6)
-  set_clock(samples.noon() - 1s)
-  process = start_daemon()
-  wait_until(0s)
+fn earn_and_shorten_delay(partner: Bird = red) {
+  process = start_at_noon(Pair { delay_seconds: 6 })
   expect peck() == "earned"
   wait_until(500ms)
   process.signal(:term)
   expect process.wait_for_exit(100ms) == 0
-  write_quick_config(delay: 2, partner_rest: partner_rest)
+  configure(Pair { delay_seconds: 2, partner })
   _ = start_daemon()
 }
 
 test "a song that a shorter delay overtakes is missed at once, and never played" {
   with_lab(() => {
     earn_and_shorten_delay()
-    wait_until(1s)
-    expect peck() == "earned"
+    earn_at(1s)
     wait_until(4s)
     expect played() == ["box1 a", "box1 b", "box2 b"]
     expect totals() == "2 0 0 1 1 0 50%; missed: 1 overtaken"
@@ -419,8 +404,7 @@ test "a song that a shorter delay overtakes is missed at once, and never played"
 test "a shorter delay costs nothing if the songs stay in order" {
   with_lab(() => {
     earn_and_shorten_delay()
-    wait_until(5s)
-    expect peck() == "earned"
+    earn_at(5s)
     wait_until(6.5s)
     expect played()[2..] == ["box2 a"]
     wait_until(7.5s)
@@ -430,9 +414,8 @@ test "a shorter delay costs nothing if the songs stay in order" {
 
 test "a song that's missed overtakes nothing" {
   with_lab(() => {
-    earn_and_shorten_delay(`{"from": "12:00:02", "until": "12:00:05"}`)
-    wait_until(1s)
-    expect peck() == "earned"
+    earn_and_shorten_delay(Bird { ..red, rest: [Rest { from: "12:00:02", until: "12:00:05" }] })
+    earn_at(1s)
     wait_until(6.5s)
     expect played()[2..] == ["box2 a"] and totals() == "2 0 0 1 1 0 50%; missed: 1 resting"
   })
@@ -440,8 +423,15 @@ test "a song that's missed overtakes nothing" {
 
 fn check_recovery(with_faults: fn()) {
   with_lab(() => {
-    write_file("lab.json", samples.config.replace(": 60", ": 6"))
-    var process = start_daemon()
+    var process = start_at_noon(Pair {
+      song_limit_seconds: 5,
+      pause_seconds: 1,
+      delay_seconds: 6,
+      leader: Bird { ..blue, daily_allowance: 3 },
+      partner: Bird { ..red, daily_allowance: 3 },
+    })
+
+    install_player(2s)
     with_faults()
     if process.exit_code() is not none { process = start_daemon() }
     for _ in 0..5 {
@@ -577,7 +567,8 @@ test "a song or a peck in the same round as a hold or a release finds its bird h
 
 test "of holds and pecks that arrive together, no song is left playing" {
   with_lab(() => {
-    _ = start_daemon()
+    _ = start_at_noon(Pair { song_limit_seconds: 5, delay_seconds: 60 })
+    install_player(2s)
     sim.set_max_delay(20ms)  // With longer pauses, a song could end before the holds.
     verbs = ["peck", "hold", "peck", "hold"]
     outputs = simulate(
@@ -614,7 +605,7 @@ test "a hold follows its bird's name through midnight and changes of config" {
 
 test "whatever fails, a hold that was answered is kept" {
   with_lab(() => {
-    _ = start_daemon()
+    _ = start_at_noon()
     answer = simulate(() => run_command("hold --socket keys.sock blue"))
     power_loss()
     _ = start_daemon()
@@ -891,14 +882,15 @@ test "a song or a peck in the same round as a sound check goes first" {
 
 test "of sound checks and pecks that arrive together, one plays" {
   with_lab(() => {
-    _ = start_daemon()
+    _ = start_at_noon(Pair { song_limit_seconds: 5, delay_seconds: 60 })
+    install_player(2s)
     sim.set_max_delay(20ms)  // With longer pauses, they wouldn't be during one song.
     verbs = ["soundcheck", "peck", "soundcheck"]
     outputs = simulate(
       only: [],
       () => tasks.map_index(3, at => run_command("{verbs[at]} --socket keys.sock blue").stdout),
     )
-    expect outputs.count(output => output == "refused busy\n") == 2 and played() == ["box1 a.wav"]
+    expect outputs.count(output => output == "refused busy\n") == 2 and played() == ["box1 a"]
     expect songs_csv().size == outputs.count(output => output == "earned\n")
   })
 }
@@ -996,6 +988,7 @@ fn play_with_socket_in_folder() -> HostProcess {
 
 test "whatever befalls the socket, in two seconds the daemon answers there or has stopped" {
   with_lab(() => {
+    configure(Pair { song_limit_seconds: 5, delay_seconds: 60 })
     process = play_with_socket_in_folder()
     upsets = [each(Upset.removed, :new_folder), each(Upset.all)]
     wait(each(0ms, 450ms))
@@ -1023,7 +1016,6 @@ test "whatever befalls the socket, in two seconds the daemon answers there or ha
 
 test "a song ends at its limit while the socket's folder is on a mount that has hung" {
   with_lab(() => {
-    write_quick_config()
     process = play_with_socket_in_folder()
     set_disk_fault(:stalled("run"))
     wait(1.1s)

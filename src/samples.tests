@@ -7,27 +7,6 @@ import ./lab { Bird, Lab, Pair }
 import ./ledger { Ledger }
 import ./rest { Rest }
 
-// Blue leads and red follows, a minute later. Both rest from 20:00 to 07:00.
-pub const config = `
-  {
-    "time_zone": "UTC",
-    "pairs": [{
-      "name": "one",
-      "songs": ["a.wav", "b.wav"],
-      "song_limit_seconds": 5,
-      "delay_seconds": 60,
-      "leader": {
-        "name": "blue", "speaker": "box1", "daily_allowance": 3,
-        "rest": [{"from": "20:00", "until": "07:00"}]
-      },
-      "partner": {
-        "name": "red", "speaker": "box2", "daily_allowance": 3,
-        "rest": [{"from": "20:00", "until": "07:00"}]
-      }
-    }]
-  }
-  `
-
 pub fn moment(text: Str) -> Moment { time.parse(text) else panic("that's a time") }
 
 pub fn noon() -> Moment { moment("2027-03-01T12:00:00Z") }
@@ -75,7 +54,7 @@ pub fn history_of(all: [Event]) -> History {
   history
 }
 
-// The pair that `config` describes.
+// Blue leads and red follows, a minute later. Both rest from 20:00 to 07:00.
 pub fn pair() -> Pair {
   night = Rest { from: time.time_of_day(noon() + 8h), until: time.time_of_day(noon() - 5h) }
 

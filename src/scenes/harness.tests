@@ -16,6 +16,8 @@ with scenarios
 
 pub data Rest is Json { from: Text, until: Text }
 
+pub const night = Rest { from: "20:00", until: "07:00" }
+
 pub data Bird is Json { name: Text, speaker: Text, daily_allowance: Int = 9, rest: List<Rest> = [] }
 
 pub const blue = Bird { name: "blue", speaker: "box1" }
@@ -41,8 +43,6 @@ pub fn configure(pair: Pair) { write_config(Config { pairs: [pair] }) }
 // The time.
 
 fn scene_time() -> Moment { Moment.from_ms(scenarios.checkpoint().at) }
-
-pub fn set_clock(to: Moment) { move_clock(to - scene_time()) }
 
 // Waits until this long after noon.
 pub fn wait_until(time: Duration) { wait(samples.noon() + time - scene_time()) }
@@ -73,11 +73,10 @@ pub fn start_daemon(socket: Str = "keys.sock") -> HostProcess {
   process
 }
 
-// Returns at noon, with a daemon running whose songs take 0.2 s.
+// Returns at noon, with a daemon running.
 pub fn start_at_noon(pair: Pair = Pair {}) -> HostProcess {
-  install_player()
   configure(pair)
-  set_clock(samples.noon() - 1s)
+  move_clock(samples.noon() - 1s - scene_time())
   process = start_daemon()
   wait_until(0s)
   process
