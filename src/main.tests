@@ -1,25 +1,26 @@
-// These tests run the real main on a simulated machine.
+// Tests of the command line. They run the real main on a simulated machine, as do those in scenes/,
+// which has a file for each other subject.
 import exec { Script }
 import io
 import json
 import net
-import server/scenarios {
-  CommandResult, HostProcess, kill, main_host, power_loss, read_file, set_disk_fault, move_clock,
-  run_command, start_command, wait, write_file,
-}
 import sim
 import tasks
 import unix { Process }
+import server/scenarios {
+  CommandResult, HostProcess, kill, main_host, move_clock, power_loss, read_file, run_command,
+  set_disk_fault, start_command, wait, write_file,
+}
 import ./scenes/harness {
-  Bird, Pair, Rest, blue, configure, crash, earn_at, red, start_at_noon, hold, holds,
-  install_player, listening, peck, played, release, remove_player, replies, run_daemon_command,
-  Config, night, write_config, songs_csv, standing, start_daemon, totals, wait_until,
+  Bird, Config, Pair, Rest, blue, configure, crash, earn_at, hold, holds, install_player, listening,
+  night, peck, played, red, release, replies, run_daemon_command, songs_csv, sound_check,
+  sound_check_at, standing, start_at_noon, start_daemon, totals, wait_until, write_config,
 }
 
 with scenarios, Process = SleepyMachine {}
 
 // Runs a scene with the usual config, and a player whose songs take 0.2 s.
-fn with_lab(scene: fn()) {
+pub fn with_lab(scene: fn()) {
   install_player()
   scenarios.run(main, autostart: false, files: [("lab.json", json.encode(Config {}))], scene)
 }
@@ -340,38 +341,6 @@ test "a slow disk can't push a song into the rest hours" {
   })
 }
 
-test "a player that goes missing uses no allowance" {
-  with_lab(() => {
-    process = start_at_noon(Pair { leader: Bird { ..blue, daily_allowance: 3 } })
-    remove_player()
-    for _ in 0..5 {
-      expect peck() == "earned"
-      wait(2s)
-    }
-
-    expect process.stderr().contains("the player for blue didn't start")
-    expect totals() == "0 0 5 0 0 0 -"
-  })
-}
-
-test "songs whose player never started are in the summary, and are a second apart" {
-  with_lab(() => {
-    _ = start_at_noon(Pair { leader: Bird { ..blue, daily_allowance: 1 } })
-    remove_player()
-    expect peck() == "earned"
-    wait(500ms)
-    expect peck() == "refused too_soon"
-    wait(1s)
-    expect peck() == "earned"
-    wait(500ms)
-    install_player()
-    wait(1s)
-    expect peck() == "earned" and played().last() == "box1 a"
-    wait(3s)
-    expect totals() == "1 0 2 1 0 0 100%"
-  })
-}
-
 // The leader earns a at noon with a delay of 6 s, and then the daemon restarts with one of 2 s.
 fn earn_and_shorten_delay(partner: Bird = red) {
   process = start_at_noon(Pair { delay_seconds: 6 })
@@ -469,150 +438,6 @@ test "a failed sync that couldn't be undone doesn't lose the next run's songs" {
   )
 }
 
-test "a held leader earns nothing until it's released, and its partner gets what it's owed" {
-  with_lab(() => {
-    _ = start_at_noon()
-    earn_at(0s)
-    wait_until(500ms)
-    hold("blue")
-    wait_until(1s)
-    expect peck() == "refused held"
-    wait_until(2.1s)
-    expect played() == ["box1 a", "box2 a"]
-    wait_until(3s)
-    crash()
-    _ = start_daemon()
-    wait_until(4s)
-    expect peck() == "refused held"
-    wait_until(4.5s)
-    hold("blue")
-    wait_until(5s)
-    release("blue")
-    earn_at(5.5s)
-    expect played()[2..] == ["box1 b"] and holds() == ["blue,by_hand,00.501,05.001"]
-    kill()
-    expect holds() == ["blue,by_hand,00.501,05.001"]
-  })
-}
-
-test "a held partner misses the songs that come due, even if it's released within their second" {
-  with_lab(() => {
-    _ = start_at_noon()
-    for time in [0s, 1s] { earn_at(time) }
-    wait_until(1.5s)
-    hold("red")
-    earn_at(2s)
-    expect peck("red") == "refused not_a_leader"
-    wait_until(3.3s)
-    release("red")
-    wait_until(3.9s)
-    expect played().size == 3
-    wait_until(5s)
-    expect played()[3..] == ["box2 a"] and totals() == "3 0 0 1 2 0 33%; missed: 2 held"
-    expect standing("red") == "ready 1 9 0 0"
-  })
-}
-
-test "a hold stops the song that its bird is hearing, without waiting for the disk" {
-  with_lab(() => {
-    process = start_at_noon(Pair { song_limit_seconds: 4, delay_seconds: 4 })
-    install_player(3s)
-    earn_at(0s)
-    (bird, time, songs, expected) = each(
-      ("blue", 500ms, 1, "0 1 0 0 0 0 -"),
-      ("red", 4.5s, 2, "1 0 0 0 1 0 0%; missed: 1 player_interrupted"),
-    )
-    wait_until(time)
-    is_slow = each(false, true)
-    if is_slow { set_disk_fault(:slow(2s)) }
-    command = start_command("hold --socket keys.sock {bird}")
-    wait(500ms)
-    expect process.stderr().contains("the player for {bird} was stopped")
-    expect command.stdout() == if is_slow { "" } else { "held {bird}\n" }
-    set_disk_fault(:ok)
-    expect command.wait_for_exit(5s) == 0
-    wait(10s)
-    expect played().size == songs and totals() == expected
-    expect songs_csv()[0].contains(",{bird},interrupted,")
-      and standing(bird).starts_with("held 1 9")
-  })
-}
-
-test "a song or a peck in the same round as a hold or a release finds its bird held" {
-  with_lab(() => {
-    process = start_at_noon()
-    earn_at(0s)
-    wait_until(500ms)
-    (lines, answers, songs) = each(
-      ("/hold red\n", "held red\n", 1),
-      ("/hold red\n/release red\n", "held red\nreleased red\n", 1),
-      ("/release red\n", "released red\n", 1),
-      ("blue\n/hold blue\nblue\n", "refused held\nheld blue\nrefused held\n", 2),
-    )
-    if lines == "/release red\n" { hold("red") }
-    main_host().run_function(() => {
-      key = net.connect_at("keys.sock")
-      wait_until(1.8s)
-      process.signal(:stop)
-      key.add(lines)
-      wait_until(2.3s)
-      process.signal(:cont)
-      expect replies(key, lines.count("\n")) == answers
-    })
-
-    wait(2s)
-    expect played().size == songs and totals().ends_with("missed: 1 held") == (songs == 1)
-  })
-}
-
-test "of holds and pecks that arrive together, no song is left playing" {
-  with_lab(() => {
-    _ = start_at_noon(Pair { song_limit_seconds: 5, delay_seconds: 60 })
-    install_player(2s)
-    sim.set_max_delay(20ms)  // With longer pauses, a song could end before the holds.
-    verbs = ["peck", "hold", "peck", "hold"]
-    outputs = simulate(
-      only: [],
-      () => tasks.map_index(4, at => run_command("{verbs[at]} --socket keys.sock blue").stdout),
-    )
-    earned = outputs.count(output => output == "earned\n")
-    expect outputs[1] == "held blue\n" and outputs[3] == "held blue\n" and earned <= 1
-    wait(500ms)
-    expect played().size == earned and peck() == "refused held" and holds().size == 1
-    expect songs_csv().count(row => row.contains("blue,interrupted")) == earned
-  })
-}
-
-test "a hold follows its bird's name through midnight and changes of config" {
-  with_lab(() => {
-    _ = start_at_noon()
-    hold("red")
-    wait_until(1s)
-    move_clock(24h)
-    kill()
-    gold = Bird { ..red, name: "gold" }
-    configure(Pair { partner: gold })
-    _ = start_daemon()
-    expect run_command("release --socket keys.sock red").exit_code == 2
-    kill()
-    configure(Pair { leader: Bird { ..blue, name: "red" }, partner: gold })
-    _ = start_daemon()
-    expect peck("red") == "refused held"
-    release("red")
-    expect peck("red") == "earned"
-  })
-}
-
-test "whatever fails, a hold that was answered is kept" {
-  with_lab(() => {
-    _ = start_at_noon()
-    answer = simulate(() => run_command("hold --socket keys.sock blue"))
-    power_loss()
-    _ = start_daemon()
-    if answer.exit_code == 0 { expect peck() == "refused held" }
-  })
-}
-
 test "a bird may have a command's name, and a command needs a known bird and a daemon" {
   with_lab(() => {
     process = start_at_noon(Pair {
@@ -640,72 +465,6 @@ test "a bird may have a command's name, and a command needs a known bird and a d
   })
 }
 
-// Blue earns a song for each of these exit codes of its player's.
-fn earn_with_codes(codes: [u8]) {
-  for code in codes {
-    Exec.register("play", Script { code })
-    expect peck() == "earned"
-    wait(500ms)
-  }
-}
-
-test "a leader is held after enough failures in a row, counted across a restart" {
-  with_lab(() => {
-    _ = start_at_noon(Pair { hold_after_failures: 3 })
-    earn_with_codes([1, 1, 0, 1, 1])
-    crash()
-    process = start_daemon()
-    earn_with_codes([1])
-    expect peck() == "refused held"
-    expect process.stderr()
-      .contains("holding blue: its player's failures in a row have reached 3\n")
-    expect standing("blue") == "held_failures 6 9 - 3"
-    hold("blue")
-    expect standing("blue") == "held_failures 6 9 - 3"
-    [row] = holds() else panic("there's one hold")
-    expect row.starts_with("blue,failures,") and row.ends_with(",")
-    release("blue")
-    earn_with_codes([1, 1])
-    expect standing("blue") == "ready 8 9 - 2" and holds().size == 1
-  })
-}
-
-test "a partner whose player keeps failing is held, if its pair says so" {
-  with_lab(() => {
-    has_limit = each(true, false)
-    _ = start_at_noon(if has_limit { Pair { hold_after_failures: 2 } } else { Pair {} })
-    Exec.register("play", Script { code: 1 }, ["box2"])
-    for time in [0s, 1s, 2s, 3s] { earn_at(time) }
-    wait_until(6s)
-    causes = if has_limit { "2 player_failed, 2 held" } else { "4 player_failed" }
-    expect totals() == "4 0 0 0 4 0 0%; missed: {causes}"
-    expect standing("red") == if has_limit { "held_failures 2 9 0 2" } else { "ready 4 9 0 4" }
-    expect standing("blue") == "ready 4 9 - 0"
-    for bad in [0.0, 1.5] {
-      configure(Pair { hold_after_failures: bad })
-      expect run_command("check --config lab.json").exit_code == 2
-    }
-  })
-}
-
-test "a needless release and a crash leave the count alone, and a missing player adds to it" {
-  with_lab(() => {
-    _ = start_at_noon(Pair { hold_after_failures: 2 })
-    earn_with_codes([1])
-    release("blue")
-    expect standing("blue") == "ready 1 9 - 1"
-    install_player()
-    earn_at(1s)
-    crash()
-    _ = start_daemon()
-    expect standing("blue") == "ready 2 9 - 1"
-    remove_player()
-    earn_at(3s)
-    wait(100ms)
-    expect standing("blue") == "held_failures 2 9 - 2" and peck() == "refused held"
-  })
-}
-
 test "status prints an aligned table, and changes nothing" {
   with_lab(() => {
     _ = start_at_noon(Pair {
@@ -725,13 +484,6 @@ test "status prints an aligned table, and changes nothing" {
     expect run_command("status --socket keys.sock") == CommandResult { stdout }
     expect holds().is_empty() and read_file("state/journal") == saved
   })
-}
-
-fn sound_check(bird: Str) -> CommandResult { run_command("soundcheck --socket keys.sock {bird}") }
-
-fn sound_check_at(time: Duration, bird: Str) {
-  wait_until(time)
-  expect sound_check(bird) == CommandResult { stdout: "playing a\n" }
 }
 
 fn refusal(reason: Str) -> CommandResult {
@@ -791,21 +543,6 @@ test "a partner misses a song that comes due during its sound check" {
     wait_until(8s)
     expect played() == ["box1 a", "box2 a"] and not process.stderr().contains("the player")
     expect totals() == "1 0 0 0 1 0 0%; missed: 1 busy"
-  })
-}
-
-test "a sound check leaves the count of failures alone, whether it fails or plays" {
-  with_lab(() => {
-    process = start_at_noon(Pair { hold_after_failures: 2 })
-    earn_with_codes([1])
-    sound_check_at(1s, "blue")
-    wait(500ms)
-    expect process.stderr().count("the player for blue exited with 1\n") == 2
-    expect standing("blue") == "ready 2 9 - 1"
-    install_player()
-    sound_check_at(2s, "blue")
-    wait(500ms)
-    expect standing("blue") == "ready 3 9 - 1"
   })
 }
 

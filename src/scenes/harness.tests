@@ -108,6 +108,16 @@ pub fn release(bird: Str) {
     == CommandResult { stdout: "released {bird}\n" }
 }
 
+pub fn sound_check(bird: Str) -> CommandResult {
+  run_command("soundcheck --socket keys.sock {bird}")
+}
+
+// The bird gets a sound check this long after noon.
+pub fn sound_check_at(time: Duration, bird: Str) {
+  wait_until(time)
+  expect sound_check(bird) == CommandResult { stdout: "playing a\n" }
+}
+
 // Returns the bird's row of the status, from `state` to `failures`.
 pub fn standing(bird: Str) -> Text {
   for line in run_command("status --socket keys.sock").stdout.lines()[1..] {
