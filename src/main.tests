@@ -3,8 +3,9 @@
 import json
 import server/scenarios { CommandResult, read_file, run_command, wait }
 import ./scenes/harness {
-  Bird, Config, Pair, blue, install_player, peck, played, red, run_daemon_command, sound_check,
-  standing, start_at_noon, start_daemon, write_config,
+  Bird, Config, Pair, blue, earn_at, install_player, other_pair, peck, played, red,
+  run_daemon_command, songs_csv, sound_check, standing, start_at_noon, start_daemon, summary,
+  wait_until, write_config,
 }
 
 with scenarios
@@ -30,6 +31,20 @@ test "check accepts a good config, and says what's wrong with a bad one" {
   })
 }
 
+test "check counts the pairs, and refuses two with one name" {
+  with_lab(() => {
+    write_config(Config { pairs: [Pair {}, other_pair] })
+    expect run_command("check --config lab.json") == CommandResult { stdout: "ok: 2 pairs\n" }
+
+    write_config(Config { pairs: [] })
+    expect run_command("check --config lab.json") == CommandResult { stdout: "ok: 0 pairs\n" }
+
+    write_config(Config { pairs: [Pair {}, Pair { ..other_pair, name: "one" }] })
+    expect run_command("check --config lab.json")
+      == CommandResult { exit_code: 2, stderr: "playbacks: lab.json: two pairs are called one\n" }
+  })
+}
+
 test "a second daemon is refused, and the first carries on" {
   with_lab(() => {
     _ = start_at_noon()
@@ -51,6 +66,33 @@ test "SIGTERM stops the song, which the partner then isn't owed" {
     _ = start_daemon()
     wait(2m)
     expect played() == ["box1 a"]
+  })
+}
+
+test "SIGINT and SIGHUP stop the daemon too, and its song is recorded as interrupted" {
+  with_lab(() => {
+    process = start_at_noon()
+    install_player(800ms)
+    earn_at(0s)
+    wait_until(300ms)
+    process.signal(each(:int, :hup))
+    expect process.wait_for_exit(100ms) == 0 and songs_csv()[0].contains(",blue,interrupted,")
+  })
+}
+
+test "a refused peck exits with 0, and one for an impossible name with 2" {
+  with_lab(() => {
+    _ = start_at_noon()
+    expect run_command("peck --socket keys.sock red")
+      == CommandResult { stdout: "refused not_a_leader\n" }
+    expect run_command("peck --socket keys.sock nobody")
+      == CommandResult { stdout: "refused unknown_bird\n" }
+
+    misspelled = run_command("peck --socket keys.sock no/body")
+    expect misspelled.exit_code == 2 and misspelled.stdout == ""
+    expect misspelled.stderr.contains("BIRD")
+      and misspelled.stderr.contains("must be letters, digits, dots, dashes and underscores")
+    expect summary() == "No songs have been earned.\n"
   })
 }
 

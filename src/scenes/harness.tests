@@ -34,6 +34,13 @@ pub data Pair is Json {
   partner: Bird = red,
 }
 
+// For the tests that need a second pair.
+pub const other_pair = Pair {
+  name: "two",
+  leader: Bird { name: "green", speaker: "box3" },
+  partner: Bird { name: "gold", speaker: "box4" },
+}
+
 pub data Config is Json { time_zone: Text = "UTC", pairs: List<Pair> = [Pair {}] }
 
 pub fn write_config(config: Config) { write_file("lab.json", json.encode(config)) }
@@ -80,6 +87,14 @@ pub fn start_at_noon(pair: Pair = Pair {}) -> HostProcess {
   process = start_daemon()
   wait_until(0s)
   process
+}
+
+// Stops the daemon in good order, and starts another with these pairs.
+pub fn restart_with(process: HostProcess, pairs: List<Pair>) {
+  process.signal(:term)
+  expect process.wait_for_exit(100ms) == 0
+  write_config(Config { pairs })
+  _ = start_daemon()
 }
 
 // The test is run once with a kill, and once with a power cut.
@@ -142,8 +157,9 @@ pub fn replies(key: net.Conn, count: Int) -> Text {
 
 pub fn summary() -> Text { run_command("report --state state").stdout }
 
-// Returns the cells of the summary's total under these headings, including both.
-fn total_cells(lines: [Str], first: Str, last: Str) -> Text {
+// Returns the cells of a summary's first total, from under one heading to under another.
+pub fn total_cells(output: Str, first: Str, last: Str) -> Text {
+  lines = output.lines()
   headings = lines[1].words().list()
   from = headings.find(first) else panic("that's a heading")
   to = headings.find(last) else panic("that's a heading")
@@ -157,11 +173,11 @@ pub fn totals() -> Text {
   output = summary()
   (_, some(rest)) = output.cut_text("\ntotal") else return output
   below = rest.lines()[1..].map(line => "; {line}")
-  total_cells(output.lines(), "played", "match") + below.join("")
+  total_cells(output, "played", "match") + below.join("")
 }
 
 // Returns the seconds that the leader and the partner have listened for.
-pub fn listening() -> Text { total_cells(summary().lines(), "leader_s", "partner_s") }
+pub fn listening() -> Text { total_cells(summary(), "leader_s", "partner_s") }
 
 // Returns the CSV's rows, without its headings.
 pub fn songs_csv() -> List<Text> {

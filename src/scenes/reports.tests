@@ -3,7 +3,8 @@ import exec { Script }
 import server/scenarios { CommandResult, read_file, run_command, wait }
 import /src/main { with_lab }
 import ./harness {
-  Bird, Pair, Rest, blue, earn_at, holds, peck, played, red, start_at_noon, totals, wait_until,
+  Bird, Pair, Rest, blue, earn_at, holds, other_pair, peck, played, red, restart_with, songs_csv,
+  start_at_noon, summary, totals, wait_until,
 }
 
 with scenarios
@@ -47,5 +48,33 @@ test "status prints an aligned table, and changes nothing" {
       """
     expect run_command("status --socket keys.sock") == CommandResult { stdout }
     expect holds().is_empty() and read_file("state/journal") == saved
+  })
+}
+
+test "status follows the config's order, the CSV the songs', and the summary the pairs' names" {
+  with_lab(() => {
+    restart_with(start_at_noon(), [other_pair, Pair {}])
+    expect peck("green") == "earned"
+    earn_at(300ms)
+    wait_until(3s)
+    rows = run_command("status --socket keys.sock").stdout.lines()[1..].map(row => "{row}")
+    expect rows.map(row => "{row.words().list()[1]}") == ["green", "gold", "blue", "red"]
+    expect songs_csv().map(row => "{row.split(',').list()[1]}") == ["two", "one"]
+
+    output = summary()
+    lines = output.lines()
+    expect lines.size == 9 and lines[4] == ""
+    expect lines[0] == "one: blue leads, red follows"
+      and lines[5] == "two: green leads, gold follows"
+  })
+}
+
+test "a song with a comma and quotes reaches the player whole, and is quoted in the CSV" {
+  with_lab(() => {
+    _ = start_at_noon(Pair { songs: [`a, "b"`] })
+    earn_at(0s)
+    wait_until(1s)
+    expect Exec.calls == [["play", "box1", `a, "b"`]]
+    expect songs_csv()[0].starts_with(`1,one,2027-03-01,"a, ""b""",pending,`)
   })
 }
