@@ -9,20 +9,7 @@ import subprocess
 import time
 import unittest
 
-from harness import LabTest, lines_of, wait_until
-
-# Each song's name says how its player behaves. `sleep` stands for the program that makes the sound.
-PLAYER = """#!/bin/sh
-echo "$1 $2 $(date +%s.%N)" >> heard
-case $2 in
-  broken) echo "no such device" >&2; exit 1 ;;
-  stuck) trap '' TERM; setsid sleep 60 & echo $! > sound.pid; wait ;;
-  noisy) head -c 2000000 /dev/zero >&2 ;;
-  routed) [ "$PULSE_SERVER" = lab-server ] ;;
-  background) sleep 60 & echo $! > sound.pid ;;
-  *) sleep 0.2 ;;
-esac
-"""
+from harness import LabTest, is_sounding, lines_of, wait_until
 
 # These are the standard signals that Stet lets a program catch.
 CATCHABLE_SIGNALS = "TERM INT QUIT HUP USR1 USR2 WINCH CHLD CONT TSTP XCPU ALRM IO PROF VTALRM PWR"
@@ -34,16 +21,7 @@ def files_below(folder):
     return {path: path.lstat().st_mtime_ns for path in pathlib.Path(folder).rglob("*")}
 
 
-def is_sound_playing():
-    try:
-        return lines_of(f"/proc/{lines_of('sound.pid')[0]}/stat")[0].split()[2] != "Z"
-    except (IndexError, OSError):
-        return False
-
-
 class DaemonTest(LabTest):
-    player = PLAYER
-
     def refusal(self, is_denied=False, **settings):
         """Returns what the daemon says as it refuses to run, having made no file or socket.
 
@@ -96,7 +74,7 @@ class DaemonTest(LabTest):
         self.start()
         for outcome in ["timed_out", "failed"]:
             self.assertEqual(self.earn_song(), outcome)
-            self.assertFalse(is_sound_playing())
+            self.assertFalse(is_sounding("blue"))
         self.assertLess(float(self.column("leader_s")[0]), 2)
 
     def test_sound_never_outlasts_the_daemon(self):
@@ -104,10 +82,10 @@ class DaemonTest(LabTest):
         for sent, exit_code in [(signal.SIGTERM, 0), (signal.SIGKILL, -signal.SIGKILL)]:
             daemon = self.start()
             self.assertEqual(self.peck(), "earned")
-            wait_until(is_sound_playing)
+            wait_until(lambda: is_sounding("blue"))
             daemon.send_signal(sent)
             self.assertEqual(daemon.wait(5), exit_code)
-            wait_until(lambda: not is_sound_playing())
+            wait_until(lambda: not is_sounding("blue"))
 
         self.start()
         self.assertEqual(self.peck(), "refused allowance_used")
@@ -117,10 +95,10 @@ class DaemonTest(LabTest):
         self.configure(["stuck"], limit=60, delay=60)
         daemon = self.start()
         self.assertEqual(self.peck(), "earned")
-        wait_until(is_sound_playing)
+        wait_until(lambda: is_sounding("blue"))
         self.assertEqual(self.output("hold --socket keys.sock blue"), "held blue\n")
         time.sleep(0.5)
-        self.assertFalse(is_sound_playing())
+        self.assertFalse(is_sounding("blue"))
         daemon.kill()
         daemon.wait()
 
@@ -133,9 +111,9 @@ class DaemonTest(LabTest):
         self.configure(["stuck", "b"])
         self.start()
         self.assertEqual(self.output("soundcheck --socket keys.sock red"), "playing stuck\n")
-        wait_until(is_sound_playing)
+        wait_until(lambda: is_sounding("red"))
         wait_until(lambda: "the player for red reached the song limit" in lines_of("log"))
-        self.assertFalse(is_sound_playing())
+        self.assertFalse(is_sounding("red"))
         self.assertIn("sound check for red: stuck", lines_of("log"))
         self.assertEqual([line.split()[:2] for line in lines_of("heard")], [["red-box", "stuck"]])
         self.assertEqual(self.column("trial"), [])
@@ -145,7 +123,7 @@ class DaemonTest(LabTest):
         daemon = self.spawn(stderr=subprocess.PIPE)
         self.assertEqual(daemon.stderr.readline(), b"listening for pecks\n")
         self.assertEqual([self.earn_song(), self.earn_song()], ["played", "timed_out"])
-        self.assertFalse(is_sound_playing())
+        self.assertFalse(is_sounding("blue"))
         daemon.terminate()
         self.assertEqual(daemon.wait(10), 0)
 
@@ -247,7 +225,7 @@ class DaemonTest(LabTest):
         self.assertEqual(self.peck(), "earned")
         os.killpg(daemon.pid, signal.SIGTSTP)
         wait_until(lambda: self.column("leader_outcome") == ["timed_out"])
-        self.assertFalse(is_sound_playing())
+        self.assertFalse(is_sounding("blue"))
         self.assertEqual(self.peck(), "earned")
 
     def test_no_signal_that_can_be_caught_lets_a_player_run_on(self):
@@ -257,9 +235,9 @@ class DaemonTest(LabTest):
                 daemon = self.start(process_group=0)
                 try:
                     self.assertEqual(self.peck(), "earned")
-                    wait_until(is_sound_playing)
+                    wait_until(lambda: is_sounding("blue"))
                     os.killpg(daemon.pid, signal.Signals[f"SIG{name}"])
-                    wait_until(lambda: not is_sound_playing())
+                    wait_until(lambda: not is_sounding("blue"))
                 finally:
                     daemon.kill()
                     daemon.wait()

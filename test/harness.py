@@ -10,6 +10,20 @@ import unittest
 
 PROGRAM = os.environ["PROGRAM"]
 
+# Each song's name says how its player behaves. `sleep` stands for the program that makes the sound.
+PLAYER = """
+echo "$1 $2 $(date +%s.%N)" >> heard
+exec 9> "$1.sound"
+case $2 in
+  broken) echo "no such device" >&2; exit 1 ;;
+  stuck) trap '' TERM; setsid sh -c 'flock 9; exec sleep 60' & wait ;;
+  noisy) head -c 2000000 /dev/zero >&2 ;;
+  routed) [ "$PULSE_SERVER" = lab-server ] ;;
+  background) flock 9; sleep 60 & ;;
+  *) sleep 0.2 ;;
+esac
+"""
+
 
 def wait_until(condition, seconds=20):
     deadline = time.monotonic() + seconds
@@ -36,8 +50,9 @@ def is_sounding(bird):
 
 
 class LabTest(unittest.TestCase):
-    """Each test gets a folder of its own, in which ./play is the subclass's `player`."""
+    """Each test gets a folder of its own, in which ./play is the shell script in `player`."""
 
+    player = PLAYER
     socket = "keys.sock"
 
     def setUp(self):
@@ -45,7 +60,7 @@ class LabTest(unittest.TestCase):
         os.mkdir(self.id())
         os.chdir(self.id())
         with open("play", "w") as file:
-            file.write(self.player)
+            file.write(f"#!/bin/sh{self.player}")
         os.chmod("play", 0o755)
 
     def configure(self, songs, limit=2, delay=2, allowance=10, rest=(), others=(), **more):

@@ -12,7 +12,7 @@ import unittest
 from harness import LabTest, lines_of, wait_until
 
 # Each bird's name says how its player prints, and a song is only heard if all of that worked.
-PLAYER = """#!/bin/sh
+PLAYER = """
 set -e
 case ${1%%-*} in
   line) echo "playing $2" >&2 ;;

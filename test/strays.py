@@ -10,7 +10,7 @@ import unittest
 from harness import LabTest, is_sounding, lines_of, wait_until
 
 # `sleep` stands for the program that makes the sound. The player's parent is its stet-exec.
-PLAYER = """#!/bin/sh
+PLAYER = """
 exec 9> "$1.sound"
 flock 9
 nest() { if [ $1 = 0 ]; then sleep 15; else (nest $(($1 - 1))) & wait; fi; }

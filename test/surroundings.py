@@ -13,7 +13,7 @@ import unittest
 
 from harness import LabTest, is_sounding, lines_of, wait_until
 
-PLAYER = """#!/bin/sh
+PLAYER = """
 echo "playing $2" >&2
 exec 9> "$1.sound"
 flock 9
