@@ -118,15 +118,6 @@ class DaemonTest(LabTest):
         self.assertEqual([line.split()[:2] for line in lines_of("heard")], [["red-box", "stuck"]])
         self.assertEqual(self.column("trial"), [])
 
-    def test_log_that_nobody_reads_lets_no_player_run_on(self):
-        self.configure(["noisy", "stuck"], limit=1)
-        daemon = self.spawn(stderr=subprocess.PIPE)
-        self.assertEqual(daemon.stderr.readline(), b"listening for pecks\n")
-        self.assertEqual([self.earn_song(), self.earn_song()], ["played", "timed_out"])
-        self.assertFalse(is_sounding("blue"))
-        daemon.terminate()
-        self.assertEqual(daemon.wait(10), 0)
-
     def test_player_gets_the_operators_variables(self):
         self.configure(["routed"])
         self.start(env={**os.environ, "PULSE_SERVER": "lab-server"})

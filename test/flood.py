@@ -1,32 +1,12 @@
 #!/usr/bin/env python3
 """Runs $PROGRAM while nearly as many keys as it takes all peck as fast as they can."""
-import csv
-import json
-import os
-import socket
-import subprocess
+import contextlib
 import time
+import unittest
 
-PROGRAM = os.environ["PROGRAM"]
+from harness import LabTest, pair
+
 KEYS, SONG_LIMIT, DELAY = 500, 1, 2
-
-
-def pair(song):
-    def bird(role):
-        name = f"{song}-{role}"
-        return {"name": name, "speaker": name, "daily_allowance": 1, "rest": []}
-
-    return {
-        "name": song, "songs": [song], "song_limit_seconds": SONG_LIMIT, "delay_seconds": DELAY,
-        "leader": bird("leader"), "partner": bird("partner"),
-    }
-
-
-def connect():
-    key = socket.socket(socket.AF_UNIX)
-    key.settimeout(20)
-    key.connect("keys.sock")
-    return key
 
 
 def flood(keys, seconds):
@@ -35,34 +15,29 @@ def flood(keys, seconds):
         key.setblocking(False)
     while time.monotonic() < until:
         for key in keys:
-            try:
+            with contextlib.suppress(BlockingIOError):
                 key.send(b"\n" * 65536)  # An empty line is the shortest that's answered.
-            except BlockingIOError:
-                pass
         time.sleep(0.01)
 
 
-with open("lab.json", "w") as file:
-    json.dump({"time_zone": "UTC", "pairs": [pair("stuck"), pair("short")]}, file)
-with open("play", "w") as file:
-    file.write('#!/bin/sh\nif [ "$2" = stuck ]; then sleep 60; fi\n')
-os.chmod("play", 0o755)
-
-options = "--config lab.json --state state --socket keys.sock --player ./play"
-with subprocess.Popen([PROGRAM, "run", *options.split()], stderr=subprocess.PIPE) as daemon:
-    try:
-        assert daemon.stderr.readline() == b"listening for pecks\n"
-        keys = [connect() for _ in range(KEYS)]
-        for key, song in zip(reversed(keys), ["short", "stuck"]):
-            key.sendall(f"{song}-leader\n".encode())
-            assert key.recv(100) == b"earned\n"
+class FloodTest(LabTest):
+    def test_partner_is_served_and_stuck_player_is_stopped_on_time(self):
+        settings = dict(limit=SONG_LIMIT, delay=DELAY, allowance=1)
+        self.write_config([pair("blue", ["a"], **settings), pair("green", ["stuck"], **settings)])
+        daemon = self.start()
+        keys = [self.connect() for _ in range(KEYS)]
+        for key, leader in zip(reversed(keys), [b"blue\n", b"green\n"]):
+            key.sendall(leader)
+            self.assertEqual(key.recv(100), b"earned\n")
         flood(keys, seconds=DELAY + 3)
-    finally:
         daemon.terminate()
+        daemon.wait()
 
-report = subprocess.check_output([PROGRAM, "report", "--state", "state", "--csv"], text=True)
-short, stuck = csv.DictReader(report.splitlines())
-assert short["result"] == "matched", short
+        self.assertEqual(self.column("result"), ["matched", "not_owed"])
+        self.assertEqual(self.column("leader_outcome"), ["played", "timed_out"])
 
-# Rest hours leave a player one second after its limit to fall silent.
-assert stuck["leader_outcome"] == "timed_out" and float(stuck["leader_s"]) < SONG_LIMIT + 1, stuck
+        # Rest hours leave a player one second after its limit to fall silent.
+        self.assertLess(float(self.column("leader_s")[1]), SONG_LIMIT + 1)
+
+
+unittest.main()

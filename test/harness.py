@@ -5,6 +5,7 @@ import json
 import os
 import socket
 import subprocess
+import sys
 import time
 import unittest
 
@@ -17,7 +18,6 @@ exec 9> "$1.sound"
 case $2 in
   broken) echo "no such device" >&2; exit 1 ;;
   stuck) trap '' TERM; setsid sh -c 'flock 9; exec sleep 60' & wait ;;
-  noisy) head -c 2000000 /dev/zero >&2 ;;
   routed) [ "$PULSE_SERVER" = lab-server ] ;;
   background) flock 9; sleep 60 & ;;
   *) sleep 0.2 ;;
@@ -49,6 +49,26 @@ def is_sounding(bird):
     return False
 
 
+def run_side_by_side(*classes):
+    """In place of `unittest.main`, for a script whose classes are too slow to run in turn."""
+    if sys.argv[1:]:
+        unittest.main()
+    runs = [subprocess.Popen([sys.executable, sys.argv[0], each.__name__]) for each in classes]
+    sys.exit(1 if any([run.wait() for run in runs]) else 0)
+
+
+def pair(leader, songs, partner=None, limit=2, delay=2, allowance=10, rest=(), **more):
+    """Returns a pair for the config, which is named after its leader."""
+    def bird(name):
+        return {"name": name, "speaker": f"{name}-box", "daily_allowance": allowance, "rest": rest}
+
+    return {
+        "name": leader, "songs": songs,
+        "song_limit_seconds": limit, "pause_seconds": 0, "delay_seconds": delay,
+        "leader": bird(leader), "partner": bird(partner or f"{leader}-partner"), **more,
+    }
+
+
 class LabTest(unittest.TestCase):
     """Each test gets a folder of its own, in which ./play is the shell script in `player`."""
 
@@ -63,24 +83,16 @@ class LabTest(unittest.TestCase):
             file.write(f"#!/bin/sh{self.player}")
         os.chmod("play", 0o755)
 
-    def configure(self, songs, limit=2, delay=2, allowance=10, rest=(), others=(), **more):
-        """Blue leads red. Each of `others` leads a further pair, with the same settings."""
-        def bird(name):
-            return {
-                "name": name, "speaker": f"{name}-box", "daily_allowance": allowance, "rest": rest,
-            }
-
-        names = [("one", "blue", "red")] + [(name, name, f"{name}-partner") for name in others]
-        pairs = [{
-            "name": name, "songs": songs,
-            "song_limit_seconds": limit, "pause_seconds": 0, "delay_seconds": delay,
-            "leader": bird(leader), "partner": bird(partner), **more,
-        } for name, leader, partner in names]
-
+    def write_config(self, pairs):
         # It's about noon in this zone, so the day can't end during a test.
         time_zone = f"Etc/GMT{time.gmtime().tm_hour - 12:+d}"
         with open("lab.json", "w") as file:
             json.dump({"time_zone": time_zone, "pairs": pairs}, file)
+
+    def configure(self, songs, others=(), **settings):
+        """Blue leads red. Each of `others` leads a further pair, with the same settings."""
+        further = [pair(leader, songs, **settings) for leader in others]
+        self.write_config([pair("blue", songs, partner="red", **settings), *further])
 
     def spawn(self, player="./play", state="state", prefix=(), **settings):
         options = f"--config lab.json --state {state} --socket {self.socket} --player {player}"
@@ -118,10 +130,10 @@ class LabTest(unittest.TestCase):
         rows = csv.DictReader(self.output("report --state state --csv").splitlines())
         return [row[name] for row in rows]
 
-    def totals(self):
-        """Returns each pair's played, cut_short, not_started, matched, missed and pending."""
-        rows = map(str.split, self.output("report --state state").splitlines())
-        return [" ".join(row[1:7]) for row in rows if row[:1] == ["total"]]
+    def totals(self, last="pending"):
+        """Returns each pair's played, cut_short, not_started, matched, missed and on to `last`."""
+        rows = [line.split() for line in self.output("report --state state").splitlines()]
+        return [" ".join(row[1:rows[1].index(last) + 1]) for row in rows if row[:1] == ["total"]]
 
     def standing(self, bird):
         """Returns the bird's state, used and failures."""

@@ -6,25 +6,14 @@ Then it holds all of their leaders at once, and tries all of their partners' spe
 import datetime
 import json
 import os
-import socket
-import subprocess
 import time
+import unittest
 import zlib
 
-PROGRAM = os.environ["PROGRAM"]
+from harness import LabTest, pair
+
 PAIRS, DAYS, SONGS_PER_DAY = 50, 40, 100
-
-
-def write_config():
-    def bird(name):
-        return {"name": name, "speaker": name, "daily_allowance": SONGS_PER_DAY, "rest": []}
-
-    pairs = [{
-        "name": f"pair{n}", "songs": ["a.wav"], "song_limit_seconds": 3, "delay_seconds": 3,
-        "leader": bird(f"leader{n}"), "partner": bird(f"partner{n}"),
-    } for n in range(PAIRS)]
-    with open("lab.json", "w") as file:
-        json.dump({"time_zone": "UTC", "pairs": pairs}, file)
+LEADERS = [f"bird{n}" for n in range(PAIRS)]
 
 
 def old_events():
@@ -34,10 +23,10 @@ def old_events():
         for song in range(SONGS_PER_DAY):
             minute = f"{day}T{8 + song // 60:02}:{song % 60:02}"
             at, due = f"{minute}:00Z", f"{minute}:03Z"
-            for n in range(PAIRS):
+            for leader in LEADERS:
                 number += 1
-                leader, partner = f"leader{n}", f"partner{n}"
-                yield dict(event="earned", number=number, pair=f"pair{n}", leader=leader,
+                partner = f"{leader}-partner"
+                yield dict(event="earned", number=number, pair=leader, leader=leader,
                            partner=partner, song="a.wav", delay=3, at=at, day=day)
                 yield dict(event="ended", bird=leader, outcome="played", began=at, length=2)
                 yield dict(event="offered", trial=number, due=due, at=due, day=day)
@@ -52,39 +41,40 @@ def write_journal():
             file.write(f"{zlib.crc32(text.encode()):08x} {text}\n")
 
 
-def report(*options):
-    command = [PROGRAM, "report", "--state", "state", *options]
-    return subprocess.check_output(command, text=True).splitlines()
+def ask_at_once(keys, lines):
+    """Sends a line on each key before it reads any reply, and returns the replies."""
+    for key, line in zip(keys, lines):
+        key.sendall(f"{line}\n".encode())
+    return [key.recv(100).decode() for key in keys]
 
 
-write_config()
-write_journal()
-options = "--config lab.json --state state --socket keys.sock --player true"
-with subprocess.Popen([PROGRAM, "run", *options.split()], stderr=subprocess.PIPE) as daemon:
-    try:
-        assert daemon.stderr.readline() == b"listening for pecks\n"
-        keys = [socket.socket(socket.AF_UNIX) for _ in range(PAIRS)]
-        for n, key in enumerate(keys):
-            key.settimeout(20)
-            key.connect("keys.sock")
-            key.sendall(f"leader{n}\n".encode())
-        assert all(key.recv(100) == b"earned\n" for key in keys)
+class LargeTest(LabTest):
+    def rows(self, arguments):
+        return self.output(arguments).splitlines()
+
+    def test_every_pair_is_served_and_every_song_is_reported(self):
+        settings = dict(limit=3, delay=3, allowance=SONGS_PER_DAY)
+        self.write_config([pair(leader, ["a.wav"], **settings) for leader in LEADERS])
+        write_journal()
+        daemon = self.start(player="true")
+        keys = [self.connect() for _ in LEADERS]
+        self.assertEqual(ask_at_once(keys, LEADERS), ["earned\n"] * PAIRS)
         time.sleep(6)
 
-        for n, key in enumerate(keys):
-            key.sendall(f"/hold leader{n}\n".encode())
-        assert all(key.recv(100) == f"held leader{n}\n".encode() for n, key in enumerate(keys))
-        status = subprocess.check_output([PROGRAM, "status", "--socket", "keys.sock"], text=True)
-        assert [row.split()[3] for row in status.splitlines()[1:]] == ["held", "ready"] * PAIRS
+        replies = ask_at_once(keys, [f"/hold {leader}" for leader in LEADERS])
+        self.assertEqual(replies, [f"held {leader}\n" for leader in LEADERS])
+        states = [row.split()[3] for row in self.rows("status --socket keys.sock")[1:]]
+        self.assertEqual(states, ["held", "ready"] * PAIRS)
 
-        for n, key in enumerate(keys):
-            key.sendall(f"/soundcheck partner{n}\n".encode())
-        assert all(key.recv(100) == b'playing "a.wav"\n' for key in keys)
-    finally:
+        replies = ask_at_once(keys, [f"/soundcheck {leader}-partner" for leader in LEADERS])
+        self.assertEqual(replies, ['playing "a.wav"\n'] * PAIRS)
         daemon.terminate()
+        daemon.wait()
 
-songs = str(DAYS * SONGS_PER_DAY + 1)
-totals = [line.split()[1:8] for line in report() if line.startswith("total")]
-assert totals == [[songs, "0", "0", songs, "0", "0", "100%"]] * PAIRS, totals
-assert len(report("--csv")) == 1 + PAIRS * int(songs)
-assert len(report("--holds")) == 1 + PAIRS
+        songs = DAYS * SONGS_PER_DAY + 1
+        self.assertEqual(self.totals(last="match"), [f"{songs} 0 0 {songs} 0 0 100%"] * PAIRS)
+        self.assertEqual(len(self.rows("report --state state --csv")), 1 + PAIRS * songs)
+        self.assertEqual(len(self.rows("report --state state --holds")), 1 + PAIRS)
+
+
+unittest.main()

@@ -50,7 +50,7 @@ class StraysTest(LabTest):
         os.kill(pids("blue")[1], signal.SIGKILL)
         time.sleep(1)
         self.assertEqual([is_sounding("blue"), is_sounding("green")], [False, True])
-        wait_until(lambda: self.totals() == ["1 0 0 1 0 0", "0 1 0 0 0 0"])
+        wait_until(lambda: self.totals() == ["0 1 0 0 0 0", "1 0 0 1 0 0"])
 
     def test_however_a_song_ends_none_of_its_processes_lasts_another_second(self):
         self.configure(["tangled"], limit=2, delay=600, allowance=100)

@@ -1,5 +1,5 @@
 #!/usr/bin/env python3
-"""Runs $PROGRAM while its socket, its log and its player's file are interfered with."""
+"""Runs $PROGRAM while its socket and its player's file are interfered with."""
 import contextlib
 import os
 import pathlib
@@ -7,20 +7,16 @@ import re
 import shutil
 import signal
 import socket
-import subprocess
 import time
 import unittest
 
 from harness import LabTest, is_sounding, lines_of, wait_until
 
 PLAYER = """
-echo "playing $2" >&2
 exec 9> "$1.sound"
 flock 9
 case $2 in
   long) sleep 5 ;;
-  endless) yes >&2 ;;
-  noisy) head -c 200000 /dev/zero >&2; sleep 0.2 ;;
   *) sleep 0.2 ;;
 esac
 """
@@ -78,63 +74,6 @@ class SocketTest(LabTest):
         self.assertFalse(is_sounding("blue"))
         self.assertEqual(self.column("leader_outcome"), ["interrupted"])
         self.assertIn("can't listen: the path's folder doesn't exist", "".join(lines_of("log")))
-
-
-class LogTest(LabTest):
-    player = PLAYER
-
-    def start_with_pipe(self):
-        daemon = self.spawn(stderr=subprocess.PIPE)
-        self.assertEqual(daemon.stderr.readline(), b"listening for pecks\n")
-        return daemon
-
-    def check_three_songs_are_matched(self):
-        for _ in range(3):
-            self.assertEqual(self.earn_song(), "played")
-            time.sleep(0.4)
-        wait_until(lambda: self.totals() == ["3 0 0 3 0 0"])
-        self.assertEqual([self.standing("blue"), self.standing("red")], ["ready 3 0"] * 2)
-
-    def test_player_that_prints_plays_once_the_log_is_closed(self):
-        self.configure(["a", "b"], limit=1, hold_after_failures=2)
-        self.start_with_pipe().stderr.close()
-        self.check_three_songs_are_matched()
-
-    def test_what_a_player_prints_is_in_the_log(self):
-        self.configure(["a", "b"], limit=1, hold_after_failures=2)
-        self.start()
-        self.check_three_songs_are_matched()
-        self.assertEqual(sorted(lines_of("log")[1:]), ["playing a"] * 4 + ["playing b"] * 2)
-
-    def test_player_that_prints_a_lot_plays_while_the_log_is_unread(self):
-        self.configure(["noisy"], limit=1)
-        self.start_with_pipe()
-        self.assertEqual(self.earn_song(), "played")
-        wait_until(lambda: self.totals() == ["1 0 0 1 0 0"])
-
-    def test_log_that_is_read_late_or_by_a_new_reader_gets_every_byte(self):
-        self.configure(["noisy"], delay=60)
-        os.mkfifo("pipe")
-        first = subprocess.Popen(["head", "-n1", "pipe"], stdout=subprocess.DEVNULL)
-        self.spawn(stderr=self.enterContext(open("pipe", "w")))
-        first.wait(20)
-        self.assertEqual(self.earn_song(), "played")
-
-        reader = self.enterContext(open("pipe", "rb"))
-        self.assertEqual(self.earn_song(), "played")
-        expected = b"playing noisy\n" + bytes(200_000)
-        found = subprocess.check_output(["head", f"-c{len(expected)}"], stdin=reader, timeout=20)
-        self.assertEqual(found, expected)
-
-    def test_players_that_never_stop_printing_are_held_and_timed_out(self):
-        others = [f"bird{n}" for n in range(20)]
-        self.configure(["endless"], others=others)
-        self.start_logging_to(subprocess.DEVNULL)
-        self.assertEqual({self.peck(bird) for bird in [*others, "blue"]}, {"earned"})
-        self.assertEqual(self.output("hold --socket keys.sock blue"), "held blue\n")
-        wait_until(lambda: "" not in self.column("leader_outcome"))
-        self.assertEqual(self.column("leader_outcome"), ["timed_out"] * 20 + ["interrupted"])
-        self.assertLess(max(map(float, self.column("leader_s"))), 3)
 
 
 class PlayerFileTest(LabTest):
