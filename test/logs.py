@@ -1,5 +1,5 @@
 #!/usr/bin/env python3
-"""Runs $PROGRAM with players that print, and with each kind of log. None may change what's heard."""
+"""Runs $PROGRAM with players that print and each kind of log, which never change what's heard."""
 import contextlib
 import os
 import pty
