@@ -7,5 +7,6 @@ limits src/main.stet
   may listen on $--socket
   may connect to $--socket
   may run $--player *
-  only src/players may use programs
-  only src/journal, src/lab, src/players, src/key_socket may use files
+  only src/players, src/player_path may use programs
+  only src/players may use Exec.spawn
+  only src/journal, src/lab, src/player_path, src/players, src/key_socket may use files

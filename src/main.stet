@@ -14,6 +14,7 @@ import ./lab { Name }
 import ./permits { Permit }
 import ./players { Players }
 import ./report
+import ./player_path
 
 // Nothing runs without a Permit.
 claim before exec.start(_, _) inside Players.start { last Permit.allows_start returned true }
@@ -22,7 +23,7 @@ claim before exec.start(_, _) inside Players.start { last Permit.allows_start re
 claim before exec.start(_, options) { options.output is :default and options.error is :pipe }
 
 // Nothing listens or opens the journal until the player has been checked.
-claim before daemon.run(_, folder, _, program) { players.check(program, folder) returned _ }
+claim before daemon.run(_, folder, _, program) { player_path.check(program, folder) returned _ }
 
 // The disk can take any time over a start or a save, so the players are watched meanwhile.
 claim before exec.start(_, _) inside Players.watch_during { true }
@@ -95,7 +96,7 @@ fn run_daemon(options: Run) -> u8 {
   folder = state.path()
   keys = socket.path()
   program = player.setting()
-  players.check(program, folder) catch e {
+  player_path.check(program, folder) catch e {
     return complain(2, "the player {player.text()} {e.problem}")
   }
 
