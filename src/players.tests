@@ -73,6 +73,24 @@ test "whatever goes wrong with a start, a player that ran isn't said to have nev
   if not Exec.calls.is_empty() { expect outcome is not :not_started }
 }
 
+test "a start that fails has never started, unless it's in a way that may have run the player" {
+  cause = each(system.FsError.all)
+  Exec.spawn.answer_next(:failed(cause))
+  expected = if cause is :busy | :canceled | :other { Outcome.failed } else { :not_started }
+  expect ending_of(Script {}) == (expected, 0s)
+}
+
+test "a start that goes unanswered may have run the player" {
+  Exec.spawn.answer_next(each(:timed_out, :canceled, :malformed))
+  expect ending_of(Script {}) == (:failed, 0s)
+}
+
+test "a player that never started stays so, even if it's told to stop" {
+  var players = started(Script { runnable: false })
+  players.stop("blue")
+  expect players.ending() == (:not_started, 0s)
+}
+
 test "a permit that has run out starts nothing" {
   var players = started(Script {}, after: 1001ms)
   expect players.ending() == (:not_started, 0s) and Exec.calls.is_empty()
