@@ -30,9 +30,10 @@ pub type Players {
   finished: List<Finished> = [],
 }
 
-// `is_refused` means that the start failed with an error from the system, and didn't just go
-// unanswered.
-type Running { permit: Permit, started: Reading, is_refused: Bool }
+// A try at starting a player. `why_never_ran` is none if its bird may have heard anything.
+type Attempt { started: exec.StartResult, why_never_ran: LogLine? }
+
+type Running { permit: Permit, started: Reading, why_never_ran: LogLine? }
 
 // `started` is an uptime, so that setting the clock can't change a song's length.
 type Finished { bird: Text, outcome: Outcome, started: Duration, length: Duration }
@@ -53,7 +54,7 @@ pub fn Players.start(edit self, program: Setting, lab: Lab, take permit: Permit)
 
   if @running.is_empty() { @strays.note_bystanders() }
   match take @watch_during(() => launch(program, lab, permit)) {
-    some(started) => @track(permit, started)
+    some(attempt) => @track(permit, attempt)
     none => {
       bird = permit.bird.name
       Log.line("no song for {bird}: its time passed while it was being saved")
@@ -65,7 +66,7 @@ pub fn Players.start(edit self, program: Setting, lab: Lab, take permit: Permit)
 
 // This waits for as long as the disk takes to load the program. It has no deadline, because giving
 // up on a start that's stuck holds up the whole process for seconds.
-fn launch(program: Setting, lab: Lab, permit: Permit) -> exec.StartResult? {
+fn launch(program: Setting, lab: Lab, permit: Permit) -> Attempt? {
   // This permit allows it, at the time that was last read.
   claim before exec.start(_, _) {
     last clocks.read returned reading and permit.allows_start(lab, reading.wall)
@@ -75,14 +76,34 @@ fn launch(program: Setting, lab: Lab, permit: Permit) -> exec.StartResult? {
 
   if not permit.allows_start(lab, clocks.read().wall) { return none }
 
-  // In a tree, whatever the player starts is killed with it, even if the daemon is killed first.
-  options = exec.Start { error: :pipe, group: :tree(0s) }
-  command: Command = "{program} {any_argument(permit.bird.speaker)} {any_argument(permit.song)}"
-  FileInfo.forget_causes()  // `track` asks for the cause of this start's failure.
-  exec.start(command, options)
+  attempt_start("{program} {any_argument(permit.bird.speaker)} {any_argument(permit.song)}")
 }
 
-fn Players.track(edit self, take permit: Permit, take started: exec.StartResult) {
+// Starts the player, and decides whether it ran at all. Its bird gets the song's allowance back
+// only if it certainly didn't.
+fn attempt_start(command: Command) -> Attempt {
+  claim if result.started is :started(_) { result.why_never_ran is none }
+
+  FileInfo.forget_causes()  // So an older failure isn't taken for the cause of this one.
+
+  // In a tree, whatever the player starts is killed with it, even if the daemon is killed first.
+  started = exec.start(command, exec.Start { error: :pipe, group: :tree(0s) })
+  why_never_ran: LogLine? = match started {
+    :started(_) => none
+    :not_runnable => "isn't a program"
+
+    // A start that timed out, was canceled or went unanswered fails in these three ways, and its
+    // player may have run until it was killed. So does one that the system refused, as when the
+    // file is being written, but only that leaves an error from the system.
+    :failed(cause) if cause is :busy | :canceled | :other and FileInfo.take_cause(cause) is none =>
+      none
+    :failed(cause) => "didn't start: {cause}"
+  }
+
+  Attempt { started, why_never_ran }
+}
+
+fn Players.track(edit self, take permit: Permit, take attempt: Attempt) {
   claim @running.get((old permit).bird.name) is some(running)
     and identical(running.permit, old permit)
 
@@ -92,14 +113,14 @@ fn Players.track(edit self, take permit: Permit, take started: exec.StartResult)
       or Children<Text>.stop(key: (old permit).bird.name) called)
 
   bird = copy permit.bird.name
-  is_refused = started is :failed(cause) and FileInfo.take_cause(cause) is not none
+  Attempt { started, why_never_ran } = take attempt
   now = clocks.read()
   if not @processes.add(bird, started, permit.song_limit, stop_options) {
     panic("a busy bird gets no permit")
   }
 
   if now.wall > permit.start_by { @processes.stop(bird) }
-  @running[bird] = Running { permit, started: now, is_refused }
+  @running[bird] = Running { permit, started: now, why_never_ran }
 }
 
 // Returns the players that have ended since the last call, dated by the clock as it is `now`.
@@ -173,16 +194,15 @@ fn Players.watch_briefly(edit self) {
 }
 
 // Judges a player that was seen to end `now`. Also logs why, unless the song played.
-fn Running.outcome(self, result: exec.RunResult, now: Reading) -> Outcome {
-  (outcome, problem): (Outcome, LogLine) = match result.status {
-    :not_runnable => (:not_started, "isn't a program")
-    :failed(cause) if @is_refused or cause is not :busy | :canceled | :other =>
-      (:not_started, "didn't start: {cause}")
+fn Running.outcome(self, run: exec.RunResult, now: Reading) -> Outcome {
+  claim (result is :not_started) == (@why_never_ran is not none)
 
-    // From here on, the player may have run.
+  (outcome, problem): (Outcome, LogLine) = match run.status {
+    _ if @why_never_ran is some(why) => (:not_started, why)
     _ if now.has_slept_since(@started) => (:interrupted, "was interrupted by a suspend")
+    :not_runnable => panic("that's known from the start")
     :failed(cause) => (:failed, "failed to start: {cause}")
-    :exited(0) if result.complete => return :played
+    :exited(0) if run.complete => return :played
     :exited(0) => (:failed, "left a process behind, which was killed")
     :exited(code) => (:failed, "exited with {code}")
     :killed(signal) => (:failed, "was killed by signal {signal}")
