@@ -160,37 +160,47 @@ fn Players.watch_briefly(edit self) {
     running.permit.allows_playing(reading.wall) or Children<Text>.stop(key: bird) called
   }
 
-  patience = if @strays.is_sweeping() {
-    sweep_interval
-  } else if @relay.is_behind() {
-    flush_interval
-  } else if @running.is_empty() {
-    forever
-  } else {
-    check_interval
-  }
-
-  tasks.limit_waits(patience, () => @processes.wait())
+  tasks.limit_waits(@patience(), () => @processes.wait())
   now = clocks.read()
-  while @processes.next() is some(event) {
-    if event is :error(_, printed) { @relay.add(printed) }
-    :exited(bird, result) = event else continue
-    ended = @running.swap_remove(bird) else panic("every process is in `running`")
-    started = ended.started.uptime
-    outcome = ended.outcome(result, now)
-    if outcome is not :played | :not_started { @strays.begin_sweep() }
-    length = if outcome is :not_started { 0s } else { now.uptime - started }
-    @finished.push(Finished { bird, outcome, started, length })
-  }
+  @handle_events(now)
+  @enforce_permits(now)
+  @strays.sweep()
+  @relay.flush()
+}
 
+// Returns how long the players can be left if none of them prints or exits.
+fn Players.patience(self) -> Duration {
+  if @strays.is_sweeping() { return sweep_interval }
+  if @relay.is_behind() { return flush_interval }
+  if @running.is_empty() { forever } else { check_interval }
+}
+
+fn Players.handle_events(edit self, now: Reading) {
+  while @processes.next() is some(event) {
+    match event {
+      :error(_, printed) => @relay.add(printed)
+      :exited(bird, run) => @record_ending(bird, run, now)
+      :output(_, _) | :writable(_) => {}  // Only a player's standard error is a pipe.
+    }
+  }
+}
+
+fn Players.record_ending(edit self, bird: Text, run: exec.RunResult, now: Reading) {
+  ended = @running.swap_remove(bird) else panic("every process is in `running`")
+  started = ended.started.uptime
+  outcome = ended.outcome(run, now)
+  if outcome is not :played | :not_started { @strays.begin_sweep() }
+  length = if outcome is :not_started { 0s } else { now.uptime - started }
+  @finished.push(Finished { bird, outcome, started, length })
+}
+
+// Stops each player that has outlasted its permit, or that a suspend has interrupted.
+fn Players.enforce_permits(edit self, now: Reading) {
   for bird, running in @running {
     if not running.permit.allows_playing(now.wall) or now.has_slept_since(running.started) {
       @processes.stop(bird)
     }
   }
-
-  @strays.sweep()
-  @relay.flush()
 }
 
 // Judges a player that was seen to end `now`. Also logs why, unless the song played.
