@@ -26,9 +26,9 @@ pub unique type Permit {
   claim @bird.is_awake(@time_zone, @issued, @silent_by)
   claim @silent_by == @start_by + @song_limit + 1s
 
-pub data Request { bird: Bird, song: Text, song_limit: Duration, wanted_at: Moment }
+pub data SongRequest { bird: Bird, song: Text, song_limit: Duration, wanted_at: Moment }
 
-pub fn issue(lab: Lab, ledger: Ledger, request: Request, now: Moment) -> Permit {
+pub fn issue(lab: Lab, ledger: Ledger, request: SongRequest, now: Moment) -> Permit {
   claim if succeeds {
     result.bird == request.bird
       and result.song == request.song
@@ -64,7 +64,7 @@ pub fn issue(lab: Lab, ledger: Ledger, request: Request, now: Moment) -> Permit 
     }
   }
 
-  Request { bird, song, song_limit, wanted_at } = request
+  SongRequest { bird, song, song_limit, wanted_at } = request
   day = lab.day(now)
   start_by = wanted_at + max_lateness
   silent_by = start_by + song_limit + time_to_silence

@@ -5,7 +5,7 @@ import system { FakeDisk, FakeLog }
 import unix { FakeProcess, Process }
 import ./lab { Name }
 import ./ledger { Ledger }
-import ./permits { Request }
+import ./permits { SongRequest }
 import ./samples
 
 with Exec, Scripts = FakeExec.new(),
@@ -22,7 +22,7 @@ fn Players.start_song(edit self, bird: Name, after: Duration = 0s) {
   pair.leader.name = bird
   pair.leader.rest = []
   lab = samples.lab_with(pair)
-  request = Request {
+  request = SongRequest {
     bird: pair.leader,
     song: "a song.wav",
     song_limit: 5s,

@@ -6,7 +6,7 @@ import ./events {
 }
 import ./lab { Bird, Lab, Pair }
 import ./ledger { Debt, Ledger }
-import ./permits { Permit, Request, max_lateness }
+import ./permits { Permit, SongRequest, max_lateness }
 
 part scheduler_terms
 
@@ -108,7 +108,7 @@ pub fn Scheduler.peck(edit self, bird: Text, now: Moment) -> Permit {
   }
 
   song = pair.songs[@ledger.place(bird, @lab.day(now)) % pair.songs.size]
-  request = Request { bird: pair.leader, song, song_limit: pair.song_limit, wanted_at: now }
+  request = SongRequest { bird: pair.leader, song, song_limit: pair.song_limit, wanted_at: now }
   permit = permits.issue(@lab, @ledger, request, now)
   @record(:earned(Trial {
     number: @ledger.trials + 1,
@@ -168,7 +168,7 @@ pub fn Scheduler.sound_check(edit self, bird: Text, now: Moment) -> Permit {
   }
 
   pair = @lab.pair_of(bird) else fail Reason.unknown_bird
-  request = Request {
+  request = SongRequest {
     bird: if pair.leader.name == bird { pair.leader } else { pair.partner },
     song: pair.songs[0],
     song_limit: pair.song_limit,
@@ -445,7 +445,7 @@ fn Scheduler.offer(edit self, number: Int, now: Moment) -> Permit {
   pair = @lab.pairs.first_where(
     each => each.name == trial.pair and each.partner.name == trial.partner
   ) else fail Reason.reconfigured
-  request = Request {
+  request = SongRequest {
     bird: pair.partner,
     song: trial.song,
     song_limit: pair.song_limit,
