@@ -1,16 +1,16 @@
 // The event loop. Each round decides what to do, saves that, and only then starts any players.
-import json
 import sockets
 import system
 import tasks
 import ./clocks { Reading }
 import ./events { ClockStep }
 import ./journal { Journal }
-import ./key_socket { KeySocket }
+import ./key_socket { Batch, KeySocket, Line }
 import ./lab { Lab }
 import ./ledger { Ledger }
 import ./permits { Permit }
 import ./players { Players }
+import ./protocol { Reply, Request }
 import ./scheduler { Scheduler }
 import ./status
 
@@ -111,51 +111,56 @@ fn Daemon.decide(edit self, now: Moment) -> List<Permit> {
   claim every permit in result { not @scheduler.ledger.holds.has(permit.bird.name) }
   claim before Scheduler.release(_, _, at) { Scheduler.serve_partners(now: at) called }
 
-  batch = @keys.take_batch()
-  hold_reply = if batch.command is some((_, :hold(bird))) { @hold(bird, now) } else { "" }
+  Batch { pecks, command } = @keys.take_batch()
+  (client, request) = command else return @grant_songs(pecks, now)
+
+  var to_play = List<Permit>()
+  goes_first = request is :hold(_)
+  if not goes_first { to_play = @grant_songs(pecks, now) }
+  reply = @obey(request, now, edit to_play) catch reason { Reply.refused(reason) }
+  if goes_first { to_play = @grant_songs(pecks, now) }
+
+  @keys.reply(client, reply)  // A client's replies are in the order of its lines.
+  to_play
+}
+
+// Serves the partners, and then answers the pecks.
+fn Daemon.grant_songs(edit self, pecks: [Line], now: Moment) -> List<Permit> {
   var to_play = @scheduler.serve_partners(now)
-  for peck in batch.pecks {
+  for peck in pecks {
     permit = @scheduler.peck(peck.text, now) catch reason {
-      @keys.reply(peck.client, "refused {reason.name}")
+      @keys.reply(peck.client, :refused(reason))
       continue
     }
 
     to_play.push(permit)
-    @keys.reply(peck.client, "earned")
-  }
-
-  if batch.command is some((client, request)) {
-    reply = match request {
-      :hold(_) => hold_reply
-      :release(bird) => @release(bird, now)
-      :sound_check(bird) => @sound_check(bird, now, edit to_play)
-      :status => json.encode(status.text(@scheduler.lab, @scheduler.ledger, now))
-    }
-
-    @keys.reply(client, reply)
+    @keys.reply(peck.client, :earned)
   }
 
   to_play
 }
 
-// The player is stopped before the save, which can be slow.
-fn Daemon.hold(edit self, bird: Text, now: Moment) -> Text {
-  @scheduler.hold(bird, now) catch reason { return "refused {reason.name}" }
-  @players.stop(bird)
-  "held {bird}"
-}
-
-fn Daemon.release(edit self, bird: Text, now: Moment) -> Text {
-  @scheduler.release(bird, now) catch reason { return "refused {reason.name}" }
-  "released {bird}"
-}
-
-fn Daemon.sound_check(edit self, bird: Text, now: Moment, edit to_play: List<Permit>) -> Text {
-  permit = @scheduler.sound_check(bird, now) catch reason { return "refused {reason.name}" }
-  Log.line("sound check for {bird}: {permit.song}")
-  reply = "playing {json.encode(permit.song)}"
-  to_play.push(permit)
-  reply
+// Carries out a command, or fails with the reason why it's refused.
+fn Daemon.obey(edit self, request: Request, now: Moment, edit to_play: List<Permit>) -> Reply {
+  match request {
+    :hold(bird) => {
+      @scheduler.hold(bird, now)
+      @players.stop(bird)  // This doesn't wait for the save, which can be slow.
+      :held(bird)
+    }
+    :release(bird) => {
+      @scheduler.release(bird, now)
+      :released(bird)
+    }
+    :sound_check(bird) => {
+      permit = @scheduler.sound_check(bird, now)
+      Log.line("sound check for {bird}: {permit.song}")
+      reply = Reply.playing(permit.song)
+      to_play.push(permit)
+      reply
+    }
+    :status => :status(status.text(@scheduler.lab, @scheduler.ledger, now))
+  }
 }
 
 fn Daemon.start_player(edit self, program: Setting, take permit: Permit) {

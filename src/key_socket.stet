@@ -1,6 +1,5 @@
-// The Unix socket that key presses arrive on. A client sends a bird's name on a line for each
-// peck, and gets a line back for each. It may stay connected, and it needn't read the replies.
-// A command is a line too. It begins with a slash, which no bird's name has.
+// The Unix socket that pecks and commands arrive on, in the lines that protocol.stet describes. A
+// client may stay connected, and it needn't read the replies.
 import conns { Conns }
 import cores
 import io
@@ -8,7 +7,7 @@ import net
 import streams { LineReader }
 import system
 import tasks
-import ./lab
+import ./protocol { Reply, Request, parse_request }
 
 const max_line_bytes = 4096
 const max_pecks_per_round = 1000
@@ -37,30 +36,8 @@ type Chunk { client: Int, bytes: List<u8> }
 
 pub data Line { client: Int, text: Text }
 
-// Every reply is one line, so the table for `status` and the song for `sound_check` are sent as
-// JSON strings.
-pub type Request = hold(Text) | release(Text) | sound_check(Text) | status
-
 // One round's work. The command, with the client that sent it, arrived after the pecks.
 pub data Batch { pecks: List<Line>, command: (Int, Request)? = none }
-
-pub fn Request.line(self) -> Text {
-  match self {
-    :hold(bird) => "/hold {bird}"
-    :release(bird) => "/release {bird}"
-    :sound_check(bird) => "/soundcheck {bird}"
-    :status => "/status"
-  }
-}
-
-fn parse_request(line: Str) -> Request? {
-  claim if lab.is_name(line) { result is none }
-
-  if line.strip_prefix("/hold ") is some(bird) { return :hold(bird) }
-  if line.strip_prefix("/release ") is some(bird) { return :release(bird) }
-  if line.strip_prefix("/soundcheck ") is some(bird) { return :sound_check(bird) }
-  if line == "/status" { :status } else { none }
-}
 
 pub fn listen(path: Path) -> KeySocket {
   var keys = KeySocket { path, checked: Clock.monotonic(), clients: Conns<Int>.new(limits) }
@@ -152,8 +129,8 @@ fn KeySocket.next_unread_line(edit self) -> Line? {
 }
 
 // The reply is dropped if the client has gone, or has let too many pile up.
-pub fn KeySocket.reply(edit self, client: Int, answer: Str) {
-  _ = @clients.send(client, "{answer}\n")
+pub fn KeySocket.reply(edit self, client: Int, answer: Reply) {
+  _ = @clients.send(client, "{answer.line()}\n")
 }
 
 // Sends one peck or command, and returns the reply.

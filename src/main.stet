@@ -2,19 +2,19 @@
 import cli
 import exec
 import io
-import json
 import serving
 import system
 import tasks
 import ./daemon
 import ./history { History }
 import ./journal { Journal }
-import ./key_socket { Request }
+import ./key_socket
 import ./lab { Name }
 import ./permits { Permit }
-import ./players { Players }
-import ./report
 import ./player_path
+import ./players { Players }
+import ./protocol { Request, parse_reply }
+import ./report
 
 // Nothing runs without a Permit.
 claim before exec.start(_, _) inside Players.start { last Permit.allows_start returned true }
@@ -141,7 +141,7 @@ fn ask_about_bird(options: ForBird, request: Request, show: fn(Str) -> u8) -> u8
   unknown = "there's no bird called {options.bird} in the daemon's config"
   if not lab.is_name(options.bird) { return complain(2, unknown) }  // It may be several lines.
   reply = ask_daemon(options.socket.path(), request.line()) catch e { return complain(1, e.reason) }
-  if reply == "refused unknown_bird" { return complain(2, unknown) }
+  if parse_reply(reply) is some(:refused(:unknown_bird)) { return complain(2, unknown) }
   show(reply)
 }
 
@@ -154,8 +154,7 @@ fn change_hold(options: ForBird, request: Request) -> u8 {
 
 fn send_sound_check(options: ForBird) -> u8 {
   ask_about_bird(options, :sound_check(options.bird), reply => {
-    if reply.strip_prefix("playing ") is some(quoted)
-        and json.try_decode<Text>(quoted) is some(song) {
+    if parse_reply(reply) is some(:playing(song)) {
       Console.print("playing {song}")
       return 0
     }
@@ -168,7 +167,7 @@ fn send_sound_check(options: ForBird) -> u8 {
 fn print_status(options: Status) -> u8 {
   line = Request.status.line()
   reply = ask_daemon(options.socket.path(), line) catch e { return complain(1, e.reason) }
-  text = json.try_decode<Text>(reply) else return complain(1, "the daemon answered: {reply}")
+  some(:status(text)) = parse_reply(reply) else return complain(1, "the daemon answered: {reply}")
   io.write_stdout(text) catch e { return complain(1, "{e}") }
   0
 }
