@@ -22,8 +22,9 @@ const limits = conns.Limits {
 
 pub unique type KeySocket {
   path: Path,
-  listeners: List<net.Conn> = [],  // the latest, after any that it replaced
-  file: io.Stat? = none,           // the latest listener's
+  listener: net.Conn? = none,      // It's only none while it's being replaced.
+  old_listener: net.Conn? = none,  // the one before, which may still have keys queued
+  file: io.Stat? = none,           // the listener's
   checked: MonotonicTime,
   clients: Conns<Int>,
   lines: Map<Int, LineReader> = Map(),
@@ -41,12 +42,12 @@ pub data Batch { pecks: List<Line>, command: (Int, Request)? = none }
 
 pub fn listen(path: Path) -> KeySocket {
   var keys = KeySocket { path, checked: Clock.monotonic(), clients: Conns<Int>.new(limits) }
-  keys.add_listener()
+  keys.open_listener()
   keys
 }
 
-fn KeySocket.add_listener(edit self) {
-  @listeners.push(net.listen_at(@path))
+fn KeySocket.open_listener(edit self) {
+  @listener = net.listen_at(@path)
   @file = file_at(@path)
 }
 
@@ -67,11 +68,12 @@ pub fn KeySocket.keep_listening(edit self) {
   if found is some(file) and @file is some(ours) and file.is_same_file(ours) { return }
   Log.line("the socket's file has gone from {@path}")
 
-  // The last listener may still have keys queued. But while it's open, the runtime takes any file
-  // at the path for its own, and won't replace a stale one.
-  kept = if found is none { 1 } else { 0 }
-  while @listeners.size > kept { _ = @listeners.remove(0) }
-  @add_listener()
+  @old_listener = @listener.take()
+
+  // While that's open, the runtime takes any file at the path for its own, and won't replace a
+  // stale one.
+  if found is not none { @old_listener = none }
+  @open_listener()
   Log.line("listening for pecks again")
 }
 
@@ -79,7 +81,7 @@ pub fn KeySocket.keep_listening(edit self) {
 pub fn KeySocket.wait(edit self) {
   if @unread is not none { return }
   for client in replace(edit @done_sending, []) { @clients.close(client) }
-  @clients.wait_and_accept(@listeners.map(listener => listener.id()))
+  @clients.wait_and_accept([@old_listener?.id(), @listener?.id()].filter_map(id => id))
 }
 
 // Returns the oldest lines, as far as the first command, and leaves any others for the next round.
