@@ -1,8 +1,7 @@
 // What came of each song, for both birds, and of each hold, as the journal tells it.
+import ./deadlines
 import ./events { Ending, Event, Hold, Outcome, Reason, Trial }
 import ./ledger { Ledger }
-import ./permits { max_lateness, time_to_silence }
-import ./scheduler
 
 pub type History {
   ledger: Ledger,
@@ -175,17 +174,15 @@ pub fn History.result(self, song: Song, now: Moment) -> Result {
 
 // Once this is false, a daemon that was running would have recorded what became of the song.
 fn History.may_still_hear(self, song: Song, now: Moment) -> Bool {
-  if song.due is some(due) {
-    return now <= due + max_lateness + song.song_limit + time_to_silence
-  }
+  if song.due is some(due) { return now <= deadlines.silent_by(due, song.song_limit) }
 
-  @ledger.owed.get(song.trial.number) is some(debt) and not scheduler.is_overdue(debt, now)
+  @ledger.owed.get(song.trial.number) is some(debt) and not debt.is_overdue(now)
 }
 
 // A daemon that was running would have recorded by now how the leader's song ended. The journal
 // doesn't have its limit, but no config has one that's longer than the delay.
 pub fn Song.is_leader_overdue(self, now: Moment) -> Bool {
-  @leader is none and now > @earned_at + @trial.delay + max_lateness + time_to_silence
+  @leader is none and now > deadlines.silent_by(@earned_at, song_limit: @trial.delay)
 }
 
 // Returns how long after it was due the partner's player began, if the song played.

@@ -84,6 +84,13 @@ pub fn Lab.pair_of(self, bird: Str) -> read Pair? {
 // Returns the date on the lab's calendar, which is the day whose allowance a song uses.
 pub fn Lab.day(self, moment: Moment) -> time.Date { @time_zone.to_local(moment).date }
 
+// Returns true if the bird rests at any moment from `start` to `end`, including both.
+pub fn Bird.rests_between(self, lab_zone: Zone, start: Moment, end: Moment) -> Bool {
+  claim result == not @is_awake(lab_zone, start, end)
+
+  @rest.any(rest => rest.overlaps(lab_zone, start, end))
+}
+
 // The bird isn't resting at any moment from `start` to `end`, including both.
 pub spec fn Bird.is_awake(self, lab_zone: Zone, start: Moment, end: Moment) -> Bool {
   every rest in @rest {

@@ -1,6 +1,7 @@
 // What each bird has heard and is owed. Events are the only way to change it, so replaying the
 // journal after a restart gives the same ledger as before.
 import time
+import ./deadlines
 import ./events { Ending, Event, Hold, HoldCause, Offer, SoundCheck, Trial }
 
 // Why a bird is hearing a song.
@@ -18,6 +19,9 @@ pub spec fn Playback.trial(self) -> Trial? {
 
 // A song that played for the leader, and that the partner hasn't yet been offered or missed.
 pub data Debt { trial: Trial, due: Moment }
+
+// Returns true if it's too late for the song to start.
+pub fn Debt.is_overdue(self, now: Moment) -> Bool { now > deadlines.start_by(@due) }
 
 // `no_start` is when a song last failed to start, if nothing but sound checks has followed it.
 pub data LastSong { ended: Moment, no_start: Moment? }

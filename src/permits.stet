@@ -2,15 +2,10 @@
 // only way to get one.
 import time
 import zone { Zone }
+import ./deadlines
 import ./events { Reason }
 import ./lab { Bird, Lab }
 import ./ledger { Ledger }
-
-// A song starts within this long of the moment that it's wanted, or not at all.
-pub const max_lateness = 1s
-
-// How long a player may take to fall silent, once it has run out of time.
-pub const time_to_silence = 1s
 
 // Leave to play one song to one bird.
 pub unique type Permit {
@@ -66,14 +61,11 @@ pub fn issue(lab: Lab, ledger: Ledger, request: SongRequest, now: Moment) -> Per
 
   SongRequest { bird, song, song_limit, wanted_at } = request
   day = lab.day(now)
-  start_by = wanted_at + max_lateness
-  silent_by = start_by + song_limit + time_to_silence
+  start_by = deadlines.start_by(wanted_at)
+  silent_by = deadlines.silent_by(wanted_at, song_limit)
   if ledger.holds.has(bird.name) { fail Reason.held }
   if ledger.playing.has(bird.name) { fail Reason.busy }
-  for rest in bird.rest {
-    if rest.overlaps(lab.time_zone, now, silent_by) { fail Reason.resting }
-  }
-
+  if bird.rests_between(lab.time_zone, now, silent_by) { fail Reason.resting }
   if ledger.heard(bird.name, day) >= bird.daily_allowance { fail Reason.allowance_used }
   Permit {
     bird,

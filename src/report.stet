@@ -27,7 +27,7 @@ fn Tally.add(edit self, song: Song, result: Result, now: Moment) {
   proved require (result is :not_owed) == (song.leader?.outcome != Outcome.played)
 
   // Once it has ended or its time is up, a song is in exactly one of the leader's three columns.
-  spec is_over = song.leader is not none or now > song.earned_at + song.trial.delay + 2s
+  spec is_over = song.leader is not none or now > song.earned_at + 1s + song.trial.delay + 1s
   claim @played() + @cut_short + @not_started
     == (old self).played() + old @cut_short + old @not_started + if is_over { 1 } else { 0 }
   claim @played()

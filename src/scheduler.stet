@@ -6,7 +6,7 @@ import ./events {
 }
 import ./lab { Bird, Lab, Pair }
 import ./ledger { Debt, Ledger }
-import ./permits { Permit, SongRequest, max_lateness }
+import ./permits { Permit, SongRequest }
 
 part scheduler_terms
 
@@ -305,7 +305,7 @@ pub fn Scheduler.serve_partners(edit self, now: Moment) -> List<Permit> {
 
     permit = @offer(debt.trial.number, now) catch reason {
       // The partner's last song may end in time for this one.
-      if reason is not :busy or is_overdue(debt, now) { @miss(debt, reason) }
+      if reason is not :busy or debt.is_overdue(now) { @miss(debt, reason) }
       continue
     }
 
@@ -440,7 +440,7 @@ fn Scheduler.offer(edit self, number: Int, now: Moment) -> Permit {
     fail Reason.busy
   }
 
-  if is_overdue(debt, now) or @is_in_backlog(debt, now) { fail Reason.late }
+  if debt.is_overdue(now) or @is_in_backlog(debt, now) { fail Reason.late }
   if @ledger.is_overtaken(debt) { fail Reason.overtaken }
   pair = @lab.pairs.first_where(
     each => each.name == trial.pair and each.partner.name == trial.partner
@@ -464,7 +464,7 @@ fn Scheduler.offer(edit self, number: Int, now: Moment) -> Permit {
   permit
 }
 
-// Songs can be less than `max_lateness` apart, so being on time isn't enough to rule out a burst.
+// Songs can be less than a second apart, so being on time isn't enough to rule out a burst.
 fn Scheduler.is_in_backlog(self, debt: Debt, now: Moment) -> Bool {
   @ledger.owed.any(
     (_, other) => other.trial.partner == debt.trial.partner and debt.due < other.due <= now
@@ -506,8 +506,6 @@ pub fn Scheduler.finish(edit self, ending: Ending, now: Moment) -> Bool {
   true
 }
 
-pub fn is_overdue(debt: Debt, now: Moment) -> Bool { now > debt.due + max_lateness }
-
 // Closes the books on the last run. Its players died with it, and nobody knows how far they got.
 pub fn Scheduler.recover(edit self, now: Moment) {
   // The songs that were playing are over. They still count, and no partner comes to be owed them.
@@ -544,7 +542,7 @@ pub fn Scheduler.recover(edit self, now: Moment) {
       }
     }
 
-    if is_overdue(debt, now) {
+    if debt.is_overdue(now) {
       @miss(debt, :daemon_down)
     } else if now < debt.due - debt.trial.delay {
       // By this clock, the leader hasn't heard the song yet.

@@ -1,9 +1,9 @@
 // How each bird stands now.
 import unicode
+import ./deadlines
 import ./events { HoldCause }
 import ./lab { Bird, Lab }
 import ./ledger { Ledger }
-import ./permits { max_lateness, time_to_silence }
 
 type Role = leader | partner
 type State = held | held_failures | playing | resting | allowance_used | ready
@@ -26,11 +26,8 @@ fn state_of(lab: Lab, ledger: Ledger, bird: Bird, song_limit: Duration, now: Mom
   }
 
   if ledger.playing.has(bird.name) { return :playing }
-  silent_by = now + max_lateness + song_limit + time_to_silence
-  for rest in bird.rest {
-    if rest.overlaps(lab.time_zone, now, silent_by) { return :resting }
-  }
-
+  silent_by = deadlines.silent_by(now, song_limit)
+  if bird.rests_between(lab.time_zone, now, silent_by) { return :resting }
   if ledger.heard(bird.name, lab.day(now)) >= bird.daily_allowance { return :allowance_used }
   :ready
 }
