@@ -17,7 +17,8 @@ pub type History {
   }
   // The list agrees with the ledger about what's owed, and what's playing.
   claim every at, song in @songs {
-    is_owed = song.leader?.outcome == Outcome.played and song.due is none and song.missed is none
+    is_owed =
+      song.leader?.outcome == Outcome.played and song.offered is none and song.missed is none
     @ledger.owed.get(at + 1)?.trial == if is_owed { song.trial } else { none }
   }
   claim every _, playback in @ledger.playing {
@@ -26,9 +27,9 @@ pub type History {
         and song.trial == trial
         and song.missed is none
         and if playback.purpose is :leading(_) {
-          song.leader is none and song.due is none
+          song.leader is none and song.offered is none
         } else {
-          song.due is not none
+          song.offered is not none
         }
     }
   }
@@ -38,10 +39,12 @@ pub data Song {
   earned_at: Moment,  // the trial's `at`, which moves if the clock is set during the leader's song
   leader: Ending? = none,
   partner: Ending? = none,
-  due: Moment? = none,        // set once the partner has been offered the song
-  song_limit: Duration = 0s,  // the partner's, which is set with `due`
+  offered: Offered? = none,
   missed: Reason? = none,
 }
+
+// The times that the partner was given, once it has been offered a song.
+pub data Offered { due: Moment, song_limit: Duration }
 
 pub data HoldPeriod { hold: Hold, until: Moment? = none }
 
@@ -82,8 +85,8 @@ pub fn History.add(edit self, event: Event) {
 
   claim if succeeds and event is :offered(offer) {
     @songs.get(offer.trial - 1) is some(song)
-      and song.due == offer.due
-      and song.song_limit == (offer.song_limit else song.trial.delay)
+      and song.offered
+        == Offered { due: offer.due, song_limit: offer.song_limit else song.trial.delay }
   }
 
   // Every hold is added at the end of the list, and only its bird's release can end it.
@@ -108,8 +111,8 @@ pub fn History.add(edit self, event: Event) {
     :earned(trial) => @songs.push(Song { trial, earned_at: trial.at })
     :offered(offer) => {
       edit song = @songs[offer.trial - 1]
-      song.due = offer.due
-      song.song_limit = offer.song_limit else song.trial.delay  // No config has a longer limit.
+      song_limit = offer.song_limit else song.trial.delay  // No config has a longer limit.
+      song.offered = Offered { due: offer.due, song_limit }
     }
     :sound_check(_) => {}
     :missed(miss) => @songs[miss.trial - 1].missed = miss.reason
@@ -126,7 +129,11 @@ pub fn History.add(edit self, event: Event) {
       match playback.purpose {
         :leading(trial) | :following(trial) => {
           edit song = @songs[trial.number - 1]
-          if edit song.due is some(due) { due += step.by } else { song.earned_at += step.by }
+          if edit song.offered is some(offered) {
+            offered.due += step.by
+          } else {
+            song.earned_at += step.by
+          }
         }
         :sound_check => {}
       }
@@ -153,8 +160,8 @@ pub fn History.result(self, song: Song, now: Moment) -> Result {
     == (song.leader?.outcome == Outcome.played
       and song.missed is none
       and song.partner is none
-      and if song.due is some(due) {
-        now <= due + 1s + song.song_limit + 1s
+      and if song.offered is some(offered) {
+        now <= offered.due + 1s + offered.song_limit + 1s
       } else {
         @ledger.owed.get(song.trial.number) is some(debt) and now <= debt.due + 1s
       })
@@ -174,7 +181,9 @@ pub fn History.result(self, song: Song, now: Moment) -> Result {
 
 // Once this is false, a daemon that was running would have recorded what became of the song.
 fn History.may_still_hear(self, song: Song, now: Moment) -> Bool {
-  if song.due is some(due) { return now <= deadlines.silent_by(due, song.song_limit) }
+  if song.offered is some(offered) {
+    return now <= deadlines.silent_by(offered.due, offered.song_limit)
+  }
 
   @ledger.owed.get(song.trial.number) is some(debt) and not debt.is_overdue(now)
 }
@@ -188,5 +197,5 @@ pub fn Song.is_leader_overdue(self, now: Moment) -> Bool {
 // Returns how long after it was due the partner's player began, if the song played.
 pub fn Song.lateness(self) -> Duration? {
   ending = try @partner
-  if ending.outcome is :played { ending.began - try @due } else { none }
+  if ending.outcome is :played { ending.began - (try @offered).due } else { none }
 }
