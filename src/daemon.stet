@@ -79,7 +79,7 @@ fn Daemon.serve(edit self, program: Setting, signals: sockets.SignalQueue) -> St
   loop {
     now = @catch_up()
     @play_round(program, now)
-    if @wait(signals, now) is :stop { return :signaled }
+    if @wait(signals, now) is some(stop) { return stop }
     @keep_listening() catch e {
       Log.line("stopping, since no bird could be held: {e}")
       return :lost_socket
@@ -89,7 +89,7 @@ fn Daemon.serve(edit self, program: Setting, signals: sockets.SignalQueue) -> St
 
 fn Daemon.keep_listening(edit self) {
   edit keys = @keys
-  if keys.is_check_due() { @players.watch_during(() => keys.keep_listening()) }
+  if keys.is_file_poll_due() { @players.watch_during(() => keys.keep_listening()) }
 }
 
 fn Daemon.play_round(edit self, program: Setting, now: Moment) {
@@ -199,11 +199,9 @@ fn Daemon.save(edit self) {
   @players.watch_during(() => saved.append(batch))
 }
 
-type Next = carry_on | stop
-
 // Waits for a line, a player's end, a signal or the next song that's due. That includes one that
-// came due while the last round was being saved.
-fn Daemon.wait(edit self, signals: sockets.SignalQueue, last_round: Moment) -> Next {
+// came due while the last round was being saved. Returns a Stop if a signal asks for one.
+fn Daemon.wait(edit self, signals: sockets.SignalQueue, last_round: Moment) -> Stop? {
   due = @scheduler.next_due(last_round)
   patience = if due is some(moment) { min(moment - Clock.now(), max_sleep) } else { max_sleep }
   edit keys = @keys
@@ -217,5 +215,5 @@ fn Daemon.wait(edit self, signals: sockets.SignalQueue, last_round: Moment) -> N
     Log.line("ignoring Ctrl-Z, which would leave the players unwatched")
   }
 
-  if signal is none | some(:tstp) { :carry_on } else { :stop }
+  if signal is none | some(:tstp) { none } else { :signaled }
 }

@@ -11,7 +11,7 @@ import ./protocol { Reply, Request, parse_request }
 
 const max_line_bytes = 4096
 const max_pecks_per_round = 1000
-const file_check_interval = 500ms
+const file_poll_interval = 500ms
 
 const limits = conns.Limits {
   max_unsent_bytes: 1 << 20,
@@ -25,7 +25,7 @@ pub unique type KeySocket {
   listener: net.Conn? = none,      // It's only none while it's being replaced.
   old_listener: net.Conn? = none,  // the one before, which may still have keys queued
   file: io.Stat? = none,           // the listener's
-  checked: MonotonicTime,
+  file_polled: MonotonicTime,
   clients: Conns<Int>,
   lines: Map<Int, LineReader> = Map(),
   unread: Chunk? = none,  // the latest bytes to arrive, until all their pecks have been taken
@@ -41,7 +41,7 @@ pub data Line { client: Int, text: Text }
 pub data Batch { pecks: List<Line>, command: (Int, Request)? = none }
 
 pub fn listen(path: Path) -> KeySocket {
-  var keys = KeySocket { path, checked: Clock.monotonic(), clients: Conns<Int>.new(limits) }
+  var keys = KeySocket { path, file_polled: Clock.monotonic(), clients: Conns<Int>.new(limits) }
   keys.open_listener()
   keys
 }
@@ -54,12 +54,14 @@ fn KeySocket.open_listener(edit self) {
 // A mount that has hung holds up only this task.
 fn file_at(path: Path) -> io.Stat? { cores.without_blocking(() => io.stat(path)) }
 
-pub fn KeySocket.is_check_due(self) -> Bool { Clock.monotonic() - @checked >= file_check_interval }
+pub fn KeySocket.is_file_poll_due(self) -> Bool {
+  Clock.monotonic() - @file_polled >= file_poll_interval
+}
 
 // Listens afresh if the path no longer leads to this socket, and fails if it can't. Clients stay
 // connected.
 pub fn KeySocket.keep_listening(edit self) {
-  @checked = Clock.monotonic()
+  @file_polled = Clock.monotonic()
   found = file_at(@path) catch io.Error(e) {
     if e.reason is not :denied | :invalid { return }  // A client may still get through.
     none

@@ -99,18 +99,20 @@ pub fn Ledger.apply(edit self, event: Event) {
     every bird: Text, day: time.Date {
       @place(bird, day)
         == (old self).place(bird, day)
-          + if (old self).is_check(event) { 0 } else { (old self).charge(event, bird, day) }
+          + if (old self).is_sound_check(event) { 0 } else { (old self).charge(event, bird, day) }
     }
   }
 
   // A sound check isn't a trial, and nobody comes to be owed it.
-  claim if (old self).is_check(event) { @trials == old @trials and identical(@owed, old @owed) }
+  claim if (old self).is_sound_check(event) {
+    @trials == old @trials and identical(@owed, old @owed)
+  }
 
   // It's known as a sound check from its start until its bird's next ending.
-  claim if succeeds and event is :sound_check(check) { @is_checking(check.bird) }
+  claim if succeeds and event is :sound_check(check) { @is_in_sound_check(check.bird) }
   claim every bird: Text {
-    if (old self).is_checking(bird) {
-      @is_checking(bird) or (event is :ended(ending) and ending.bird == bird)
+    if (old self).is_in_sound_check(bird) {
+      @is_in_sound_check(bird) or (event is :ended(ending) and ending.bird == bird)
     }
   }
 
@@ -170,7 +172,7 @@ pub fn Ledger.apply(edit self, event: Event) {
   match event {
     :earned(trial) => @earn(trial)
     :offered(offer) => @offer(offer)
-    :sound_check(check) => @begin_check(check)
+    :sound_check(check) => @begin_sound_check(check)
     :ended(ending) => @end(ending)
     :missed(miss) => _ = @owed.swap_remove(miss.trial) else fail Impossible {}
     :clock_set(step) => @shift(step.by)
@@ -199,13 +201,13 @@ pub spec fn Ledger.trial_playing_to(self, bird: Text) -> Int? {
   (try @playing.get(bird)).trial()?.number
 }
 
-pub spec fn Ledger.is_checking(self, bird: Text) -> Bool {
+pub spec fn Ledger.is_in_sound_check(self, bird: Text) -> Bool {
   @playing.get(bird)?.purpose == Purpose.sound_check
 }
 
 // The event begins or ends a sound check.
-pub spec fn Ledger.is_check(self, event: Event) -> Bool {
-  event is :sound_check(_) or (event is :ended(ending) and @is_checking(ending.bird))
+pub spec fn Ledger.is_sound_check(self, event: Event) -> Bool {
+  event is :sound_check(_) or (event is :ended(ending) and @is_in_sound_check(ending.bird))
 }
 
 spec fn Ledger.charge(self, event: Event, bird: Text, day: time.Date) -> Int {
@@ -239,7 +241,7 @@ spec fn Ledger.last_song_after(self, event: Event, bird: Text) -> LastSong? {
       ended: ending.began + ending.length,
       no_start: if ending.outcome is :not_started {
         ending.began + ending.length
-      } else if @is_check(event) {
+      } else if @is_sound_check(event) {
         last?.no_start
       } else {
         none
@@ -271,7 +273,7 @@ spec fn Ledger.hold_after(self, event: Event, bird: Text) -> HoldCause? {
 
 spec fn Ledger.failures_after(self, event: Event, bird: Text) -> Int {
   match event {
-    :ended(ending) if ending.bird == bird and not @is_check(event) => match ending.outcome {
+    :ended(ending) if ending.bird == bird and not @is_sound_check(event) => match ending.outcome {
       :played => 0
       :interrupted => @failures(bird)
       :failed | :timed_out | :not_started => @failures(bird) + 1
@@ -308,7 +310,7 @@ fn Ledger.offer(edit self, offer: Offer) {
   @begin(trial.partner, Playback { purpose: :following(trial), at: offer.at, day: offer.day })
 }
 
-fn Ledger.begin_check(edit self, check: SoundCheck) {
+fn Ledger.begin_sound_check(edit self, check: SoundCheck) {
   if @playing.has(check.bird) or @holds.has(check.bird) { fail Impossible {} }
   @begin(check.bird, Playback { purpose: :sound_check, at: check.at, day: check.day })
 }
@@ -335,15 +337,15 @@ fn Ledger.end(edit self, ending: Ending) {
   Ending { bird, outcome, began, length } = ending
   playback = @playing.swap_remove(bird) else fail Impossible {}
   ended = began + length
-  is_check = playback.purpose is :sound_check
-  var no_start: Moment? = if is_check { @last_songs.get(bird)?.no_start } else { none }
+  is_sound_check = playback.purpose is :sound_check
+  var no_start: Moment? = if is_sound_check { @last_songs.get(bird)?.no_start } else { none }
   if outcome is :not_started {
     no_start = ended
     @count(bird, playback, -1)
   }
 
   @last_songs[bird] = LastSong { ended, no_start }
-  if is_check { return }
+  if is_sound_check { return }
 
   if outcome.is_failure() { @failure_counts[bird] = @failures(bird) + 1 }
   if outcome is :played { @failure_counts.swap_remove(bird) }

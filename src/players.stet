@@ -14,7 +14,7 @@ part strays
 
 // Timeouts don't notice that the clock was set or the machine slept, so running players are also
 // compared with their permits this often.
-const check_interval = 100ms
+const watch_interval = 100ms
 
 // How often a log that had no room is tried again.
 const flush_interval = 20ms
@@ -172,7 +172,7 @@ fn Players.watch_briefly(edit self) {
 fn Players.patience(self) -> Duration {
   if @strays.is_sweeping() { return sweep_interval }
   if @relay.is_behind() { return flush_interval }
-  if @running.is_empty() { forever } else { check_interval }
+  if @running.is_empty() { forever } else { watch_interval }
 }
 
 fn Players.handle_events(edit self, now: Reading) {

@@ -104,7 +104,7 @@ type Sound {
   length: Duration = 0s,
 }
 
-fn Sound.is_check(self) -> Bool { @earned is none }
+fn Sound.is_sound_check(self) -> Bool { @earned is none }
 
 type Owed {
   earned: Int,
@@ -201,7 +201,8 @@ fn Room.hear(edit self, pair: Pair, permit: Permit, earned: Int?) {
 // No config here has a pause, but a song that's free has one, or pecks could earn without end.
 fn Room.is_pausing(self, bird: Text) -> Bool {
   last = @sounds.last_where(
-    sound => sound.bird == bird and (not sound.is_check() or sound.outcome == Outcome.not_started)
+    sound => sound.bird == bird
+      and (not sound.is_sound_check() or sound.outcome == Outcome.not_started)
   ) else return false
   last.outcome == Outcome.not_started and 0s <= @now - (last.began + last.length) < 1s
 }
@@ -216,7 +217,7 @@ fn Room.peck(edit self, bird: Text) {
   }
 
   pair = deserving else panic("the peck shouldn't have earned a song")
-  place = @heard_today(bird).count(sound => not sound.is_check())
+  place = @heard_today(bird).count(sound => not sound.is_sound_check())
   expect permit.bird == pair.leader and permit.song == pair.songs[place % pair.songs.size]
   @hear(pair, permit, @sounds.size)
 }
@@ -399,7 +400,7 @@ fn Room.check_order(self) {
 // Each song that a leader earned is in one column of the summary, which says what it heard.
 fn Room.check_summary(self, now: Moment) {
   columns = @sounds
-    .filter(sound => sound.bird == sound.pair.leader.name and not sound.is_check())
+    .filter(sound => sound.bird == sound.pair.leader.name and not sound.is_sound_check())
     .map(sound => match sound.outcome {
       some(:played) => "played"
       some(:not_started) => "not_started"
@@ -421,7 +422,7 @@ fn Room.check_report(self) {
     played = @sounds.filter(
       sound => sound.pair.partner.name == ring.name
         and sound.outcome == Outcome.played
-        and not sound.is_check()
+        and not sound.is_sound_check()
     )
     matched = played.count(sound => sound.bird == ring.name)
     owed = played.size - matched

@@ -492,14 +492,14 @@ pub fn Scheduler.finish(edit self, ending: Ending, now: Moment) -> Bool {
   // A free bird is held just when a failure leaves its count at its pair's number or above.
   claim result
     == (ending.outcome is :failed | :timed_out | :not_started
-      and not (old @ledger).is_checking(ending.bird)
+      and not (old @ledger).is_in_sound_check(ending.bird)
       and not (old @ledger.holds).has(ending.bird)
       and @has_reached_failure_limit(ending.bird))
 
   bird = ending.bird
-  is_check = @ledger.playing.get(bird)?.purpose is some(:sound_check)
+  is_sound_check = @ledger.playing.get(bird)?.purpose is some(:sound_check)
   @record(:ended(ending))
-  if is_check or not ending.outcome.is_failure() or @ledger.holds.has(bird) { return false }
+  if is_sound_check or not ending.outcome.is_failure() or @ledger.holds.has(bird) { return false }
   limit = @lab.pair_of(bird)?.hold_after_failures else return false
   if @ledger.failures(bird) < limit { return false }
   @record(:held(Hold { bird, why: :failures, at: now }))

@@ -307,7 +307,7 @@ test "earlier failures count, but a lower number holds nobody until the next one
 }
 
 // The bird gets a sound check, whose player runs for `length`. Returns the song.
-fn Scheduler.check(
+fn Scheduler.play_sound_check(
   edit self,
   bird: Text,
   at: Moment,
@@ -323,7 +323,7 @@ test "however a sound check ends, nobody is owed it, and the leader keeps its pl
   var scheduler = fresh()
   _ = scheduler.lead(noon())
   (bird, outcome): (Text, Outcome) = (each("blue", "red"), each(Outcome.all))
-  expect scheduler.check(bird, noon() + 10s, outcome) == "a.wav"
+  expect scheduler.play_sound_check(bird, noon() + 10s, outcome) == "a.wav"
   expect scheduler.ledger.owed.keys() == [1] and scheduler.lead(noon() + 20s) == "b.wav"
 }
 
@@ -340,7 +340,10 @@ test "a sound check that ends after midnight moves neither day's place" {
 test "sound checks don't shorten the pause after a song that never started" {
   var scheduler = fresh(Pair { ..samples.pair(), pause: 0s })
   _ = scheduler.lead(noon(), :not_started, 0s)
-  for later in [100ms, 300ms] { _ = scheduler.check("blue", noon() + later, length: 100ms) }
+  for later in [100ms, 300ms] {
+    _ = scheduler.play_sound_check("blue", noon() + later, length: 100ms)
+  }
+
   by = each(0s, 1h)
   scheduler.follow_clock(ClockStep { by, to: noon() + by + 500ms })
   expect scheduler.lead(noon() + by + 999ms) fails :too_soon
@@ -352,6 +355,6 @@ test "a sound check holds no bird, even one whose failures have reached its pair
   _ = before.lead(noon(), :failed)
   var scheduler =
     Scheduler.new(lab_with(Pair { ..samples.pair(), hold_after_failures: 1 }), before.ledger)
-  _ = scheduler.check("blue", noon() + 10s, each(Outcome.all))
+  _ = scheduler.play_sound_check("blue", noon() + 10s, each(Outcome.all))
   expect scheduler.ledger.holds.is_empty() and scheduler.ledger.failures("blue") == 1
 }
