@@ -74,6 +74,7 @@ pub fn run(take lab: Lab, state: Path, socket: Path, program: Setting) -> Stop {
 }
 
 fn Daemon.serve(edit self, program: Setting, signals: sockets.SignalQueue) -> Stop {
+  // This repeats a claim of `run`'s. With it here, that one is proved without a long search.
   claim before Players.start(_, _, _, _) { Daemon.save never failed }
 
   loop {

@@ -67,7 +67,8 @@ pub fn Ledger.heard(self, bird: Text, day: time.Date) -> Int {
   @counts.get((bird, day))?.heard else 0
 }
 
-// Returns how far a leader has got through its list of songs that day.
+// Returns how many songs the bird has had that day, as a leader or a partner, leaving out its sound
+// checks. That's its place in `songs`, so a partner that becomes a leader doesn't start at the top.
 pub fn Ledger.place(self, bird: Text, day: time.Date) -> Int {
   @counts.get((bird, day))?.place else 0
 }
@@ -94,7 +95,7 @@ pub fn Ledger.apply(edit self, event: Event) {
     }
   }
 
-  // A leader's place moves with the allowance that it uses, but never for a sound check.
+  // A bird's place moves with the allowance that it uses, but never for a sound check.
   claim if succeeds {
     every bird: Text, day: time.Date {
       @place(bird, day)

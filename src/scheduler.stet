@@ -436,6 +436,9 @@ fn Scheduler.offer(edit self, number: Int, now: Moment) -> Permit {
 
   debt = @ledger.owed[number]
   Debt { trial, due } = debt
+
+  // A song that's refused as `busy` stays owed for a second, so it could play after a release. So a
+  // held partner's goes on to be missed at once: `issue` refuses it as `held`, if nothing else has.
   if @ledger.playing.has(trial.partner) and not @ledger.holds.has(trial.partner) {
     fail Reason.busy
   }

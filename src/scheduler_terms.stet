@@ -120,7 +120,7 @@ spec fn Scheduler.has_served(self, debt: Debt, granted: [Permit], now: Moment) -
     or (now <= debt.due + 1s and (is_waiting or @has_granted(debt, granted, now)))
 }
 
-// No bird's count, and no leader's place, has changed since `before`.
+// No bird's count or place has changed since `before`.
 spec fn Scheduler.has_same_counts(self, before: Ledger) -> Bool {
   every bird: Text, day: time.Date {
     @ledger.heard(bird, day) == before.heard(bird, day)
