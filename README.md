@@ -4,28 +4,60 @@
 After a set delay, its *partner* gets the same songs with the same spacing, and has no say in them.
 A report shows how closely each pair's listening really matched.
 
-## Running it
+It's for a lab that asks whether birds learn better when they choose when to listen. It keeps each
+bird within a daily allowance of songs and silent in its rest hours, and never makes up for missed
+songs in a burst. [What's proved](#whats-proved) and [What's only tested](#whats-only-tested) say how
+sure you can be of that, and [Limits](#limits) says where it stops.
+
+## Trying it
+
+Run these commands from the project's folder. They work at any hour and need no speakers, because
+[their config](example/demo.json) has no rest hours and [their player](example/pretend) only prints.
 
     stet build -o tmp/playbacks
-    tmp/playbacks check --config example/lab.json
-    tmp/playbacks run --config example/lab.json --state data --socket tmp/keys.sock --player example/play
+    tmp/playbacks run --config example/demo.json --state tmp/demo --socket tmp/demo.sock --player example/pretend &
+    sleep 2
+    tmp/playbacks peck --socket tmp/demo.sock blue-12
+    sleep 4
+    tmp/playbacks report --state tmp/demo
+    kill $!
 
-Then, in another terminal:
+The leader's peck earns a song, its partner gets that song two seconds later, and the report counts it
+as matched. Your date and timings will differ. To start afresh, remove tmp/demo.
 
-    tmp/playbacks peck --socket tmp/keys.sock blue-12
-    tmp/playbacks hold --socket tmp/keys.sock blue-12
-    tmp/playbacks status --socket tmp/keys.sock
-    tmp/playbacks release --socket tmp/keys.sock blue-12
-    tmp/playbacks soundcheck --socket tmp/keys.sock red-7
-    tmp/playbacks report --state data
-    tmp/playbacks report --state data --csv
-    tmp/playbacks report --state data --holds
+    listening for pecks
+    earned
+    box-1 plays tutor-a
+    box-2 plays tutor-a
+    pair-1: blue-12 leads, red-7 follows
+    day         played  cut_short  not_started  matched  missed  pending  match  leader_s  partner_s  late_ms  spacing_ms
+    2027-03-01       1          0            0        1       0        0   100%       0.5        0.5        4           -
+    total            1          0            0        1       0        0   100%       0.5        0.5        4           -
 
-To try it with no speakers, pass `--player true`. The daemon stays in the foreground, logs to
-standard error, ignores Ctrl-Z, and once it's listening, exits with 0 at SIGTERM, SIGINT or SIGHUP.
-It exits with 2 for a bad option, config or player, and with 1 if it can't use its journal or socket.
-Run it under a service manager that restarts it, and that starts it after the clock has been set.
-Restart it to change the config.
+## Running it in a lab
+
+Copy [example/lab.json](example/lab.json), and put your own birds, speakers and song files in it.
+[example/play](example/play) is a player that uses ALSA's `aplay`. Then check the config, and start
+the daemon with a state folder, in which it keeps its *journal* of all that has happened.
+
+    tmp/playbacks check --config lab.json
+    tmp/playbacks run --config lab.json --state data --socket tmp/keys.sock --player example/play
+
+From another terminal, you can give `tmp/playbacks` any of these commands.
+
+| Command | What it does |
+|-|-|
+| `peck --socket tmp/keys.sock BIRD` | It sends a peck, as a key would, and prints the reply |
+| `status --socket tmp/keys.sock` | It says how each bird stands |
+| `hold --socket tmp/keys.sock BIRD` | It silences a bird |
+| `release --socket tmp/keys.sock BIRD` | It lets a held bird hear songs again |
+| `soundcheck --socket tmp/keys.sock BIRD` | It plays a song, to try a bird's speaker |
+| `report --state data` | It says how closely each pair's listening matched |
+
+The daemon stays in the foreground, logs to standard error, ignores Ctrl-Z, and once it's listening,
+exits with 0 at SIGTERM, SIGINT or SIGHUP. It exits with 2 for a bad option, config or player, and
+with 1 if it can't use its journal or socket. Run it under a service manager that restarts it, and
+that starts it after the clock has been set. Restart it to change the config.
 
 If the socket's file is removed or replaced, the daemon is listening there again within two seconds,
 and logs that. Connected keys, playing songs and owed songs carry on. If it can't listen there, it logs
