@@ -39,8 +39,8 @@ These are the ones that neither SPEC.md nor README.md gives.
   song is granted in the last `song_limit_seconds` plus two seconds before one.
 - A song uses the allowance of the calendar day on which it starts, in the lab's time zone. Without
   `hold_after_failures`, a player that keeps failing can spend a bird's whole day.
-- A bird's counts of songs and failures go by its name, so they follow it to another pair, and start
-  again if it's renamed. Its failures are compared with the number of the pair that it's in now.
+- A bird's counts of songs and failures follow it to another pair. Its failures are compared with the
+  number of the pair that it's in now.
 - A held bird that leaves the config stays held, and can't be released until it's back. Meanwhile its
   peck is `refused unknown_bird`.
 
@@ -55,10 +55,10 @@ These are the ones that neither SPEC.md nor README.md gives.
 **Players**
 - A player counts as executable by its permissions. It counts as inside the state folder if a link
   leads there, or if its path passes through it.
-- A player *never started* if saving its song took over a second, or if the system refused to run it,
-  with any error, as it does a script with a bad `#!` line or none. One whose start timed out or went
-  unanswered may have run, and has failed. A partner's song isn't tried again after either, and a
-  sound check doesn't shorten the second's pause after a song that never started.
+- A player *never started* if its song's time passed while that was being saved, or if the system
+  refused to run it, with any error, as it does a script with a bad `#!` line or none. One whose start
+  timed out or went unanswered may have run, and has failed. A partner's song isn't tried again after
+  either, and a sound check doesn't shorten the second's pause after a song that never started.
 - A song begins when the system has loaded its player. If that ends over a second after the song was
   wanted, the player is killed at once, and the song is interrupted and uses allowance.
 - After a song that started but didn't play, the daemon kills every orphan that has passed to it since
@@ -75,8 +75,8 @@ These are the ones that neither SPEC.md nor README.md gives.
   left owed behind a later song is missed as `overtaken` when the daemon starts.
 
 **The clock and suspends**
-- The daemon trusts the system's clock for the date and the rest hours. A song that's playing is
-  killed within a tenth of a second if the clock leaves its granted time.
+- The daemon trusts the system's clock for the rest hours. A song that's playing is killed within a
+  tenth of a second if the clock leaves its granted time.
 - Several suspends in one song add up towards the second that interrupts it, which is measured to
   within 10 ms. A song's length in the CSV runs to when the daemon saw it end, so it includes any
   suspend. The summary leaves out an interrupted song, so only a shorter suspend shows there.
@@ -96,9 +96,9 @@ These are the ones that neither SPEC.md nor README.md gives.
 - The daemon doesn't make the socket's folder, or take the path from another listener or a file that
   isn't a socket. It looks at the path between rounds, so a slow save delays that. If the path's mount
   hangs, pecks and partners' songs wait, but players are still watched.
-- The socket takes 512 clients at once, and lines of up to 4,096 bytes. A client that lets a megabyte
-  of replies pile up loses the later ones. Pecks and commands are taken in turn, so if hundreds of
-  clients flood the socket, another's can wait for seconds. Players and partners' songs don't wait.
+- The socket takes lines of up to 4,096 bytes. A client that lets a megabyte of replies pile up loses
+  the later ones. Pecks and commands are taken in turn, so if hundreds of clients flood the socket,
+  another's can wait for seconds. Players and partners' songs don't wait.
 - If the log's reader is a megabyte behind, later lines are dropped. An unread log can hold up the
   daemon's exit by five seconds, once its players are dead, and whatever they printed that's still
   waiting is then lost. A terminal that's full can hold up each of the daemon's own lines by 250 ms.

@@ -195,8 +195,18 @@ the edit, or restore the file. If you have to give up lines, don't run the daemo
 
 - **A clock that's set while no daemon is running isn't noticed.** Owed songs are timed by the new
   clock, so one can play early or late, and the report calls it on time.
+- **A wrong date gives a second allowance.** Songs are counted under the date that the clock shows.
+- **A step of 50 ms counts as a set clock.** So even a small correction after a restart misses every
+  song that's owed from before it, as `clock_changed`.
 - **A journal that has lost its end isn't noticed.** One whose end was removed, or zeroed by the disk,
-  looks like one that ended in a crash, so the songs that were lost can be earned again that day.
+  looks like one that ended in a crash, so the songs that were lost can be earned again that day. It
+  forgets the holds that were lost, too.
+- **Renaming a held bird frees it.** Holds and counts go by name, so it gets a new allowance as well.
+- **A partner that becomes a leader during a day may not begin with the first song.** The songs that
+  it heard as a partner count towards its place in `songs`.
+- **A slow save, or a peck just before midnight, can count as a failure.** A song that can't start
+  within its second, and on the day of its grant, never starts. With `hold_after_failures`, that can
+  hold a bird whose player works.
 - **A frozen daemon does nothing.** Under SIGSTOP, a hung player runs on, even into rest hours, and a
   song's length is measured to when the daemon resumes. To guard against that, use `timeout` in the
   player's script.
@@ -210,6 +220,11 @@ the edit, or restore the file. If you have to give up lines, don't run the daemo
 - **A hold waits its turn, as a peck does.** The daemon doesn't read it during a slow save, while a
   player loads, or ahead of a flood of pecks, and the song plays on until then. The command gives up
   after ten seconds, but may still take effect, so check `status`.
+- **A sound check whose command gave up may still play,** in the same way.
+- **512 idle clients shut out commands.** The socket takes no more at once, so even `hold` waits until
+  one leaves.
+- **Running out of open files ends the daemon,** for every pair. A hard limit of 1,024 is enough for
+  about 200 songs at once, with their keys connected.
 - **A player in the state folder may be refused for a less exact reason.** If it gets there by a link,
   by PATH or by a relative path that doesn't begin with `--state`'s, it's said not to be executable or
   not to be found, after a line that gives the real cause.
