@@ -217,6 +217,8 @@ the edit, or restore the file. If you have to give up lines, don't run the daemo
   script by running the sound program with `exec`, as [example/play](example/play) does, and not in a
   pipeline or under `sudo`. `timeout` starts a process too, so write
   `exec timeout 10 setpriv --pdeathsig KILL aplay …` if you use it.
+- **A song can be heard for a tenth of a second after the clock jumps or the machine resumes,** even in
+  rest hours, since that's how often the daemon looks at its players.
 - **A hold waits its turn, as a peck does.** The daemon doesn't read it during a slow save, while a
   player loads, or ahead of a flood of pecks, and the song plays on until then. The command gives up
   after ten seconds, but may still take effect, so check `status`.
@@ -235,8 +237,8 @@ The proofs are about the times that the daemon read and the endings that it reco
 song is to count it and allow one player for it. The daemon works in *rounds*: it wakes, decides what
 to play, saves that, and then starts the players.
 
-**Writing the journal and reading it back is only tested.** Every rule below depends on that to last
-through a restart, and so does the report.
+Every rule here also relies on some of the jobs under [What's only tested](#whats-only-tested), and
+above all on the journal.
 
 **Allowances**
 - A song is granted only if the bird's count for that day is below its own allowance. Each grant
@@ -253,11 +255,6 @@ through a restart, and so does the report.
   day of the grant, and the bird's rest is more than the song limit and a second away.
 - Each time that the daemon looks at a player, it tells it to stop if its bird is resting, or will be
   within a second.
-
-It's only tested that the daemon looks every tenth of a second, even with a slow disk, a log that
-nobody reads or a flood of pecks, and that the player and whatever it started then die, even if its
-`stet-exec` was killed. A song can be heard for that tenth of a second after the clock jumps or the
-machine resumes, and for longer if the daemon is frozen or killed (see Limits).
 
 **What's owed**
 - A peck that isn't a leader's changes nothing. A leader is refused only if it's held, is hearing a
@@ -288,9 +285,6 @@ machine resumes, and for longer if the daemon is frozen or killed (see Limits).
 - Each round records as missed every song that's over a second late or has been overtaken, even by
   that round's grant. It leaves alone any other that isn't due.
 
-That the daemon wakes for that round, and runs the player with the right speaker and song, is only
-tested.
-
 **Holds**
 - No player is started for a held bird, and only its release ends a hold.
 - Any bird in the config can be held or released. Neither changes the allowance that any bird has
@@ -302,9 +296,6 @@ tested.
   failure leaves that count at `hold_after_failures` or above, if it isn't held already.
 - A line that's a bird's name is never read as a command.
 
-That a command reaches the right bird and is answered only once it's saved, that a hold stops the song
-that's playing, and what `status` and `--holds` print are only tested.
-
 **Sound checks**
 - A sound check is granted as any song is, so the rules on allowances, rest hours and holds cover it.
   It's the first song of the bird's pair. A bird in the config is refused only if it's held, is hearing
@@ -314,12 +305,10 @@ that's playing, and what `status` and `--holds` print are only tested.
 - A peck earns the song at the leader's place in `songs`. A sound check never moves that place, and
   nor does tidying up after a crash.
 
-That the command reaches the right bird, and what it prints and logs, are only tested.
-
-**The log**
+**Players and the socket**
+- `run` checks the player before the daemon starts, and runs nothing as it does.
 - A player's standard error is a pipe, and neither that nor its output is the daemon's log.
-
-That the daemon empties that pipe and passes it on, whether or not anybody reads, is only tested.
+- A round takes at most 1,000 pecks.
 
 **The report**
 - Every song that was earned has one result. It's matched only if both birds' players are recorded
@@ -329,24 +318,45 @@ That the daemon empties that pipe and passes it on, whether or not anybody reads
 - Adding a song to a row of the summary puts it in exactly one of `played`, `cut_short` and
   `not_started`, by how it ended, once it has ended or its time is up.
 
-The rest of the summary is only tested, including its counts of `matched`, `missed` and `pending`, and
-that each song is added to its day's row and its pair's total. So are moving a song's time when the
-clock is set, and printing it all.
-
-## What's checked as it runs, or only tested
+## What's checked as it runs
 
 The daemon checks each line of the journal against its checksum and the lines before it, and that no
 two birds in the config share a name or a speaker. It isn't proved never to crash: if one of its own
 events doesn't fit its records, it panics, which kills its players. So the proofs assume that
 applying an event returns, which `stet prove` lists as `Ledger.applied`.
 
-These are also only tested: reading the config, surviving kills and power cuts, telling a torn line
-from a damaged one, judging how a player ended and when it began, noticing a clock that's set or a
-suspend, telling whether a player ran at all, which cause a mismatch is given, and the socket and its
-file, apart from a proof that a round takes at most 1,000 pecks. So is which players `run` refuses,
-though it's proved to check before the daemon starts, and to run nothing as it does. src/rules.tests
-compares generated days with a plain model of the rules, with two pairs, crashes, clock changes, holds
-and new configs.
+## What's only tested
 
-The tests in src/ use a simulated machine, and only they try a suspend. Those in test/ use real
-processes and signals. None uses a sound card: the daemon knows only what the player tells it.
+- **The journal.** Writing it and reading it back is only tested, and so are surviving kills and power
+  cuts, and telling a torn line from a damaged one. Every proved rule depends on that to last through
+  a restart, and so does the report.
+- **The config.** Tests cover reading it, and which players `run` refuses.
+- **Starting a song.** Tests show that the daemon wakes for the round in which a song is due, and runs
+  the player with the right speaker and song.
+- **Stopping a song.** Tests show that the daemon looks at its players every tenth of a second, even
+  with a slow disk, a log that nobody reads or a flood of pecks, and that a hold stops the song that's
+  playing. They show that the player and whatever it started then die, even if its `stet-exec` was
+  killed.
+- **Judging a song.** Tests cover whether a player ran at all, when it began and how it ended, and
+  which cause a mismatch is given.
+- **Clocks.** Tests cover noticing a clock that's set or a suspend, and how the report moves a song's
+  time when the clock is set.
+- **The socket and the commands.** Tests cover the socket and its file, and what each command prints
+  and logs. They show that a command reaches the right bird, and is answered only once it's saved.
+- **The log.** Tests show that the daemon empties each player's pipe and passes it on, whether or not
+  anybody reads.
+- **The report.** Tests cover the rest of the summary, including its counts of `matched`, `missed` and
+  `pending`, and that each song is added to its day's row and its pair's total. They also cover
+  printing the summary, the CSV and the holds.
+
+No test uses a sound card: the daemon knows only what the player tells it.
+
+## Running the proofs and the tests
+
+`stet prove --thorough` checks the proofs, and `stet test --thorough --scripts` runs all of the tests.
+
+- Each module in src/ has its own tests beside it, if it needs any. src/rules.tests compares generated
+  days with a plain model of the rules, with two pairs, crashes, clock changes, holds and new configs.
+- src/main.tests and src/scenes/ run the whole program on a simulated machine, with a file for each
+  subject. Only they try a suspend. Their lab and helpers are in src/scenes/harness.tests.
+- The scripts in test/ run the built program with real processes and signals, through test/harness.py.
