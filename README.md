@@ -222,7 +222,7 @@ the edit, or restore the file. If you have to give up lines, don't run the daemo
 - **A hold waits its turn, as a peck does.** The daemon doesn't read it during a slow save, while a
   player loads, or ahead of a flood of pecks, and the song plays on until then. The command gives up
   after ten seconds, but may still take effect, so check `status`.
-- **A sound check whose command gave up may still play,** in the same way.
+- **A sound check whose command gave up may still play,** once the daemon gets to it.
 - **512 idle clients shut out commands.** The socket takes no more at once, so even `hold` waits until
   one leaves.
 - **Running out of open files ends the daemon,** for every pair. A hard limit of 1,024 is enough for
@@ -355,8 +355,8 @@ No test uses a sound card: the daemon knows only what the player tells it.
 
 `stet prove --thorough` checks the proofs, and `stet test --thorough --scripts` runs all of the tests.
 
-- Each module in src/ has its own tests beside it, if it needs any. src/rules.tests compares generated
-  days with a plain model of the rules, with two pairs, crashes, clock changes, holds and new configs.
+- A module's own tests are beside it in src/. src/rules.tests compares generated days with a plain
+  model of the rules, with two pairs, crashes, clock changes, holds and new configs.
 - src/main.tests and src/scenes/ run the whole program on a simulated machine, with a file for each
   subject. Only they try a suspend. Their lab and helpers are in src/scenes/harness.tests.
 - The scripts in test/ run the built program with real processes and signals, through test/harness.py.
