@@ -11,7 +11,7 @@ import ./harness {
 with scenarios
 
 // What can happen to the socket's path while the daemon runs. A simulated socket needs no folder,
-// so test/surroundings.py tries losing that for good.
+// so test/key_socket.py tries losing that for good.
 table Upset      | can_listen: Bool {
   removed        | true
   renamed        | true
